@@ -1,0 +1,32 @@
+// What the programmer describes: a banked memory, a tile of records, and how lanes read it.
+
+// The spec gives no limits. These are far beyond any scratch memory, and keep every address and
+// every total of waits within 64 bits.
+pub const max_count = 1024
+pub const max_extent = 1 << 20
+pub const max_word_bytes = 64
+pub const max_data_bytes = 1 << 32
+
+pub type Count = Int where 1 <= it <= max_count
+pub type Extent = Int where 1 <= it <= max_extent
+
+pub data Memory { banks: Count, word_bytes: Count, lanes: Count } where word_bytes.is_power_of_two()
+
+// Addresses that are this far apart are in the same bank.
+pub fn Memory.sweep_bytes(self) -> Extent { @banks * @word_bytes }
+
+pub data Field { name: Text, bytes: Count }
+
+// Returns the largest power of two that divides the size: 4 for a float, and for three of them.
+pub fn natural_alignment(bytes: Count) -> Count { 1 << bytes.trailing_zeros() }
+
+expect [1, 2, 3, 4, 12, 16, 24].map(bytes => natural_alignment(bytes)) == [1, 2, 1, 4, 4, 16, 8]
+
+pub fn Field.alignment(self) -> Count { natural_alignment(@bytes) }
+
+pub data Tile { rows: Extent, columns: Extent, fields: List<Field> }
+
+// The size of the tile with no padding at all.
+pub fn Tile.data_bytes(self) -> Int { @rows * @columns * @fields.sum(field => field.bytes) }
+
+pub data Problem { memory: Memory, tile: Tile, budget: Int? }
