@@ -1,8 +1,10 @@
 // Reads the text that describes a problem. Each line is one statement, and README.md lists them.
+part read_statement
+
 import scan
-import ./formula { eat_keyword, parse_name, parse_number }
-import ./problem { Field, Memory, Problem, Tile }
-import ./problem { max_count, max_data_bytes, max_extent, max_word_bytes }
+import ./formula { Formula, eat_keyword, parse_name, parse_number }
+import ./problem { Cell, Field, Load, Loop, Memory, Problem, Read, Step, Tile }
+import ./problem { max_count, max_data_bytes, max_extent, max_lane_reads, max_word_bytes }
 
 // `line` is none if the mistake is in the description as a whole.
 pub data Mistake { line: Int?, message: Text }
@@ -20,8 +22,25 @@ type Draft {
 pub fn parse(text: Str) -> Problem {
   var draft = Draft {}
   each_statement(text, (edit input) => draft.parse_statement(edit input))
-  draft.finish()
+
+  // Reads take a second pass, since they depend on statements that may come after them.
+  var parsed = draft.finish(), lane_reads_left = max_lane_reads
+  each_statement(text, (edit input) => {
+    if not eat_keyword(edit input, "read") { return skip_line(edit input) }
+    statement = parse_read(edit input, parsed)
+    lane_reads_left -= statement.lane_reads(parsed.memory, lane_reads_left)
+      else fail input.error("lanes times iterations is over {max_lane_reads}, for all reads so far")
+    parsed.reads.push(statement.expand(parsed) catch e { fail input.error(e.message) })
+  })
+
+  if parsed.reads.is_empty() {
+    fail Mistake { line: none, message: "there's no read statement" }
+  }
+
+  parsed
 }
+
+fn skip_line(edit input: scan.Scanner) { _ = input.eat_until('\n') }
 
 fn each_statement(text: Str, parse_line: fn(edit scan.Scanner) fails scan.ParseError) {
   for index, line in text.lines() {
@@ -53,6 +72,7 @@ fn Draft.parse_statement(edit self, edit input: scan.Scanner) {
 
       @fields.push(Field { name, bytes: parse_amount(edit input, "a field's size", max_count) })
     }
+    "read" => skip_line(edit input)
     else => fail input.error("there's no statement named {keyword}")
   }
 }

@@ -7,7 +7,7 @@ const small_tile = "tile 4 by 8\nfield x 4\n"
 
 test "statements come in any order, with comments and blank lines" {
   parsed = parse(
-    "field x 4 # a float\r\n\n# memory\nword 8\nbanks 7\nlanes 2\nbudget 900\ntile 4 by 8\nfield id 2"
+    "field x 4 # a float\r\n\n# memory\nword 8\nbanks 7\nlanes 2\nbudget 900\ntile 4 by 8\nfield id 2\nread r: x[0][0]"
   )
   expect parsed.memory == Memory { banks: 7, word_bytes: 8, lanes: 2 }
   expect parsed.budget == 900
@@ -17,8 +17,9 @@ test "statements come in any order, with comments and blank lines" {
 }
 
 test "the memory is a GPU's unless it's described, and there's no budget" {
-  expect parse(small_tile).memory == Memory { banks: 32, word_bytes: 4, lanes: 32 }
-  expect parse(small_tile).budget is none
+  parsed = parse(small_tile + "read r: x[0][0]")
+  expect parsed.memory == Memory { banks: 32, word_bytes: 4, lanes: 32 }
+  expect parsed.budget is none
 }
 
 test "a mistake is reported with its line" {
@@ -34,4 +35,61 @@ test "a mistake is reported with its line" {
   expect mistake_in(small_tile + "budget -1") == "3: expected a number"
   expect mistake_in(small_tile + "budget 4 KB") == "3: unexpected `KB`"
   expect mistake_in(small_tile + "bank 4") == "3: there's no statement named bank"
+}
+
+fn only_read(statement: Str) -> Read {
+  parse("read r {statement}\nlanes 4\ntile 4 by 8\nfield x 4\nfield y 4\nfield z 4").reads[0]
+}
+
+fn positions(step: Step) -> Text { step.cells.map(cell => "{cell.row}{cell.column}").join(" ") }
+
+test "a read has a step for each iteration of its loops" {
+  nested = only_read("for i in 1..3 for j in 0..2: y[i][2 * lane + j] times 5")
+  expect nested.steps.map(step => positions(step))
+    == ["10 12 14 16", "11 13 15 17", "20 22 24 26", "21 23 25 27"]
+  expect problem.loop_labels(nested.loops, nested.steps[2].iteration) == ["i = 2", "j = 0"]
+  expect nested.times == 5
+}
+
+test "groups of lanes take separate steps, and idle lanes take no part" {
+  steps = only_read("for i in 0..2: x[3 / lane][lane] group 3 if lane > 0 && i == 0").steps
+  expect steps.map(step => positions(step)) == ["31 12", "13"]
+  expect steps[0].lanes == [1, 2] and steps[1].lanes == [3]
+}
+
+test "a wide read is aligned by its size, unless it says otherwise" {
+  expect only_read(": y[lane][0] wide 4").load
+    == Load { first_field: 1, end_field: 2, width: 4, bytes: 16, alignment: 16 }
+  expect only_read(": x, y, z[lane][0]").load
+    == Load { first_field: 0, end_field: 3, width: 1, bytes: 12, alignment: 4 }
+  expect only_read(": x, y, z[lane][0] align 16").load.alignment == 16
+}
+
+test "a mistake in a read is reported, with the lane that makes it" {
+  expect mistake_in(small_tile) == "0: there's no read statement"
+  for (statement, message) in [
+    ("r for i in 0..9: x[0][i]", "at i = 8, lane 0: column 8 is outside the tile"),
+    ("r: x[lane][0]", "at lane 4: row 4 is outside the tile"),
+    ("r: x[-lane][0]", "at lane 1: row -1 is outside the tile"),
+    ("r: x[0][-1]", "at lane 0: column -1 is outside the tile"),
+    ("r: x[0][6] wide 4", "at lane 0: 4 records from column 6 run past the end of the row"),
+    ("r: x[0][1 / lane]", "at lane 0: a formula divides by zero"),
+    ("r: y[0][0]", "there's no field named y"),
+    ("r: x, x[0][0]", "fields that are read together must be neighbors, in their declared order"),
+    ("r: x[i][0]", "there's no variable named i"),
+    ("r for lane in 0..2: x[0][0]", "two variables are named lane"),
+    ("r for i in 2..2: x[0][0]", "the range of i is empty"),
+    ("r: x[0][0] if 0", "no lane ever takes part in this read"),
+    ("r: x[0][0] times 2 times 2", "unexpected `times 2`"),
+    ("r: x[0][0] group 33", "group must be from 1 to 32"),
+    ("r: x[0][0] wide 257", "a lane can read at most 1024 bytes at once"),
+    (
+      "r for i in 0..0x7fffffffffffffff: x[0][0]",
+      "lanes times iterations is over 4194304, for all reads so far",
+    ),
+  ] {
+    expect mistake_in("{small_tile}read {statement}") == "3: {message}"
+  }
+
+  expect mistake_in(small_tile + "read r: x[0][0]\n".repeat(2)) == "4: two reads are named r"
 }

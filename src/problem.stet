@@ -6,9 +6,11 @@ pub const max_count = 1024
 pub const max_extent = 1 << 20
 pub const max_word_bytes = 64
 pub const max_data_bytes = 1 << 32
+pub const max_lane_reads = 1 << 22
 
 pub type Count = Int where 1 <= it <= max_count
 pub type Extent = Int where 1 <= it <= max_extent
+pub type Index = u32 where it < max_extent
 
 pub data Memory { banks: Count, word_bytes: Count, lanes: Count } where word_bytes.is_power_of_two()
 
@@ -29,4 +31,36 @@ pub data Tile { rows: Extent, columns: Extent, fields: List<Field> }
 // The size of the tile with no padding at all.
 pub fn Tile.data_bytes(self) -> Int { @rows * @columns * @fields.sum(field => field.bytes) }
 
-pub data Problem { memory: Memory, tile: Tile, budget: Int? }
+// The position of one record in the tile.
+pub data Cell { row: Index, column: Index }
+
+// What one lane reads in one piece: the fields `first_field..end_field`, of `width` records that
+// are side by side in a row.
+pub data Load { first_field: Size, end_field: Size, width: Count, bytes: Count, alignment: Count }
+
+pub data Loop { variable: Text, start: Int, end: Int } where 0 <= start < end
+
+// Lanes that read at the same moment. Lane `lanes[i]` starts its load at `cells[i]`.
+pub data Step { iteration: Size, lanes: List<u16>, cells: List<Cell> }
+
+// A read statement, with its formulas worked out. All its steps happen `times` times.
+pub data Read { name: Text, load: Load, times: Extent, loops: List<Loop>, steps: List<Step> }
+
+// Returns the variables' values in one iteration of nested loops, of which the last is innermost.
+pub fn loop_values(loops: [Loop], iteration: Size) -> List<Int> {
+  var values = List.filled(loops.size, 0), outer: Int = iteration
+  for at, range in reverse loops {
+    values[at] = range.start + outer % (range.end - range.start)
+    outer /= range.end - range.start
+  }
+
+  values
+}
+
+// Returns the same values for a message, as in "i = 3".
+pub fn loop_labels(loops: [Loop], iteration: Size) -> List<Text> {
+  values = loop_values(loops, iteration)
+  List.filled_by(loops.size, at => "{loops[at].variable} = {values[at]}")
+}
+
+pub data Problem { memory: Memory, tile: Tile, budget: Int?, reads: List<Read> = [] }
