@@ -1,0 +1,150 @@
+// Where each element of a tile is stored, and what makes a layout safe to use.
+import ./problem { Cell, Field, Tile }
+import ./swizzle { Swizzle }
+
+pub type Stride = Int where 1 <= it <= 1 << 36
+
+// How one array of records is spaced and permuted.
+pub data Grid { record_bytes: Stride, row_bytes: Stride, swizzle: Swizzle = Swizzle {} }
+
+// A field is `offset` bytes into each record of the array that starts at `base`.
+pub data Place { base: Size, grid: Grid, offset: Size }
+
+// There's a place for each of the tile's fields, in order.
+pub data Layout { places: List<Place>, bytes: Size }
+
+pub fn Place.address(self, cell: Cell) -> Int {
+  slot = @grid.swizzle.slot(cell.row, cell.column)
+  @base + cell.row * @grid.row_bytes + slot * @grid.record_bytes + @offset
+}
+
+pub fn Grid.has_room_for(self, tile: Tile) -> Bool {
+  @swizzle.slots_needed(tile.columns) * @record_bytes <= @row_bytes
+}
+
+// Fields that are laid out as in a C struct.
+pub data Record { offsets: List<Size>, bytes: Stride, alignment: problem.Count }
+
+pub fn Record.of(fields: [Field]) -> Record {
+  require not fields.is_empty()
+
+  var offsets = List<Size>(), end = 0, alignment = 1
+  for field in fields {
+    offset = end.round_up(field.alignment())
+    offsets.push(offset)
+    end = offset + field.bytes
+    alignment = max(alignment, field.alignment())
+  }
+
+  Record { offsets, bytes: end.round_up(alignment), alignment }
+}
+
+// Returns what a programmer would write without this tool: one array of whole records.
+pub fn plain(tile: Tile) -> Layout {
+  record = Record.of(tile.fields)
+  grid = Grid { record_bytes: record.bytes, row_bytes: record.bytes * tile.columns }
+  Layout {
+    places: record.offsets.map(offset => Place { base: 0, grid, offset }),
+    bytes: grid.row_bytes * tile.rows,
+  }
+}
+
+// Checks the strides and offsets alone, so its cost doesn't grow with the rows and columns. The
+// lemmas below say what follows for every element.
+pub fn Layout.is_sound(self, tile: Tile) -> Bool {
+  claim result == sound(self, tile)
+
+  if @places.size != tile.fields.size { return false }
+  @places.size.all_below(a => {
+    holds(@places[a], tile.fields[a], tile, @bytes)
+      and a.all_below(b => precedes(@places[b], tile.fields[b], @places[a], tile))
+  })
+}
+
+pub spec fn sound(layout: Layout, tile: Tile) -> Bool {
+  layout.places.size == tile.fields.size and every a in 0..layout.places.size {
+    holds(layout.places[a], tile.fields[a], tile, layout.bytes) and every b in 0..a {
+      precedes(layout.places[b], tile.fields[b], layout.places[a], tile)
+    }
+  }
+}
+
+// The field fits in its record, the records in their row, and the rows in the layout, all aligned.
+fn holds(place: Place, field: Field, tile: Tile, bytes: Size) -> Bool {
+  alignment = field.alignment()
+  place.offset + field.bytes <= place.grid.record_bytes
+    and place.grid.has_room_for(tile)
+    and place.base + tile.rows * place.grid.row_bytes <= bytes
+    and place.base % alignment == 0
+    and place.offset % alignment == 0
+    and place.grid.record_bytes % alignment == 0
+    and place.grid.row_bytes % alignment == 0
+}
+
+// Either the field's whole array comes before the later one's, or it's earlier in the same record.
+fn precedes(place: Place, field: Field, later: Place, tile: Tile) -> Bool {
+  place.base + tile.rows * place.grid.row_bytes <= later.base
+    or (place.base == later.base
+      and place.grid == later.grid
+      and place.offset + field.bytes <= later.offset)
+}
+
+// One field of one record.
+pub data Element { field: Size, cell: Cell }
+
+pub spec fn is_in(tile: Tile, element: Element) -> Bool {
+  element.field < tile.fields.size
+    and element.cell.row < tile.rows
+    and element.cell.column < tile.columns
+}
+
+pub proof fn elements_never_overlap(layout: Layout, tile: Tile, a: Element, b: Element) {
+  require sound(layout, tile), is_in(tile, a), is_in(tile, b), a != b
+
+  spec a_start = layout.places[a.field].address(a.cell)
+  spec b_start = layout.places[b.field].address(b.cell)
+  claim a_start + tile.fields[a.field].bytes <= b_start
+    or b_start + tile.fields[b.field].bytes <= a_start
+
+  a_place = layout.places[a.field]
+  b_place = layout.places[b.field]
+  grid = a_place.grid
+  ends_in_its_row(a_place, tile.fields[a.field], tile, layout.bytes, a.cell)
+  ends_in_its_row(b_place, tile.fields[b.field], tile, layout.bytes, b.cell)
+
+  // Within one array, they differ in their row, in their slot, or else in their offset.
+  multiples_are_apart(a.cell.row, b.cell.row, grid.row_bytes)
+  swizzle.keeps_columns_apart(grid.swizzle, a.cell.row, a.cell.column, b.cell.column)
+  multiples_are_apart(
+    grid.swizzle.slot(a.cell.row, a.cell.column),
+    grid.swizzle.slot(b.cell.row, b.cell.column),
+    grid.record_bytes,
+  )
+}
+
+pub proof fn elements_are_aligned_and_inside(layout: Layout, tile: Tile, element: Element) {
+  require sound(layout, tile), is_in(tile, element)
+
+  spec place = layout.places[element.field]
+  spec field = tile.fields[element.field]
+  claim 0 <= place.address(element.cell) <= layout.bytes - field.bytes
+  claim place.address(element.cell) % field.alignment() == 0
+
+  ends_in_its_row(place, field, tile, layout.bytes, element.cell)
+}
+
+proof fn ends_in_its_row(place: Place, field: Field, tile: Tile, bytes: Size, cell: Cell) {
+  require holds(place, field, tile, bytes), cell.row < tile.rows, cell.column < tile.columns
+
+  spec row_start = place.base + cell.row * place.grid.row_bytes
+  claim place.base <= row_start <= place.address(cell)
+  claim place.address(cell) + field.bytes <= row_start + place.grid.row_bytes
+  claim row_start + place.grid.row_bytes <= place.base + tile.rows * place.grid.row_bytes
+
+  swizzle.stays_in_row(place.grid.swizzle, tile.columns, cell.row, cell.column)
+}
+
+proof fn multiples_are_apart(a: Int, b: Int, stride: Stride) {
+  claim if a < b { a * stride + stride <= b * stride }
+  claim if b < a { b * stride + stride <= a * stride }
+}

@@ -1,0 +1,41 @@
+import ./swizzle { Term }
+
+fn tile_of(sizes: [Int]) -> Tile {
+  Tile { rows: 3, columns: 5, fields: sizes.map(bytes => Field { name: "f", bytes }) }
+}
+
+test "the plain layout is an array of C structs" {
+  tile = tile_of([1, 4, 2])
+  layout = plain(tile)
+  expect layout.places.map(place => place.address(Cell { row: 2, column: 1 })) == [132, 136, 140]
+  expect layout.bytes == 180
+  expect layout.is_sound(tile)
+}
+
+test "the check refuses each way to spoil a layout" {
+  tile = tile_of([4, 4, 2])
+  grid = Grid { record_bytes: 12, row_bytes: 72 }
+  apart = Place { base: 240, grid: Grid { record_bytes: 4, row_bytes: 26 }, offset: 0 }
+  var layout = Layout {
+    places: [Place { base: 0, grid, offset: 0 }, Place { base: 0, grid, offset: 4 }, apart],
+    bytes: 330,
+  }
+
+  expect layout.is_sound(tile)
+  match each(0..12) {
+    0 => layout.bytes = 317
+    1 => layout.places[1].offset = 0
+    2 => layout.places[1].offset = 6
+    3 => layout.places[1].offset = 12
+    4 => layout.places[1].grid.swizzle.first = Term { bits: 1 }
+    5 => layout.places[2].base = 214
+    6 => layout.places[2].base = 241
+    7 => layout.places[2].grid.row_bytes = 18
+    8 => layout.places[2].grid.row_bytes = 27
+    9 => layout.places[2].grid.record_bytes = 5
+    10 => layout.places[2].grid.swizzle.second = Term { bits: 2 }
+    else => layout.places.truncate(2)
+  }
+
+  expect not layout.is_sound(tile)
+}

@@ -1,0 +1,18 @@
+test "a term moves a run of row bits into the column" {
+  swizzle = Swizzle { first: Term { row_bit: 1, column_bit: 3, bits: 2 } }
+  expect swizzle.slot(0b1101, 0b00101) == 0b10101
+  expect swizzle.slot(0b0110, 0b01101) == 0b10101
+  expect Swizzle {}.slot(9, 5) == 5
+}
+
+test "two terms are both applied" {
+  swizzle = Swizzle { first: Term { bits: 2 }, second: Term { row_bit: 2, bits: 2 } }
+  expect swizzle.slot(0b1011, 0b100) == 0b101
+  expect swizzle.term_count() == 2
+}
+
+test "a row is rounded up to whole blocks" {
+  swizzle = Swizzle { first: Term { column_bit: 2, bits: 1 } }
+  expect [1, 8, 9, 24].map(columns => swizzle.slots_needed(columns)) == [8, 8, 16, 24]
+  expect Swizzle {}.slots_needed(7) == 7
+}
