@@ -34,9 +34,12 @@ pub fn Tile.data_bytes(self) -> Int { @rows * @columns * @fields.sum(field => fi
 // The position of one record in the tile.
 pub data Cell { row: Index, column: Index }
 
+pub fn Cell.right(self, columns: Int) -> Cell { Cell { row: @row, column: u32(@column + columns) } }
+
 // What one lane reads in one piece: the fields `first_field..end_field`, of `width` records that
 // are side by side in a row.
 pub data Load { first_field: Size, end_field: Size, width: Count, bytes: Count, alignment: Count }
+  where alignment.is_power_of_two()
 
 pub data Loop { variable: Text, start: Int, end: Int } where 0 <= start < end
 
