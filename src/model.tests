@@ -1,0 +1,91 @@
+// A slow and obvious reading of the spec, which calls none of the program's functions, and a source
+// of small problems to compare the two on.
+import random
+import ./layout { Layout, Place }
+import ./problem { Cell, Problem, Read }
+
+pub fn address(place: Place, row: Int, column: Int) -> Int {
+  var slot = column
+  for term in [place.grid.swizzle.first, place.grid.swizzle.second] {
+    for bit in 0..term.bits {
+      if ((row >> (term.row_bit + bit)) & 1) == 1 { slot ^= 1 << (term.column_bit + bit) }
+    }
+  }
+
+  place.base + place.offset + row * place.grid.row_bytes + slot * place.grid.record_bytes
+}
+
+// The address of every byte that one lane reads, in the order that it wants them.
+fn bytes_loaded(given: Problem, layout: Layout, statement: Read, cell: Cell) -> List<Int> {
+  var bytes = List<Int>()
+  for right in 0..statement.load.width {
+    for field in statement.load.first_field..statement.load.end_field {
+      start = address(layout.places[field], cell.row, Int(cell.column) + right)
+      for byte in 0..given.tile.fields[field].bytes { bytes.push(start + byte) }
+    }
+  }
+
+  bytes
+}
+
+// Returns none if a load is misaligned or isn't contiguous.
+pub fn read_waits(given: Problem, layout: Layout, statement: Read) -> Int? {
+  var total = 0
+  for step in statement.steps {
+    var banks = List.filled(given.memory.banks, Set<Int>())
+    for cell in step.cells {
+      bytes = bytes_loaded(given, layout, statement, cell)
+      if bytes[0] % statement.load.alignment != 0 { return none }
+      for at, byte in bytes {
+        if byte != bytes[0] + at { return none }
+        word = byte / given.memory.word_bytes
+        banks[word % given.memory.banks].add(word)
+      }
+    }
+
+    busiest = banks.map(words => words.size).max() else panic("there are no banks")
+    total += (busiest - 1) * statement.times
+  }
+
+  total
+}
+
+pub fn pick(edit rng: random.Rng, choices: [Int]) -> Int { choices[rng.below(choices.size)] }
+
+// Returns a valid description with no budget. Its wide reads may be impossible to lay out.
+pub fn small_description(edit rng: random.Rng) -> Text {
+  rows = pick(edit rng, [1, 3, 4, 8])
+  columns = pick(edit rng, [3, 4, 6, 8])
+  lanes = pick(edit rng, [3, 4, 8])
+  field_count = 1 + rng.below(3)
+  var text = "tile {rows} by {columns}\nlanes {lanes}\n"
+  text.add("banks {pick(edit rng, [1, 3, 4, 4, 6, 8])}\nword {pick(edit rng, [1, 2, 4])}\n")
+  for field in 0..field_count {
+    text.add("field f{field} {pick(edit rng, [1, 2, 2, 3, 4, 4, 8])}\n")
+  }
+
+  for number in 0..1 + rng.below(3) {
+    first = rng.below(field_count)
+    fields = if first + 1 < field_count and rng.below(4) == 0 {
+      "f{first}, f{first + 1}"
+    } else {
+      "f{first}"
+    }
+
+    width = pick(edit rng, [1, 1, 1, 2, 3])
+    is_sliding = rng.below(4) == 0
+    index = "(lane * {rng.below(3)} / {1 + rng.below(3)} + i)"
+    column = if is_sliding {
+      "{index} % {columns - width + 1}"
+    } else {
+      "{index} % {columns / width} * {width}"
+    }
+
+    row = "(lane * {rng.below(4)} / {1 + rng.below(2)} + i * {rng.below(2)}) % {rows}"
+    text.add("read r{number} for i in 0..3: {fields}[{row}][{column}] wide {width}")
+    if is_sliding { text.add(" align {pick(edit rng, [1, 1, 2, 4])}") }
+    text.add(" times {1 + rng.below(3)} group {pick(edit rng, [2, lanes, lanes])}\n")
+  }
+
+  text
+}
