@@ -36,3 +36,29 @@ pub proof fn stays_in_row(swizzle: Swizzle, columns: Extent, row: Index, column:
 pub proof fn keeps_columns_apart(swizzle: Swizzle, row: Index, a: Index, b: Index) {
   claim if a != b { swizzle.slot(row, a) != swizzle.slot(row, b) } by bits
 }
+
+// Lists every swizzle of one term that stays within these low bits, with the narrowest first.
+pub fn singles(row_bits: Bit, column_bits: Bit) -> List<Swizzle> {
+  var found = List<Swizzle>()
+  for bits in 1..=min(row_bits, column_bits) {
+    for column_bit in 0..=column_bits - bits {
+      for row_bit in 0..=row_bits - bits {
+        found.push(Swizzle { first: Term { row_bit, column_bit, bits } })
+      }
+    }
+  }
+
+  found
+}
+
+// Lists every way to combine two different swizzles of one term.
+pub fn pairs(parts: [Swizzle]) -> List<Swizzle> {
+  var found = List<Swizzle>()
+  for at, later in parts {
+    for earlier in parts[..at] {
+      found.push(Swizzle { first: earlier.first, second: later.first })
+    }
+  }
+
+  found
+}

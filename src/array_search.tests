@@ -1,0 +1,38 @@
+import ./description
+
+// Returns the bytes, waits and XOR terms of each layout that's found for all the fields together.
+fn costs(text: Str, budget: Int = Int.max_value()) -> List<(Int, Int, Int)> {
+  given = description.parse(text)
+  reads = given.reads.map(statement => Frozen.of(Traffic.of(statement, given.memory)))
+  array = Array.of(given, reads, 0, given.tile.fields.size) else panic("nothing is cut")
+  array.search(budget).map(found => (found.layout.bytes, found.waits, found.xor_terms))
+}
+
+test "a swizzle mends a transpose at no cost" {
+  expect costs("tile 32 by 32\nfield x 4\nread r for i in 0..32: x[lane][i]")
+    == [(4096, 992, 0), (4096, 0, 1)]
+}
+
+test "padding mends what no swizzle can, if it's within the budget" {
+  // Rows of 3 words put a column in one of 3 banks, and leave no room to swap columns.
+  text = "tile 3 by 3\nfield x 4\nbanks 3\nlanes 3\nread r: x[lane][0]"
+  expect costs(text, 48) == [(36, 2, 0), (48, 0, 0)]
+  expect costs(text, 47) == [(36, 2, 0)]
+  expect costs(text, 35) == []
+}
+
+test "two strides can need two terms" {
+  text =
+    "tile 64 by 8\nfield x 4\nbanks 8\nlanes 8\nread near: x[lane][0]\nread far: x[8 * lane][0]"
+  expect costs(text).last() == (2048, 0, 2)
+}
+
+test "wide reads are swizzled in whole pieces, down to their floor" {
+  expect costs("tile 32 by 32\nfield x 4\nread r: x[lane][0] wide 4").last() == (4096, 3, 1)
+}
+
+test "a record is padded if its loads need that" {
+  text = "tile 1 by 8\nlanes 8\nfield x 4\nfield y 4\nfield z 4\nread r: x, y, z[0][lane]"
+  expect costs(text) == [(96, 0, 0)]
+  expect costs(text + " align 16") == [(128, 0, 0)]
+}
