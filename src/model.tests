@@ -89,3 +89,27 @@ pub fn small_description(edit rng: random.Rng) -> Text {
 
   text
 }
+
+// Marks every byte of every element.
+pub fn gives_each_element_its_own_bytes(given: Problem, layout: Layout) -> Bool {
+  var is_used = List.filled(layout.bytes, false)
+  for at, field in given.tile.fields {
+    for cell in 0..given.tile.rows * given.tile.columns {
+      start = address(layout.places[at], cell / given.tile.columns, cell % given.tile.columns)
+      if start % alignment_of(field.bytes) != 0 or start + field.bytes > layout.bytes {
+        return false
+      }
+
+      for byte in start..start + field.bytes {
+        if is_used[byte] { return false }
+        is_used[byte] = true
+      }
+    }
+  }
+
+  true
+}
+
+pub fn alignment_of(bytes: Int) -> Int {
+  if bytes % 2 == 1 { 1 } else { 2 * alignment_of(bytes / 2) }
+}

@@ -1,0 +1,74 @@
+// Finds the best layout of a whole tile, by trying every way to cut its record into arrays.
+import ./array_search { Array }
+import ./front { Candidate, Front }
+import ./layout { Layout, Place }
+import ./problem { Problem }
+import ./traffic { Traffic }
+
+pub type NoLayout = over_budget(smallest_bytes: Int) | wide_reads_clash
+
+pub fn best_layout(given: Problem) -> Candidate {
+  claim if succeeds { layout.sound(result.layout, given.tile) }
+  claim if succeeds and given.budget is some(most) { result.layout.bytes <= most }
+
+  reads = given.reads.map(statement => Frozen.of(Traffic.of(statement, given.memory)))
+  budget = given.budget else Int.max_value()
+  best = explore(given, reads, budget).best_within(budget) else fail why_none(given, reads)
+  if not best.layout.is_sound(given.tile) { panic("the search chose an unsound layout") }
+  for flow in reads {
+    (first, end) = (flow.load.first_field, flow.load.end_field)
+    if not flow.stays_whole(given.tile.fields[first..end], best.layout.places[first..end]) {
+      panic("the search chose a layout that breaks a wide read")
+    }
+  }
+
+  best
+}
+
+fn why_none(given: Problem, reads: [Frozen<Traffic>]) -> NoLayout {
+  unlimited = explore(given, reads, Int.max_value())
+  sizes = unlimited.candidates.map(candidate => candidate.layout.bytes)
+  if sizes.min() is some(smallest) { :over_budget(smallest) } else { :wide_reads_clash }
+}
+
+// A load stays within one array, so the arrays' waits simply add up. That means each run of fields
+// is searched once, rather than once for every way to lay out the others.
+fn explore(given: Problem, reads: [Frozen<Traffic>], budget: Int) -> Front {
+  field_count = given.tile.fields.size
+
+  // `fronts[n]` has the layouts of the first n fields.
+  var fronts = List.filled(field_count + 1, Front())
+  fronts[0].add(Candidate { layout: Layout { places: [], bytes: 0 }, waits: 0 })
+  for end in 1..=field_count {
+    var reached = Front()
+    for cut in reverse 0..end {
+      array = Array.of(given, reads, cut, end) else continue
+      extend(edit reached, fronts[cut].candidates, array, budget)
+    }
+
+    fronts[end] = reached
+  }
+
+  fronts[field_count]
+}
+
+// Adds the layouts that consist of one of the heads, followed by the array.
+fn extend(edit reached: Front, heads: [Candidate], array: Array, budget: Int) {
+  bases = heads.map(head => head.layout.bytes.round_up(array.base_alignment()))
+  lowest_base = bases.min() else return
+  for tail in array.search(budget - lowest_base) {
+    for at, head in heads {
+      if bases[at] + tail.layout.bytes <= budget { reached.add(joined(head, tail, bases[at])) }
+    }
+  }
+}
+
+fn joined(head: Candidate, tail: Candidate, base: Size) -> Candidate {
+  moved = tail.layout.places.map(place => Place { ..place, base })
+  Candidate {
+    layout: Layout { places: head.layout.places + moved, bytes: base + tail.layout.bytes },
+    waits: head.waits + tail.waits,
+    xor_terms: head.xor_terms + tail.xor_terms,
+    arrays: head.arrays + tail.arrays,
+  }
+}

@@ -1,0 +1,68 @@
+import random
+import ./brute_force
+import ./description
+import ./model
+
+fn best_for(text: Str) -> Candidate { best_layout(description.parse(text)) }
+
+fn refusal(given: Problem) -> NoLayout? {
+  _ = best_layout(given) catch e { return e }
+  none
+}
+
+const two_floats = "tile 1 by 32\nfield x 4\nfield y 4\n"
+
+test "fields are separated if that saves waits or bytes, and not otherwise" {
+  faster = best_for(two_floats + "read r: y[0][lane]")
+  expect (faster.arrays, faster.waits, faster.layout.bytes) == (2, 0, 256)
+  smaller = best_for("tile 1 by 32\nfield x 4\nfield flag 1\nread r: x[0][0]")
+  expect (smaller.arrays, smaller.layout.bytes) == (2, 160)
+  expect best_for(two_floats + "read r: y[0][0]").arrays == 1
+}
+
+test "fields that are read together stay together, whatever it costs" {
+  best = best_for(two_floats + "read often: y[0][lane] times 100\nread once: x, y[0][0]")
+  expect (best.arrays, best.waits) == (1, 100)
+}
+
+test "room for one pad is shared by two fields, or else spent on the busier one" {
+  text = """
+    banks 3
+    lanes 3
+    tile 3 by 3
+    field x 4
+    field y 4
+    budget 84
+    read seldom: x[lane][0]
+    read often: y[lane][0] times 5
+    """
+  expect best_for(text).layout.places.map(place => place.grid.row_bytes) == [28, 28]
+  forced_apart = best_for(text + "\nread pair: x[0][0] wide 2")
+  expect forced_apart.layout.places.map(place => place.grid.row_bytes) == [12, 16]
+}
+
+test "it says why there's no layout" {
+  expect best_for(two_floats + "read r: x[0][0]\nbudget 255") fails NoLayout.over_budget(256)
+  expect best_for(two_floats + "read r: x[0][lane % 2] wide 2") fails NoLayout.wide_reads_clash
+}
+
+test "the best layout is safe, and nothing that brute force finds beats it" (seed: u32) {
+  var rng = random.new(seed)
+  var given = description.parse(model.small_description(edit rng))
+  costs = brute_force.waits_by_size(given).map((bytes, waits) => (waits, bytes)).sorted()
+  smallest = costs.map(cost => cost.1).min() else {
+    expect best_layout(given) fails NoLayout.wide_reads_clash
+    return
+  }
+
+  given.budget = smallest - 1
+  expect refusal(given) == :over_budget(smallest)
+  for budget in [smallest, smallest + rng.below(24), Int.max_value()] {
+    given.budget = budget
+    best = best_layout(given)
+    expect costs.first_where(cost => cost.1 <= budget) == (best.waits, best.layout.bytes)
+    expect model.gives_each_element_its_own_bytes(given, best.layout)
+    waits = given.reads.filter_map(statement => model.read_waits(given, best.layout, statement))
+    expect waits.size == given.reads.size and waits.sum() == best.waits
+  }
+}
