@@ -65,7 +65,7 @@ fn Array.search_rows(self, record_bytes: Int, budget: Int) -> List<Candidate> {
     most_terms = if padding == 0 { 2 } else { 1 }
     for xor_terms in 0..=most_terms {
       if limit < 0 or bytes > budget { return found }
-      swizzles: List<Swizzle> = match xor_terms {
+      swizzles: [Swizzle] = match xor_terms {
         0 => [Swizzle {}]
         1 => singles
         else => swizzle.pairs(singles)

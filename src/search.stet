@@ -15,11 +15,8 @@ pub fn best_layout(given: Problem) -> Candidate {
   budget = given.budget else Int.max_value()
   best = explore(given, reads, budget).best_within(budget) else fail why_none(given, reads)
   if not best.layout.is_sound(given.tile) { panic("the search chose an unsound layout") }
-  for flow in reads {
-    (first, end) = (flow.load.first_field, flow.load.end_field)
-    if not flow.stays_whole(given.tile.fields[first..end], best.layout.places[first..end]) {
-      panic("the search chose a layout that breaks a wide read")
-    }
+  if not reads.all(flow => flow.is_whole_in(best.layout, given.tile)) {
+    panic("the search chose a layout that breaks a wide read")
   }
 
   best

@@ -1,6 +1,6 @@
 // A read, reduced to what its cost depends on, so that it can be tried on many layouts.
-import ./layout { Place }
-import ./problem { Cell, Field, Load, Memory, Read }
+import ./layout { Layout, Place }
+import ./problem { Cell, Field, Load, Memory, Read, Tile }
 
 // A set of cells at which loads start at the same moment, which happens `repeats` times. No layout
 // can serve it with fewer than `floor` waits.
@@ -59,4 +59,9 @@ pub fn Traffic.stays_whole(self, fields: [Field], places: [Place]) -> Bool {
   }
 
   true
+}
+
+pub fn Traffic.is_whole_in(self, chosen: Layout, tile: Tile) -> Bool {
+  (first, end) = (@load.first_field, @load.end_field)
+  @stays_whole(tile.fields[first..end], chosen.places[first..end])
 }

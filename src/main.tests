@@ -1,0 +1,70 @@
+// These tests run the real main on a simulated machine.
+import server/scenarios { CommandResult, run_command, write_file }
+
+const transpose: [u8] = embed "../examples/transpose.tile"
+
+fn with_tool(scene: fn()) {
+  scenarios.run(main, autostart: false, () => {
+    write_file("transpose", transpose)
+    scene()
+  })
+}
+
+test "it prints the formula, the memory and the waits" with scenarios {
+  expected = """
+    Byte addresses
+      value[row][col] = 128*row + 4*(col ^ (row & 31))
+
+    Memory
+      4,096 bytes: 4,096 of data and 0 of padding, starting at a multiple of 4
+      A plain array of records takes 4,096 bytes, and the budget is 4,224
+
+    Waits        plain  best  floor
+      rows           0     0      0
+      columns      992     0      0
+      all reads    992     0      0
+
+    """
+  with_tool(() => {
+    expect run_command("transpose") == CommandResult { stdout: expected }
+  })
+}
+
+test "a plain array that can't serve a wide read gets no count" with scenarios {
+  input = "tile 1 by 4\nfield x 4\nfield y 4\nread pair: x[0][0] wide 2"
+  with_tool(() => {
+    expect run_command("-", input: input).stdout.contains("  all reads      -     0      0\n  (-: ")
+  })
+}
+
+fn refused(exit_code: u8, message: Str) -> CommandResult {
+  CommandResult { exit_code, stderr: "bankfit: {message}\n" }
+}
+
+test "each way to fail has its message and exit code" with scenarios {
+  with_tool(() => {
+    expect run_command("transpose --budget 4095")
+      == refused(1, "nothing fits: the smallest layout needs a budget of 4096")
+    expect run_command("transpose --budget 4096").exit_code == 0
+    expect run_command("", input: "tile 1 by 4\nfield x 4\nread r: x[0][1] wide 2")
+      == refused(1, explanation(:wide_reads_clash))
+    expect run_command("missing") == refused(2, "\"missing\": no such file or folder")
+    expect run_command("", input: "\nword 5") == refused(2, "line 2: word must be a power of two")
+    expect run_command("", input: "") == refused(2, "there's no tile statement")
+    write_file("binary", [u8(255)])
+    expect run_command("binary") == refused(2, "the input isn't UTF-8")
+    expect run_command("transpose --budget lots").exit_code == 2
+  })
+}
+
+const every_part = "banks 4\nword 4\nlanes 4\nbudget 900\ntile 4 by 8\nfield x 4\nfield y 2\nread r for i in 0..2: x, y[lane][i*2] wide 1 align 4 group 2 times 3 if lane<3"
+
+test "a damaged description gets an answer or a refusal, and never a panic" {
+  for at in 0..every_part.size {
+    for damage in ["", "0", "9", "-", " ", "\n", "#", "é"] {
+      _ = answer(every_part[..at] + damage + every_part[at + 1..], none) catch _ { "" }
+    }
+  }
+
+  expect answer(every_part, none).starts_with("Byte addresses")
+}

@@ -1,0 +1,100 @@
+// Words the result: the address formulas, the memory that they cost, and the waits.
+import unicode
+import ./layout { Layout, Place }
+import ./problem { Problem }
+import ./swizzle { Term }
+import ./traffic { Traffic }
+import ./waits { Counter }
+
+pub fn text(given: Problem, best: Layout) -> Text {
+  plain = layout.plain(given.tile)
+  [formulas(given, best), memory_cost(given, plain, best), waits_table(given, plain, best)].join(
+    "\n"
+  )
+}
+
+fn formulas(given: Problem, best: Layout) -> Text {
+  var out = "Byte addresses\n"
+  for at, field in given.tile.fields {
+    out.add("  {field.name}[row][col] = {address_formula(best.places[at])}\n")
+  }
+
+  out
+}
+
+// This is a valid expression in C, and in most other languages.
+fn address_formula(place: Place) -> Text {
+  terms = [place.grid.swizzle.first, place.grid.swizzle.second].filter(term => term.bits > 0)
+  keys = terms.map(term => key_formula(term)).join(" ^ ")
+  slot: Text = if terms.is_empty() { "col" } else { "(col ^ {keys})" }
+  var out = "{place.grid.row_bytes}*row + {place.grid.record_bytes}*{slot}"
+  if place.base + place.offset > 0 { out.add(" + {place.base + place.offset}") }
+  out
+}
+
+fn key_formula(term: Term) -> Text {
+  shifted: Text = if term.row_bit == 0 { "row" } else { "(row >> {term.row_bit})" }
+  masked = "({shifted} & {term.mask()})"
+  if term.column_bit == 0 { masked } else { "({masked} << {term.column_bit})" }
+}
+
+fn memory_cost(given: Problem, plain: Layout, best: Layout) -> Text {
+  data_bytes = given.tile.data_bytes()
+  var out = "Memory\n  {byte_count(best.bytes)}: {data_bytes.with_commas()} of data"
+  out.add(" and {(best.bytes - data_bytes).with_commas()} of padding")
+  out.add(", starting at a multiple of {start_alignment(given)}\n")
+  out.add("  A plain array of records takes {byte_count(plain.bytes)}")
+  if given.budget is some(budget) { out.add(", and the budget is {budget.with_commas()}") }
+  out + "\n"
+}
+
+fn byte_count(bytes: Int) -> Text {
+  if bytes == 1 { "1 byte" } else { "{bytes.with_commas()} bytes" }
+}
+
+// The addresses count from the tile's start, so they're only aligned if that is.
+fn start_alignment(given: Problem) -> Int {
+  var alignment: Int = given.memory.word_bytes
+  for field in given.tile.fields { alignment = max(alignment, field.alignment()) }
+  for statement in given.reads { alignment = max(alignment, statement.load.alignment) }
+  alignment
+}
+
+fn waits_table(given: Problem, plain: Layout, best: Layout) -> Text {
+  var rows: List<List<Text>> = [["Waits", "plain", "best", "floor"]]
+  var plain_total: Int? = 0, best_total = 0, floor_total = 0
+  for statement in given.reads {
+    flow = Traffic.of(statement, given.memory)
+    before = waits_in(given, plain, flow)
+    after = waits_in(given, best, flow) else panic("the best layout breaks a wide read")
+    rows.push(waits_row(statement.name, before, after, flow.floor))
+    plain_total = if (plain_total, before) is (some(sum), some(more)) { sum + more } else { none }
+    best_total += after
+    floor_total += flow.floor
+  }
+
+  rows.push(waits_row("all reads", plain_total, best_total, floor_total))
+  var out = unicode.format_table(rows, [:left, :right, :right, :right])
+  if plain_total is none {
+    out.add("  (-: a plain array would split or misalign a wide read)\n")
+  }
+
+  out
+}
+
+fn waits_row(name: Str, plain: Int?, best: Int, floor: Int) -> List<Text> {
+  [
+    "  {name}",
+    plain.map(count => count.with_commas()) else "-",
+    best.with_commas(),
+    floor.with_commas(),
+  ]
+}
+
+// Returns none if the layout can't serve the read.
+fn waits_in(given: Problem, chosen: Layout, flow: Traffic) -> Int? {
+  if not flow.is_whole_in(chosen, given.tile) { return none }
+  var counter = Counter(given.memory)
+  place = chosen.places[flow.load.first_field]
+  counter.avoidable_waits(flow, place, Int.max_value()).map(avoidable => flow.floor + avoidable)
+}
