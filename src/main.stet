@@ -3,6 +3,7 @@ import cli
 import io
 import system
 import ./description
+import ./picture
 import ./report
 import ./search
 
@@ -33,7 +34,7 @@ fn answer(text: Str, budget: Size?) -> Text {
     fail Failure { exit: :no_layout, message: explanation(e) }
   }
 
-  report.text(given, best.layout)
+  report.text(given, best.layout) + "\n" + picture.text(given, best.layout)
 }
 
 fn explanation(reason: search.NoLayout) -> Text {

@@ -24,6 +24,8 @@ test "it prints the formula, the memory and the waits" with scenarios {
       columns      992     0      0
       all reads    992     0      0
 
+    No collisions remain.
+
     """
   with_tool(() => {
     expect run_command("transpose") == CommandResult { stdout: expected }
