@@ -40,12 +40,14 @@ pub fn Array.of(
 // Moving an array by whole words only renumbers its banks, so its waits don't depend on its base.
 pub fn Array.base_alignment(self) -> Int { max(@alignment, @memory.word_bytes) }
 
-// Returns layouts of this array at address 0. Any other that fits the budget is left out only if
-// one of these is no slower and no larger.
-pub fn Array.search(self, budget: Int) -> List<Candidate> {
-  var found = @search_rows(@record.bytes, budget)
+pub fn Array.unpadded_bytes(self) -> Int { @tile.rows * @tile.columns * @record.bytes }
+
+// Returns layouts of this array at address 0. Any other that's within both limits is left out only
+// if one of these is no slower and no larger.
+pub fn Array.search(self, budget: Int, most_waits: Int) -> List<Candidate> {
+  var found = @search_rows(@record.bytes, budget, most_waits)
   if @record.bytes % @alignment != 0 {
-    found.append(@search_rows(@record.bytes.round_up(@alignment), budget))
+    found.append(@search_rows(@record.bytes.round_up(@alignment), budget, most_waits))
   }
 
   found
@@ -53,10 +55,10 @@ pub fn Array.search(self, budget: Int) -> List<Candidate> {
 
 // Goes from small to large, and from simple to complex, so that a layout only matters if it has
 // fewer waits than all before it. Most are given up after a few steps.
-fn Array.search_rows(self, record_bytes: Int, budget: Int) -> List<Candidate> {
+fn Array.search_rows(self, record_bytes: Int, budget: Int, most_waits: Int) -> List<Candidate> {
   floor = @reads.sum(flow => flow.floor)
   singles = swizzle.singles((@tile.rows - 1).bit_width(), @column_bits(record_bytes))
-  var found = List<Candidate>(), limit = Int.max_value()
+  var found = List<Candidate>(), limit = most_waits - floor
   for padding in 0..@padding_period() by @record.alignment {
     grid = Grid { record_bytes, row_bytes: @tile.columns * record_bytes + padding }
     bytes = grid.row_bytes * @tile.rows

@@ -1,11 +1,15 @@
 import ./description
 
 // Returns the bytes, waits and XOR terms of each layout that's found for all the fields together.
-fn costs(text: Str, budget: Int = Int.max_value()) -> List<(Int, Int, Int)> {
+fn costs(
+  text: Str,
+  budget: Int = Int.max_value(),
+  most_waits: Int = Int.max_value(),
+) -> List<(Int, Int, Int)> {
   given = description.parse(text)
   reads = given.reads.map(statement => Frozen.of(Traffic.of(statement, given.memory)))
   array = Array.of(given, reads, 0, given.tile.fields.size) else panic("nothing is cut")
-  array.search(budget).map(found => (found.layout.bytes, found.waits, found.xor_terms))
+  array.search(budget, most_waits).map(found => (found.layout.bytes, found.waits, found.xor_terms))
 }
 
 test "a swizzle mends a transpose at no cost" {
@@ -19,6 +23,7 @@ test "padding mends what no swizzle can, if it's within the budget" {
   expect costs(text, 48) == [(36, 2, 0), (48, 0, 0)]
   expect costs(text, 47) == [(36, 2, 0)]
   expect costs(text, 35) == []
+  expect costs(text, 48, most_waits: 1) == [(48, 0, 0)]
 }
 
 test "two strides can need two terms" {

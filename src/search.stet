@@ -38,6 +38,8 @@ fn explore(given: Problem, reads: [Frozen<Traffic>], budget: Int) -> Front {
   fronts[0].add(Candidate { layout: Layout { places: [], bytes: 0 }, waits: 0 })
   for end in 1..=field_count {
     var reached = Front()
+
+    // Short runs come first. They're quick to search, and set a mark for the long ones to beat.
     for cut in reverse 0..end {
       array = Array.of(given, reads, cut, end) else continue
       extend(edit reached, fronts[cut].candidates, array, budget)
@@ -53,7 +55,15 @@ fn explore(given: Problem, reads: [Frozen<Traffic>], budget: Int) -> Front {
 fn extend(edit reached: Front, heads: [Candidate], array: Array, budget: Int) {
   bases = heads.map(head => head.layout.bytes.round_up(array.base_alignment()))
   lowest_base = bases.min() else return
-  for tail in array.search(budget - lowest_base) {
+
+  // The array is of no use unless, after some head, it can match what's been reached already.
+  var most_waits = -1
+  for at, head in heads {
+    rival = reached.best_within(bases[at] + array.unpadded_bytes())
+    most_waits = max(most_waits, rival.map(best => best.waits - head.waits) else Int.max_value())
+  }
+
+  for tail in array.search(budget - lowest_base, most_waits) {
     for at, head in heads {
       if bases[at] + tail.layout.bytes <= budget { reached.add(joined(head, tail, bases[at])) }
     }
