@@ -2,20 +2,17 @@
 import ./layout { Place }
 import ./problem { Cell, Load, Memory }
 import ./traffic { Traffic }
+import ./word_set { WordSet }
 
 // Scratch space, kept so that counting doesn't allocate.
 pub type Counter {
   memory: Memory,
   depths: List<u32>,  // How many words each bank has to serve.
-  newest: List<u32>,  // For each bank whose depth isn't 0, the last of its entries in `queued`.
-  queued: List<Queued> = [],
+  seen: WordSet,
 }
 
-data Queued { word: Int, previous: u32 }
-
 pub fn Counter.new(memory: Memory) -> Counter {
-  zeros = List.filled(memory.banks, u32(0))
-  Counter { memory, depths: zeros, newest: zeros }
+  Counter { memory, depths: List.filled(memory.banks, u32(0)), seen: WordSet() }
 }
 
 // Returns how many more waits there are than the traffic's floor, or none as soon as that's over
@@ -68,35 +65,22 @@ fn Counter.turns_by_unit(
   deepest
 }
 
-// In general, each word has to be looked up among those that its bank already has.
+// In general, each word has to be looked up among those that other lanes have read.
 fn Counter.turns_by_word(edit self, cells: [Cell], place: Place, load_bytes: Int) -> Int {
   shift = @memory.word_bytes.trailing_zeros()
   @depths.fill(0)
-  @queued.clear()
+  @seen.reset(cells.size * (load_bytes.ceil_div(@memory.word_bytes) + 1))
   var deepest: u32 = 0
   for cell in cells {
     address = place.address(cell)
     for word in (address >> shift)..=((address + load_bytes - 1) >> shift) {
-      bank = bank_of(word, @memory.banks)
-      if @is_queued(word, bank) { continue }
-      @queued.push(Queued { word, previous: @newest[bank] })
-      @newest[bank] = u32(@queued.size - 1)
-      @depths[bank] += 1
-      deepest = max(deepest, @depths[bank])
+      edit depth = @depths[bank_of(word, @memory.banks)]
+      depth += u32(Int(@seen.add(word)))
+      deepest = max(deepest, depth)
     }
   }
 
   deepest
-}
-
-fn Counter.is_queued(self, word: Int, bank: Int) -> Bool {
-  var at = @newest[bank]
-  for _ in 0..@depths[bank] {
-    if @queued[at].word == word { return true }
-    at = @queued[at].previous
-  }
-
-  false
 }
 
 // Avoids a division for the usual numbers of banks.
