@@ -29,13 +29,15 @@ fn read_picture(statement: Read, place: Place, memory: Memory) -> Text? {
 
   worst = waits.find_min_by(count => -count) else panic("a read has no steps")
   step = statement.steps[worst]
-  var out = "  {statement.name} collides in {colliding} of {waits.size.with_noun("step")}."
+  var out =
+    "  {statement.name} collides in {colliding.with_commas()} of {waits.size.with_noun("step")}."
   out.add(" The worst has {waits[worst].with_noun("wait")}")
   labels = problem.loop_labels(statement.loops, step.iteration)
   if not labels.is_empty() { out.add(", at {labels.join(", ")}") }
   out.add(":\n")
 
-  queues = queues_of(step, place, bytes, memory)
+  var queues = List.filled(memory.banks, Queue {})
+  for bank, queue in queues_of(step, place, bytes, memory) { queues[bank] = queue }
   for first in 0..queues.size by banks_per_line {
     out.add(chart(queues[first..].first_items(banks_per_line), first))
   }
@@ -43,20 +45,22 @@ fn read_picture(statement: Read, place: Place, memory: Memory) -> Text? {
   out + busiest_bank(queues)
 }
 
-fn queues_of(step: Step, place: Place, load_bytes: Int, memory: Memory) -> List<Queue> {
-  var queues = List.filled(memory.banks, Queue {})
+// Returns the queues by bank, and leaves out idle banks, which may be nearly all of them.
+fn queues_of(step: Step, place: Place, load_bytes: Int, memory: Memory) -> Map<Int, Queue> {
+  var queues = Map<Int, Queue>()
   for at, cell in step.cells {
     address = place.address(cell)
     for word in address / memory.word_bytes..(address + load_bytes).ceil_div(memory.word_bytes) {
-      queues[word % memory.banks].lanes_by_word.get_or_insert(word, []).push(step.lanes[at])
+      edit queue = queues.get_or_insert(word % memory.banks, Queue {})
+      queue.lanes_by_word.get_or_insert(word, []).push(step.lanes[at])
     }
   }
 
   queues
 }
 
-fn most_turns(queues: [Queue]) -> Int {
-  queues.map(queue => queue.turns()).max() else panic("a memory has no banks")
+fn most_turns(queues: Map<Int, Queue>) -> Int {
+  queues.map((_, queue) => queue.turns()).max() else panic("a memory has no banks")
 }
 
 // Banks go across and turns go down. Turns that would look the same share a line.
