@@ -1,0 +1,77 @@
+#!/usr/bin/env python3
+"""Runs the built program at real sizes, and checks its printed formulas by evaluating them."""
+import collections
+import os
+import re
+import subprocess
+
+
+def run(description):
+    """Returns each field's address function, the size, and the total of waits, as printed."""
+    out = subprocess.run(
+        [os.environ["PROGRAM"]], input=description, stdout=subprocess.PIPE, text=True, check=True
+    ).stdout.replace(",", "")
+    formulas = re.findall(r"^  (\w+)\[row\]\[col\] = (.*)$", out, re.M)
+    return (
+        {name: eval("lambda row, col: " + formula) for name, formula in formulas},
+        int(re.search(r"(\d+) bytes:", out)[1]),
+        int(re.search(r"all reads +\S+ +(\d+)", out)[1]),
+    )
+
+
+def check(rows, columns, fields, budget, reads):
+    """Each read is (field, steps, row formula, column formula, width). Returns the waits."""
+    lines = [f"tile {rows} by {columns}", f"budget {budget}"]
+    lines += [f"field {name} {size}" for name, size in fields.items()]
+    for n, (field, steps, row, column, width) in enumerate(reads):
+        lines.append(f"read r{n} for i in 0..{steps}: {field}[{row}][{column}] wide {width}")
+    address, total_bytes, printed_waits = run("\n".join(lines))
+
+    assert total_bytes <= budget
+    used = bytearray(total_bytes)
+    for name, size in fields.items():
+        for cell in range(rows * columns):
+            start = address[name](*divmod(cell, columns))
+            assert start % size == 0 and used[start : start + size] == bytes(size), (name, cell)
+            used[start : start + size] = b"x" * size
+
+    waits = 0
+    for field, steps, row, column, width in reads:
+        cell_of, size = eval(f"lambda i, lane: ({row}, {column})"), fields[field]
+        for i in range(steps):
+            words = set()
+            for lane in range(32):
+                r, c = cell_of(i, lane)
+                start = address[field](r, c)
+                assert start % (size * width) == 0
+                assert all(address[field](r, c + k) == start + k * size for k in range(width))
+                words.update(byte // 4 for byte in range(start, start + size * width))
+            waits += max(collections.Counter(word % 32 for word in words).values()) - 1
+    assert waits == printed_waits, (waits, printed_waits)
+    return waits
+
+
+# 256 KiB, read by rows and by columns.
+both_ways = [("x", 2048, "i>>3", "(i&7)*32+lane", 1), ("x", 2048, "(i&7)*32+lane", "i>>3", 1)]
+assert check(256, 256, {"x": 4}, 262144, both_ways) == 0
+
+# Scattered reads, where no layout ends the search early.
+scattered = [("x", 1024, "((lane+32*i)*(lane+77*i)*40503>>9)%256", "(lane*lane*i*977>>5)%256", 1)]
+check(256, 256, {"x": 4}, 300000, scattered)
+
+# Mixed sizes in an awkward shape, with wide reads that compete with narrow ones.
+mixed = [("h", 5, "lane", "8*i", 8)] + [(field, 40, "lane+1", "i", 1) for field in "bhd"]
+check(33, 40, {"b": 1, "h": 2, "d": 8}, 15000, mixed)
+
+# 32 fields, which can be cut apart in two billion ways.
+many = {f"f{n}": 4 for n in range(32)}
+assert check(32, 32, many, 131072, [(field, 32, "lane", "i", 1) for field in many]) == 0
+
+# The largest tile, with the most lane reads.
+largest = "tile 32768 by 32768\nfield x 4\nread r for i in 0..128 for j in 0..1024: x[32*j+lane][i]"
+assert run(largest)[1:] == (1 << 32, 0)
+
+# One more iteration is refused.
+over = largest.replace("0..1024", "0..1025").encode()
+refusal = subprocess.run([os.environ["PROGRAM"]], input=over, capture_output=True)
+assert refusal.returncode == 2 and b"over 4194304" in refusal.stderr
