@@ -15,3 +15,14 @@
 4. Lanes that read the same word count as one access, and different words in one bank wait.
 5. No layout that was tried has fewer waits than the one I'm given, or as few in less memory.
 6. The formula that's printed is the layout that was measured.
+
+## Other rules
+- Fields keep their declared order, with a C struct's gaps. Fields with a gap between them can't be
+  read in one piece, so declare the larger one first.
+- Each separate array starts on a word boundary, and the last row's padding counts toward the size.
+- If waits and size both tie, the search prefers fewer XOR terms, and then fewer arrays. The answer
+  is the same on any number of cores.
+- If nothing fits, the message gives the size of the smallest layout that would be tried.
+- Formulas use 64-bit integers, and division rounds toward zero. Overflow, division by zero, an
+  index outside the tile, and a read in which no lane ever takes part are all refused.
+- The picture shows the first of a read's worst steps, and doesn't multiply by `times`.
