@@ -83,7 +83,7 @@ array then gets its own choice of:
 - a swizzle that XORs any run of the row's bits into the column, among the column bits that pass
   before the banks repeat. Unpadded rows also get every pair of such runs.
 
-Reads of a single row can't be helped by either padding or swizzles, so fold a flat array into rows.
+A tile of one row gains nothing from row padding or swizzles, so fold a flat array into rows.
 
 On four cores the examples take milliseconds, and a 256 by 256 tile that's read at random takes up
 to 2 seconds. The search stops early at the floor. Otherwise its time grows with the reads and the
