@@ -1,3 +1,6 @@
+import random
+import ./samples
+
 fn mistake_in(text: Str) -> Text {
   _ = parse(text) catch e { return "{e.line else 0}: {e.message}" }
   "accepted"
@@ -92,4 +95,12 @@ test "a mistake in a read is reported, with the lane that makes it" {
   }
 
   expect mistake_in(small_tile + "read r: x[0][0]\n".repeat(2)) == "4: two reads are named r"
+}
+
+test "a drawn description means what README.md says" (seed: u32) {
+  var rng = random.new(seed)
+  for _ in 0..10 {
+    sample = samples.draw(edit rng)
+    expect parse(sample.text) == sample.meaning
+  }
 }

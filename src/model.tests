@@ -1,6 +1,4 @@
-// A slow and obvious reading of the spec, which calls none of the program's functions, and a source
-// of small problems to compare the two on.
-import random
+// A slow and obvious reading of the spec, which calls none of the program's functions.
 import ./layout { Layout, Place }
 import ./problem { Cell, Problem, Read }
 
@@ -48,46 +46,6 @@ pub fn read_waits(given: Problem, layout: Layout, statement: Read) -> Int? {
   }
 
   total
-}
-
-pub fn pick(edit rng: random.Rng, choices: [Int]) -> Int { choices[rng.below(choices.size)] }
-
-// Returns a valid description with no budget. Its wide reads may be impossible to lay out.
-pub fn small_description(edit rng: random.Rng) -> Text {
-  rows = pick(edit rng, [1, 3, 4, 8])
-  columns = pick(edit rng, [3, 4, 6, 8])
-  lanes = pick(edit rng, [3, 4, 8])
-  field_count = 1 + rng.below(3)
-  var text = "tile {rows} by {columns}\nlanes {lanes}\n"
-  text.add("banks {pick(edit rng, [1, 3, 4, 4, 6, 8])}\nword {pick(edit rng, [1, 2, 4])}\n")
-  for field in 0..field_count {
-    text.add("field f{field} {pick(edit rng, [1, 2, 2, 3, 4, 4, 8])}\n")
-  }
-
-  for number in 0..1 + rng.below(3) {
-    first = rng.below(field_count)
-    fields = if first + 1 < field_count and rng.below(4) == 0 {
-      "f{first}, f{first + 1}"
-    } else {
-      "f{first}"
-    }
-
-    width = pick(edit rng, [1, 1, 1, 2, 3])
-    is_sliding = rng.below(4) == 0
-    index = "(lane * {rng.below(3)} / {1 + rng.below(3)} + i)"
-    column = if is_sliding {
-      "{index} % {columns - width + 1}"
-    } else {
-      "{index} % {columns / width} * {width}"
-    }
-
-    row = "(lane * {rng.below(4)} / {1 + rng.below(2)} + i * {rng.below(2)}) % {rows}"
-    text.add("read r{number} for i in 0..3: {fields}[{row}][{column}] wide {width}")
-    if is_sliding { text.add(" align {pick(edit rng, [1, 1, 2, 4])}") }
-    text.add(" times {1 + rng.below(3)} group {pick(edit rng, [2, lanes, lanes])}\n")
-  }
-
-  text
 }
 
 // Marks every byte of every element.

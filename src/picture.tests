@@ -1,6 +1,7 @@
 import random
 import ./description
 import ./model
+import ./samples
 
 fn plain_picture(description_text: Str) -> Text {
   given = description.parse(description_text)
@@ -33,7 +34,7 @@ test "many banks wrap, and a long queue is cut short" {
 
 test "the queues that are drawn add up to the model's waits" (seed: u32) {
   var rng = random.new(seed)
-  given = description.parse(model.small_description(edit rng))
+  given = samples.draw(edit rng).meaning
   plain = layout.plain(given.tile)
   for statement in given.reads {
     expected = model.read_waits(given, plain, statement) else continue

@@ -2,6 +2,7 @@ import random
 import ./brute_force
 import ./description
 import ./model
+import ./samples
 
 fn best_for(text: Str) -> Candidate { best_layout(description.parse(text)) }
 
@@ -48,7 +49,7 @@ test "it says why there's no layout" {
 
 test "the best layout is safe, and nothing that brute force finds beats it" (seed: u32) {
   var rng = random.new(seed)
-  var given = description.parse(model.small_description(edit rng))
+  var given = samples.draw(edit rng).meaning
   costs = brute_force.waits_by_size(given).map((bytes, waits) => (waits, bytes)).sorted()
   smallest = costs.map(cost => cost.1).min() else {
     expect best_layout(given) fails NoLayout.wide_reads_clash
@@ -65,4 +66,21 @@ test "the best layout is safe, and nothing that brute force finds beats it" (see
     waits = given.reads.filter_map(statement => model.read_waits(given, best.layout, statement))
     expect waits.size == given.reads.size and waits.sum() == best.waits
   }
+}
+
+test "the samples have every kind of read, and most of them can be laid out" {
+  var rng = random.new(1), laid_out = List<Problem>(), conditions = 0
+  for _ in 0..200 {
+    sample = samples.draw(edit rng)
+    if refusal(sample.meaning) is not none { continue }
+    laid_out.push(sample.meaning)
+    conditions += sample.text.count(" if ")
+  }
+
+  reads = laid_out.flat_map(given => given.reads)
+  expect laid_out.size > 100
+  expect conditions >= 10
+  expect reads.count(one => one.loops.size > 1) >= 10
+  expect reads.count(one => one.load.end_field - one.load.first_field == 3) >= 5
+  expect reads.count(one => one.load.width > 1 and one.load.alignment < one.load.bytes) >= 10
 }

@@ -1,6 +1,7 @@
 import random
 import ./description
 import ./model
+import ./samples
 import ./swizzle { Term }
 
 fn plain_waits(field_bytes: Int, statement: Str) -> Int? {
@@ -32,7 +33,7 @@ test "a wide read occupies a bank for each of its words" {
 
 test "counts agree with the model on odd layouts, and stop just past the limit" (seed: u32) {
   var rng = random.new(seed)
-  given = description.parse(model.small_description(edit rng))
+  given = samples.draw(edit rng).meaning
   var odd = layout.plain(given.tile)
   term = Term { row_bit: rng.below(2), column_bit: rng.below(2), bits: rng.below(3) }
   slots = 8 + rng.below(5)
