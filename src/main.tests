@@ -2,6 +2,8 @@
 import server/scenarios { CommandResult, run_command, write_file }
 
 const transpose: [u8] = embed "../examples/transpose.tile"
+const tight: [u8] = embed "../examples/tight.tile"
+const readme_bytes: [u8] = embed "../README.md"
 
 fn with_tool(scene: fn()) {
   scenarios.run(main, autostart: false, () => {
@@ -29,6 +31,37 @@ test "it prints the formula, the memory and the waits" with scenarios {
     """
   with_tool(() => {
     expect run_command("transpose") == CommandResult { stdout: expected }
+  })
+}
+
+test "it prints README.md's worked example" with scenarios {
+  readme = readme_bytes.utf8() else panic("README.md isn't UTF-8")
+  with_tool(() => {
+    printed = run_command("", input: tight).stdout
+    quoted = printed.lines().map(line => if line.is_empty() { "" } else { "    {line}" })
+    expect readme.contains("And the answer is:\n\n{quoted.join("\n")}\n\nA *step*")
+  })
+}
+
+test "--budget replaces the file's budget, whether it's higher or lower" with scenarios {
+  // A word of padding in each row takes 48 bytes, and saves both waits.
+  tile = "banks 3\nlanes 3\ntile 3 by 3\nfield x 4\nread r: x[lane][0]\n"
+  in_file = each("", "budget 0", "budget 36", "budget 48", "budget 999")
+  with_tool(() => {
+    roomy = run_command("--budget 48", input: tile + in_file)
+    expect roomy == run_command("", input: tile + "budget 48")
+    expect roomy.stdout.contains("= 16*row + 4*col\n") and roomy.stdout.contains("budget is 48\n")
+    snug = run_command("-b 47", input: tile + in_file)
+    expect snug == run_command("", input: tile + "budget 47")
+    expect snug.stdout.contains("= 12*row + 4*col\n") and snug.stdout.contains("budget is 47\n")
+    expect run_command("--budget 0", input: tile + in_file)
+      == refused(1, "nothing fits: the smallest layout needs a budget of 36")
+  })
+}
+
+test "a byte-order mark is skipped" with scenarios {
+  with_tool(() => {
+    expect run_command("", input: concat(["\u{feff}", transpose])) == run_command("transpose")
   })
 }
 

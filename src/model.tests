@@ -1,5 +1,5 @@
 // A slow and obvious reading of the spec, which calls none of the program's functions.
-import ./layout { Layout, Place }
+import ./layout { Grid, Layout, Place }
 import ./problem { Cell, Problem, Read }
 
 pub fn address(place: Place, row: Int, column: Int) -> Int {
@@ -70,4 +70,37 @@ pub fn gives_each_element_its_own_bytes(given: Problem, layout: Layout) -> Bool 
 
 pub fn alignment_of(bytes: Int) -> Int {
   if bytes % 2 == 1 { 1 } else { 2 * alignment_of(bytes / 2) }
+}
+
+// What the number of different bytes in each step forces, wherever those bytes are.
+pub fn read_floor(given: Problem, statement: Read) -> Int {
+  var total = 0
+  for step in statement.steps {
+    var bytes = Set<Int>(), turns = 1
+    for cell in step.cells {
+      bytes.extend(bytes_loaded(given, plain(given), statement, cell))
+    }
+
+    while turns * given.memory.banks * given.memory.word_bytes < bytes.size { turns += 1 }
+    total += (turns - 1) * statement.times
+  }
+
+  total
+}
+
+// An array of C structs.
+pub fn plain(given: Problem) -> Layout {
+  var offsets = List<Size>(), size = 0
+  for field in given.tile.fields {
+    while size % alignment_of(field.bytes) != 0 { size += 1 }
+    offsets.push(size)
+    size += field.bytes
+  }
+
+  while given.tile.fields.any(field => size % alignment_of(field.bytes) != 0) { size += 1 }
+  grid = Grid { record_bytes: size, row_bytes: size * given.tile.columns }
+  Layout {
+    places: offsets.map(offset => Place { base: 0, grid, offset }),
+    bytes: size * given.tile.columns * given.tile.rows,
+  }
 }

@@ -1,7 +1,12 @@
+import random
 import scan
+import ./description
 import ./formula
 import ./layout { Grid }
+import ./model
 import ./problem { Cell }
+import ./samples
+import ./search
 import ./swizzle { Swizzle }
 
 test "a printed formula gives the address that was measured" (place: Place, cell: Cell) {
@@ -18,4 +23,108 @@ test "a formula leaves out shifts and offsets of 0" {
   mixed = Swizzle { first: Term { bits: 2 }, second: Term { row_bit: 3, column_bit: 1, bits: 3 } }
   expect address_formula(Place { base: 64, grid: Grid { ..grid, swizzle: mixed }, offset: 2 })
     == "132*row + 4*(col ^ (row & 3) ^ (((row >> 3) & 7) << 1)) + 66"
+}
+
+// Returns a report's lines, with single spaces and no commas.
+fn plain_lines(report: Str) -> List<Text> {
+  report.replace(",", "").lines().map(line => line.words().list().join(" "))
+}
+
+fn printed_alignment(report: Str) -> Int? {
+  rest = try report.cut_text("starting at a multiple of ").1
+  rest.cut('\n').0.to_int()
+}
+
+fn expected_memory(given: Problem, best: Layout) -> List<Text> {
+  var data_bytes = 0, alignments: List<Int> = [given.memory.word_bytes]
+  for field in given.tile.fields {
+    data_bytes += field.bytes * given.tile.rows * given.tile.columns
+    alignments.push(model.alignment_of(field.bytes))
+  }
+
+  for statement in given.reads { alignments.push(statement.load.alignment) }
+  strictest = alignments.max() else panic("a word has an alignment")
+  budget: Text = given.budget.map(bytes => " and the budget is {bytes}") else ""
+  [
+    "Memory",
+    "{best.bytes} bytes: {data_bytes} of data and {best.bytes - data_bytes} of padding starting at a multiple of {strictest}",
+    "A plain array of records takes {model.plain(given).bytes} bytes{budget}",
+  ]
+}
+
+fn expected_waits(given: Problem, best: Layout) -> List<Text> {
+  var lines: List<Text> = ["Waits plain best floor"]
+  var plain_total = 0, best_total = 0, floor_total = 0, plain_serves_all = true
+  for statement in given.reads {
+    before = model.read_waits(given, model.plain(given), statement)
+    after = model.read_waits(given, best, statement) else panic("a wide read is broken")
+    floor = model.read_floor(given, statement)
+    lines.push("{statement.name} {before.map(count => "{count}") else "-"} {after} {floor}")
+    if before is some(count) { plain_total += count } else { plain_serves_all = false }
+    best_total += after
+    floor_total += floor
+  }
+
+  if plain_serves_all {
+    return lines + ["all reads {plain_total} {best_total} {floor_total}"]
+  }
+
+  lines.push("all reads - {best_total} {floor_total}")
+  lines + ["(-: a plain array would split or misalign a wide read)"]
+}
+
+test "every line of a report agrees with the model" (seed: u32) {
+  var rng = random.new(seed)
+  for _ in 0..4 {
+    var given = samples.draw(edit rng).meaning
+    if rng.below(2) == 0 { given.budget = model.plain(given).bytes + rng.below(24) }
+    best = search.best_layout(given).layout catch _ { continue }
+    addresses = List.filled_by(best.places.size, at => {
+      "f{at}[row][col] = {address_formula(best.places[at])}"
+    })
+
+    sections = [
+      ["Byte addresses"] + addresses,
+      expected_memory(given, best),
+      expected_waits(given, best),
+    ]
+
+    expect plain_lines(text(given, best)).join("\n")
+      == sections.map(lines => lines.join("\n")).join("\n\n")
+  }
+}
+
+test "a tile that starts where the report allows is as aligned and as fast as at 0" (seed: u32) {
+  var rng = random.new(seed)
+  for _ in 0..4 {
+    given = samples.draw(edit rng).meaning
+    best = search.best_layout(given).layout catch _ { continue }
+    alignment = printed_alignment(text(given, best)) else panic("no alignment is printed")
+    start = alignment * (1 + 2 * rng.below(4))
+    moved = Layout {
+      places: best.places.map(place => Place { ..place, base: place.base + start }),
+      bytes: best.bytes + start,
+    }
+
+    expect model.gives_each_element_its_own_bytes(given, moved)
+    for statement in given.reads {
+      expect model.read_waits(given, moved, statement) == model.read_waits(given, best, statement)
+    }
+  }
+}
+
+fn report_for(description_text: Str) -> Text {
+  given = description.parse(description_text)
+  text(given, search.best_layout(given).layout)
+}
+
+test "the start is aligned for the word, the field or the read, whichever needs most" {
+  tile = "tile 1 by 8\nfield a 1\nread first: a[0][0]\n"
+  expect printed_alignment(report_for(tile + "word 2")) == 2
+  expect printed_alignment(report_for(tile + "field b 24\nfield c 1")) == 8
+  expect printed_alignment(report_for(tile + "read r: a[0][0] align 64\nread s: a[0][0]")) == 64
+}
+
+test "one byte is singular" {
+  expect report_for("tile 1 by 1\nfield x 1\nread r: x[0][0]").contains("  1 byte: 1 of data")
 }

@@ -75,3 +75,9 @@ assert run(largest)[1:] == (1 << 32, 0)
 over = largest.replace("0..1024", "0..1025").encode()
 refusal = subprocess.run([os.environ["PROGRAM"]], input=over, capture_output=True)
 assert refusal.returncode == 2 and b"over 4194304" in refusal.stderr
+
+# An answer that can't be written isn't reported as a success.
+with open("/dev/full", "wb") as full:
+    small = b"tile 1 by 1\nfield x 4\nread r: x[0][0]"
+    lost = subprocess.run([os.environ["PROGRAM"]], input=small, stdout=full, stderr=subprocess.PIPE)
+assert lost.returncode == 3 and b"output was lost" in lost.stderr
