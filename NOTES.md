@@ -20,8 +20,8 @@
 - Fields keep their declared order, with a C struct's gaps. Fields with a gap between them can't be
   read in one piece, so declare the larger one first.
 - Each separate array starts on a word boundary, and the last row's padding counts toward the size.
-- If waits and size both tie, the search prefers fewer XOR terms, and then fewer arrays. The answer
-  is the same on any number of cores.
+- If waits and size both tie, the search prefers fewer XOR terms, and then fewer arrays, counted
+  over the whole layout. The answer is the same on any number of cores.
 - If nothing fits, the message gives the size of the smallest layout that would be tried.
 - Formulas use 64-bit integers, and division rounds toward zero. Overflow, division by zero, an
   index outside the tile, and a read in which no lane ever takes part are all refused.

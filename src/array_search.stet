@@ -2,7 +2,7 @@
 import parallel
 import ./front { Candidate }
 import ./layout { Grid, Layout, Place, Record }
-import ./problem { Memory, Problem, Tile }
+import ./problem { Count, Memory, Problem, Tile }
 import ./swizzle { Swizzle }
 import ./traffic { Traffic }
 import ./waits { Counter }
@@ -15,6 +15,7 @@ pub type Array {
   record: Record,
   reads: List<Frozen<Traffic>>,
   alignment: Int,  // The strictest of any field or load.
+  slack: Count,    // Sizes that are closer than this may tie, once later arrays are aligned.
 }
 
 // Returns none if taking these fields apart from the others would cut through a load.
@@ -34,7 +35,15 @@ pub fn Array.of(
     alignment = max(alignment, flow.load.alignment)
   }
 
-  Array { memory: given.memory, tile, first_field, record, reads, alignment }
+  Array {
+    memory: given.memory,
+    tile,
+    first_field,
+    record,
+    reads,
+    alignment,
+    slack: given.alignment(),
+  }
 }
 
 // Moving an array by whole words only renumbers its banks, so its waits don't depend on its base.
@@ -53,20 +62,22 @@ pub fn Array.search(self, budget: Int, most_waits: Int) -> List<Candidate> {
   found
 }
 
-// Goes from small to large, and from simple to complex, so that a layout only matters if it has
-// fewer waits than all before it. Most are given up after a few steps.
+// Goes from small to large, and from simple to complex, so that a layout only matters if it does
+// better than the last one found. Most are given up after a few steps.
 fn Array.search_rows(self, record_bytes: Int, budget: Int, most_waits: Int) -> List<Candidate> {
   floor = @reads.sum(flow => flow.floor)
   singles = swizzle.singles((@tile.rows - 1).bit_width(), @column_bits(record_bytes))
-  var found = List<Candidate>(), limit = most_waits - floor
+  var found = List<Candidate>()
   for padding in 0..@padding_period() by @record.alignment {
     grid = Grid { record_bytes, row_bytes: @tile.columns * record_bytes + padding }
     bytes = grid.row_bytes * @tile.rows
+    if bytes > budget or @waits_allowed(found, bytes, 0, most_waits) < floor { return found }
 
     // There are too many pairs of terms to try them with each padding.
     most_terms = if padding == 0 { 2 } else { 1 }
     for xor_terms in 0..=most_terms {
-      if limit < 0 or bytes > budget { return found }
+      limit = @waits_allowed(found, bytes, xor_terms, most_waits) - floor
+      if limit < 0 { break }
       swizzles: [Swizzle] = match xor_terms {
         0 => [Swizzle {}]
         1 => singles
@@ -76,11 +87,18 @@ fn Array.search_rows(self, record_bytes: Int, budget: Int, most_waits: Int) -> L
       best = @best_swizzle(grid, swizzles, limit) else continue
       layout = Layout { places: @places(best.grid), bytes }
       found.push(Candidate { layout, waits: floor + best.avoidable_waits, xor_terms, arrays: 1 })
-      limit = best.avoidable_waits - 1
     }
   }
 
   found
+}
+
+// To matter, a layout needs fewer waits than the last one found, or as few with a simpler formula
+// and a size that may yet tie.
+fn Array.waits_allowed(self, found: [Candidate], bytes: Int, xor_terms: Int, at_first: Int) -> Int {
+  last = found.last() else return at_first
+  may_win_tie = xor_terms < last.xor_terms and bytes < last.layout.bytes + @slack
+  if may_win_tie { last.waits } else { last.waits - 1 }
 }
 
 // With this much padding, every row is back in the same banks, and is aligned as it was.

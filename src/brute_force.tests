@@ -4,33 +4,51 @@ import ./model
 import ./problem { Problem }
 import ./swizzle { Swizzle, Term }
 
-// Returns the fewest waits for each size that a layout can have.
-pub fn waits_by_size(given: Problem) -> Map<Int, Int> {
-  var prefixes: List<Map<Int, Int>> = [Map.of_pairs([(0, 0)])]
+// A layout's waits, bytes, XOR terms and arrays, which is the order that they matter in.
+pub data Score { waits: Int, bytes: Int, xor_terms: Int, arrays: Int }
+
+pub Score is Ordered
+
+// Returns the best score for each size that a layout can have, with the best of all first.
+pub fn scores(given: Problem) -> List<Score> {
+  nothing_yet = Score { waits: 0, bytes: 0, xor_terms: 0, arrays: 0 }
+  var prefixes: List<List<Score>> = [[nothing_yet]]
   for end in 1..=given.tile.fields.size {
-    var fewest = Map<Int, Int>()
+    var best_of_size = Map<Int, Score>()
     for first in 0..end {
-      (alignment, costs) = array_costs(given, first, end) else continue
-      for used, earlier_waits in prefixes[first] {
-        base = used.round_up(alignment).round_up(given.memory.word_bytes)
-        for bytes, waits in costs {
-          keep_fewest(edit fewest, base + bytes, earlier_waits + waits)
+      (alignment, tails) = array_scores(given, first, end) else continue
+      for head in prefixes[first] {
+        base = head.bytes.round_up(alignment).round_up(given.memory.word_bytes)
+        for tail in tails {
+          keep_best(edit best_of_size, Score {
+            waits: head.waits + tail.waits,
+            bytes: base + tail.bytes,
+            xor_terms: head.xor_terms + tail.xor_terms,
+            arrays: head.arrays + 1,
+          })
         }
       }
     }
 
-    prefixes.push(fewest)
+    prefixes.push(best_of_size.values())
   }
 
-  prefixes[given.tile.fields.size]
+  prefixes[given.tile.fields.size].sorted()
 }
 
-fn keep_fewest(edit fewest: Map<Int, Int>, bytes: Int, waits: Int) {
-  edit kept = fewest.get_or_insert(bytes, waits)
-  kept = min(kept, waits)
+fn keep_best(edit best_of_size: Map<Int, Score>, score: Score) {
+  edit kept = best_of_size.get_or_insert(score.bytes, score)
+  if score < kept { kept = score }
 }
 
-fn array_costs(given: Problem, first: Int, end: Int) -> (Int, Map<Int, Int>)? {
+// Goes by the places alone. Each array has one field at offset 0.
+pub fn score(layout: Layout, waits: Int) -> Score {
+  swizzles = layout.places.filter(place => place.offset == 0).map(place => place.grid.swizzle)
+  xor_terms = swizzles.sum(one => [one.first, one.second].count(term => term.bits > 0))
+  Score { waits, bytes: layout.bytes, xor_terms, arrays: swizzles.size }
+}
+
+fn array_scores(given: Problem, first: Int, end: Int) -> (Int, List<Score>)? {
   reads = given.reads.filter(one => one.load.first_field < end and one.load.end_field > first)
   if reads.any(one => one.load.first_field < first or one.load.end_field > end) { return none }
   var offsets = List.filled(end, 0), packed = 0, step = 1
@@ -41,7 +59,7 @@ fn array_costs(given: Problem, first: Int, end: Int) -> (Int, Map<Int, Int>)? {
     step = max(step, model.alignment_of(bytes))
   }
 
-  var alignment = step, costs = Map<Int, Int>()
+  var alignment = step, best_of_size = Map<Int, Score>()
   for one in reads { alignment = max(alignment, one.load.alignment) }
   sweep = given.memory.banks * given.memory.word_bytes
   var period = sweep
@@ -52,12 +70,16 @@ fn array_costs(given: Problem, first: Int, end: Int) -> (Int, Map<Int, Int>)? {
         places = offsets.map(offset => Place { base: 0, grid, offset })
         array = Layout { places, bytes: grid.row_bytes * given.tile.rows }
         waits = reads.filter_map(one => model.read_waits(given, array, one))
-        if waits.size == reads.size { keep_fewest(edit costs, array.bytes, waits.sum()) }
+        if waits.size < reads.size { continue }
+        keep_best(
+          edit best_of_size,
+          score(Layout { ..array, places: places[first..] }, waits.sum()),
+        )
       }
     }
   }
 
-  (alignment, costs)
+  (alignment, best_of_size.values())
 }
 
 fn grids(given: Problem, record_bytes: Int, padding: Int) -> List<Grid> {

@@ -1,22 +1,24 @@
 // Compares layouts: the fewest waits wins, and smaller size breaks ties.
 import ./layout { Layout }
+import ./problem { Count }
 
 // A layout of some or all of the fields, and what the reads of those fields cost in it.
 pub data Candidate { layout: Layout, waits: Int, xor_terms: Int = 0, arrays: Int = 0 }
 
-// If the costs are the same, the simpler formula stays.
-fn Candidate.makes_needless(self, other: Candidate) -> Bool {
-  if @waits == other.waits and @layout.bytes == other.layout.bytes {
-    return (@xor_terms, @arrays) <= (other.xor_terms, other.arrays)
+// A simpler formula stays unless it's slower, or larger by `slack` bytes or more.
+fn Candidate.makes_needless(self, other: Candidate, slack: Count) -> Bool {
+  if @waits == other.waits and (@xor_terms, @arrays) > (other.xor_terms, other.arrays) {
+    return @layout.bytes + slack <= other.layout.bytes
   }
 
   @waits <= other.waits and @layout.bytes <= other.layout.bytes
 }
 
-// A Pareto front: the candidates that would be best for some budget.
-pub type Front { pub readonly candidates: List<Candidate> }
+// A Pareto front: the candidates that would be best for some budget. Sizes that are less than
+// `slack` apart may yet tie, once the arrays that follow them have been aligned.
+pub type Front { pub readonly candidates: List<Candidate>, slack: Count }
 
-pub fn Front.new() -> Front { Front { candidates: [] } }
+pub fn Front.new(slack: Count) -> Front { Front { candidates: [], slack } }
 
 pub spec fn Front.achieves(self, waits: Int, bytes: Int) -> Bool {
   any kept in @candidates { kept.waits <= waits and kept.layout.bytes <= bytes }
@@ -27,8 +29,8 @@ pub fn Front.add(edit self, take candidate: Candidate) {
   claim @achieves((old candidate).waits, (old candidate).layout.bytes)
   claim every earlier in old @candidates { @achieves(earlier.waits, earlier.layout.bytes) }
 
-  if @candidates.any(kept => kept.makes_needless(candidate)) { return }
-  @candidates.retain(kept => not candidate.makes_needless(kept))
+  if @candidates.any(kept => kept.makes_needless(candidate, @slack)) { return }
+  @candidates.retain(kept => not candidate.makes_needless(kept, @slack))
   @candidates.push(candidate)
 }
 

@@ -67,3 +67,11 @@ pub fn loop_labels(loops: [Loop], iteration: Size) -> List<Text> {
 }
 
 pub data Problem { memory: Memory, tile: Tile, budget: Int?, reads: List<Read> = [] }
+
+// The strictest alignment of a word, a field or a load. All the others divide it.
+pub fn Problem.alignment(self) -> Count {
+  var alignment = @memory.word_bytes
+  for field in @tile.fields { alignment = max(alignment, field.alignment()) }
+  for statement in @reads { alignment = max(alignment, statement.load.alignment) }
+  alignment
+}

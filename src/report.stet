@@ -42,7 +42,9 @@ fn memory_cost(given: Problem, plain: Layout, best: Layout) -> Text {
   data_bytes = given.tile.data_bytes()
   var out = "Memory\n  {byte_count(best.bytes)}: {data_bytes.with_commas()} of data"
   out.add(" and {(best.bytes - data_bytes).with_commas()} of padding")
-  out.add(", starting at a multiple of {start_alignment(given)}\n")
+
+  // The addresses count from the tile's start, so they're only aligned if that is.
+  out.add(", starting at a multiple of {given.alignment()}\n")
   out.add("  A plain array of records takes {byte_count(plain.bytes)}")
   if given.budget is some(budget) { out.add(", and the budget is {budget.with_commas()}") }
   out + "\n"
@@ -50,14 +52,6 @@ fn memory_cost(given: Problem, plain: Layout, best: Layout) -> Text {
 
 fn byte_count(bytes: Int) -> Text {
   if bytes == 1 { "1 byte" } else { "{bytes.with_commas()} bytes" }
-}
-
-// The addresses count from the tile's start, so they're only aligned if that is.
-fn start_alignment(given: Problem) -> Int {
-  var alignment: Int = given.memory.word_bytes
-  for field in given.tile.fields { alignment = max(alignment, field.alignment()) }
-  for statement in given.reads { alignment = max(alignment, statement.load.alignment) }
-  alignment
 }
 
 fn waits_table(given: Problem, plain: Layout, best: Layout) -> Text {

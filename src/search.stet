@@ -32,12 +32,13 @@ fn why_none(given: Problem, reads: [Frozen<Traffic>]) -> NoLayout {
 // is searched once, rather than once for every way to lay out the others.
 fn explore(given: Problem, reads: [Frozen<Traffic>], budget: Int) -> Front {
   field_count = given.tile.fields.size
+  slack = given.alignment()
 
   // `fronts[n]` has the layouts of the first n fields.
-  var fronts = List.filled(field_count + 1, Front())
+  var fronts = List.filled(field_count + 1, Front(slack))
   fronts[0].add(Candidate { layout: Layout { places: [], bytes: 0 }, waits: 0 })
   for end in 1..=field_count {
-    var reached = Front()
+    var reached = Front(slack)
 
     // Short runs come first. They're quick to search, and set a mark for the long ones to beat.
     for cut in reverse 0..end {

@@ -1,5 +1,5 @@
 import random
-import ./brute_force
+import ./brute_force { Score }
 import ./description
 import ./model
 import ./samples
@@ -42,6 +42,23 @@ test "room for one pad is shared by two fields, or else spent on the busier one"
   expect forced_apart.layout.places.map(place => place.grid.row_bytes) == [12, 16]
 }
 
+fn score_for(text: Str) -> Score {
+  best = best_for(text)
+  brute_force.score(best.layout, best.waits)
+}
+
+test "a tie goes to fewer XOR terms, even in an earlier array that's larger for it" {
+  // x takes 16 bytes with a swizzle, and 24 with padding. Either way, y's array starts at 32.
+  expect score_for("banks 2\nlanes 2\ntile 2 by 2\nfield x 4\nfield y 32\nread r: x[lane][0]")
+    == Score { waits: 0, bytes: 160, xor_terms: 0, arrays: 2 }
+}
+
+test "a tie goes to fewer arrays, even if the earlier ones are larger for it" {
+  // Apart, a and b take 68 bytes, and together 72. Either way, c's array starts at 72.
+  expect score_for("word 8\ntile 3 by 3\nfield a 3\nfield b 4\nfield c 4\nread r: c[0][0] wide 2")
+    == Score { waits: 0, bytes: 108, xor_terms: 0, arrays: 2 }
+}
+
 test "it says why there's no layout" {
   expect best_for(two_floats + "read r: x[0][0]\nbudget 255") fails NoLayout.over_budget(256)
   expect best_for(two_floats + "read r: x[0][lane % 2] wide 2") fails NoLayout.wide_reads_clash
@@ -50,8 +67,8 @@ test "it says why there's no layout" {
 test "the best layout is safe, and nothing that brute force finds beats it" (seed: u32) {
   var rng = random.new(seed)
   var given = samples.draw(edit rng).meaning
-  costs = brute_force.waits_by_size(given).map((bytes, waits) => (waits, bytes)).sorted()
-  smallest = costs.map(cost => cost.1).min() else {
+  scores = brute_force.scores(given)
+  smallest = scores.map(score => score.bytes).min() else {
     expect best_layout(given) fails NoLayout.wide_reads_clash
     return
   }
@@ -61,7 +78,9 @@ test "the best layout is safe, and nothing that brute force finds beats it" (see
   for budget in [smallest, smallest + rng.below(24), Int.max_value()] {
     given.budget = budget
     best = best_layout(given)
-    expect costs.first_where(cost => cost.1 <= budget) == (best.waits, best.layout.bytes)
+    score = brute_force.score(best.layout, best.waits)
+    expect scores.first_where(other => other.bytes <= budget) == score
+    expect (best.xor_terms, best.arrays) == (score.xor_terms, score.arrays)
     expect model.gives_each_element_its_own_bytes(given, best.layout)
     waits = given.reads.filter_map(statement => model.read_waits(given, best.layout, statement))
     expect waits.size == given.reads.size and waits.sum() == best.waits
