@@ -20,12 +20,16 @@ type Draft {
 }
 
 pub fn parse(text: Str) -> Problem {
+  claim if succeeds { result.is_valid() }
+
   var draft = Draft {}
   each_statement(text, (edit input) => draft.parse_statement(edit input))
 
   // Reads take a second pass, since they depend on statements that may come after them.
   var parsed = draft.finish(), lane_reads_left = max_lane_reads
   each_statement(text, (edit input) => {
+    invariant parsed.is_valid()
+
     if not eat_keyword(edit input, "read") { return skip_line(edit input) }
     statement = parse_read(edit input, parsed)
     lane_reads_left -= statement.lane_reads(parsed.memory, lane_reads_left)

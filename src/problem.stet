@@ -31,6 +31,8 @@ pub data Tile { rows: Extent, columns: Extent, fields: List<Field> }
 // The size of the tile with no padding at all.
 pub fn Tile.data_bytes(self) -> Int { @rows * @columns * @fields.sum(field => field.bytes) }
 
+pub spec fn bytes_of(fields: [Field]) -> Int { fields.sum(field => field.bytes) }
+
 // The position of one record in the tile.
 pub data Cell { row: Index, column: Index }
 
@@ -41,6 +43,15 @@ pub fn Cell.right(self, columns: Int) -> Cell { Cell { row: @row, column: u32(@c
 pub data Load { first_field: Size, end_field: Size, width: Count, bytes: Count, alignment: Count }
   where alignment.is_power_of_two()
 
+pub spec fn Load.fits(self, tile: Tile) -> Bool {
+  @first_field < @end_field <= tile.fields.size
+    and @bytes == @width * bytes_of(tile.fields[@first_field..@end_field])
+}
+
+pub spec fn Load.can_start_at(self, cell: Cell, tile: Tile) -> Bool {
+  cell.row < tile.rows and cell.column + @width <= tile.columns
+}
+
 pub data Loop { variable: Text, start: Int, end: Int } where 0 <= start < end
 
 // Lanes that read at the same moment. Lane `lanes[i]` starts its load at `cells[i]`.
@@ -48,6 +59,12 @@ pub data Step { iteration: Size, lanes: List<u16>, cells: List<Cell> }
 
 // A read statement, with its formulas worked out. All its steps happen `times` times.
 pub data Read { name: Text, load: Load, times: Extent, loops: List<Loop>, steps: List<Step> }
+
+pub spec fn Read.fits(self, tile: Tile) -> Bool {
+  @load.fits(tile) and every step in @steps {
+    step.cells.size > 0 and every cell in step.cells { @load.can_start_at(cell, tile) }
+  }
+}
 
 // Returns the variables' values in one iteration of nested loops, of which the last is innermost.
 pub fn loop_values(loops: [Loop], iteration: Size) -> List<Int> {
@@ -67,6 +84,11 @@ pub fn loop_labels(loops: [Loop], iteration: Size) -> List<Text> {
 }
 
 pub data Problem { memory: Memory, tile: Tile, budget: Int?, reads: List<Read> = [] }
+
+// Every lane reads whole elements of the tile. The parser lets nothing else through.
+pub spec fn Problem.is_valid(self) -> Bool {
+  @tile.fields.size > 0 and every statement in @reads { statement.fits(@tile) }
+}
 
 // The strictest alignment of a word, a field or a load. All the others divide it.
 pub fn Problem.alignment(self) -> Count {

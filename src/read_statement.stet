@@ -25,6 +25,8 @@ type Clauses {
 type BadRead { message: Text }
 
 fn parse_read(edit input: scan.Scanner, parsed: Problem) -> ReadStatement {
+  claim if succeeds { result.load.fits(parsed.tile) }
+
   name = parse_name(edit input)
   if parsed.reads.any(other => other.name == name) {
     fail input.error("two reads are named {name}")
@@ -78,6 +80,8 @@ fn parse_loops(edit input: scan.Scanner) -> List<Loop> {
 
 // Returns the range of the fields in a list such as `x, y, z`.
 fn parse_fields(edit input: scan.Scanner, tile: Tile) -> (Int, Int) {
+  claim if succeeds { 0 <= result.0 < result.1 <= tile.fields.size }
+
   first = parse_field(edit input, tile)
   var end = first + 1
   while input.eat_token(",") {
@@ -131,6 +135,9 @@ fn ReadStatement.lane_reads(self, memory: Memory, most: Int) -> Int? {
 }
 
 fn ReadStatement.expand(self, parsed: Problem) -> Read {
+  proved require @load.fits(parsed.tile)
+  claim if succeeds { result.fits(parsed.tile) }
+
   var steps = List<Step>(), iterations = 1
   for range in @loops { iterations *= range.end - range.start }
   lanes = parsed.memory.lanes
@@ -149,6 +156,11 @@ fn ReadStatement.expand(self, parsed: Problem) -> Read {
 }
 
 fn ReadStatement.step(self, tile: Tile, iteration: Size, first_lane: Int, end_lane: Int) -> Step {
+  claim if succeeds { result.lanes.size == result.cells.size }
+  claim if succeeds {
+    every cell in result.cells { @load.can_start_at(cell, tile) }
+  }
+
   var step = Step { iteration, lanes: [], cells: [] }
   var values = problem.loop_values(@loops, iteration) + [first_lane]
   for lane in first_lane..end_lane {
@@ -172,6 +184,8 @@ fn ReadStatement.step(self, tile: Tile, iteration: Size, first_lane: Int, end_la
 
 // Returns where one lane's load starts, or none if the lane is idle.
 fn ReadStatement.cell(self, tile: Tile, values: [Int]) -> Cell? {
+  claim if succeeds and result is some(cell) { @load.can_start_at(cell, tile) }
+
   if @condition.value(values) == 0 { return none }
   row = @row.value(values)
   column = @column.value(values)

@@ -8,6 +8,7 @@ import ./traffic { Traffic }
 pub type NoLayout = over_budget(smallest_bytes: Int) | wide_reads_clash
 
 pub fn best_layout(given: Problem) -> Candidate {
+  proved require given.is_valid()
   claim if succeeds { layout.sound(result.layout, given.tile) }
   claim if succeeds and given.budget is some(most) { result.layout.bytes <= most }
 
