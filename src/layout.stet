@@ -14,6 +14,9 @@ pub data Place { base: Size, grid: Grid, offset: Size }
 pub data Layout { places: List<Place>, bytes: Size }
 
 pub fn Place.address(self, cell: Cell) -> Int {
+  claim never panics
+  claim result >= 0
+
   slot = @grid.swizzle.slot(cell.row, cell.column)
   @base + cell.row * @grid.row_bytes + slot * @grid.record_bytes + @offset
 }

@@ -36,7 +36,11 @@ pub spec fn bytes_of(fields: [Field]) -> Int { fields.sum(field => field.bytes) 
 // The position of one record in the tile.
 pub data Cell { row: Index, column: Index }
 
-pub fn Cell.right(self, columns: Int) -> Cell { Cell { row: @row, column: u32(@column + columns) } }
+pub fn Cell.right(self, columns: Int) -> Cell {
+  claim result.row == @row and result.column == @column + columns
+
+  Cell { row: @row, column: u32(@column + columns) }
+}
 
 // What one lane reads in one piece: the fields `first_field..end_field`, of `width` records that
 // are side by side in a row.

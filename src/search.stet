@@ -3,6 +3,7 @@ import ./array_search { Array }
 import ./front { Candidate, Front }
 import ./layout { Layout, Place }
 import ./problem { Problem }
+import ./rules
 import ./traffic { Traffic }
 
 pub type NoLayout = over_budget(smallest_bytes: Int) | wide_reads_clash
@@ -10,6 +11,12 @@ pub type NoLayout = over_budget(smallest_bytes: Int) | wide_reads_clash
 pub fn best_layout(given: Problem) -> Candidate {
   proved require given.is_valid()
   claim if succeeds { layout.sound(result.layout, given.tile) }
+  claim if succeeds {
+    every statement in given.reads {
+      rules.stays_contiguous(statement, given.tile, result.layout.places)
+    }
+  }
+
   claim if succeeds and given.budget is some(most) { result.layout.bytes <= most }
 
   reads = given.reads.map(statement => Frozen.of(Traffic.of(statement, given.memory)))

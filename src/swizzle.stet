@@ -1,5 +1,5 @@
 // Permutations of a row's columns, made by XORing bits of the row number into the column number.
-import ./problem { Extent, Index }
+import ./problem { Extent, Index, max_extent }
 
 pub type Bit = Int where 0 <= it <= 20
 
@@ -20,6 +20,8 @@ pub fn Swizzle.term_count(self) -> Int { Int(@first.bits > 0) + Int(@second.bits
 
 // Returns the position of a column in its row.
 pub fn Swizzle.slot(self, row: Index, column: Index) -> u32 {
+  claim result < max_extent by bits
+
   column ^ @first.key(row) ^ @second.key(row)
 }
 
