@@ -28,11 +28,52 @@ pub fn Grid.has_room_for(self, tile: Tile) -> Bool {
 // Fields that are laid out as in a C struct.
 pub data Record { offsets: List<Size>, bytes: Stride, alignment: problem.Count }
 
+pub spec fn rounded_up(bytes: Int, alignment: Int) -> Int {
+  claim if bytes >= 0 and alignment > 0 {
+    result % alignment == 0 and bytes <= result < bytes + alignment
+  }
+
+  if alignment <= 0 or bytes % alignment == 0 {
+    bytes
+  } else {
+    bytes - bytes % alignment + alignment
+  }
+}
+
+// Each field starts at the first aligned offset after the one before it.
+pub spec fn offset_in(fields: [Field], at: Int) -> Int {
+  claim result >= 0
+
+  if not 0 < at < fields.size { return 0 }
+  rounded_up(offset_in(fields, at - 1) + fields[at - 1].bytes, fields[at].alignment())
+}
+
+pub spec fn end_of(fields: [Field]) -> Int {
+  last = fields.last() else return 0
+  offset_in(fields, fields.size - 1) + last.bytes
+}
+
+pub spec fn alignment_of(fields: [Field]) -> Int {
+  claim 1 <= result <= problem.max_count and result.is_power_of_two()
+
+  last = fields.last() else return 1
+  max(alignment_of(fields[..fields.size - 1]), last.alignment())
+}
+
 pub fn Record.of(fields: [Field]) -> Record {
   require not fields.is_empty()
+  claim result.offsets.size == fields.size
+  claim every at, offset in result.offsets { offset == offset_in(fields, at) }
+  claim result.alignment == alignment_of(fields)
+  claim result.bytes == rounded_up(end_of(fields), alignment_of(fields))
 
   var offsets = List<Size>(), end = 0, alignment = 1
-  for field in fields {
+  for at, field in fields {
+    invariant offsets.size == at
+      and every done, offset in offsets { offset == offset_in(fields, done) }
+    invariant end == if at == 0 { 0 } else { offset_in(fields, at - 1) + fields[at - 1].bytes }
+    invariant alignment == alignment_of(fields[..at])
+
     offset = end.round_up(field.alignment())
     offsets.push(offset)
     end = offset + field.bytes

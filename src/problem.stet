@@ -20,7 +20,11 @@ pub fn Memory.sweep_bytes(self) -> Extent { @banks * @word_bytes }
 pub data Field { name: Text, bytes: Count }
 
 // Returns the largest power of two that divides the size: 4 for a float, and for three of them.
-pub fn natural_alignment(bytes: Count) -> Count { 1 << bytes.trailing_zeros() }
+pub fn natural_alignment(bytes: Count) -> Count {
+  claim result.is_power_of_two() and bytes % result == 0 and bytes % (2 * result) != 0
+
+  1 << bytes.trailing_zeros()
+}
 
 expect [1, 2, 3, 4, 12, 16, 24].map(bytes => natural_alignment(bytes)) == [1, 2, 1, 4, 4, 16, 8]
 
@@ -96,8 +100,39 @@ pub spec fn Problem.is_valid(self) -> Bool {
 
 // The strictest alignment of a word, a field or a load. All the others divide it.
 pub fn Problem.alignment(self) -> Count {
+  claim result % @memory.word_bytes == 0
+  claim every field in @tile.fields { result % field.alignment() == 0 }
+  claim every statement in @reads { result % statement.load.alignment == 0 }
+
   var alignment = @memory.word_bytes
-  for field in @tile.fields { alignment = max(alignment, field.alignment()) }
-  for statement in @reads { alignment = max(alignment, statement.load.alignment) }
+  for field in @tile.fields {
+    invariant alignment.is_power_of_two()
+
+    alignment = max(alignment, field.alignment())
+  }
+
+  prove every field in @tile.fields { field.alignment() <= alignment }
+  for statement in @reads {
+    invariant alignment.is_power_of_two()
+    invariant every field in @tile.fields { field.alignment() <= alignment }
+
+    alignment = max(alignment, statement.load.alignment)
+  }
+
+  prove every statement in @reads { statement.load.alignment <= alignment }
+  prove every field in @tile.fields { alignment % field.alignment() == 0 } by {
+    smaller_power_divides(field.alignment(), alignment)
+  }
+
+  prove every statement in @reads { alignment % statement.load.alignment == 0 } by {
+    smaller_power_divides(statement.load.alignment, alignment)
+  }
+
+  proof smaller_power_divides(@memory.word_bytes, alignment)
   alignment
+}
+
+pub proof fn smaller_power_divides(smaller: Count, larger: Count) {
+  require smaller.is_power_of_two(), larger.is_power_of_two(), smaller <= larger
+  claim larger % smaller == 0
 }
