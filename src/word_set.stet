@@ -7,11 +7,26 @@ const least_slot_bits = 10
 data Slot { word: Int = 0, generation: Int = 0 }
 
 pub type WordSet { slots: List<Slot> = [], slot_bits: Int = 0, generation: Int = 0 }
+  claim @slots.size == 0 or (0 < @slot_bits < 63 and @slots.size == 1 << @slot_bits)
+  claim @generation >= 0 and every slot in @slots { slot.generation <= @generation }
+  // A search for a word meets no empty slot before it gets there.
+  claim every at, slot in @slots {
+    slot.generation != @generation or every passed in 0..@slots.size {
+      not is_on_the_way(home(slot.word, @slot_bits), at, passed)
+        or @slots[passed].generation == @generation
+    }
+  }
 
 pub fn WordSet.new() -> WordSet { WordSet {} }
 
+pub spec fn WordSet.has(self, word: Int) -> Bool {
+  any slot in @slots { slot.generation == @generation and slot.word == word }
+}
+
 // Empties the set. At most `most_words` may be added before the next reset.
 pub fn WordSet.reset(edit self, most_words: Size) {
+  claim every word: Int { not @has(word) }
+
   @generation += 1
   if 2 * most_words >= @slots.size {
     @slot_bits = max(most_words.bit_width() + 1, least_slot_bits)
@@ -21,12 +36,38 @@ pub fn WordSet.reset(edit self, most_words: Size) {
 
 // Returns whether the word is new.
 pub inline fn WordSet.add(edit self, word: Int) -> Bool {
-  var at = Int((u64(word) *% 0x9e37_79b9_7f4a_7c15) >> (64 - @slot_bits))
+  claim result == not (old self).has(word)
+  claim every other: Int { @has(other) == (other == word or (old self).has(other)) }
+
+  var at = first_slot(word, @slot_bits)
   while @slots[at].generation == @generation {
+    invariant every passed in 0..@slots.size {
+      not is_on_the_way(home(word, @slot_bits), at, passed)
+        or (@slots[passed].generation == @generation and @slots[passed].word != word)
+    }
+
     if @slots[at].word == word { return false }
+    prove (at + 1) & (@slots.size - 1) == if at + 1 == @slots.size { 0 } else { at + 1 }
     at = (at + 1) & (@slots.size - 1)
   }
 
   @slots[at] = Slot { word, generation: @generation }
   true
+}
+
+inline fn first_slot(word: Int, slot_bits: Int) -> Int {
+  Int((u64(word) *% 0x9e37_79b9_7f4a_7c15) >> (64 - slot_bits))
+}
+
+// Where the search for a word starts. No proof depends on which slot that is.
+spec fn home(word: Int, slot_bits: Int) -> Int {
+  opaque
+
+  if 0 <= word <= Int.max_value() and 0 < slot_bits < 63 { first_slot(word, slot_bits) } else { 0 }
+}
+
+// Whether a search from `start` passes this slot before it reaches `end`, wrapping around if need
+// be.
+spec fn is_on_the_way(start: Int, end: Int, slot: Int) -> Bool {
+  if start <= end { start <= slot < end } else { slot >= start or slot < end }
 }
