@@ -136,3 +136,8 @@ pub proof fn smaller_power_divides(smaller: Count, larger: Count) {
   require smaller.is_power_of_two(), larger.is_power_of_two(), smaller <= larger
   claim larger % smaller == 0
 }
+
+pub proof fn divisor_is_a_power(divisor: Count, power: Count) {
+  require power.is_power_of_two(), power % divisor == 0
+  claim divisor.is_power_of_two() by bits
+}

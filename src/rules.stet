@@ -1,7 +1,7 @@
 // The spec's rules about reads, in the plainest terms. Only claims use these, and they're never
 // run.
 import ./layout { Place }
-import ./problem { Cell, Field, Load, Read, Tile, bytes_of, max_extent }
+import ./problem { Cell, Field, Load, Memory, Read, Tile, bytes_of, max_extent }
 
 // The load that starts at this cell is aligned, and its elements follow one another in order, with
 // no gaps. `fields` and `places` are only those that it reads.
@@ -28,4 +28,54 @@ pub spec fn stays_contiguous(statement: Read, tile: Tile, places: [Place]) -> Bo
       is_one_piece(statement.load, tile.fields[first..end], places[first..end], cell)
     }
   }
+}
+
+// The words that hold the bytes from `address` on.
+pub spec fn words_at(address: Int, bytes: Int, word_bytes: Int) -> [Int] {
+  require word_bytes > 0
+
+  range_list(address / word_bytes, (address + bytes - 1) / word_bytes + 1)
+}
+
+// The words that the loads at these cells read, with any repeats.
+pub spec fn words_read(cells: [Cell], place: Place, bytes: Int, word_bytes: Int) -> [Int] {
+  require word_bytes > 0
+  claim every word in result {
+    word >= 0 and any cell in cells { words_at(place.address(cell), bytes, word_bytes).has(word) }
+  }
+
+  claim every cell in cells {
+    every word in words_at(place.address(cell), bytes, word_bytes) { result.has(word) }
+  }
+
+  last = cells.last() else return []
+  words_read(cells[..cells.size - 1], place, bytes, word_bytes)
+    + words_at(place.address(last), bytes, word_bytes)
+}
+
+// The words that one bank has to serve. Lanes that read the same word count as one access.
+pub spec fn queue(words: [Int], banks: Int, bank: Int) -> [Int] {
+  require banks > 0
+  claim result.all_distinct(word => word)
+  claim every word in result { words.has(word) and word % banks == bank }
+  claim every word in words { word % banks != bank or result.has(word) }
+
+  last = words.last() else return []
+  earlier = queue(words[..words.size - 1], banks, bank)
+  if last % banks == bank and not earlier.has(last) { earlier + [last] } else { earlier }
+}
+
+// The length of the longest queue at the banks below `end`.
+pub spec fn longest_queue(words: [Int], banks: Int, end: Int) -> Int {
+  require banks > 0
+  claim result >= 0 and every bank in 0..end { queue(words, banks, bank).size <= result }
+  claim result == 0 or any bank in 0..end { queue(words, banks, bank).size == result }
+
+  if end <= 0 { return 0 }
+  max(longest_queue(words, banks, end - 1), queue(words, banks, end - 1).size)
+}
+
+// The banks work side by side, so loads at the same moment take as long as the busiest one does.
+pub spec fn turns(cells: [Cell], place: Place, bytes: Int, memory: Memory) -> Int {
+  longest_queue(words_read(cells, place, bytes, memory.word_bytes), memory.banks, memory.banks)
 }

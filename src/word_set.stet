@@ -3,6 +3,8 @@
 // A small set is kept very sparse, so that its first probe nearly always settles the matter.
 const least_slot_bits = 10
 
+const hash_factor: u64 = 0x9e37_79b9_7f4a_7c15
+
 // A slot is empty unless it has the set's current generation.
 data Slot { word: Int = 0, generation: Int = 0 }
 
@@ -39,7 +41,7 @@ pub inline fn WordSet.add(edit self, word: Int) -> Bool {
   claim result == not (old self).has(word)
   claim every other: Int { @has(other) == (other == word or (old self).has(other)) }
 
-  var at = first_slot(word, @slot_bits)
+  var at = Int((u64(word) *% hash_factor) >> (64 - @slot_bits))
   while @slots[at].generation == @generation {
     invariant every passed in 0..@slots.size {
       not is_on_the_way(home(word, @slot_bits), at, passed)
@@ -55,15 +57,12 @@ pub inline fn WordSet.add(edit self, word: Int) -> Bool {
   true
 }
 
-inline fn first_slot(word: Int, slot_bits: Int) -> Int {
-  Int((u64(word) *% 0x9e37_79b9_7f4a_7c15) >> (64 - slot_bits))
-}
-
 // Where the search for a word starts. No proof depends on which slot that is.
 spec fn home(word: Int, slot_bits: Int) -> Int {
   opaque
 
-  if 0 <= word <= Int.max_value() and 0 < slot_bits < 63 { first_slot(word, slot_bits) } else { 0 }
+  if not (0 <= word <= Int.max_value() and 0 < slot_bits < 63) { return 0 }
+  Int((u64(word) *% hash_factor) >> (64 - slot_bits))
 }
 
 // Whether a search from `start` passes this slot before it reaches `end`, wrapping around if need

@@ -1,0 +1,307 @@
+// Lemmas about the banks' queues, as rules.stet defines them.
+import ../layout { Place }
+import ../problem { Cell, Memory }
+import ../rules { longest_queue, queue, words_at, words_read }
+
+// Reading a word makes its own bank's queue one longer, unless it's there already.
+pub proof fn after_reading(words: [Int], word: Int, banks: Int) {
+  require banks > 0, word >= 0
+  claim every bank in 0..banks {
+    queue(words + [word], banks, bank).size
+      == queue(words, banks, bank).size + Int(bank == word % banks and not words.has(word))
+  }
+
+  claim longest_queue(words + [word], banks, banks)
+    == max(longest_queue(words, banks, banks), queue(words + [word], banks, word % banks).size)
+}
+
+// Queues are no shorter if they have the same words, however many places along.
+pub proof fn moved_words(a: [Int], b: [Int], by_words: Int, banks: Int) {
+  require banks > 0,
+    every word in a {
+      word >= 0 and word + by_words >= 0 and b.has(word + by_words)
+    }
+
+  claim longest_queue(a, banks, banks) <= longest_queue(b, banks, banks)
+
+  prove every bank in 0..banks { queue(a, banks, bank).size <= longest_queue(b, banks, banks) } by {
+    waiting = queue(a, banks, bank)
+    if waiting.size > 0 {
+      other = (waiting[0] + by_words) % banks
+      prove every word in waiting { (word + by_words) % banks == other } by {
+        same_bank_after_move(word, waiting[0], by_words, banks)
+      }
+
+      pigeonhole(waiting, word => word + by_words, queue(b, banks, other))
+    }
+  }
+}
+
+proof fn same_bank_after_move(a: Int, b: Int, by_words: Int, banks: Int) {
+  require banks > 0, a >= 0, b >= 0, a + by_words >= 0, b + by_words >= 0, a % banks == b % banks
+  claim (a + by_words) % banks == (b + by_words) % banks
+
+  division_is_unique(
+    a + by_words,
+    banks,
+    (b + by_words) / banks + a / banks - b / banks,
+    (b + by_words) % banks,
+  )
+}
+
+pub proof fn is_among_words_at(address: Int, bytes: Int, word_bytes: Int, word: Int) {
+  require address >= 0, bytes > 0, word_bytes > 0
+  claim words_at(address, bytes, word_bytes).has(word)
+    == (address < (word + 1) * word_bytes and word * word_bytes < address + bytes)
+
+  quotient_bound(address, word_bytes, word + 1)
+  quotient_bound(address + bytes - 1, word_bytes, word)
+  if address / word_bytes <= word <= (address + bytes - 1) / word_bytes {
+    prove words_at(address, bytes, word_bytes)[word - address / word_bytes] == word
+  }
+}
+
+// No two of these loads share a byte.
+pub spec fn are_apart(cells: [Cell], place: Place, bytes: Int) -> Bool {
+  every later in 0..cells.size {
+    every earlier in 0..later {
+      place.address(cells[earlier]) + bytes <= place.address(cells[later])
+        or place.address(cells[later]) + bytes <= place.address(cells[earlier])
+    }
+  }
+}
+
+// If all loads are made of whole units, each of several words, then the banks of a unit are equally
+// busy, so they can be treated as one.
+proof fn units_queue_like_words(
+  cells: [Cell],
+  place: Place,
+  bytes: Int,
+  word_bytes: Int,
+  per_unit: Int,
+  unit_banks: Int,
+) {
+  require word_bytes > 0, per_unit > 0, unit_banks > 0, bytes > 0
+
+  spec unit_bytes = per_unit * word_bytes
+  spec banks = unit_banks * per_unit
+
+  require bytes % unit_bytes == 0, every cell in cells { place.address(cell) % unit_bytes == 0 }
+
+  spec units = words_read(cells, place, bytes, unit_bytes)
+  spec words = words_read(cells, place, bytes, word_bytes)
+  claim longest_queue(units, unit_banks, unit_banks) == longest_queue(words, banks, banks)
+
+  prove every unit in units { words.has(unit * per_unit) } by {
+    index_splits(unit, 0, per_unit)
+    prove every cell in cells {
+      if words_at(place.address(cell), bytes, unit_bytes).has(unit) { words.has(unit * per_unit) }
+    } by {
+      word_is_read_with_its_unit(place.address(cell), bytes, word_bytes, per_unit, unit * per_unit)
+    }
+  }
+
+  prove every word in words { units.has(word / per_unit) } by {
+    prove every cell in cells {
+      if words_at(place.address(cell), bytes, word_bytes).has(word) { units.has(word / per_unit) }
+    } by {
+      word_is_read_with_its_unit(place.address(cell), bytes, word_bytes, per_unit, word)
+    }
+  }
+
+  units_are_no_busier(units, words, per_unit, unit_banks)
+  words_are_no_busier(units, words, per_unit, unit_banks)
+}
+
+proof fn word_is_read_with_its_unit(
+  address: Int,
+  bytes: Int,
+  word_bytes: Int,
+  per_unit: Int,
+  word: Int,
+) {
+  require address >= 0, bytes > 0, word_bytes > 0, per_unit > 0, word >= 0
+
+  spec unit_bytes = per_unit * word_bytes
+
+  require address % unit_bytes == 0, bytes % unit_bytes == 0
+
+  claim words_at(address, bytes, word_bytes).has(word)
+    == words_at(address, bytes, unit_bytes).has(word / per_unit)
+
+  first = address / unit_bytes
+  end = first + bytes / unit_bytes
+  is_among_whole_words(first, end, unit_bytes, word / per_unit)
+  is_among_whole_words(first * per_unit, end * per_unit, word_bytes, word)
+  prove address == first * per_unit * word_bytes
+  prove bytes == (end * per_unit - first * per_unit) * word_bytes
+  quotient_bound(word, per_unit, first)
+  quotient_bound(word, per_unit, end)
+}
+
+pub proof fn is_among_whole_words(first: Int, end: Int, word_bytes: Int, word: Int) {
+  require 0 <= first < end, word_bytes > 0
+  claim words_at(first * word_bytes, (end - first) * word_bytes, word_bytes).has(word)
+    == (first <= word < end)
+
+  is_among_words_at(first * word_bytes, (end - first) * word_bytes, word_bytes, word)
+}
+
+proof fn bank_of_unit(word: Int, per_unit: Int, unit_banks: Int) {
+  require word >= 0, per_unit > 0, unit_banks > 0
+  claim word % (unit_banks * per_unit) == word / per_unit % unit_banks * per_unit + word % per_unit
+
+  division_is_unique(
+    word,
+    unit_banks * per_unit,
+    word / per_unit / unit_banks,
+    word / per_unit % unit_banks * per_unit + word % per_unit,
+  )
+}
+
+proof fn units_are_no_busier(units: [Int], words: [Int], per_unit: Int, unit_banks: Int) {
+  require per_unit > 0,
+    unit_banks > 0,
+    every unit in units { unit >= 0 and words.has(unit * per_unit) }
+
+  spec banks = unit_banks * per_unit
+  claim longest_queue(units, unit_banks, unit_banks) <= longest_queue(words, banks, banks)
+
+  prove every bank in 0..unit_banks {
+    queue(units, unit_banks, bank).size <= longest_queue(words, banks, banks)
+  } by {
+    waiting = queue(units, unit_banks, bank)
+    prove every unit in waiting { unit * per_unit % banks == bank * per_unit } by {
+      index_splits(unit, 0, per_unit)
+      bank_of_unit(unit * per_unit, per_unit, unit_banks)
+    }
+
+    prove 0 <= bank * per_unit < banks
+    pigeonhole(waiting, unit => unit * per_unit, queue(words, banks, bank * per_unit))
+  }
+}
+
+proof fn words_are_no_busier(units: [Int], words: [Int], per_unit: Int, unit_banks: Int) {
+  require per_unit > 0,
+    unit_banks > 0,
+    every word in words { word >= 0 and units.has(word / per_unit) }
+
+  spec banks = unit_banks * per_unit
+  claim longest_queue(words, banks, banks) <= longest_queue(units, unit_banks, unit_banks)
+
+  prove every bank in 0..banks {
+    queue(words, banks, bank).size <= longest_queue(units, unit_banks, unit_banks)
+  } by {
+    waiting = queue(words, banks, bank)
+    prove every word in waiting {
+      word / per_unit % unit_banks == bank / per_unit and word % per_unit == bank % per_unit
+    } by {
+      bank_of_unit(word, per_unit, unit_banks)
+      index_splits(word / per_unit % unit_banks, word % per_unit, per_unit)
+    }
+
+    quotient_bound(bank, per_unit, unit_banks)
+    prove every word in waiting { word == word / per_unit * per_unit + bank % per_unit }
+    pigeonhole(waiting, word => word / per_unit, queue(units, unit_banks, bank / per_unit))
+  }
+}
+
+pub spec fn are_aligned(cells: [Cell], place: Place, alignment: Int) -> Bool {
+  alignment > 0 and every cell in cells { place.address(cell) % alignment == 0 }
+}
+
+pub spec fn are_spaced(firsts: [Int], parts: Int) -> Bool {
+  every later in 0..firsts.size {
+    every earlier in 0..later {
+      firsts[earlier] + parts <= firsts[later] or firsts[later] + parts <= firsts[earlier]
+    }
+  }
+}
+
+pub proof fn units_are_spaced(cells: [Cell], place: Place, bytes: Int, unit_bytes: Int) {
+  require are_apart(cells, place, bytes),
+    are_aligned(cells, place, unit_bytes),
+    bytes > 0,
+    bytes % unit_bytes == 0
+  claim are_spaced(cells.map(cell => place.address(cell) / unit_bytes), bytes / unit_bytes)
+}
+
+// `units` has the first `part` units of each load, and one more of those before `at`.
+pub spec fn has_parts(units: [Int], firsts: [Int], part: Int, at: Int) -> Bool {
+  opaque
+
+  (every unit in units {
+    any i, first in firsts { first <= unit < first + part + Int(i < at) }
+  })
+    and every i, first in firsts {
+      every unit in first..first + part + Int(i < at) { units.has(unit) }
+    }
+}
+
+pub proof fn next_part(units: [Int], firsts: [Int], parts: Int, part: Int, at: Int) {
+  require has_parts(units, firsts, part, at), 0 <= part < parts, 0 <= at < firsts.size
+  claim has_parts(units + [firsts[at] + part], firsts, part, at + 1)
+  claim if are_spaced(firsts, parts) { not units.has(firsts[at] + part) }
+}
+
+pub proof fn next_round(units: [Int], firsts: [Int], part: Int) {
+  require has_parts(units, firsts, part, firsts.size)
+  claim has_parts(units, firsts, part + 1, 0)
+}
+
+pub proof fn units_take_the_same_turns(
+  units: [Int],
+  cells: [Cell],
+  place: Place,
+  bytes: Int,
+  unit_bytes: Int,
+  memory: Memory,
+) {
+  require are_aligned(cells, place, unit_bytes), bytes > 0, bytes % unit_bytes == 0
+  require unit_bytes % memory.word_bytes == 0, memory.sweep_bytes() % unit_bytes == 0
+
+  spec firsts = cells.map(cell => place.address(cell) / unit_bytes)
+
+  require has_parts(units, firsts, bytes / unit_bytes, 0)
+
+  spec unit_banks = memory.sweep_bytes() / unit_bytes
+  claim unit_banks > 0
+    and longest_queue(units, unit_banks, unit_banks) == rules.turns(cells, place, bytes, memory)
+
+  parts = bytes / unit_bytes
+  listed = words_read(cells, place, bytes, unit_bytes)
+  prove every i, cell in cells {
+    words_at(place.address(cell), bytes, unit_bytes) == range_list(firsts[i], firsts[i] + parts)
+  } by {
+    division_is_unique(
+      place.address(cell) + bytes - 1,
+      unit_bytes,
+      firsts[i] + parts - 1,
+      unit_bytes - 1,
+    )
+  }
+
+  prove every unit in listed { units.has(unit) }
+  prove every unit in units { listed.has(unit) } by {
+    prove every i, first in firsts {
+      if first <= unit < first + parts { listed.has(unit) }
+    } by {
+      prove words_at(place.address(cells[i]), bytes, unit_bytes)[unit - first] == unit
+    }
+  }
+
+  moved_words(units, listed, 0, unit_banks)
+  moved_words(listed, units, 0, unit_banks)
+  per_unit = unit_bytes / memory.word_bytes
+  prove unit_bytes == per_unit * memory.word_bytes
+  prove memory.banks * memory.word_bytes == unit_banks * per_unit * memory.word_bytes
+  prove memory.banks == unit_banks * per_unit
+  units_queue_like_words(cells, place, bytes, memory.word_bytes, per_unit, unit_banks)
+}
+
+pub proof fn divides_in_turn(a: Int, b: Int, c: Int) {
+  require a > 0, b > 0, c >= 0, b % a == 0, c % b == 0
+  claim c % a == 0
+
+  division_is_unique(c, a, c / b * (b / a), 0)
+}
