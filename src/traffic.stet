@@ -1,5 +1,6 @@
 // A read, reduced to what its cost depends on, so that it can be tried on many layouts.
 import ./layout { Layout, Place }
+import ./lemmas/floors
 import ./problem { Cell, Field, Load, Memory, Read, Step, Tile, bytes_of, max_extent }
 import ./rules { is_one_piece }
 
@@ -82,8 +83,12 @@ fn starts_of(patterns: [Pattern]) -> List<Cell> {
 
 // Counts each byte once, though neighboring loads may overlap. The cells are sorted.
 fn bytes_read(cells: [Cell], load: Load) -> Int {
+  claim result == floors.records_before(cells, cells.size, load.width) * floors.share_of(load)
+
   var records = 0
   for at, cell in cells {
+    invariant records == floors.records_before(cells, at, load.width)
+
     records += if cells.get(at + 1) is some(next) and next.row == cell.row {
       min(Int(next.column - cell.column), load.width)
     } else {
