@@ -6,6 +6,8 @@ import ./problem { Cell, Field, Load, Memory, Read, Tile, bytes_of, max_extent }
 // The load that starts at this cell is aligned, and its elements follow one another in order, with
 // no gaps. `fields` and `places` are only those that it reads.
 pub spec fn is_one_piece(load: Load, fields: [Field], places: [Place], start: Cell) -> Bool {
+  opaque
+
   places.size > 0
     and places[0].address(start) % load.alignment == 0
     and every record in 0..load.width { record_is_in_place(fields, places, start, record) }
@@ -22,6 +24,8 @@ pub spec fn record_is_in_place(fields: [Field], places: [Place], start: Cell, re
 
 // Every lane loads one piece, in every step. `places` starts with that of the tile's first field.
 pub spec fn stays_contiguous(statement: Read, tile: Tile, places: [Place]) -> Bool {
+  opaque
+
   (first, end) = (statement.load.first_field, statement.load.end_field)
   first < end <= min(tile.fields.size, places.size) and every step in statement.steps {
     every cell in step.cells {
@@ -78,4 +82,19 @@ pub spec fn longest_queue(words: [Int], banks: Int, end: Int) -> Int {
 // The banks work side by side, so loads at the same moment take as long as the busiest one does.
 pub spec fn turns(cells: [Cell], place: Place, bytes: Int, memory: Memory) -> Int {
   longest_queue(words_read(cells, place, bytes, memory.word_bytes), memory.banks, memory.banks)
+}
+
+// What a read costs if its first field is at this place. Every turn after a step's first is a wait.
+pub spec fn waits(statement: Read, place: Place, memory: Memory) -> Int {
+  opaque
+
+  statement.steps.sum(
+    step => step_waits(step.cells, place, statement.load.bytes, memory) * statement.times
+  )
+}
+
+pub spec fn step_waits(cells: [Cell], place: Place, bytes: Int, memory: Memory) -> Int {
+  opaque
+
+  turns(cells, place, bytes, memory) - 1
 }

@@ -1,6 +1,7 @@
 // Counts waits. This is where the search spends its time.
 import ./layout { Place }
 import ./problem { Cell, Count, Load, Memory }
+import ./lemmas/floors
 import ./lemmas/queues
 import ./rules { longest_queue, queue, words_read }
 import ./traffic { Traffic }
@@ -20,20 +21,48 @@ pub fn Counter.new(memory: Memory) -> Counter {
 
 // Returns how many more waits there are than the traffic's floor, or none as soon as that's over
 // `limit`. `place` is that of the first field that's read, and has to keep the loads whole.
-pub fn Counter.avoidable_waits(edit self, traffic: Traffic, place: Place, limit: Int) -> Int? {
-  unit_bytes = unit_size(traffic.load, @memory)
+pub fn Counter.avoidable_waits(edit self, flow: Traffic, place: Place, limit: Int) -> Int? {
+  spec is_usable = flow.memory == (old @memory) and floors.suit(flow.starts, flow.load, place)
+  spec avoidable = rules.waits(flow.statement, place, flow.memory) - flow.floor
+  claim if is_usable {
+    if result is some(count) { count == avoidable } else { avoidable > limit }
+  }
+
+  claim @memory == old @memory
+
+  unit_bytes = unit_size(flow.load, @memory)
   var total = 0
-  for pattern in traffic.patterns {
+  for at, pattern in flow.patterns {
+    invariant @memory == old @memory
+    invariant if is_usable { total == flow.waits_over_floor(place, at) }
+
     turns = if unit_bytes is some(bytes) {
-      @turns_by_unit(pattern.cells, place, traffic.load.bytes, bytes)
+      prove if is_usable {
+        queues.are_apart(pattern.cells, place, flow.load.bytes)
+          and queues.are_aligned(pattern.cells, place, bytes)
+      } by {
+        traffic.pattern_is_usable(flow, place, at)
+        floors.loads_are_apart(pattern.cells, flow.load, place)
+        prove every cell in pattern.cells { place.address(cell) % bytes == 0 } by {
+          queues.divides_in_turn(bytes, flow.load.alignment, place.address(cell))
+        }
+      }
+
+      @turns_by_unit(pattern.cells, place, flow.load.bytes, bytes)
     } else {
-      @turns_by_word(pattern.cells, place, traffic.load.bytes)
+      @turns_by_word(pattern.cells, place, flow.load.bytes)
+    }
+
+    prove if is_usable {
+      turns - 1 == rules.step_waits(pattern.cells, place, flow.load.bytes, @memory)
     }
 
     total += (turns - 1 - pattern.floor) * pattern.repeats
+    prove if is_usable { total <= avoidable } by { traffic.waits_only_grow(flow, place, at + 1) }
     if total > limit { return none }
   }
 
+  proof traffic.waits_add_up(flow, place)
   total
 }
 

@@ -93,6 +93,10 @@ pub spec fn records_before(cells: [Cell], end: Int, width: Int) -> Int {
   }
 }
 
+pub spec fn different_bytes(cells: [Cell], load: Load) -> Int {
+  records_before(cells, cells.size, load.width) * share_of(load)
+}
+
 spec fn owns(cells: [Cell], load: Load, place: Place, at: Int, byte: Int) -> Bool {
   0 <= at < cells.size
     and 0 <= byte - place.address(cells[at]) < own_records(cells, at, load.width) * share_of(load)
@@ -159,8 +163,7 @@ pub proof fn turns_cover_the_bytes(cells: [Cell], load: Load, place: Place, memo
   require are_in_order(cells), suit(cells, load, place)
 
   spec turns = rules.turns(cells, place, load.bytes, memory)
-  claim records_before(cells, cells.size, load.width) * share_of(load)
-    <= turns * memory.sweep_bytes()
+  claim different_bytes(cells, load) <= turns * memory.sweep_bytes()
 
   bytes_are_counted_once(cells, load, place, cells.size)
   bytes = bytes_before(cells, load, place, cells.size)

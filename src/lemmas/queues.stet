@@ -305,3 +305,14 @@ pub proof fn divides_in_turn(a: Int, b: Int, c: Int) {
 
   division_is_unique(c, a, c / b * (b / a), 0)
 }
+
+// A step costs the same whichever lanes read its cells, and however many of them read each.
+pub proof fn same_cells_same_waits(a: [Cell], b: [Cell], place: Place, bytes: Int, memory: Memory) {
+  require every cell in a { b.has(cell) }, every cell in b { a.has(cell) }
+  claim rules.step_waits(a, place, bytes, memory) == rules.step_waits(b, place, bytes, memory)
+
+  a_words = words_read(a, place, bytes, memory.word_bytes)
+  b_words = words_read(b, place, bytes, memory.word_bytes)
+  moved_words(a_words, b_words, 0, memory.banks)
+  moved_words(b_words, a_words, 0, memory.banks)
+}
