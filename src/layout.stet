@@ -60,12 +60,16 @@ pub spec fn alignment_of(fields: [Field]) -> Int {
   max(alignment_of(fields[..fields.size - 1]), last.alignment())
 }
 
+pub spec fn Record.is_of(self, fields: [Field]) -> Bool {
+  @offsets.size == fields.size
+    and (every at, offset in @offsets { offset == offset_in(fields, at) })
+    and @alignment == alignment_of(fields)
+    and @bytes == rounded_up(end_of(fields), alignment_of(fields))
+}
+
 pub fn Record.of(fields: [Field]) -> Record {
   require not fields.is_empty()
-  claim result.offsets.size == fields.size
-  claim every at, offset in result.offsets { offset == offset_in(fields, at) }
-  claim result.alignment == alignment_of(fields)
-  claim result.bytes == rounded_up(end_of(fields), alignment_of(fields))
+  claim result.is_of(fields)
 
   var offsets = List<Size>(), end = 0, alignment = 1
   for at, field in fields {
@@ -191,4 +195,21 @@ proof fn ends_in_its_row(place: Place, field: Field, tile: Tile, bytes: Size, ce
 proof fn multiples_are_apart(a: Int, b: Int, stride: Stride) {
   claim if a < b { a * stride + stride <= b * stride }
   claim if b < a { b * stride + stride <= a * stride }
+}
+
+pub proof fn records_never_overlap(place: Place, tile: Tile, a: Cell, b: Cell) {
+  require place.grid.has_room_for(tile), a.column < tile.columns, b.column < tile.columns, a != b
+  claim place.address(a) + place.grid.record_bytes <= place.address(b)
+    or place.address(b) + place.grid.record_bytes <= place.address(a)
+
+  grid = place.grid
+  slots = grid.swizzle.slots_needed(tile.columns)
+  (a_slot, b_slot) = (grid.swizzle.slot(a.row, a.column), grid.swizzle.slot(b.row, b.column))
+  swizzle.stays_in_row(grid.swizzle, tile.columns, a.row, a.column)
+  swizzle.stays_in_row(grid.swizzle, tile.columns, b.row, b.column)
+  swizzle.keeps_columns_apart(grid.swizzle, a.row, a.column, b.column)
+  multiples_are_apart(a_slot, slots, grid.record_bytes)
+  multiples_are_apart(b_slot, slots, grid.record_bytes)
+  multiples_are_apart(a_slot, b_slot, grid.record_bytes)
+  multiples_are_apart(a.row, b.row, grid.row_bytes)
 }

@@ -1,5 +1,5 @@
 // Finds the best layout of a whole tile, by trying every way to cut its record into arrays.
-import ./array_search { Array }
+import ./array_search { Array, is_traffic_of }
 import ./front { Candidate, Front }
 import ./layout { Layout, Place }
 import ./problem { Problem }
@@ -31,6 +31,8 @@ pub fn best_layout(given: Problem) -> Candidate {
 }
 
 fn why_none(given: Problem, reads: [Frozen<Traffic>]) -> NoLayout {
+  proved require is_traffic_of(reads, given)
+
   unlimited = explore(given, reads, Int.max_value())
   sizes = unlimited.candidates.map(candidate => candidate.layout.bytes)
   if sizes.min() is some(smallest) { :over_budget(smallest) } else { :wide_reads_clash }
@@ -39,6 +41,8 @@ fn why_none(given: Problem, reads: [Frozen<Traffic>]) -> NoLayout {
 // A load stays within one array, so the arrays' waits simply add up. That means each run of fields
 // is searched once, rather than once for every way to lay out the others.
 fn explore(given: Problem, reads: [Frozen<Traffic>], budget: Int) -> Front {
+  proved require is_traffic_of(reads, given)
+
   field_count = given.tile.fields.size
   slack = given.alignment()
 

@@ -282,3 +282,14 @@ pub proof fn starts_stand_for_steps(flow: Traffic, tile: Tile, places: [Place]) 
     unfold are_starts_of(flow.starts, flow.statement)
   }
 }
+
+pub proof fn starts_are_inside(flow: Traffic, tile: Tile) {
+  require flow.statement.fits(tile)
+  claim every start in flow.starts { flow.load.can_start_at(start, tile) }
+
+  prove every start in flow.starts {
+    any step in flow.statement.steps { step.cells.has(start) }
+  } by {
+    unfold are_starts_of(flow.starts, flow.statement)
+  }
+}

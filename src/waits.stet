@@ -28,6 +28,7 @@ pub fn Counter.avoidable_waits(edit self, flow: Traffic, place: Place, limit: In
     if result is some(count) { count == avoidable } else { avoidable > limit }
   }
 
+  claim if result is some(count) { count <= max(limit, 0) }
   claim @memory == old @memory
 
   unit_bytes = unit_size(flow.load, @memory)

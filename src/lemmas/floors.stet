@@ -1,6 +1,6 @@
 // Lemmas about how many different bytes a step reads, and the waits that they force.
 import ../layout { Place }
-import ../problem { Cell, Load, Memory, max_extent }
+import ../problem { Cell, Field, Load, Memory, Tile, bytes_of, max_extent }
 import ../rules { queue, words_at, words_read }
 import ./queues
 
@@ -48,6 +48,50 @@ pub spec fn suit(cells: [Cell], load: Load, place: Place) -> Bool {
   load.bytes == load.width * share_of(load) and every a in cells {
     place.address(a) % load.alignment == 0
       and every b in cells { only_share_records(load, place, a, b) }
+  }
+}
+
+pub proof fn one_piece_is_packed(load: Load, fields: [Field], places: [Place], start: Cell) {
+  require rules.is_one_piece(load, fields, places, start), share_of(load) == bytes_of(fields)
+  claim places.size == fields.size and places.size > 0 and is_packed(load, places[0], start)
+
+  spec last = places.size - 1
+  claim places[last].address(start) + fields[last].bytes
+    == places[0].address(start) + bytes_of(fields)
+
+  prove places.size > 0
+    and places[0].address(start) % load.alignment == 0
+    and every record in 0..load.width { rules.record_is_in_place(fields, places, start, record) }
+  prove rules.record_is_in_place(fields, places, start, 0)
+  prove rules.record_is_in_place(fields, places, start, load.width - 1)
+  prove start.right(0) == start
+  prove bytes_of(fields) == bytes_of(fields[..last]) + fields[last].bytes
+  prove every record in 0..load.width {
+    places[0].address(start.right(record)) == places[0].address(start) + record * share_of(load)
+  } by {
+    prove rules.record_is_in_place(fields, places, start, record)
+    prove bytes_of(fields[..0]) == 0
+  }
+}
+
+pub proof fn packed_loads_only_share_records(
+  load: Load,
+  place: Place,
+  tile: Tile,
+  a: Cell,
+  b: Cell,
+) {
+  require place.grid.has_room_for(tile), share_of(load) <= place.grid.record_bytes
+  require is_packed(load, place, a), load.can_start_at(a, tile)
+  require is_packed(load, place, b), load.can_start_at(b, tile)
+  claim only_share_records(load, place, a, b)
+
+  prove every i in 0..load.width {
+    every j in 0..load.width {
+      if a.row != b.row or a.column + i != b.column + j { are_clear(load, place, a, i, b, j) }
+    }
+  } by {
+    layout.records_never_overlap(place, tile, a.right(i), b.right(j))
   }
 }
 

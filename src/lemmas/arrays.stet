@@ -1,0 +1,121 @@
+// Lemmas about the loads in one array.
+part of array_search
+
+// In a C struct, each field is aligned and ends within the record.
+proof fn field_is_in_record(fields: [Field], at: Int) {
+  require 0 <= at < fields.size
+  claim layout.offset_in(fields, at) + fields[at].bytes <= layout.end_of(fields)
+  decreases fields.size - at
+
+  if at + 1 < fields.size { field_is_in_record(fields, at + 1) }
+}
+
+proof fn field_is_aligned(fields: [Field], at: Int) {
+  require 0 <= at < fields.size
+  claim layout.offset_in(fields, at) % fields[at].alignment() == 0
+  claim fields[at].alignment() <= layout.alignment_of(fields)
+
+  if at + 1 < fields.size { field_is_aligned(fields[..fields.size - 1], at) }
+}
+
+proof fn multiples_add_up(place: Place, cell: Cell, alignment: Int) {
+  require alignment > 0, place.base % alignment == 0, place.offset % alignment == 0
+  require place.grid.record_bytes % alignment == 0, place.grid.row_bytes % alignment == 0
+  claim place.address(cell) % alignment == 0
+}
+
+// What `Array.of` has checked of each read, in terms of the array's own fields.
+proof fn read_fits(array: Array, flow: Traffic) {
+  require array.holds(flow)
+
+  spec first = flow.load.first_field - array.first_field
+  spec end = flow.load.end_field - array.first_field
+  claim 0 <= first < end <= array.tile.fields.size
+  claim flow.load.bytes == flow.load.width * bytes_of(array.tile.fields[first..end])
+  claim every start in flow.starts { flow.load.can_start_at(start, array.tile) }
+
+  prove array.tile.fields[first..end]
+    == array.given.tile.fields[flow.load.first_field..flow.load.end_field]
+  traffic.starts_are_inside(flow, array.given.tile)
+}
+
+// A load of one element needs no check, since the grid keeps every element aligned.
+proof fn one_element_is_whole(array: Array, flow: Traffic, grid: Grid) {
+  require array.holds(flow), array.is_spaced(grid)
+
+  spec first = flow.load.first_field - array.first_field
+
+  require 0 <= first < array.tile.fields.size
+
+  spec field = array.tile.fields[first]
+
+  require flow.load.bytes == field.bytes, flow.load.alignment <= field.alignment()
+
+  claim array.is_whole(flow, grid)
+
+  read_fits(array, flow)
+  end = flow.load.end_field - array.first_field
+  fields = array.tile.fields[first..end]
+  places = array.places_in(grid)[first..end]
+  prove bytes_of(fields) == field.bytes + bytes_of(fields[1..])
+  prove bytes_of(fields[1..]) >= fields.size - 1
+  prove flow.load.width == 1 and fields.size == 1
+
+  alignment = flow.load.alignment
+  field_is_aligned(array.tile.fields, first)
+  problem.smaller_power_divides(alignment, field.alignment())
+  problem.smaller_power_divides(alignment, array.record.alignment)
+  queues.divides_in_turn(alignment, field.alignment(), places[0].offset)
+  queues.divides_in_turn(alignment, array.record.alignment, grid.record_bytes)
+  queues.divides_in_turn(alignment, array.record.alignment, grid.row_bytes)
+  prove every start in flow.starts { is_one_piece(flow.load, fields, places, start) } by {
+    multiples_add_up(places[0], start, alignment)
+    prove start.right(0) == start
+    prove rules.record_is_in_place(fields, places, start, 0)
+  }
+}
+
+// Loads that are whole in a usable grid are all that the counter needs them to be.
+proof fn whole_loads_suit(array: Array, flow: Traffic, grid: Grid) {
+  require array.holds(flow),
+    array.is_spaced(grid),
+    grid.has_room_for(array.tile),
+    array.is_whole(flow, grid)
+  claim floors.suit(flow.starts, flow.load, array.place_of(flow.load, grid))
+
+  read_fits(array, flow)
+  load = flow.load
+  (first, end) = (load.first_field - array.first_field, load.end_field - array.first_field)
+  fields = array.tile.fields[first..end]
+  places = array.places_in(grid)[first..end]
+  place = array.place_of(load, grid)
+  prove place == places[0]
+  quotient_bound(load.bytes, load.width, bytes_of(fields))
+  prove floors.share_of(load) == bytes_of(fields)
+  field_is_in_record(array.tile.fields, end - 1)
+  prove every start in flow.starts {
+    floors.is_packed(load, place, start) and bytes_of(fields) <= grid.record_bytes
+  } by {
+    floors.one_piece_is_packed(load, fields, places, start)
+  }
+
+  prove every a in flow.starts {
+    every b in flow.starts { floors.only_share_records(load, place, a, b) }
+  } by {
+    floors.packed_loads_only_share_records(load, place, array.tile, a, b)
+  }
+}
+
+// No read goes below its floor, so counting can stop once the total is over a limit.
+proof fn reads_only_add_waits(array: Array, grid: Grid, end: Int) {
+  require array.is_spaced(grid), array.can_use(grid), 0 <= end <= array.reads.size
+  decreases array.reads.size - end
+  claim array.waits_over_floor(grid, end) <= array.waits_over_floor(grid, array.reads.size)
+
+  if end < array.reads.size {
+    flow = array.reads[end]
+    reads_only_add_waits(array, grid, end + 1)
+    whole_loads_suit(array, flow, grid)
+    traffic.waits_only_grow(flow, array.place_of(flow.load, grid), 0)
+  }
+}
