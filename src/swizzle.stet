@@ -39,12 +39,68 @@ pub proof fn keeps_columns_apart(swizzle: Swizzle, row: Index, a: Index, b: Inde
   claim if a != b { swizzle.slot(row, a) != swizzle.slot(row, b) } by bits
 }
 
+// The term has some bits, and stays within these low bits of the row and the column.
+pub spec fn Term.fits(self, row_bits: Int, column_bits: Int) -> Bool {
+  @bits > 0 and @row_bit + @bits <= row_bits and @column_bit + @bits <= column_bits
+}
+
+// An order on terms. XOR doesn't care which of two is first, so pairs are only tried in this one.
+pub spec fn Term.rank(self) -> Int { rank_of(@bits, @column_bit, @row_bit) }
+
+spec fn rank_of(bits: Int, column_bit: Int, row_bit: Int) -> Int {
+  1024 * bits + 32 * column_bit + row_bit
+}
+
+// The swizzle is made of this many different terms, which all fit.
+pub spec fn Swizzle.is_made_of(self, terms: Int, row_bits: Int, column_bits: Int) -> Bool {
+  match terms {
+    0 => self == Swizzle {}
+    1 => @first.fits(row_bits, column_bits) and @second == Term {}
+    2 => @first.fits(row_bits, column_bits)
+      and @second.fits(row_bits, column_bits)
+      and @first.rank() < @second.rank()
+    else => false
+  }
+}
+
+// The list has all such swizzles, and no others.
+pub spec fn are_all(list: [Swizzle], terms: Int, row_bits: Int, column_bits: Int) -> Bool {
+  every one: Swizzle {
+    list.has(one) == one.is_made_of(terms, row_bits, column_bits)
+  }
+}
+
+pub spec fn are_ranked(list: [Swizzle]) -> Bool {
+  every later in 0..list.size {
+    every earlier in 0..later { list[earlier].first.rank() < list[later].first.rank() }
+  }
+}
+
+spec fn are_singles_below(list: [Swizzle], rank: Int, row_bits: Int, column_bits: Int) -> Bool {
+  are_ranked(list) and every one: Swizzle {
+    list.has(one) == (one.is_made_of(1, row_bits, column_bits) and one.first.rank() < rank)
+  }
+}
+
 // Lists every swizzle of one term that stays within these low bits, with the narrowest first.
 pub fn singles(row_bits: Bit, column_bits: Bit) -> List<Swizzle> {
+  claim are_all(result, 1, row_bits, column_bits) and are_ranked(result)
+
   var found = List<Swizzle>()
   for bits in 1..=min(row_bits, column_bits) {
+    invariant are_singles_below(found, rank_of(bits, 0, 0), row_bits, column_bits)
+
     for column_bit in 0..=column_bits - bits {
+      invariant are_singles_below(found, rank_of(bits, column_bit, 0), row_bits, column_bits)
+
       for row_bit in 0..=row_bits - bits {
+        invariant are_singles_below(
+          found,
+          rank_of(bits, column_bit, row_bit),
+          row_bits,
+          column_bits,
+        )
+
         found.push(Swizzle { first: Term { row_bit, column_bit, bits } })
       }
     }
@@ -55,12 +111,60 @@ pub fn singles(row_bits: Bit, column_bits: Bit) -> List<Swizzle> {
 
 // Lists every way to combine two different swizzles of one term.
 pub fn pairs(parts: [Swizzle]) -> List<Swizzle> {
+  claim are_pairs_of(result, parts, parts.size, 0)
+
   var found = List<Swizzle>()
   for at, later in parts {
-    for earlier in parts[..at] {
+    invariant are_pairs_of(found, parts, at, 0)
+
+    for done, earlier in parts[..at] {
+      invariant are_pairs_of(found, parts, at, done)
+
+      prove pair_of(parts[done], parts[at]) == Swizzle { first: earlier.first, second: later.first }
       found.push(Swizzle { first: earlier.first, second: later.first })
     }
   }
 
   found
+}
+
+pub spec fn pair_of(earlier: Swizzle, later: Swizzle) -> Swizzle {
+  Swizzle { first: earlier.first, second: later.first }
+}
+
+// The list has the pairs within `parts[..end]`, and those of the next part with the first `done`.
+pub spec fn are_pairs_of(list: [Swizzle], parts: [Swizzle], end: Int, done: Int) -> Bool {
+  (every j in 0..parts.size {
+    every i in 0..j {
+      if j < end or (j == end and i < done) { list.has(pair_of(parts[i], parts[j])) }
+    }
+  })
+    and every pair in list {
+      any j in 0..parts.size {
+        any i in 0..j { pair == pair_of(parts[i], parts[j]) }
+      }
+    }
+}
+
+pub proof fn pairs_of_all_singles(
+  list: [Swizzle],
+  parts: [Swizzle],
+  row_bits: Int,
+  column_bits: Int,
+) {
+  require are_all(parts, 1, row_bits, column_bits),
+    are_ranked(parts),
+    are_pairs_of(list, parts, parts.size, 0)
+  claim are_all(list, 2, row_bits, column_bits)
+
+  prove every part in parts { part.is_made_of(1, row_bits, column_bits) }
+  prove every pair in list { pair.is_made_of(2, row_bits, column_bits) }
+  prove every pair: Swizzle {
+    if pair.is_made_of(2, row_bits, column_bits) { list.has(pair) }
+  } by {
+    prove parts.has(Swizzle { first: pair.first }) and parts.has(Swizzle { first: pair.second })
+    i = parts.find_where(part => part == Swizzle { first: pair.first }) else 0
+    j = parts.find_where(part => part == Swizzle { first: pair.second }) else 0
+    prove i < j and pair == pair_of(parts[i], parts[j])
+  }
 }
