@@ -1,5 +1,5 @@
 // Tries paddings and swizzles for one array, which holds a run of neighboring fields.
-part lemmas/arrays
+part lemmas/arrays, lemmas/stages
 
 import parallel
 import ./front { Candidate }
@@ -36,14 +36,6 @@ pub type Array {
   claim @alignment == tried.alignment_for(@tile.fields, statements_of(@reads))
 
 pub spec fn Array.end_field(self) -> Int { @first_field + @tile.fields.size }
-
-spec fn Array.holds(self, flow: Traffic) -> Bool {
-  flow.memory == @memory
-    and flow.statement.fits(@given.tile)
-    and tried.is_inside(flow.load, @first_field, @end_field())
-}
-
-spec fn statements_of(reads: [Frozen<Traffic>]) -> [Read] { reads.map(flow => flow.statement) }
 
 pub spec fn is_traffic_of(reads: [Frozen<Traffic>], given: Problem) -> Bool {
   given.is_valid() and reads.size == given.reads.size and every at, flow in reads {
@@ -105,51 +97,10 @@ pub spec fn Array.is_for(self, given: Problem, first_field: Int, end_field: Int)
   @given == given and @first_field == first_field and @end_field() == end_field
 }
 
-// The grid has room for a whole record in each slot, and keeps the records aligned.
-spec fn Array.is_spaced(self, grid: Grid) -> Bool {
-  grid.record_bytes >= @record.bytes
-    and grid.record_bytes % @record.alignment == 0
-    and grid.row_bytes % @record.alignment == 0
-}
-
-spec fn Array.places_in(self, grid: Grid) -> [Place] {
-  claim result.size == @record.offsets.size
-  claim every at, place in result {
-    place == Place { base: 0, grid, offset: @record.offsets[at] }
-  }
-
-  @record.offsets.map(offset => Place { base: 0, grid, offset })
-}
-
-spec fn Array.place_of(self, load: Load, grid: Grid) -> Place {
-  at = load.first_field - @first_field
-  Place {
-    base: 0,
-    grid,
-    offset: if 0 <= at < @record.offsets.size { @record.offsets[at] } else { 0 },
-  }
-}
-
-spec fn Array.is_whole(self, flow: Traffic, grid: Grid) -> Bool {
-  (first, end) = (flow.load.first_field - @first_field, flow.load.end_field - @first_field)
-  0 <= first < end <= min(@tile.fields.size, @record.offsets.size) and every start in flow.starts {
-    is_one_piece(flow.load, @tile.fields[first..end], @places_in(grid)[first..end], start)
-  }
-}
-
 pub spec fn Array.can_use(self, grid: Grid) -> Bool {
   opaque
 
   grid.has_room_for(@tile) and every flow in @reads { @is_whole(flow, grid) }
-}
-
-// The waits of the first `end` reads, beyond their floors.
-spec fn Array.waits_over_floor(self, grid: Grid, end: Int) -> Int {
-  if not 0 < end <= @reads.size { return 0 }
-  flow = @reads[end - 1]
-  @waits_over_floor(grid, end - 1)
-    + rules.waits(flow.statement, @place_of(flow.load, grid), @memory)
-    - flow.floor
 }
 
 // Moving an array by whole words only renumbers its banks, so its waits don't depend on its base.
@@ -157,9 +108,54 @@ pub fn Array.base_alignment(self) -> Int { max(@alignment, @memory.word_bytes) }
 
 pub fn Array.unpadded_bytes(self) -> Int { @tile.rows * @tile.columns * @record.bytes }
 
+pub spec fn Array.tries(self, grid: Grid) -> Bool {
+  opaque
+
+  tried.is_grid(grid, @tile, @memory, @alignment)
+}
+
+pub spec fn Array.waits(self, grid: Grid) -> Int {
+  opaque
+
+  @reads.sum(flow => flow.floor) + @waits_over_floor(grid, @reads.size)
+}
+
+pub spec fn Array.bytes(self, grid: Grid) -> Int { grid.row_bytes * @tile.rows }
+
+// The candidate is this array in a grid that's tried, and has that grid's true waits and size.
+pub spec fn Array.is_scored(self, candidate: Candidate) -> Bool {
+  opaque
+
+  candidate.layout.places.first() is some(place)
+    and candidate.layout.places == @places_in(place.grid)
+    and @tries(place.grid)
+    and @can_use(place.grid)
+    and candidate.waits == @waits(place.grid)
+    and candidate.layout.bytes == @bytes(place.grid)
+}
+
+// Either the grid is of no use within these limits, or a candidate is no slower and no larger.
+pub spec fn Array.covers(
+  self,
+  found: [Candidate],
+  grid: Grid,
+  budget: Int,
+  most_waits: Int,
+) -> Bool {
+  not @can_use(grid) or @bytes(grid) > budget or @waits(grid) > most_waits or any kept in found {
+    kept.waits <= @waits(grid) and kept.layout.bytes <= @bytes(grid)
+  }
+}
+
 // Returns layouts of this array at address 0. Any other that's within both limits is left out only
 // if one of these is no slower and no larger.
 pub fn Array.search(self, budget: Int, most_waits: Int) -> List<Candidate> {
+  claim every candidate in result { @is_scored(candidate) }
+  claim every grid: Grid {
+    not @tries(grid) or @covers(result, grid, budget, most_waits)
+  }
+
+  proof record_sizes_are_tried(self)
   var found = @search_rows(@record.bytes, budget, most_waits)
   if @record.bytes % @alignment != 0 {
     found.append(@search_rows(@record.bytes.round_up(@alignment), budget, most_waits))
@@ -171,37 +167,90 @@ pub fn Array.search(self, budget: Int, most_waits: Int) -> List<Candidate> {
 // Goes from small to large, and from simple to complex, so that a layout only matters if it does
 // better than the last one found. Most are given up after a few steps.
 fn Array.search_rows(self, record_bytes: Int, budget: Int, most_waits: Int) -> List<Candidate> {
+  proved require @tries_record(record_bytes)
+  claim @has_finished(result, record_bytes, budget, most_waits)
+
   floor = @reads.sum(flow => flow.floor)
   singles = swizzle.singles((@tile.rows - 1).bit_width(), @column_bits(record_bytes))
   var found = List<Candidate>()
+  proof nothing_comes_first(self, record_bytes, budget, most_waits)
   for padding in 0..@padding_period() by @record.alignment {
+    invariant @has_reached(found, record_bytes, padding, 0, budget, most_waits)
+
     grid = Grid { record_bytes, row_bytes: @tile.columns * record_bytes + padding }
     bytes = grid.row_bytes * @tile.rows
-    if bytes > budget or @waits_allowed(found, bytes, 0, most_waits) < floor { return found }
+    if bytes > budget or @waits_allowed(found, bytes, 0, most_waits) < floor {
+      proof the_rest_cannot_matter(self, found, record_bytes, padding, budget, most_waits)
+      return found
+    }
 
     // There are too many pairs of terms to try them with each padding.
     most_terms = if padding == 0 { 2 } else { 1 }
-    for xor_terms in 0..=most_terms {
-      limit = @waits_allowed(found, bytes, xor_terms, most_waits) - floor
-      if limit < 0 { break }
-      swizzles: [Swizzle] = match xor_terms {
-        0 => [Swizzle {}]
-        1 => singles
-        else => swizzle.pairs(singles)
-      }
+    for xor_terms in 0..most_terms + 1 {
+      invariant @has_reached(found, record_bytes, padding, xor_terms, budget, most_waits)
 
-      best = @best_swizzle(grid, swizzles, limit) else continue
-      layout = Layout { places: @places(best.grid), bytes }
-      found.push(Candidate { layout, waits: floor + best.avoidable_waits, xor_terms, arrays: 1 })
+      allowed = @waits_allowed(found, bytes, xor_terms, most_waits)
+      best = @best_with_terms(grid, singles, xor_terms, floor, allowed)
+      proof one_more_stage(self, found, best, grid, xor_terms, allowed, budget, most_waits)
+      if best is some(candidate) { found.push(candidate) }
     }
+
+    proof on_to_the_next_padding(self, found, record_bytes, padding, budget, most_waits)
   }
 
   found
 }
 
+// Returns the best layout with this padding and this many XOR terms, unless it has too many waits.
+fn Array.best_with_terms(
+  self,
+  padded: Grid,
+  singles: [Swizzle],
+  xor_terms: Int,
+  floor: Int,
+  allowed: Int,
+) -> Candidate? {
+  proved require @is_stage(padded, xor_terms), floor == @reads.sum(flow => flow.floor)
+  spec row_bits = (@tile.rows - 1).bit_width()
+  spec column_bits = tried.column_bits(@tile, @memory, padded.record_bytes)
+  proved require swizzle.are_all(singles, 1, row_bits, column_bits), swizzle.are_ranked(singles)
+  claim @is_best_of_stage(result, padded, xor_terms, allowed)
+
+  proof stage_is_tried(self, padded, xor_terms)
+  proof floor_is_a_floor(self)
+  if allowed < floor { return none }
+  swizzles: [Swizzle] = match xor_terms {
+    0 => [Swizzle {}]
+    1 => singles
+    else => swizzle.pairs(singles)
+  }
+
+  prove swizzle.are_all(swizzles, xor_terms, row_bits, column_bits) by {
+    if xor_terms == 2 {
+      swizzle.pairs_of_all_singles(swizzles, singles, row_bits, column_bits)
+    }
+  }
+
+  trial = @best_swizzle(padded, swizzles, allowed - floor)
+  prove every grid: Grid {
+    if is_in_stage(grid, padded, xor_terms) and @tries(grid) {
+      swizzles.has(grid.swizzle) and grid == with_swizzle(padded, grid.swizzle)
+    }
+  }
+
+  best = try trial
+  layout = Layout { places: @places(best.grid), bytes: padded.row_bytes * @tile.rows }
+  candidate = Candidate { layout, waits: floor + best.avoidable_waits, xor_terms, arrays: 1 }
+  prove @tries(best.grid) and candidate.layout.places[0].grid == best.grid
+  prove @is_scored(candidate)
+  candidate
+}
+
 // To matter, a layout needs fewer waits than the last one found, or as few with a simpler formula
 // and a size that may yet tie.
 fn Array.waits_allowed(self, found: [Candidate], bytes: Int, xor_terms: Int, at_first: Int) -> Int {
+  claim is_safe_limit(result, found, at_first)
+
   last = found.last() else return at_first
   may_win_tie = xor_terms < last.xor_terms and bytes < last.layout.bytes + @slack
   if may_win_tie { last.waits } else { last.waits - 1 }
@@ -209,12 +258,16 @@ fn Array.waits_allowed(self, found: [Candidate], bytes: Int, xor_terms: Int, at_
 
 // With this much padding, every row is back in the same banks, and is aligned as it was.
 fn Array.padding_period(self) -> Int {
+  claim result == tried.repeat_after(@memory, @alignment) * @alignment
+
   sweep = @memory.sweep_bytes()
   sweep / sweep.gcd(@alignment) * @alignment
 }
 
 // How many bits it takes to number the columns that pass before the banks repeat.
 fn Array.column_bits(self, record_bytes: Int) -> Int {
+  claim if record_bytes > 0 { result == tried.column_bits(@tile, @memory, record_bytes) }
+
   sweep = @memory.sweep_bytes()
   (min(@tile.columns, sweep / sweep.gcd(record_bytes)) - 1).bit_width()
 }
@@ -232,19 +285,47 @@ const share_count = 16
 
 // Returns the first of the swizzles with the fewest avoidable waits, unless that's over `limit`.
 fn Array.best_swizzle(self, padded: Grid, swizzles: [Swizzle], limit: Int) -> Trial? {
+  proved require @is_spaced(padded), limit >= 0
+  claim @is_best(result, padded, swizzles, limit)
+
   if swizzles.is_empty() { return none }
   shares = swizzles.chunks(swizzles.size.ceil_div(share_count)).list()
+  prove every one in swizzles {
+    any share in shares { share.has(one) }
+  }
+
+  prove every share in shares {
+    every one in share { swizzles.has(one) }
+  }
+
   winners = parallel.map(shares, share => @best_in_share(padded, share, limit))
+  prove every at, winner in winners { @is_best(winner, padded, shares[at], limit) }
   winners.filter_map(winner => winner).min_by(trial => trial.avoidable_waits)
 }
 
 fn Array.best_in_share(self, padded: Grid, share: [Swizzle], first_limit: Int) -> Trial? {
+  proved require @is_spaced(padded), first_limit >= 0
+  claim @is_best(result, padded, share, first_limit)
+
   var counter = Counter(@memory), best: Trial? = none, limit = first_limit
-  for permutation in share {
+  for at, permutation in share {
+    invariant counter.memory == @memory and 0 <= limit <= first_limit
+    invariant limit == if best is some(trial) { trial.avoidable_waits - 1 } else { first_limit }
+    invariant @is_best(best, padded, share[..at], first_limit)
+
     grid = Grid { ..padded, swizzle: permutation }
     avoidable_waits = @avoidable_waits(edit counter, grid, limit) else continue
     best = Trial { grid, avoidable_waits }
-    if avoidable_waits == 0 { break }
+    if avoidable_waits == 0 {
+      prove every one in share { @cannot_beat(with_swizzle(padded, one), best, first_limit) } by {
+        if @can_use(with_swizzle(padded, one)) {
+          reads_only_add_waits(self, with_swizzle(padded, one), 0)
+        }
+      }
+
+      break
+    }
+
     limit = avoidable_waits - 1
   }
 

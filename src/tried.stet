@@ -1,6 +1,6 @@
 // Which layouts are tried, as README.md lists them. Only claims use this.
-import ./layout
-import ./problem { Field, Load, Problem, Read }
+import ./layout { Grid, rounded_up }
+import ./problem { Field, Load, Memory, Problem, Read, Tile }
 
 pub spec fn is_inside(load: Load, first: Int, end: Int) -> Bool {
   first <= load.first_field and load.end_field <= end
@@ -36,4 +36,39 @@ pub spec fn alignment_for(fields: [Field], reads: [Read]) -> Int {
 
   last = reads.last() else return layout.alignment_of(fields)
   max(alignment_for(fields, reads[..reads.size - 1]), last.load.alignment)
+}
+
+// Whether this grid is tried for an array that needs this alignment. `tile` has only its fields.
+pub spec fn is_grid(grid: Grid, tile: Tile, memory: Memory, alignment: Int) -> Bool {
+  step = layout.alignment_of(tile.fields)
+  record_bytes = rounded_up(layout.end_of(tile.fields), step)
+  padding = padding_of(grid, tile)
+  terms = grid.swizzle.term_count()
+  (grid.record_bytes == record_bytes or grid.record_bytes == rounded_up(record_bytes, alignment))
+    and 0 <= padding < repeat_after(memory, alignment) * alignment
+    and padding % step == 0
+    and (terms < 2 or padding == 0)
+    and grid.swizzle.is_made_of(
+      terms,
+      (tile.rows - 1).bit_width(),
+      column_bits(tile, memory, grid.record_bytes),
+    )
+}
+
+pub spec fn padding_of(grid: Grid, tile: Tile) -> Int {
+  grid.row_bytes - tile.columns * grid.record_bytes
+}
+
+// How many strides of this size pass before the banks repeat.
+pub spec fn repeat_after(memory: Memory, stride: Int) -> Int {
+  opaque
+
+  claim 1 <= result <= memory.sweep_bytes()
+
+  if not 0 < stride <= Int.max_value() { return 1 }
+  memory.sweep_bytes() / memory.sweep_bytes().gcd(stride)
+}
+
+pub spec fn column_bits(tile: Tile, memory: Memory, record_bytes: Int) -> Int {
+  (min(tile.columns, repeat_after(memory, record_bytes)) - 1).bit_width()
 }

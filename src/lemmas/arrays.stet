@@ -1,6 +1,57 @@
 // Lemmas about the loads in one array.
 part of array_search
 
+spec fn Array.holds(self, flow: Traffic) -> Bool {
+  flow.memory == @memory
+    and flow.statement.fits(@given.tile)
+    and tried.is_inside(flow.load, @first_field, @end_field())
+}
+
+spec fn statements_of(reads: [Frozen<Traffic>]) -> [Read] { reads.map(flow => flow.statement) }
+
+// The grid has room for a whole record in each slot, and keeps the records aligned.
+spec fn Array.is_spaced(self, grid: Grid) -> Bool {
+  grid.record_bytes >= @record.bytes
+    and grid.record_bytes % @record.alignment == 0
+    and grid.row_bytes % @record.alignment == 0
+}
+
+spec fn Array.places_in(self, grid: Grid) -> [Place] {
+  claim result.size == @record.offsets.size
+  claim every at, place in result {
+    place == Place { base: 0, grid, offset: @record.offsets[at] }
+  }
+
+  @record.offsets.map(offset => Place { base: 0, grid, offset })
+}
+
+spec fn Array.place_of(self, load: Load, grid: Grid) -> Place {
+  at = load.first_field - @first_field
+  Place {
+    base: 0,
+    grid,
+    offset: if 0 <= at < @record.offsets.size { @record.offsets[at] } else { 0 },
+  }
+}
+
+spec fn Array.is_whole(self, flow: Traffic, grid: Grid) -> Bool {
+  (first, end) = (flow.load.first_field - @first_field, flow.load.end_field - @first_field)
+  0 <= first < end <= min(@tile.fields.size, @record.offsets.size) and every start in flow.starts {
+    is_one_piece(flow.load, @tile.fields[first..end], @places_in(grid)[first..end], start)
+  }
+}
+
+// The waits of the first `end` reads, beyond their floors.
+spec fn Array.waits_over_floor(self, grid: Grid, end: Int) -> Int {
+  if not 0 < end <= @reads.size { return 0 }
+  flow = @reads[end - 1]
+  @waits_over_floor(grid, end - 1)
+    + rules.waits(flow.statement, @place_of(flow.load, grid), @memory)
+    - flow.floor
+}
+
+spec fn Array.avoidable(self, grid: Grid) -> Int { @waits_over_floor(grid, @reads.size) }
+
 // In a C struct, each field is aligned and ends within the record.
 proof fn field_is_in_record(fields: [Field], at: Int) {
   require 0 <= at < fields.size
