@@ -1,5 +1,5 @@
 // Tries paddings and swizzles for one array, which holds a run of neighboring fields.
-part lemmas/arrays, lemmas/stages
+part lemmas/arrays, lemmas/placing, lemmas/stages
 
 import parallel
 import ./front { Candidate }
@@ -17,12 +17,12 @@ import ./waits { Counter }
 pub type Array {
   memory: Memory,
   tile: Tile,
-  first_field: Size,
+  pub readonly first_field: Size,
   record: Record,
   reads: List<Frozen<Traffic>>,
   alignment: Int,  // The strictest of any field or load.
   slack: Count,    // Sizes that are closer than this may tie, once later arrays are aligned.
-  given: ProofOnly<Problem>,
+  pub readonly given: ProofOnly<Problem>,
 }
   claim @memory == @given.memory
     and @tile.rows == @given.tile.rows

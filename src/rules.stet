@@ -98,3 +98,14 @@ pub spec fn step_waits(cells: [Cell], place: Place, bytes: Int, memory: Memory) 
 
   turns(cells, place, bytes, memory) - 1
 }
+
+// What the reads cost in a layout. If it only has the first few fields, other reads are left out.
+pub spec fn total_waits(reads: [Read], places: [Place], memory: Memory) -> Int {
+  last = reads.last() else return 0
+  earlier = total_waits(reads[..reads.size - 1], places, memory)
+  if places.get(last.load.first_field) is some(place) {
+    earlier + waits(last, place, memory)
+  } else {
+    earlier
+  }
+}

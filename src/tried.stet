@@ -1,6 +1,48 @@
 // Which layouts are tried, as README.md lists them. Only claims use this.
-import ./layout { Grid, rounded_up }
+import ./layout { Grid, Place, rounded_up }
 import ./problem { Field, Load, Memory, Problem, Read, Tile }
+import ./rules
+
+// Whether this is a layout of the tile's first fields that's tried: a row of arrays, from
+// address 0.
+pub spec fn is_layout(given: Problem, places: [Place]) -> Bool {
+  opaque
+
+  decreases places.size
+
+  places.size == 0 or any cut in 0..places.size {
+    ends_with_array(given, places, cut) and is_layout(given, places[..cut])
+  }
+}
+
+// The fields from `first` on are an array of C structs, at the first aligned address after the
+// others, in a grid that's tried and that keeps their reads contiguous.
+pub spec fn ends_with_array(given: Problem, places: [Place], first: Int) -> Bool {
+  opaque
+
+  if not can_be_array(given, first, places.size) { return false }
+  tile = Tile { ..given.tile, fields: given.tile.fields[first..places.size] }
+  reads = reads_inside(given.reads, first, places.size)
+  alignment = alignment_for(tile.fields, reads)
+  base = rounded_up(size_of(places[..first], given.tile), max(alignment, given.memory.word_bytes))
+  grid = places[first].grid
+  is_grid(grid, tile, given.memory, alignment)
+    and grid.has_room_for(tile)
+    and (every statement in reads { rules.stays_contiguous(statement, given.tile, places) })
+    and every at in first..places.size {
+      places[at].base == base
+        and places[at].grid == grid
+        and places[at].offset == layout.offset_in(tile.fields, at - first)
+    }
+}
+
+// Where the last array ends. Its last row's padding counts too.
+pub spec fn size_of(places: [Place], tile: Tile) -> Int {
+  claim result >= 0
+
+  last = places.last() else return 0
+  last.base + last.grid.row_bytes * tile.rows
+}
 
 pub spec fn is_inside(load: Load, first: Int, end: Int) -> Bool {
   first <= load.first_field and load.end_field <= end

@@ -1,6 +1,6 @@
 // Lemmas about the banks' queues, as rules.stet defines them.
 import ../layout { Place }
-import ../problem { Cell, Memory }
+import ../problem { Cell, Memory, Read, Tile }
 import ../rules { longest_queue, queue, words_at, words_read }
 
 // Reading a word makes its own bank's queue one longer, unless it's there already.
@@ -315,4 +315,82 @@ pub proof fn same_cells_same_waits(a: [Cell], b: [Cell], place: Place, bytes: In
   b_words = words_read(b, place, bytes, memory.word_bytes)
   moved_words(a_words, b_words, 0, memory.banks)
   moved_words(b_words, a_words, 0, memory.banks)
+}
+
+// Moving an array by whole words only renumbers its banks.
+pub proof fn moving_keeps_waits(statement: Read, at_zero: Place, moved: Place, memory: Memory) {
+  require at_zero == Place { ..moved, base: 0 }, moved.base % memory.word_bytes == 0
+  claim rules.waits(statement, moved, memory) == rules.waits(statement, at_zero, memory)
+
+  bytes = statement.load.bytes
+  prove every step in statement.steps {
+    rules.step_waits(step.cells, moved, bytes, memory)
+      == rules.step_waits(step.cells, at_zero, bytes, memory)
+  } by {
+    moving_keeps_turns(step.cells, at_zero, moved, bytes, memory)
+  }
+
+  sum_same(
+    statement.steps,
+    step => rules.step_waits(step.cells, moved, bytes, memory) * statement.times,
+    step => rules.step_waits(step.cells, at_zero, bytes, memory) * statement.times,
+  )
+}
+
+proof fn moving_keeps_turns(
+  cells: [Cell],
+  at_zero: Place,
+  moved: Place,
+  bytes: Int,
+  memory: Memory,
+) {
+  require at_zero == Place { ..moved, base: 0 }, moved.base % memory.word_bytes == 0, bytes > 0
+  claim rules.turns(cells, moved, bytes, memory) == rules.turns(cells, at_zero, bytes, memory)
+
+  by_words = moved.base / memory.word_bytes
+  prove every cell in cells {
+    moved.address(cell) == at_zero.address(cell) + by_words * memory.word_bytes
+  }
+
+  moved_loads(cells, at_zero, moved, by_words, bytes, memory)
+  moved_loads(cells, moved, at_zero, -by_words, bytes, memory)
+}
+
+proof fn moved_loads(cells: [Cell], a: Place, b: Place, by_words: Int, bytes: Int, memory: Memory) {
+  spec word_bytes = memory.word_bytes
+
+  require bytes > 0,
+    every cell in cells { b.address(cell) == a.address(cell) + by_words * word_bytes }
+
+  claim rules.turns(cells, a, bytes, memory) <= rules.turns(cells, b, bytes, memory)
+
+  (a_words, b_words) =
+    (words_read(cells, a, bytes, word_bytes), words_read(cells, b, bytes, word_bytes))
+  prove every word in a_words { b_words.has(word + by_words) } by {
+    prove every cell in cells {
+      if words_at(a.address(cell), bytes, word_bytes).has(word) { b_words.has(word + by_words) }
+    } by {
+      is_among_words_at(a.address(cell), bytes, word_bytes, word)
+      is_among_words_at(b.address(cell), bytes, word_bytes, word + by_words)
+    }
+  }
+
+  moved_words(a_words, b_words, by_words, memory.banks)
+}
+
+pub proof fn waits_are_never_negative(statement: Read, tile: Tile, place: Place, memory: Memory) {
+  require statement.fits(tile)
+  claim rules.waits(statement, place, memory) >= 0
+
+  bytes = statement.load.bytes
+  prove every step in statement.steps {
+    rules.step_waits(step.cells, place, bytes, memory) * statement.times >= 0
+  } by {
+    address = place.address(step.cells[0])
+    word = address / memory.word_bytes
+    is_among_words_at(address, bytes, memory.word_bytes, word)
+    words = words_read(step.cells, place, bytes, memory.word_bytes)
+    prove queue(words, memory.banks, word % memory.banks).has(word)
+    prove rules.step_waits(step.cells, place, bytes, memory) >= 0
+  }
 }
