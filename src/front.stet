@@ -24,10 +24,15 @@ pub spec fn Front.achieves(self, waits: Int, bytes: Int) -> Bool {
   any kept in @candidates { kept.waits <= waits and kept.layout.bytes <= bytes }
 }
 
+pub spec fn Front.improves_on(self, before: Front) -> Bool {
+  every earlier in before.candidates { @achieves(earlier.waits, earlier.layout.bytes) }
+}
+
 pub fn Front.add(edit self, take candidate: Candidate) {
   // A candidate is only ever dropped for one that's no slower and no larger.
   claim @achieves((old candidate).waits, (old candidate).layout.bytes)
-  claim every earlier in old @candidates { @achieves(earlier.waits, earlier.layout.bytes) }
+  claim @improves_on(old self)
+  claim every kept in @candidates { kept == old candidate or (old @candidates).has(kept) }
 
   if @candidates.any(kept => kept.makes_needless(candidate, @slack)) { return }
   @candidates.retain(kept => not candidate.makes_needless(kept, @slack))

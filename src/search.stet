@@ -1,10 +1,14 @@
 // Finds the best layout of a whole tile, by trying every way to cut its record into arrays.
+part lemmas/cuts
+
 import ./array_search { Array, is_traffic_of }
 import ./front { Candidate, Front }
-import ./layout { Layout, Place }
-import ./problem { Problem }
+import ./layout { Grid, Layout, Place }
+import ./lemmas/queues
+import ./problem { Problem, Read }
 import ./rules
 import ./traffic { Traffic }
+import ./tried { is_option, size_of, waits_of }
 
 pub type NoLayout = over_budget(smallest_bytes: Int) | wide_reads_clash
 
@@ -18,6 +22,23 @@ pub fn best_layout(given: Problem) -> Candidate {
   }
 
   claim if succeeds and given.budget is some(most) { result.layout.bytes <= most }
+
+  // It's one of the layouts that are tried, and its waits and size are the true ones.
+  claim if succeeds { tried.is_layout(given, result.layout.places) }
+  claim if succeeds { result.waits == waits_of(given, result.layout.places) }
+  claim if succeeds {
+    result.layout.bytes == size_of(result.layout.places, given.tile)
+  }
+
+  // If any tried layout fits, there's an answer. None has fewer waits, or as few in less memory.
+  claim every rival: List<Place> {
+    if is_option(given, rival, given.tile.fields.size, given.budget else Int.max_value()) {
+      succeeds
+        and (result.waits < waits_of(given, rival)
+          or (result.waits == waits_of(given, rival)
+            and result.layout.bytes <= size_of(rival, given.tile)))
+    }
+  }
 
   reads = given.reads.map(statement => Frozen.of(Traffic.of(statement, given.memory)))
   budget = given.budget else Int.max_value()
@@ -33,6 +54,21 @@ pub fn best_layout(given: Problem) -> Candidate {
 fn why_none(given: Problem, reads: [Frozen<Traffic>]) -> NoLayout {
   proved require is_traffic_of(reads, given)
 
+  // The size that's suggested is that of a tried layout, and none is smaller.
+  claim if result is :over_budget(smallest) {
+    any places: List<Place> {
+      places.size == given.tile.fields.size
+        and tried.is_layout(given, places)
+        and size_of(places, given.tile) == smallest
+    }
+  }
+
+  claim every rival: List<Place> {
+    if is_option(given, rival, given.tile.fields.size, Int.max_value()) {
+      result is :over_budget(smallest) and smallest <= size_of(rival, given.tile)
+    }
+  }
+
   unlimited = explore(given, reads, Int.max_value())
   sizes = unlimited.candidates.map(candidate => candidate.layout.bytes)
   if sizes.min() is some(smallest) { :over_budget(smallest) } else { :wide_reads_clash }
@@ -42,22 +78,42 @@ fn why_none(given: Problem, reads: [Frozen<Traffic>]) -> NoLayout {
 // is searched once, rather than once for every way to lay out the others.
 fn explore(given: Problem, reads: [Frozen<Traffic>], budget: Int) -> Front {
   proved require is_traffic_of(reads, given)
+  claim is_finished(given, result, given.tile.fields.size, budget)
 
   field_count = given.tile.fields.size
   slack = given.alignment()
 
   // `fronts[n]` has the layouts of the first n fields.
   var fronts = List.filled(field_count + 1, Front(slack))
-  fronts[0].add(Candidate { layout: Layout { places: [], bytes: 0 }, waits: 0 })
-  for end in 1..=field_count {
+  start = Candidate { layout: Layout { places: [], bytes: 0 }, waits: 0 }
+  spec empty = start
+  fronts[0].add(start)
+  proof no_fields_cost_nothing(given, fronts[0], empty, budget)
+  for end in 1..field_count + 1 {
+    invariant fronts.size == field_count + 1
+    invariant every done in 0..end { is_finished(given, fronts[done], done, budget) }
+
     var reached = Front(slack)
 
     // Short runs come first. They're quick to search, and set a mark for the long ones to beat.
     for cut in reverse 0..end {
-      array = Array.of(given, reads, cut, end) else continue
+      invariant are_scored(given, reached, end)
+      invariant every done in cut..end { matches_cut(given, reached, done, end, budget) }
+
+      array = Array.of(given, reads, cut, end) else {
+        proof no_array_has_no_layouts(given, reached, cut, end, budget)
+        continue
+      }
+
+      spec before = reached
       extend(edit reached, fronts[cut].candidates, array, budget)
+      proof best_heads_are_enough(given, fronts[cut], reached, array, budget)
+      prove every done in cut + 1..end { matches_cut(given, reached, done, end, budget) } by {
+        cuts_stay_matched(given, before, reached, done, end, budget)
+      }
     }
 
+    proof every_layout_has_a_cut(given, reached, end, budget)
     fronts[end] = reached
   }
 
@@ -66,24 +122,78 @@ fn explore(given: Problem, reads: [Frozen<Traffic>], budget: Int) -> Front {
 
 // Adds the layouts that consist of one of the heads, followed by the array.
 fn extend(edit reached: Front, heads: [Candidate], array: Array, budget: Int) {
+  spec given = array.given
+  spec end = array.end_field()
+  proved require given.is_valid(), tried.can_be_array(given, array.first_field, end)
+  proved require every head in heads { is_scored(given, head, array.first_field) }
+  proved require are_scored(given, reached, end)
+  claim are_scored(given, reached, end) and reached.improves_on(old reached)
+  claim every head in heads {
+    every grid: Grid { matches_join(reached, head, array, grid, budget) }
+  }
+
   bases = heads.map(head => head.layout.bytes.round_up(array.base_alignment()))
+  prove every at, head in heads { bases[at] == base_after(head, array) }
   lowest_base = bases.min() else return
 
   // The array is of no use unless, after some head, it can match what's been reached already.
   var most_waits = -1
   for at, head in heads {
+    invariant every done in heads[..at] { is_enough(most_waits, reached, done, array) }
+
     rival = reached.best_within(bases[at] + array.unpadded_bytes())
     most_waits = max(most_waits, rival.map(best => best.waits - head.waits) else Int.max_value())
   }
 
-  for tail in array.search(budget - lowest_base, most_waits) {
-    for at, head in heads {
-      if bases[at] + tail.layout.bytes <= budget { reached.add(joined(head, tail, bases[at])) }
+  tails = array.search(budget - lowest_base, most_waits)
+  for number, tail in tails {
+    invariant are_scored(given, reached, end) and reached.improves_on(old reached)
+    invariant every done in tails[..number] {
+      every head in heads { has_joined(reached, head, done, array, budget) }
     }
+
+    add_joined(edit reached, heads, bases, tail, proof_only(array), budget)
+  }
+
+  prove every head in heads {
+    every grid: Grid { matches_join(reached, head, array, grid, budget) }
+  } by {
+    tails_are_enough(reached, head, tails, array, budget, lowest_base, most_waits)
+  }
+}
+
+fn add_joined(
+  edit reached: Front,
+  heads: [Candidate],
+  bases: [Int],
+  tail: Candidate,
+  array: ProofOnly<Array>,
+  budget: Int,
+) {
+  spec given = array.given
+  spec end = array.end_field()
+  proved require given.is_valid(), tried.can_be_array(given, array.first_field, end)
+  proved require every head in heads { is_scored(given, head, array.first_field) }
+  proved require bases.size == heads.size,
+    every at, head in heads { bases[at] == base_after(head, array) }
+  proved require are_scored(given, reached, end), array.is_scored(tail)
+  claim are_scored(given, reached, end) and reached.improves_on(old reached)
+  claim every head in heads { has_joined(reached, head, tail, array, budget) }
+
+  for at, head in heads {
+    invariant are_scored(given, reached, end) and reached.improves_on(old reached)
+    invariant every done in heads[..at] { has_joined(reached, done, tail, array, budget) }
+
+    if bases[at] + tail.layout.bytes > budget { continue }
+    whole = joined(head, tail, bases[at])
+    proof joined_is_scored(given, head, tail, whole, array, bases[at])
+    reached.add(whole)
   }
 }
 
 fn joined(head: Candidate, tail: Candidate, base: Size) -> Candidate {
+  claim is_join(result, head, tail, base)
+
   moved = tail.layout.places.map(place => Place { ..place, base })
   Candidate {
     layout: Layout { places: head.layout.places + moved, bytes: base + tail.layout.bytes },

@@ -15,6 +15,19 @@ pub spec fn is_layout(given: Problem, places: [Place]) -> Bool {
   }
 }
 
+// A tried layout of the first `end` fields that fits. The parser's limits keep waits far below
+// 2^63, but that isn't proved, so it's a condition here.
+pub spec fn is_option(given: Problem, places: [Place], end: Int, budget: Int) -> Bool {
+  places.size == end
+    and is_layout(given, places)
+    and size_of(places, given.tile) <= budget
+    and waits_of(given, places) <= Int.max_value()
+}
+
+pub spec fn waits_of(given: Problem, places: [Place]) -> Int {
+  rules.total_waits(given.reads, places, given.memory)
+}
+
 // The fields from `first` on are an array of C structs, at the first aligned address after the
 // others, in a grid that's tried and that keeps their reads contiguous.
 pub spec fn ends_with_array(given: Problem, places: [Place], first: Int) -> Bool {

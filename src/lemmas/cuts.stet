@@ -1,0 +1,251 @@
+// Lemmas about joining arrays into layouts of the first fields of a tile.
+part of search
+
+// The candidate is a tried layout of the first `end` fields, with its true waits and size.
+spec fn is_scored(given: Problem, candidate: Candidate, end: Int) -> Bool {
+  opaque
+
+  places = candidate.layout.places
+  places.size == end
+    and tried.is_layout(given, places)
+    and candidate.waits == waits_of(given, places)
+    and candidate.layout.bytes == size_of(places, given.tile)
+}
+
+spec fn are_scored(given: Problem, kept: Front, end: Int) -> Bool {
+  every candidate in kept.candidates { is_scored(given, candidate, end) }
+}
+
+spec fn matches(given: Problem, kept: Front, rival: [Place]) -> Bool {
+  kept.achieves(waits_of(given, rival), size_of(rival, given.tile))
+}
+
+// For every layout of the first `end` fields, the front has one that's no slower and no larger.
+spec fn matches_all(given: Problem, kept: Front, end: Int, budget: Int) -> Bool {
+  opaque
+
+  every rival: List<Place> {
+    if is_option(given, rival, end, budget) { matches(given, kept, rival) }
+  }
+}
+
+// The same, for just the layouts whose last array starts at `cut`.
+spec fn matches_cut(given: Problem, kept: Front, cut: Int, end: Int, budget: Int) -> Bool {
+  opaque
+
+  every rival: List<Place> {
+    if is_option_cut_at(given, rival, cut, end, budget) { matches(given, kept, rival) }
+  }
+}
+
+spec fn is_option_cut_at(given: Problem, rival: [Place], cut: Int, end: Int, budget: Int) -> Bool {
+  0 <= cut < end
+    and is_option(given, rival, end, budget)
+    and tried.ends_with_array(given, rival, cut)
+    and tried.is_layout(given, rival[..cut])
+}
+
+spec fn is_finished(given: Problem, kept: Front, end: Int, budget: Int) -> Bool {
+  are_scored(given, kept, end) and matches_all(given, kept, end, budget)
+}
+
+proof fn no_fields_cost_nothing(given: Problem, kept: Front, start: Candidate, budget: Int) {
+  require start.layout.places.size == 0, start.layout.bytes == 0, start.waits == 0
+  require kept.achieves(0, 0), every candidate in kept.candidates { candidate == start }
+  claim is_finished(given, kept, 0, budget)
+
+  prove every places: List<Place> {
+    if places.size == 0 { waits_of(given, places) == 0 }
+  } by {
+    waits_are_never_negative(given, places, given.reads)
+  }
+
+  prove is_scored(given, start, 0)
+}
+
+proof fn waits_are_never_negative(given: Problem, places: [Place], reads: [Read]) {
+  spec waits = rules.total_waits(reads, places, given.memory)
+  claim if every statement in reads { statement.fits(given.tile) } { waits >= 0 }
+  claim if places.size == 0 { waits == 0 }
+
+  if reads.last() is some(last) {
+    waits_are_never_negative(given, places, reads[..reads.size - 1])
+    if last.fits(given.tile) and places.get(last.load.first_field) is some(place) {
+      queues.waits_are_never_negative(last, given.tile, place, given.memory)
+    }
+  }
+}
+
+proof fn no_array_has_no_layouts(given: Problem, kept: Front, cut: Int, end: Int, budget: Int) {
+  require not tried.can_be_array(given, cut, end)
+  claim matches_cut(given, kept, cut, end, budget)
+}
+
+proof fn cuts_stay_matched(
+  given: Problem,
+  before: Front,
+  after: Front,
+  cut: Int,
+  end: Int,
+  budget: Int,
+) {
+  require matches_cut(given, before, cut, end, budget), after.improves_on(before)
+  claim matches_cut(given, after, cut, end, budget)
+}
+
+proof fn every_layout_has_a_cut(given: Problem, kept: Front, end: Int, budget: Int) {
+  require end > 0, every cut in 0..end { matches_cut(given, kept, cut, end, budget) }
+  claim matches_all(given, kept, end, budget)
+
+  prove every rival: List<Place> {
+    if is_option(given, rival, end, budget) { matches(given, kept, rival) }
+  } by {
+    prove any cut in 0..rival.size {
+      tried.ends_with_array(given, rival, cut) and tried.is_layout(given, rival[..cut])
+    }
+
+    prove every cut in 0..end {
+      if is_option_cut_at(given, rival, cut, end, budget) { matches(given, kept, rival) }
+    } by {
+      unfold matches_cut(given, kept, cut, end, budget)
+    }
+  }
+}
+
+spec fn base_after(head: Candidate, array: Array) -> Int {
+  layout.rounded_up(head.layout.bytes, array.base_alignment())
+}
+
+// The front matches this head, followed by the array in this grid.
+spec fn matches_join(kept: Front, head: Candidate, array: Array, grid: Grid, budget: Int) -> Bool {
+  bytes = base_after(head, array) + array.bytes(grid)
+  if array.tries(grid)
+      and array.can_use(grid)
+      and bytes <= budget
+      and array.waits(grid) <= Int.max_value() {
+    kept.achieves(head.waits + array.waits(grid), bytes)
+  }
+}
+
+// The front has one that's no slower and no larger than this head and tail together, if they fit.
+spec fn has_joined(
+  kept: Front,
+  head: Candidate,
+  tail: Candidate,
+  array: Array,
+  budget: Int,
+) -> Bool {
+  bytes = base_after(head, array) + tail.layout.bytes
+  bytes > budget or kept.achieves(head.waits + tail.waits, bytes)
+}
+
+// After this head, the array can't matter if it has more than `most_waits`.
+spec fn is_enough(most_waits: Int, kept: Front, head: Candidate, array: Array) -> Bool {
+  most_waits >= Int.max_value()
+    or kept.achieves(head.waits + most_waits, base_after(head, array) + array.least_bytes())
+}
+
+// If a layout's first arrays are swapped for ones that are no worse, it's no worse as a whole.
+proof fn best_heads_are_enough(
+  given: Problem,
+  heads: Front,
+  kept: Front,
+  array: Array,
+  budget: Int,
+) {
+  spec cut = array.first_field
+  spec end = array.end_field()
+
+  require array.given == given, given.is_valid(), matches_all(given, heads, cut, budget)
+  require every head in heads.candidates {
+    every grid: Grid { matches_join(kept, head, array, grid, budget) }
+  }
+
+  claim matches_cut(given, kept, cut, end, budget)
+
+  prove every rival: List<Place> {
+    if is_option_cut_at(given, rival, cut, end, budget) { matches(given, kept, rival) }
+  } by {
+    grid = rival[cut].grid
+    earlier = rival[..cut]
+    prove tried.can_be_array(given, cut, end)
+    array_search.tried_array_is_placed(array, rival)
+    array_search.placed_array_is_tried(array, rival, grid)
+    array_search.placed_array_adds_up(array, rival, grid)
+    waits_are_never_negative(given, earlier, given.reads)
+    prove is_option(given, earlier, cut, budget)
+    prove matches(given, heads, earlier) by { unfold matches_all(given, heads, cut, budget) }
+    prove every head in heads.candidates {
+      if head.waits <= waits_of(given, earlier)
+          and head.layout.bytes <= size_of(earlier, given.tile) {
+        matches(given, kept, rival)
+      }
+    } by {
+      rounding_keeps_order(head.layout.bytes, size_of(earlier, given.tile), array.base_alignment())
+      prove matches_join(kept, head, array, grid, budget)
+    }
+  }
+}
+
+proof fn rounding_keeps_order(a: Int, b: Int, alignment: Int) {
+  require 0 <= a <= b, alignment > 0
+  claim layout.rounded_up(a, alignment) <= layout.rounded_up(b, alignment)
+}
+
+// A grid that the array's search left out is over the budget, or beaten by one that it returned, or
+// beaten by what had been reached already.
+proof fn tails_are_enough(
+  kept: Front,
+  head: Candidate,
+  tails: [Candidate],
+  array: Array,
+  budget: Int,
+  lowest_base: Int,
+  most_waits: Int,
+) {
+  require lowest_base <= base_after(head, array), is_enough(most_waits, kept, head, array)
+  require every grid: Grid {
+    not array.tries(grid) or array.covers(tails, grid, budget - lowest_base, most_waits)
+  }
+
+  require every tail in tails { has_joined(kept, head, tail, array, budget) }
+  claim every grid: Grid { matches_join(kept, head, array, grid, budget) }
+
+  prove every grid: Grid {
+    if array.tries(grid) { matches_join(kept, head, array, grid, budget) }
+  } by {
+    array_search.padding_only_adds_bytes(array, grid)
+  }
+}
+
+proof fn joined_is_scored(
+  given: Problem,
+  head: Candidate,
+  tail: Candidate,
+  whole: Candidate,
+  array: Array,
+  base: Size,
+) {
+  require array.given == given,
+    given.is_valid(),
+    tried.can_be_array(given, array.first_field, array.end_field())
+  require is_scored(given, head, array.first_field),
+    array.is_scored(tail),
+    base == base_after(head, array)
+  require is_join(whole, head, tail, base)
+  claim is_scored(given, whole, array.end_field())
+
+  places = whole.layout.places
+  array_search.moved_candidate_is_placed(array, tail, head.layout.places, places, base)
+  array_search.placed_array_is_tried(array, places, tail.layout.places[0].grid)
+  array_search.placed_array_adds_up(array, places, tail.layout.places[0].grid)
+  prove tried.is_layout(given, places[..array.first_field])
+  prove tried.is_layout(given, places)
+}
+
+spec fn is_join(whole: Candidate, head: Candidate, tail: Candidate, base: Size) -> Bool {
+  whole.layout.places
+      == head.layout.places + tail.layout.places.map(place => Place { ..place, base })
+    and whole.layout.bytes == base + tail.layout.bytes
+    and whole.waits == head.waits + tail.waits
+}
