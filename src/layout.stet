@@ -89,12 +89,25 @@ pub fn Record.of(fields: [Field]) -> Record {
 
 // Returns what a programmer would write without this tool: one array of whole records.
 pub fn plain(tile: Tile) -> Layout {
+  claim sound(result, tile)
+
   record = Record.of(tile.fields)
   grid = Grid { record_bytes: record.bytes, row_bytes: record.bytes * tile.columns }
-  Layout {
-    places: record.offsets.map(offset => Place { base: 0, grid, offset }),
-    bytes: grid.row_bytes * tile.rows,
+  places = record.offsets.map(offset => Place { base: 0, grid, offset })
+  bytes: Size = grid.row_bytes * tile.rows
+  prove every at, place in places { holds(place, tile.fields[at], tile, bytes) } by {
+    plain_field_is_held(tile, record, place, at, bytes)
   }
+
+  prove every later in 0..places.size {
+    every earlier in 0..later {
+      precedes(places[earlier], tile.fields[earlier], places[later], tile)
+    }
+  } by {
+    fields_keep_their_order(tile.fields, earlier, later)
+  }
+
+  Layout { places, bytes }
 }
 
 // Checks the strides and offsets alone, so its cost doesn't grow with the rows and columns. The
@@ -212,4 +225,45 @@ pub proof fn records_never_overlap(place: Place, tile: Tile, a: Cell, b: Cell) {
   multiples_are_apart(b_slot, slots, grid.record_bytes)
   multiples_are_apart(a_slot, b_slot, grid.record_bytes)
   multiples_are_apart(a.row, b.row, grid.row_bytes)
+}
+
+// In a C struct, each field is aligned and ends within the record.
+pub proof fn field_is_in_record(fields: [Field], at: Int) {
+  require 0 <= at < fields.size
+  claim offset_in(fields, at) + fields[at].bytes <= end_of(fields)
+  decreases fields.size - at
+
+  if at + 1 < fields.size { field_is_in_record(fields, at + 1) }
+}
+
+pub proof fn field_is_aligned(fields: [Field], at: Int) {
+  require 0 <= at < fields.size
+  claim offset_in(fields, at) % fields[at].alignment() == 0
+  claim fields[at].alignment() <= alignment_of(fields)
+
+  if at + 1 < fields.size { field_is_aligned(fields[..fields.size - 1], at) }
+}
+
+proof fn fields_keep_their_order(fields: [Field], earlier: Int, later: Int) {
+  require 0 <= earlier < later < fields.size
+  claim offset_in(fields, earlier) + fields[earlier].bytes <= offset_in(fields, later)
+
+  if earlier + 1 < later { fields_keep_their_order(fields, earlier, later - 1) }
+}
+
+proof fn plain_field_is_held(tile: Tile, record: Record, place: Place, at: Int, bytes: Size) {
+  require record.is_of(tile.fields), 0 <= at < tile.fields.size
+  require place.base == 0, place.offset == record.offsets[at], place.grid.swizzle == Swizzle {}
+  require place.grid.record_bytes == record.bytes,
+    place.grid.row_bytes == record.bytes * tile.columns
+  require bytes == place.grid.row_bytes * tile.rows
+  claim holds(place, tile.fields[at], tile, bytes)
+
+  alignment = tile.fields[at].alignment()
+  field_is_in_record(tile.fields, at)
+  field_is_aligned(tile.fields, at)
+  problem.smaller_power_divides(alignment, record.alignment)
+  problem.divides_in_turn(alignment, record.alignment, record.bytes)
+  problem.divides_in_turn(alignment, record.bytes, place.grid.row_bytes)
+  prove place.grid.swizzle.slots_needed(tile.columns) == tile.columns
 }

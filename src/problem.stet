@@ -141,3 +141,10 @@ pub proof fn divisor_is_a_power(divisor: Count, power: Count) {
   require power.is_power_of_two(), power % divisor == 0
   claim divisor.is_power_of_two() by bits
 }
+
+pub proof fn divides_in_turn(a: Int, b: Int, c: Int) {
+  require a > 0, b > 0, c >= 0, b % a == 0, c % b == 0
+  claim c % a == 0
+
+  division_is_unique(c, a, c / b * (b / a), 0)
+}

@@ -1,12 +1,16 @@
 // Words the result: the address formulas, the memory that they cost, and the waits.
 import unicode
 import ./layout { Layout, Place }
+import ./lemmas/figures
 import ./problem { Problem }
+import ./rules
 import ./swizzle { Term }
 import ./traffic { Traffic }
 import ./waits { Counter }
 
 pub fn text(given: Problem, best: Layout) -> Text {
+  proved require given.is_valid(), layout.sound(best, given.tile)
+
   plain = layout.plain(given.tile)
   [formulas(given, best), memory_cost(given, plain, best), waits_table(given, plain, best)].join(
     "\n"
@@ -55,6 +59,8 @@ fn byte_count(bytes: Int) -> Text {
 }
 
 fn waits_table(given: Problem, plain: Layout, best: Layout) -> Text {
+  proved require given.is_valid(), layout.sound(plain, given.tile), layout.sound(best, given.tile)
+
   var rows: List<List<Text>> = [["Waits", "plain", "best", "floor"]]
   var plain_total: Int? = 0, best_total = 0, floor_total = 0
   for statement in given.reads {
@@ -87,7 +93,18 @@ fn waits_row(name: Str, plain: Int?, best: Int, floor: Int) -> List<Text> {
 
 // Returns none if the layout can't serve the read.
 fn waits_in(given: Problem, chosen: Layout, flow: Traffic) -> Int? {
+  proved require layout.sound(chosen, given.tile),
+    flow.statement.fits(given.tile),
+    flow.memory == given.memory
+  spec waits = rules.waits(flow.statement, chosen.places[flow.load.first_field], given.memory)
+  claim if result is some(count) { count == waits and flow.floor <= count }
+  claim if result is not none {
+    rules.stays_contiguous(flow.statement, given.tile, chosen.places)
+  }
+
   if not flow.is_whole_in(chosen, given.tile) { return none }
+  proof figures.sound_layouts_suit(flow, chosen, given.tile)
+  proof figures.no_layout_beats_the_floor(flow, chosen, given.tile)
   var counter = Counter(given.memory)
   place = chosen.places[flow.load.first_field]
   counter.avoidable_waits(flow, place, Int.max_value()).map(avoidable => flow.floor + avoidable)

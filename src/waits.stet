@@ -45,7 +45,7 @@ pub fn Counter.avoidable_waits(edit self, flow: Traffic, place: Place, limit: In
         traffic.pattern_is_usable(flow, place, at)
         floors.loads_are_apart(pattern.cells, flow.load, place)
         prove every cell in pattern.cells { place.address(cell) % bytes == 0 } by {
-          queues.divides_in_turn(bytes, flow.load.alignment, place.address(cell))
+          problem.divides_in_turn(bytes, flow.load.alignment, place.address(cell))
         }
       }
 
@@ -78,8 +78,8 @@ fn unit_size(load: Load, memory: Memory) -> Count? {
 
   may_overlap = load.width > 1 and load.alignment < load.bytes
   bytes = load.bytes.gcd(load.alignment).gcd(memory.sweep_bytes())
-  proof queues.divides_in_turn(bytes, load.bytes.gcd(load.alignment), load.bytes)
-  proof queues.divides_in_turn(bytes, load.bytes.gcd(load.alignment), load.alignment)
+  proof problem.divides_in_turn(bytes, load.bytes.gcd(load.alignment), load.bytes)
+  proof problem.divides_in_turn(bytes, load.bytes.gcd(load.alignment), load.alignment)
   proof problem.divisor_is_a_power(bytes, load.alignment)
   if may_overlap or bytes < memory.word_bytes { none } else { bytes }
 }

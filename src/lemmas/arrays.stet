@@ -52,23 +52,6 @@ spec fn Array.waits_over_floor(self, grid: Grid, end: Int) -> Int {
 
 spec fn Array.avoidable(self, grid: Grid) -> Int { @waits_over_floor(grid, @reads.size) }
 
-// In a C struct, each field is aligned and ends within the record.
-proof fn field_is_in_record(fields: [Field], at: Int) {
-  require 0 <= at < fields.size
-  claim layout.offset_in(fields, at) + fields[at].bytes <= layout.end_of(fields)
-  decreases fields.size - at
-
-  if at + 1 < fields.size { field_is_in_record(fields, at + 1) }
-}
-
-proof fn field_is_aligned(fields: [Field], at: Int) {
-  require 0 <= at < fields.size
-  claim layout.offset_in(fields, at) % fields[at].alignment() == 0
-  claim fields[at].alignment() <= layout.alignment_of(fields)
-
-  if at + 1 < fields.size { field_is_aligned(fields[..fields.size - 1], at) }
-}
-
 proof fn multiples_add_up(place: Place, cell: Cell, alignment: Int) {
   require alignment > 0, place.base % alignment == 0, place.offset % alignment == 0
   require place.grid.record_bytes % alignment == 0, place.grid.row_bytes % alignment == 0
@@ -113,12 +96,12 @@ proof fn one_element_is_whole(array: Array, flow: Traffic, grid: Grid) {
   prove flow.load.width == 1 and fields.size == 1
 
   alignment = flow.load.alignment
-  field_is_aligned(array.tile.fields, first)
+  layout.field_is_aligned(array.tile.fields, first)
   problem.smaller_power_divides(alignment, field.alignment())
   problem.smaller_power_divides(alignment, array.record.alignment)
-  queues.divides_in_turn(alignment, field.alignment(), places[0].offset)
-  queues.divides_in_turn(alignment, array.record.alignment, grid.record_bytes)
-  queues.divides_in_turn(alignment, array.record.alignment, grid.row_bytes)
+  problem.divides_in_turn(alignment, field.alignment(), places[0].offset)
+  problem.divides_in_turn(alignment, array.record.alignment, grid.record_bytes)
+  problem.divides_in_turn(alignment, array.record.alignment, grid.row_bytes)
   prove every start in flow.starts { is_one_piece(flow.load, fields, places, start) } by {
     multiples_add_up(places[0], start, alignment)
     prove start.right(0) == start
@@ -143,7 +126,7 @@ proof fn whole_loads_suit(array: Array, flow: Traffic, grid: Grid) {
   prove place == places[0]
   quotient_bound(load.bytes, load.width, bytes_of(fields))
   prove floors.share_of(load) == bytes_of(fields)
-  field_is_in_record(array.tile.fields, end - 1)
+  layout.field_is_in_record(array.tile.fields, end - 1)
   prove every start in flow.starts {
     floors.is_packed(load, place, start) and bytes_of(fields) <= grid.record_bytes
   } by {

@@ -19,7 +19,7 @@ proof fn base_is_aligned(array: Array, places: [Place], grid: Grid, alignment: C
 
   base = places[array.first_field].base
   problem.smaller_power_divides(alignment, array.base_alignment())
-  queues.divides_in_turn(alignment, array.base_alignment(), base)
+  problem.divides_in_turn(alignment, array.base_alignment(), base)
 }
 
 proof fn whole_wherever_placed(array: Array, places: [Place], grid: Grid, flow: Traffic) {

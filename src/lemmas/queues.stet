@@ -299,13 +299,6 @@ pub proof fn units_take_the_same_turns(
   units_queue_like_words(cells, place, bytes, memory.word_bytes, per_unit, unit_banks)
 }
 
-pub proof fn divides_in_turn(a: Int, b: Int, c: Int) {
-  require a > 0, b > 0, c >= 0, b % a == 0, c % b == 0
-  claim c % a == 0
-
-  division_is_unique(c, a, c / b * (b / a), 0)
-}
-
 // A step costs the same whichever lanes read its cells, and however many of them read each.
 pub proof fn same_cells_same_waits(a: [Cell], b: [Cell], place: Place, bytes: Int, memory: Memory) {
   require every cell in a { b.has(cell) }, every cell in b { a.has(cell) }

@@ -130,7 +130,7 @@ proof fn record_is_spaced(array: Array, padded: Grid) {
   problem.smaller_power_divides(step, array.alignment)
   prove layout.end_of(array.tile.fields) >= 0
   prove array.record.bytes % step == 0
-  queues.divides_in_turn(
+  problem.divides_in_turn(
     step,
     array.alignment,
     layout.rounded_up(array.record.bytes, array.alignment),
