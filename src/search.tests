@@ -66,7 +66,12 @@ test "it says why there's no layout" {
 
 test "the best layout is safe, and nothing that brute force finds beats it" (seed: u32) {
   var rng = random.new(seed)
-  var given = samples.draw(edit rng).meaning
+  for _ in 0..8 {
+    compare_with_brute_force(samples.draw(edit rng).meaning, edit rng)
+  }
+}
+
+fn compare_with_brute_force(take given: Problem, edit rng: random.Rng) {
   scores = brute_force.scores(given)
   smallest = scores.map(score => score.bytes).min() else {
     expect best_layout(given) fails NoLayout.wide_reads_clash

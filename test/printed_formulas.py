@@ -81,3 +81,10 @@ with open("/dev/full", "wb") as full:
     small = b"tile 1 by 1\nfield x 4\nread r: x[0][0]"
     lost = subprocess.run([os.environ["PROGRAM"]], input=small, stdout=full, stderr=subprocess.PIPE)
 assert lost.returncode == 3 and b"output was lost" in lost.stderr
+
+# Many swizzles tie here, and the same one is chosen on one core as on all of them.
+ties = b"tile 64 by 64\nfield x 4\nread r for i in 0..64: x[lane%8*8][i]"
+on_all = subprocess.run([os.environ["PROGRAM"]], input=ties, capture_output=True, check=True)
+os.sched_setaffinity(0, {min(os.sched_getaffinity(0))})
+on_one = subprocess.run([os.environ["PROGRAM"]], input=ties, capture_output=True, check=True)
+assert b"^" in on_all.stdout and on_one.stdout == on_all.stdout
