@@ -20,8 +20,11 @@ pub fn Swizzle.term_count(self) -> Int { Int(@first.bits > 0) + Int(@second.bits
 
 // Returns the position of a column in its row.
 pub fn Swizzle.slot(self, row: Index, column: Index) -> u32 {
-  claim result < max_extent by bits
+  claim result < max_extent
 
+  // One key at a time is much quicker to prove.
+  prove @first.key(row) < max_extent by { key_stays_in_block(@first, row) }
+  prove @second.key(row) < max_extent by { key_stays_in_block(@second, row) }
   column ^ @first.key(row) ^ @second.key(row)
 }
 
@@ -32,7 +35,30 @@ pub fn Swizzle.slots_needed(self, columns: Extent) -> Int {
 
 pub proof fn stays_in_row(swizzle: Swizzle, columns: Extent, row: Index, column: Index) {
   require column < columns
-  claim swizzle.slot(row, column) < swizzle.slots_needed(columns) by bits
+  claim swizzle.slot(row, column) < swizzle.slots_needed(columns)
+
+  (first, second) = (swizzle.first, swizzle.second)
+  key_stays_in_block(first, row)
+  key_stays_in_block(second, row)
+  block = first.block_mask() | second.block_mask()
+  key = first.key(row) ^ second.key(row)
+  prove key & ~block == 0 and block & (block + 1) == 0 and block < max_extent by bits
+  xor_stays_in_block(column, u32(columns - 1), key, block)
+
+  // Without these smaller steps, a new search for this proof is slow and may fail.
+  prove swizzle.slot(row, column) == column ^ key by bits
+  prove swizzle.slots_needed(columns) == Int(u32(columns - 1) | block) + 1 by bits
+}
+
+proof fn key_stays_in_block(term: Term, row: Index) {
+  spec block = term.block_mask()
+  claim term.key(row) < max_extent by bits
+  claim term.key(row) & ~block == 0 and block & (block + 1) == 0 and block < max_extent by bits
+}
+
+proof fn xor_stays_in_block(column: Index, last: Index, key: u32, block: Index) {
+  require column <= last, key & ~block == 0, block & (block + 1) == 0
+  claim column ^ key <= last | block by bits
 }
 
 pub proof fn keeps_columns_apart(swizzle: Swizzle, row: Index, a: Index, b: Index) {

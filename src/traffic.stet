@@ -65,6 +65,17 @@ pub fn Traffic.of(statement: Read, memory: Memory) -> Traffic {
 
   floor = patterns.sum(pattern => pattern.floor * pattern.repeats)
   starts = starts_of(patterns)
+
+  // Each step has a pattern, and each pattern comes from a step.
+  prove every step in statement.steps {
+    any pattern in patterns { pattern.cells == distinct_cells(step) }
+  }
+
+  prove every pattern in patterns {
+    any step in statement.steps { pattern.cells == distinct_cells(step) }
+  }
+
+  prove are_starts_of(starts, statement)
   Traffic {
     load,
     patterns,
