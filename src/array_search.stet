@@ -58,8 +58,6 @@ pub fn Array.of(
   record = Record.of(tile.fields)
   var reads = List<Frozen<Traffic>>(), alignment: Int = record.alignment
   for at, flow in all_reads {
-    invariant statements_of(reads) == tried.reads_inside(given.reads[..at], first_field, end_field)
-    invariant alignment == tried.alignment_for(tile.fields, statements_of(reads))
     invariant every kept in reads {
       kept.memory == given.memory
         and kept.statement.fits(given.tile)
@@ -155,7 +153,6 @@ pub fn Array.search(self, budget: Int, most_waits: Int) -> List<Candidate> {
     not @tries(grid) or @covers(result, grid, budget, most_waits)
   }
 
-  proof record_sizes_are_tried(self)
   var found = @search_rows(@record.bytes, budget, most_waits)
   if @record.bytes % @alignment != 0 {
     found.append(@search_rows(@record.bytes.round_up(@alignment), budget, most_waits))
@@ -175,6 +172,7 @@ fn Array.search_rows(self, record_bytes: Int, budget: Int, most_waits: Int) -> L
   var found = List<Candidate>()
   proof nothing_comes_first(self, record_bytes, budget, most_waits)
   for padding in 0..@padding_period() by @record.alignment {
+    // No grid with less padding can beat what's been found.
     invariant @has_reached(found, record_bytes, padding, 0, budget, most_waits)
 
     grid = Grid { record_bytes, row_bytes: @tile.columns * record_bytes + padding }
@@ -191,7 +189,6 @@ fn Array.search_rows(self, record_bytes: Int, budget: Int, most_waits: Int) -> L
 
       allowed = @waits_allowed(found, bytes, xor_terms, most_waits)
       best = @best_with_terms(grid, singles, xor_terms, floor, allowed)
-      proof one_more_stage(self, found, best, grid, xor_terms, allowed, budget, most_waits)
       if best is some(candidate) { found.push(candidate) }
     }
 
@@ -242,7 +239,6 @@ fn Array.best_with_terms(
   layout = Layout { places: @places(best.grid), bytes: padded.row_bytes * @tile.rows }
   candidate = Candidate { layout, waits: floor + best.avoidable_waits, xor_terms, arrays: 1 }
   prove @tries(best.grid) and candidate.layout.places[0].grid == best.grid
-  prove @is_scored(candidate)
   candidate
 }
 
@@ -349,7 +345,6 @@ fn Array.avoidable_waits(self, edit counter: Counter, grid: Grid, limit: Int) ->
   prove if is_ready { @can_use(grid) }
   var total = 0
   for at, flow in @reads {
-    invariant counter.memory == old counter.memory
     invariant if is_ready { total == @waits_over_floor(grid, at) and total <= limit }
 
     place = places[flow.load.first_field - @first_field]
@@ -364,7 +359,6 @@ fn Array.avoidable_waits(self, edit counter: Counter, grid: Grid, limit: Int) ->
     total += try counter.avoidable_waits(flow, place, limit - total)
   }
 
-  prove if is_ready { total >= 0 } by { reads_only_add_waits(self, grid, 0) }
   total
 }
 

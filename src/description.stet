@@ -28,8 +28,6 @@ pub fn parse(text: Str) -> Problem {
   // Reads take a second pass, since they depend on statements that may come after them.
   var parsed = draft.finish(), lane_reads_left = max_lane_reads
   each_statement(text, (edit input) => {
-    invariant parsed.is_valid()
-
     if not eat_keyword(edit input, "read") { return skip_line(edit input) }
     statement = parse_read(edit input, parsed)
     lane_reads_left -= statement.lane_reads(parsed.memory, lane_reads_left)

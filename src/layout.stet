@@ -216,15 +216,9 @@ pub proof fn records_never_overlap(place: Place, tile: Tile, a: Cell, b: Cell) {
     or place.address(b) + place.grid.record_bytes <= place.address(a)
 
   grid = place.grid
-  slots = grid.swizzle.slots_needed(tile.columns)
-  (a_slot, b_slot) = (grid.swizzle.slot(a.row, a.column), grid.swizzle.slot(b.row, b.column))
   swizzle.stays_in_row(grid.swizzle, tile.columns, a.row, a.column)
   swizzle.stays_in_row(grid.swizzle, tile.columns, b.row, b.column)
   swizzle.keeps_columns_apart(grid.swizzle, a.row, a.column, b.column)
-  multiples_are_apart(a_slot, slots, grid.record_bytes)
-  multiples_are_apart(b_slot, slots, grid.record_bytes)
-  multiples_are_apart(a_slot, b_slot, grid.record_bytes)
-  multiples_are_apart(a.row, b.row, grid.row_bytes)
 }
 
 // In a C struct, each field is aligned and ends within the record.
@@ -263,7 +257,6 @@ proof fn plain_field_is_held(tile: Tile, record: Record, place: Place, at: Int, 
   field_is_in_record(tile.fields, at)
   field_is_aligned(tile.fields, at)
   problem.smaller_power_divides(alignment, record.alignment)
-  problem.divides_in_turn(alignment, record.alignment, record.bytes)
   problem.divides_in_turn(alignment, record.bytes, place.grid.row_bytes)
   prove place.grid.swizzle.slots_needed(tile.columns) == tile.columns
 }

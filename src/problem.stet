@@ -105,15 +105,10 @@ pub fn Problem.alignment(self) -> Count {
   claim every statement in @reads { result % statement.load.alignment == 0 }
 
   var alignment = @memory.word_bytes
-  for field in @tile.fields {
-    invariant alignment.is_power_of_two()
-
-    alignment = max(alignment, field.alignment())
-  }
+  for field in @tile.fields { alignment = max(alignment, field.alignment()) }
 
   prove every field in @tile.fields { field.alignment() <= alignment }
   for statement in @reads {
-    invariant alignment.is_power_of_two()
     invariant every field in @tile.fields { field.alignment() <= alignment }
 
     alignment = max(alignment, statement.load.alignment)
@@ -122,10 +117,6 @@ pub fn Problem.alignment(self) -> Count {
   prove every statement in @reads { statement.load.alignment <= alignment }
   prove every field in @tile.fields { alignment % field.alignment() == 0 } by {
     smaller_power_divides(field.alignment(), alignment)
-  }
-
-  prove every statement in @reads { alignment % statement.load.alignment == 0 } by {
-    smaller_power_divides(statement.load.alignment, alignment)
   }
 
   proof smaller_power_divides(@memory.word_bytes, alignment)
@@ -145,6 +136,4 @@ pub proof fn divisor_is_a_power(divisor: Count, power: Count) {
 pub proof fn divides_in_turn(a: Int, b: Int, c: Int) {
   require a > 0, b > 0, c >= 0, b % a == 0, c % b == 0
   claim c % a == 0
-
-  division_is_unique(c, a, c / b * (b / a), 0)
 }

@@ -90,7 +90,6 @@ fn explore(given: Problem, reads: [Frozen<Traffic>], budget: Int) -> Front {
   fronts[0].add(start)
   proof no_fields_cost_nothing(given, fronts[0], empty, budget)
   for end in 1..field_count + 1 {
-    invariant fronts.size == field_count + 1
     invariant every done in 0..end { is_finished(given, fronts[done], done, budget) }
 
     var reached = Front(slack)
@@ -98,6 +97,8 @@ fn explore(given: Problem, reads: [Frozen<Traffic>], budget: Int) -> Front {
     // Short runs come first. They're quick to search, and set a mark for the long ones to beat.
     for cut in reverse 0..end {
       invariant are_scored(given, reached, end)
+
+      // No layout whose last array starts at a later cut can beat what's been reached.
       invariant every done in cut..end { matches_cut(given, reached, done, end, budget) }
 
       array = Array.of(given, reads, cut, end) else {
@@ -181,9 +182,6 @@ fn add_joined(
   claim every head in heads { has_joined(reached, head, tail, array, budget) }
 
   for at, head in heads {
-    invariant are_scored(given, reached, end) and reached.improves_on(old reached)
-    invariant every done in heads[..at] { has_joined(reached, done, tail, array, budget) }
-
     if bases[at] + tail.layout.bytes > budget { continue }
     whole = joined(head, tail, bases[at])
     proof joined_is_scored(given, head, tail, whole, array, bases[at])

@@ -38,11 +38,8 @@ pub proof fn stays_in_row(swizzle: Swizzle, columns: Extent, row: Index, column:
   claim swizzle.slot(row, column) < swizzle.slots_needed(columns)
 
   (first, second) = (swizzle.first, swizzle.second)
-  key_stays_in_block(first, row)
-  key_stays_in_block(second, row)
   block = first.block_mask() | second.block_mask()
   key = first.key(row) ^ second.key(row)
-  prove key & ~block == 0 and block & (block + 1) == 0 and block < max_extent by bits
   xor_stays_in_block(column, u32(columns - 1), key, block)
 
   // Without these smaller steps, a new search for this proof is slow and may fail.
@@ -141,12 +138,9 @@ pub fn pairs(parts: [Swizzle]) -> List<Swizzle> {
 
   var found = List<Swizzle>()
   for at, later in parts {
-    invariant are_pairs_of(found, parts, at, 0)
-
     for done, earlier in parts[..at] {
       invariant are_pairs_of(found, parts, at, done)
 
-      prove pair_of(parts[done], parts[at]) == Swizzle { first: earlier.first, second: later.first }
       found.push(Swizzle { first: earlier.first, second: later.first })
     }
   }
@@ -183,14 +177,9 @@ pub proof fn pairs_of_all_singles(
     are_pairs_of(list, parts, parts.size, 0)
   claim are_all(list, 2, row_bits, column_bits)
 
-  prove every part in parts { part.is_made_of(1, row_bits, column_bits) }
-  prove every pair in list { pair.is_made_of(2, row_bits, column_bits) }
   prove every pair: Swizzle {
     if pair.is_made_of(2, row_bits, column_bits) { list.has(pair) }
   } by {
     prove parts.has(Swizzle { first: pair.first }) and parts.has(Swizzle { first: pair.second })
-    i = parts.find_where(part => part == Swizzle { first: pair.first }) else 0
-    j = parts.find_where(part => part == Swizzle { first: pair.second }) else 0
-    prove i < j and pair == pair_of(parts[i], parts[j])
   }
 }

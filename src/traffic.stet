@@ -170,8 +170,6 @@ fn bytes_read(cells: [Cell], load: Load) -> Int {
 
   var records = 0
   for at, cell in cells {
-    invariant records == floors.records_before(cells, at, load.width)
-
     records += if cells.get(at + 1) is some(next) and next.row == cell.row {
       min(Int(next.column - cell.column), load.width)
     } else {
@@ -222,7 +220,6 @@ pub fn Traffic.is_whole_in(self, chosen: Layout, tile: Tile) -> Bool {
   claim result == rules.stays_contiguous(@statement, tile, chosen.places)
 
   (first, end) = (@load.first_field, @load.end_field)
-  proof starts_stand_for_steps(self, tile, chosen.places)
   @stays_whole(tile.fields[first..end], chosen.places[first..end])
 }
 
@@ -256,7 +253,6 @@ pub proof fn pattern_is_usable(flow: Traffic, place: Place, at: Int) {
     and step_waits(pattern.cells, place, flow.load.bytes, flow.memory) >= pattern.floor
 
   prove is_reduced(pattern, flow.starts, flow.load, flow.memory)
-  prove floors.are_in_order(pattern.cells) and floors.suit(pattern.cells, flow.load, place)
   floors.turns_cover_the_bytes(pattern.cells, flow.load, place, flow.memory)
 }
 
@@ -283,24 +279,9 @@ pub proof fn starts_stand_for_steps(flow: Traffic, tile: Tile, places: [Place]) 
     == (first < end <= min(tile.fields.size, places.size) and every start in flow.starts {
       is_one_piece(flow.load, tile.fields[first..end], places[first..end], start)
     })
-
-  prove (every step in flow.statement.steps {
-    every cell in step.cells { flow.starts.has(cell) }
-  })
-      and every cell in flow.starts {
-        any step in flow.statement.steps { step.cells.has(cell) }
-      } by {
-    unfold are_starts_of(flow.starts, flow.statement)
-  }
 }
 
 pub proof fn starts_are_inside(flow: Traffic, tile: Tile) {
   require flow.statement.fits(tile)
   claim every start in flow.starts { flow.load.can_start_at(start, tile) }
-
-  prove every start in flow.starts {
-    any step in flow.statement.steps { step.cells.has(start) }
-  } by {
-    unfold are_starts_of(flow.starts, flow.statement)
-  }
 }

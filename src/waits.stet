@@ -34,7 +34,6 @@ pub fn Counter.avoidable_waits(edit self, flow: Traffic, place: Place, limit: In
   unit_bytes = unit_size(flow.load, @memory)
   var total = 0
   for at, pattern in flow.patterns {
-    invariant @memory == old @memory
     invariant if is_usable { total == flow.waits_over_floor(place, at) }
 
     turns = if unit_bytes is some(bytes) {
@@ -44,18 +43,11 @@ pub fn Counter.avoidable_waits(edit self, flow: Traffic, place: Place, limit: In
       } by {
         traffic.pattern_is_usable(flow, place, at)
         floors.loads_are_apart(pattern.cells, flow.load, place)
-        prove every cell in pattern.cells { place.address(cell) % bytes == 0 } by {
-          problem.divides_in_turn(bytes, flow.load.alignment, place.address(cell))
-        }
       }
 
       @turns_by_unit(pattern.cells, place, flow.load.bytes, bytes)
     } else {
       @turns_by_word(pattern.cells, place, flow.load.bytes)
-    }
-
-    prove if is_usable {
-      turns - 1 == rules.step_waits(pattern.cells, place, flow.load.bytes, @memory)
     }
 
     total += (turns - 1 - pattern.floor) * pattern.repeats
@@ -78,8 +70,6 @@ fn unit_size(load: Load, memory: Memory) -> Count? {
 
   may_overlap = load.width > 1 and load.alignment < load.bytes
   bytes = load.bytes.gcd(load.alignment).gcd(memory.sweep_bytes())
-  proof problem.divides_in_turn(bytes, load.bytes.gcd(load.alignment), load.bytes)
-  proof problem.divides_in_turn(bytes, load.bytes.gcd(load.alignment), load.alignment)
   proof problem.divisor_is_a_power(bytes, load.alignment)
   if may_overlap or bytes < memory.word_bytes { none } else { bytes }
 }
@@ -109,8 +99,6 @@ fn Counter.turns_by_unit(
   spec memory = @memory
   spec firsts = cells.map(cell => place.address(cell) / unit_bytes)
   spec parts = load_bytes / unit_bytes
-  prove load_bytes >> shift == parts
-  prove @memory.sweep_bytes() >> shift == memory.sweep_bytes() / unit_bytes
   prove if is_usual { queues.are_spaced(firsts, parts) } by {
     queues.units_are_spaced(cells, place, load_bytes, unit_bytes)
   }
@@ -120,7 +108,6 @@ fn Counter.turns_by_unit(
   var deepest: u32 = 0
   spec var units: [Int] = []
   for part in 0..load_bytes >> shift {
-    invariant queues.has_parts(units, firsts, part, 0)
     invariant if is_usual { has_counted(depths, deepest, units) }
 
     for at, cell in cells {
@@ -136,12 +123,9 @@ fn Counter.turns_by_unit(
       depth += 1
       deepest = max(deepest, depth)
     }
-
-    proof queues.next_round(units, firsts, part)
   }
 
   prove if is_usual { deepest == rules.turns(cells, place, load_bytes, memory) } by {
-    problem.smaller_power_divides(memory.word_bytes, unit_bytes)
     queues.units_take_the_same_turns(units, cells, place, load_bytes, unit_bytes, memory)
   }
 

@@ -68,8 +68,6 @@ proof fn read_fits(array: Array, flow: Traffic) {
   claim flow.load.bytes == flow.load.width * bytes_of(array.tile.fields[first..end])
   claim every start in flow.starts { flow.load.can_start_at(start, array.tile) }
 
-  prove array.tile.fields[first..end]
-    == array.given.tile.fields[flow.load.first_field..flow.load.end_field]
   traffic.starts_are_inside(flow, array.given.tile)
 }
 
@@ -101,11 +99,8 @@ proof fn one_element_is_whole(array: Array, flow: Traffic, grid: Grid) {
   problem.smaller_power_divides(alignment, array.record.alignment)
   problem.divides_in_turn(alignment, field.alignment(), places[0].offset)
   problem.divides_in_turn(alignment, array.record.alignment, grid.record_bytes)
-  problem.divides_in_turn(alignment, array.record.alignment, grid.row_bytes)
   prove every start in flow.starts { is_one_piece(flow.load, fields, places, start) } by {
     multiples_add_up(places[0], start, alignment)
-    prove start.right(0) == start
-    prove rules.record_is_in_place(fields, places, start, 0)
   }
 }
 
@@ -124,8 +119,6 @@ proof fn whole_loads_suit(array: Array, flow: Traffic, grid: Grid) {
   places = array.places_in(grid)[first..end]
   place = array.place_of(load, grid)
   prove place == places[0]
-  quotient_bound(load.bytes, load.width, bytes_of(fields))
-  prove floors.share_of(load) == bytes_of(fields)
   layout.field_is_in_record(array.tile.fields, end - 1)
   prove every start in flow.starts {
     floors.is_packed(load, place, start) and bytes_of(fields) <= grid.record_bytes

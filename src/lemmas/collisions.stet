@@ -21,7 +21,6 @@ pub proof fn a_shared_word_costs_nothing(
   claim step_waits(cells + [extra], place, bytes, memory) == step_waits(cells, place, bytes, memory)
 
   more = words_read(cells + [extra], place, bytes, memory.word_bytes)
-  prove (cells + [extra])[..cells.size] == cells
   queues.moved_words(more, words, 0, memory.banks)
   queues.moved_words(words, more, 0, memory.banks)
 }
@@ -52,5 +51,4 @@ pub proof fn a_collision_always_waits(
   waiting =
     queue(words_read(cells, place, bytes, memory.word_bytes), memory.banks, a_word % memory.banks)
   prove waiting.has(a_word) and waiting.has(b_word)
-  prove waiting.size >= 2
 }

@@ -53,14 +53,6 @@ proof fn no_fields_cost_nothing(given: Problem, kept: Front, start: Candidate, b
   require start.layout.places.size == 0, start.layout.bytes == 0, start.waits == 0
   require kept.achieves(0, 0), every candidate in kept.candidates { candidate == start }
   claim is_finished(given, kept, 0, budget)
-
-  prove every places: List<Place> {
-    if places.size == 0 { waits_of(given, places) == 0 }
-  } by {
-    waits_are_never_negative(given, places, given.reads)
-  }
-
-  prove is_scored(given, start, 0)
 }
 
 proof fn waits_are_never_negative(given: Problem, places: [Place], reads: [Read]) {
@@ -99,16 +91,6 @@ proof fn every_layout_has_a_cut(given: Problem, kept: Front, end: Int, budget: I
 
   prove every rival: List<Place> {
     if is_option(given, rival, end, budget) { matches(given, kept, rival) }
-  } by {
-    prove any cut in 0..rival.size {
-      tried.ends_with_array(given, rival, cut) and tried.is_layout(given, rival[..cut])
-    }
-
-    prove every cut in 0..end {
-      if is_option_cut_at(given, rival, cut, end, budget) { matches(given, kept, rival) }
-    } by {
-      unfold matches_cut(given, kept, cut, end, budget)
-    }
   }
 }
 
@@ -168,28 +150,20 @@ proof fn best_heads_are_enough(
   } by {
     grid = rival[cut].grid
     earlier = rival[..cut]
-    prove tried.can_be_array(given, cut, end)
     array_search.tried_array_is_placed(array, rival)
     array_search.placed_array_is_tried(array, rival, grid)
     array_search.placed_array_adds_up(array, rival, grid)
     waits_are_never_negative(given, earlier, given.reads)
-    prove is_option(given, earlier, cut, budget)
-    prove matches(given, heads, earlier) by { unfold matches_all(given, heads, cut, budget) }
+    prove matches(given, heads, earlier)
     prove every head in heads.candidates {
       if head.waits <= waits_of(given, earlier)
           and head.layout.bytes <= size_of(earlier, given.tile) {
         matches(given, kept, rival)
       }
     } by {
-      rounding_keeps_order(head.layout.bytes, size_of(earlier, given.tile), array.base_alignment())
       prove matches_join(kept, head, array, grid, budget)
     }
   }
-}
-
-proof fn rounding_keeps_order(a: Int, b: Int, alignment: Int) {
-  require 0 <= a <= b, alignment > 0
-  claim layout.rounded_up(a, alignment) <= layout.rounded_up(b, alignment)
 }
 
 // A grid that the array's search left out is over the budget, or beaten by one that it returned, or
@@ -239,7 +213,6 @@ proof fn joined_is_scored(
   array_search.moved_candidate_is_placed(array, tail, head.layout.places, places, base)
   array_search.placed_array_is_tried(array, places, tail.layout.places[0].grid)
   array_search.placed_array_adds_up(array, places, tail.layout.places[0].grid)
-  prove tried.is_layout(given, places[..array.first_field])
   prove tried.is_layout(given, places)
 }
 

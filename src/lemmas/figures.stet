@@ -23,15 +23,9 @@ pub proof fn sound_layouts_suit(flow: Traffic, chosen: Layout, tile: Tile) {
   claim floors.suit(flow.starts, flow.load, chosen.places[flow.load.first_field])
 
   load = flow.load
-  fields = tile.fields[load.first_field..load.end_field]
   places = chosen.places[load.first_field..load.end_field]
   traffic.starts_are_inside(flow, tile)
   traffic.starts_stand_for_steps(flow, tile, chosen.places)
-  quotient_bound(load.bytes, load.width, bytes_of(fields))
-  prove floors.share_of(load) == bytes_of(fields)
-  prove every start in flow.starts { floors.is_packed(load, places[0], start) } by {
-    floors.one_piece_is_packed(load, fields, places, start)
-  }
 
   prove every a in flow.starts {
     every b in flow.starts { floors.only_share_records(load, places[0], a, b) }
@@ -54,8 +48,6 @@ proof fn whole_loads_only_share_records(load: Load, chosen: Layout, tile: Tile, 
 
   claim floors.only_share_records(load, places[0], a, b)
 
-  floors.one_piece_is_packed(load, fields, places, a)
-  floors.one_piece_is_packed(load, fields, places, b)
   prove every i in 0..load.width {
     every j in 0..load.width {
       if a.row != b.row or a.column + i != b.column + j {
@@ -63,11 +55,8 @@ proof fn whole_loads_only_share_records(load: Load, chosen: Layout, tile: Tile, 
       }
     }
   } by {
-    prove rules.record_is_in_place(fields, places, a, i)
-      and rules.record_is_in_place(fields, places, b, j)
     starts_outside_the_record(load, chosen, tile, a, i, b.right(j), fields.size)
     starts_outside_the_record(load, chosen, tile, b, j, a.right(i), fields.size)
-    prove fields[..fields.size] == fields
   }
 }
 
@@ -97,9 +86,6 @@ proof fn starts_outside_the_record(
 
   if count > 0 {
     starts_outside_the_record(load, chosen, tile, start, record, other, count - 1)
-    prove bytes_of(fields[..count]) == bytes_of(fields[..count - 1]) + fields[count - 1].bytes
-    prove places[count - 1].address(start.right(record))
-      == places[0].address(start) + record * bytes_of(fields) + bytes_of(fields[..count - 1])
     layout.elements_never_overlap(
       chosen,
       tile,

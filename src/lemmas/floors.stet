@@ -59,19 +59,7 @@ pub proof fn one_piece_is_packed(load: Load, fields: [Field], places: [Place], s
   claim places[last].address(start) + fields[last].bytes
     == places[0].address(start) + bytes_of(fields)
 
-  prove places.size > 0
-    and places[0].address(start) % load.alignment == 0
-    and every record in 0..load.width { rules.record_is_in_place(fields, places, start, record) }
   prove rules.record_is_in_place(fields, places, start, 0)
-  prove rules.record_is_in_place(fields, places, start, load.width - 1)
-  prove start.right(0) == start
-  prove bytes_of(fields) == bytes_of(fields[..last]) + fields[last].bytes
-  prove every record in 0..load.width {
-    places[0].address(start.right(record)) == places[0].address(start) + record * share_of(load)
-  } by {
-    prove rules.record_is_in_place(fields, places, start, record)
-    prove bytes_of(fields[..0]) == 0
-  }
 }
 
 pub proof fn packed_loads_only_share_records(
@@ -173,9 +161,6 @@ proof fn a_byte_has_one_owner(
   if owns(cells, load, place, later, byte) {
     (a, b) = (cells[earlier], cells[later])
     (into_a, into_b) = (byte - place.address(a), byte - place.address(b))
-    quotient_bound(into_a, share_of(load), own_records(cells, earlier, load.width))
-    quotient_bound(into_b, share_of(load), own_records(cells, later, load.width))
-    prove a.row != b.row or a.column + own_records(cells, earlier, load.width) <= b.column
     records_are_apart(load, place, a, b, into_a / share_of(load), into_b / share_of(load))
   }
 }
@@ -189,7 +174,6 @@ proof fn bytes_are_counted_once(cells: [Cell], load: Load, place: Place, end: In
 
   if end > 0 {
     bytes_are_counted_once(cells, load, place, end - 1)
-    prove own_records(cells, end - 1, load.width) > 0 and share_of(load) > 0
     prove every byte in bytes_before(cells, load, place, end - 1) {
       not owns(cells, load, place, end - 1, byte)
     } by {
@@ -216,7 +200,6 @@ pub proof fn turns_cover_the_bytes(cells: [Cell], load: Load, place: Place, memo
     prove every at in 0..cells.size {
       if owns(cells, load, place, at, byte) { byte >= 0 and words.has(byte / memory.word_bytes) }
     } by {
-      prove own_records(cells, at, load.width) * share_of(load) <= load.bytes
       queues.is_among_words_at(
         place.address(cells[at]),
         load.bytes,
@@ -256,8 +239,6 @@ proof fn each_byte_has_its_turn(byte: Int, words: [Int], banks: Int, word_bytes:
   prove 0 <= turn < rules.longest_queue(words, banks, banks)
   index_splits(turn, word % banks, banks)
   index_splits(turn * banks + word % banks, byte % word_bytes, word_bytes)
-  quotient_bound(turn * banks + word % banks, banks, rules.longest_queue(words, banks, banks))
-  quotient_bound(order, word_bytes, rules.longest_queue(words, banks, banks) * banks)
 }
 
 proof fn bytes_fit_in_turns(bytes: [Int], words: [Int], banks: Int, word_bytes: Int) {

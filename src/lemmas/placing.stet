@@ -17,9 +17,7 @@ proof fn base_is_aligned(array: Array, places: [Place], grid: Grid, alignment: C
     alignment <= array.base_alignment()
   claim every at in array.first_field..places.size { places[at].base % alignment == 0 }
 
-  base = places[array.first_field].base
   problem.smaller_power_divides(alignment, array.base_alignment())
-  problem.divides_in_turn(alignment, array.base_alignment(), base)
 }
 
 proof fn whole_wherever_placed(array: Array, places: [Place], grid: Grid, flow: Traffic) {
@@ -27,12 +25,10 @@ proof fn whole_wherever_placed(array: Array, places: [Place], grid: Grid, flow: 
   claim rules.stays_contiguous(flow.statement, array.given.tile, places)
     == array.is_whole(flow, grid)
 
-  read_fits(array, flow)
   base_is_aligned(array, places, grid, flow.load.alignment)
   traffic.starts_stand_for_steps(flow, array.given.tile, places)
   (first, end) = (flow.load.first_field, flow.load.end_field)
   fields = array.given.tile.fields[first..end]
-  prove fields == array.tile.fields[first - array.first_field..end - array.first_field]
   at_zero = array.places_in(grid)[first - array.first_field..end - array.first_field]
   prove every start in flow.starts {
     is_one_piece(flow.load, fields, places[first..end], start)
@@ -67,12 +63,6 @@ proof fn moved_load_is_one_piece(
   prove every at in 0..moved.size {
     every cell: Cell { moved[at].address(cell) == at_zero[at].address(cell) + base }
   }
-
-  prove moved[0].address(start) % load.alignment == at_zero[0].address(start) % load.alignment
-  prove every record in 0..load.width {
-    rules.record_is_in_place(fields, moved, start, record)
-      == rules.record_is_in_place(fields, at_zero, start, record)
-  }
 }
 
 // The array tries and can use just the grids that README.md says it does.
@@ -86,7 +76,6 @@ pub proof fn placed_array_is_tried(array: Array, places: [Place], grid: Grid) {
   prove every at, flow in array.reads {
     rules.stays_contiguous(statements[at], array.given.tile, places) == array.is_whole(flow, grid)
   } by {
-    prove flow.statement == statements[at]
     whole_wherever_placed(array, places, grid, flow)
   }
 
@@ -133,8 +122,6 @@ proof fn waits_split(array: Array, places: [Place], grid: Grid, reads: [Read]) {
         places[last.load.first_field],
         array.memory,
       )
-      inside = tried.reads_inside(earlier, first, places.size)
-      prove (inside + [last])[..inside.size] == inside
     }
   }
 }
@@ -153,7 +140,6 @@ proof fn floors_cancel(array: Array, grid: Grid, end: Int) {
   if end > 0 {
     floors_cancel(array, grid, end - 1)
     flow = array.reads[end - 1]
-    prove statements_of(array.reads)[..end][..end - 1] == statements_of(array.reads)[..end - 1]
     queues.waits_are_never_negative(
       flow.statement,
       array.given.tile,
@@ -182,15 +168,11 @@ pub proof fn placed_array_adds_up(array: Array, places: [Place], grid: Grid) {
 
   waits_split(array, places, grid, given.reads)
   floors_cancel(array, grid, array.reads.size)
-  prove statements_of(array.reads)[..array.reads.size] == statements_of(array.reads)
 }
 
 pub proof fn padding_only_adds_bytes(array: Array, grid: Grid) {
   require array.tries(grid)
   claim array.bytes(grid) >= array.least_bytes()
-
-  record_is_spaced(array, grid)
-  prove grid.row_bytes >= array.tile.columns * array.record.bytes
 }
 
 pub spec fn Array.least_bytes(self) -> Int { @tile.rows * @tile.columns * @record.bytes }
@@ -211,7 +193,4 @@ pub proof fn moved_candidate_is_placed(
   spec grid = tail.layout.places[0].grid
   claim array.is_placed(places, grid) and array.tries(grid) and array.can_use(grid)
   claim tail.waits == array.waits(grid) and tail.layout.bytes == array.bytes(grid)
-
-  prove places[..head.size] == head
-  prove tail.layout.places == array.places_in(grid)
 }

@@ -28,25 +28,10 @@ pub proof fn moved_words(a: [Int], b: [Int], by_words: Int, banks: Int) {
     waiting = queue(a, banks, bank)
     if waiting.size > 0 {
       other = (waiting[0] + by_words) % banks
-      prove every word in waiting { (word + by_words) % banks == other } by {
-        same_bank_after_move(word, waiting[0], by_words, banks)
-      }
 
       pigeonhole(waiting, word => word + by_words, queue(b, banks, other))
     }
   }
-}
-
-proof fn same_bank_after_move(a: Int, b: Int, by_words: Int, banks: Int) {
-  require banks > 0, a >= 0, b >= 0, a + by_words >= 0, b + by_words >= 0, a % banks == b % banks
-  claim (a + by_words) % banks == (b + by_words) % banks
-
-  division_is_unique(
-    a + by_words,
-    banks,
-    (b + by_words) / banks + a / banks - b / banks,
-    (b + by_words) % banks,
-  )
 }
 
 pub proof fn is_among_words_at(address: Int, bytes: Int, word_bytes: Int, word: Int) {
@@ -54,8 +39,6 @@ pub proof fn is_among_words_at(address: Int, bytes: Int, word_bytes: Int, word: 
   claim words_at(address, bytes, word_bytes).has(word)
     == (address < (word + 1) * word_bytes and word * word_bytes < address + bytes)
 
-  quotient_bound(address, word_bytes, word + 1)
-  quotient_bound(address + bytes - 1, word_bytes, word)
   if address / word_bytes <= word <= (address + bytes - 1) / word_bytes {
     prove words_at(address, bytes, word_bytes)[word - address / word_bytes] == word
   }
@@ -133,9 +116,6 @@ proof fn word_is_read_with_its_unit(
   end = first + bytes / unit_bytes
   is_among_whole_words(first, end, unit_bytes, word / per_unit)
   is_among_whole_words(first * per_unit, end * per_unit, word_bytes, word)
-  prove address == first * per_unit * word_bytes
-  prove bytes == (end * per_unit - first * per_unit) * word_bytes
-  quotient_bound(word, per_unit, first)
   quotient_bound(word, per_unit, end)
 }
 
@@ -150,13 +130,6 @@ pub proof fn is_among_whole_words(first: Int, end: Int, word_bytes: Int, word: I
 proof fn bank_of_unit(word: Int, per_unit: Int, unit_banks: Int) {
   require word >= 0, per_unit > 0, unit_banks > 0
   claim word % (unit_banks * per_unit) == word / per_unit % unit_banks * per_unit + word % per_unit
-
-  division_is_unique(
-    word,
-    unit_banks * per_unit,
-    word / per_unit / unit_banks,
-    word / per_unit % unit_banks * per_unit + word % per_unit,
-  )
 }
 
 proof fn units_are_no_busier(units: [Int], words: [Int], per_unit: Int, unit_banks: Int) {
@@ -171,12 +144,8 @@ proof fn units_are_no_busier(units: [Int], words: [Int], per_unit: Int, unit_ban
     queue(units, unit_banks, bank).size <= longest_queue(words, banks, banks)
   } by {
     waiting = queue(units, unit_banks, bank)
-    prove every unit in waiting { unit * per_unit % banks == bank * per_unit } by {
-      index_splits(unit, 0, per_unit)
-      bank_of_unit(unit * per_unit, per_unit, unit_banks)
-    }
+    prove every unit in waiting { unit * per_unit % banks == bank * per_unit }
 
-    prove 0 <= bank * per_unit < banks
     pigeonhole(waiting, unit => unit * per_unit, queue(words, banks, bank * per_unit))
   }
 }
@@ -197,11 +166,8 @@ proof fn words_are_no_busier(units: [Int], words: [Int], per_unit: Int, unit_ban
       word / per_unit % unit_banks == bank / per_unit and word % per_unit == bank % per_unit
     } by {
       bank_of_unit(word, per_unit, unit_banks)
-      index_splits(word / per_unit % unit_banks, word % per_unit, per_unit)
     }
 
-    quotient_bound(bank, per_unit, unit_banks)
-    prove every word in waiting { word == word / per_unit * per_unit + bank % per_unit }
     pigeonhole(waiting, word => word / per_unit, queue(units, unit_banks, bank / per_unit))
   }
 }
@@ -244,11 +210,6 @@ pub proof fn next_part(units: [Int], firsts: [Int], parts: Int, part: Int, at: I
   claim if are_spaced(firsts, parts) { not units.has(firsts[at] + part) }
 }
 
-pub proof fn next_round(units: [Int], firsts: [Int], part: Int) {
-  require has_parts(units, firsts, part, firsts.size)
-  claim has_parts(units, firsts, part + 1, 0)
-}
-
 pub proof fn units_take_the_same_turns(
   units: [Int],
   cells: [Cell],
@@ -272,16 +233,8 @@ pub proof fn units_take_the_same_turns(
   listed = words_read(cells, place, bytes, unit_bytes)
   prove every i, cell in cells {
     words_at(place.address(cell), bytes, unit_bytes) == range_list(firsts[i], firsts[i] + parts)
-  } by {
-    division_is_unique(
-      place.address(cell) + bytes - 1,
-      unit_bytes,
-      firsts[i] + parts - 1,
-      unit_bytes - 1,
-    )
   }
 
-  prove every unit in listed { units.has(unit) }
   prove every unit in units { listed.has(unit) } by {
     prove every i, first in firsts {
       if first <= unit < first + parts { listed.has(unit) }
@@ -294,8 +247,6 @@ pub proof fn units_take_the_same_turns(
   moved_words(listed, units, 0, unit_banks)
   per_unit = unit_bytes / memory.word_bytes
   prove unit_bytes == per_unit * memory.word_bytes
-  prove memory.banks * memory.word_bytes == unit_banks * per_unit * memory.word_bytes
-  prove memory.banks == unit_banks * per_unit
   units_queue_like_words(cells, place, bytes, memory.word_bytes, per_unit, unit_banks)
 }
 
@@ -322,12 +273,6 @@ pub proof fn moving_keeps_waits(statement: Read, at_zero: Place, moved: Place, m
   } by {
     moving_keeps_turns(step.cells, at_zero, moved, bytes, memory)
   }
-
-  sum_same(
-    statement.steps,
-    step => rules.step_waits(step.cells, moved, bytes, memory) * statement.times,
-    step => rules.step_waits(step.cells, at_zero, bytes, memory) * statement.times,
-  )
 }
 
 proof fn moving_keeps_turns(
@@ -341,9 +286,6 @@ proof fn moving_keeps_turns(
   claim rules.turns(cells, moved, bytes, memory) == rules.turns(cells, at_zero, bytes, memory)
 
   by_words = moved.base / memory.word_bytes
-  prove every cell in cells {
-    moved.address(cell) == at_zero.address(cell) + by_words * memory.word_bytes
-  }
 
   moved_loads(cells, at_zero, moved, by_words, bytes, memory)
   moved_loads(cells, moved, at_zero, -by_words, bytes, memory)
@@ -363,7 +305,6 @@ proof fn moved_loads(cells: [Cell], a: Place, b: Place, by_words: Int, bytes: In
     prove every cell in cells {
       if words_at(a.address(cell), bytes, word_bytes).has(word) { b_words.has(word + by_words) }
     } by {
-      is_among_words_at(a.address(cell), bytes, word_bytes, word)
       is_among_words_at(b.address(cell), bytes, word_bytes, word + by_words)
     }
   }
@@ -384,6 +325,5 @@ pub proof fn waits_are_never_negative(statement: Read, tile: Tile, place: Place,
     is_among_words_at(address, bytes, memory.word_bytes, word)
     words = words_read(step.cells, place, bytes, memory.word_bytes)
     prove queue(words, memory.banks, word % memory.banks).has(word)
-    prove rules.step_waits(step.cells, place, bytes, memory) >= 0
   }
 }

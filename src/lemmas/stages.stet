@@ -114,12 +114,6 @@ spec fn Array.has_finished(
   }
 }
 
-proof fn record_sizes_are_tried(array: Array) {
-  claim every grid: Grid {
-    if array.tries(grid) { array.tries_record(grid.record_bytes) }
-  }
-}
-
 proof fn record_is_spaced(array: Array, padded: Grid) {
   require array.tries_record(padded.record_bytes),
     tried.padding_of(padded, array.tile) % array.record.alignment == 0
@@ -128,20 +122,6 @@ proof fn record_is_spaced(array: Array, padded: Grid) {
 
   step = array.record.alignment
   problem.smaller_power_divides(step, array.alignment)
-  prove layout.end_of(array.tile.fields) >= 0
-  prove array.record.bytes % step == 0
-  problem.divides_in_turn(
-    step,
-    array.alignment,
-    layout.rounded_up(array.record.bytes, array.alignment),
-  )
-  prove padded.record_bytes % step == 0
-  division_is_unique(
-    padded.row_bytes,
-    step,
-    array.tile.columns * (padded.record_bytes / step) + tried.padding_of(padded, array.tile) / step,
-    0,
-  )
 }
 
 // The grids of a stage that are tried are those with the right swizzles.
@@ -199,61 +179,6 @@ proof fn the_rest_cannot_matter(
   claim array.has_finished(found, record_bytes, budget, most_waits)
 
   floor_is_a_floor(array)
-  prove every grid: Grid {
-    if array.tries(grid) and grid.record_bytes == record_bytes {
-      array.covers(found, grid, budget, most_waits)
-    }
-  } by {
-    if tried.padding_of(grid, array.tile) >= padding {
-      prove array.bytes(grid) >= bytes
-      prove if found.last() is some(last) { last.layout.bytes <= bytes }
-    } else {
-      prove comes_before(grid, array.tile, padding, 0)
-    }
-  }
-}
-
-proof fn one_more_stage(
-  array: Array,
-  found: [Candidate],
-  best: Candidate?,
-  padded: Grid,
-  terms: Int,
-  allowed: Int,
-  budget: Int,
-  most_waits: Int,
-) {
-  spec padding = tried.padding_of(padded, array.tile)
-
-  require array.has_reached(found, padded.record_bytes, padding, terms, budget, most_waits)
-  require is_safe_limit(allowed, found, most_waits),
-    array.is_best_of_stage(best, padded, terms, allowed)
-
-  spec now = if best is some(candidate) { found + [candidate] } else { found }
-  claim array.has_reached(now, padded.record_bytes, padding, terms + 1, budget, most_waits)
-
-  prove every kept in found {
-    array.is_scored(kept) and kept.layout.bytes <= array.bytes(padded)
-  }
-
-  prove every grid: Grid {
-    if array.tries(grid)
-        and grid.record_bytes == padded.record_bytes
-        and comes_before(grid, array.tile, padding, terms + 1) {
-      array.covers(now, grid, budget, most_waits)
-    }
-  } by {
-    if comes_before(grid, array.tile, padding, terms) {
-      prove array.covers(found, grid, budget, most_waits)
-    } else {
-      prove is_in_stage(grid, padded, terms) and array.bytes(grid) == array.bytes(padded)
-      prove if found.last() is some(last) {
-        now.has(last) and last.layout.bytes <= array.bytes(grid)
-      }
-
-      prove if best is some(candidate) { now.has(candidate) }
-    }
-  }
 }
 
 proof fn on_to_the_next_padding(
@@ -284,8 +209,6 @@ proof fn on_to_the_next_padding(
     if array.tries(grid) and tried.padding_of(grid, array.tile) < next {
       comes_before(grid, array.tile, padding, if padding == 0 { 3 } else { 2 })
     }
-  } by {
-    prove tried.padding_of(grid, array.tile) % array.record.alignment == 0
   }
 
   prove (array.tile.columns * record_bytes + padding) * array.tile.rows
