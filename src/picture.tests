@@ -2,6 +2,7 @@ import random
 import ./description
 import ./model
 import ./samples
+import ./search
 
 fn plain_picture(description_text: Str) -> Text {
   given = description.parse(description_text)
@@ -43,5 +44,26 @@ test "the queues that are drawn add up to the model's waits" (seed: u32) {
       step => most_turns(queues_of(step, place, statement.load.bytes, given.memory)) - 1
     )
     expect drawn * statement.times == expected
+  }
+}
+
+test "each read's heading agrees with the model, step by step, in the best layout" (seed: u32) {
+  var rng = random.new(seed)
+  for _ in 0..4 {
+    given = samples.draw(edit rng).meaning
+    best = search.best_layout(given).layout catch _ { continue }
+    drawn = text(given, best)
+    for statement in given.reads {
+      waits = statement.steps.map(step => {
+        alone = Read { ..statement, times: 1, steps: [step] }
+        model.read_waits(given, best, alone) else panic("a wide read is broken")
+      })
+
+      worst = waits.max() else panic("a read has no steps")
+      expect drawn.contains("  {statement.name} collides") == (worst > 0)
+      if worst == 0 { continue }
+      counts = "{waits.count(count => count > 0)} of {waits.size.with_noun("step")}"
+      expect drawn.contains("  {statement.name} collides in {counts}. The worst has {worst} wait")
+    }
   }
 }
