@@ -90,11 +90,40 @@ to 2 seconds. The search stops early at the floor. Otherwise its time grows with
 paddings, so irregular reads near the limits above can take minutes, or much longer.
 
 ## What's proved
-- **Checked on every run:** the answer's strides and offsets pass a short check. It's proved that
-  any layout which passes gives every element its own aligned bytes, inside the layout's size.
-  That wide reads are contiguous and aligned is checked on every run too, by code that's only tested.
-- **Proved:** the chosen layout's size is within the budget. Among the candidates that the search
-  keeps, it picks the one that fits with the fewest waits, and then the smallest.
-- **Only tested:** that waits are counted rightly (against a byte-by-byte model), that the search's
-  shortcuts never lose a better layout (against brute force on small tiles), that the printed
-  formulas are the chosen layout (by evaluating them), the parser and the picture.
+The claims start at `best_layout` in src/search.stet. src/rules.stet says what they mean by a wait
+and by contiguous, and src/tried.stet which layouts are tried.
+
+**Proved, for every description that's accepted:**
+- The answer is one of the layouts that are tried, and is within the budget.
+- No tried layout within the budget has fewer waits, or as few in less memory, so the search's
+  shortcuts lose nothing. If any of them fits, you aren't refused. If none does, the size that's
+  suggested is the smallest.
+- The waits that layouts are compared by are the true ones: lanes that read the same word count as
+  one access, and different words in one bank wait. So are the numbers that are worked out for each
+  read's `plain` and `best`.
+- No layout that passes the two checks below beats a read's `floor`, whether or not it's tried.
+- The starting alignment that's worked out suits the word, every field and every read.
+- Every load that the parser accepts is of whole elements inside the tile.
+
+**Checked on every run,** before anything is printed. If a check fails, the program panics.
+- The answer's strides and offsets pass a short check. It's proved that any layout which passes
+  gives every element its own aligned bytes, inside the layout's size.
+- Its wide reads are checked too. It's proved that this passes just when every lane's load, in every
+  step, is contiguous, in order and aligned.
+
+**Where the proofs stop:**
+- They start from the parsed description, and end before its results are turned into text.
+- They don't show that a run finishes, or that it never panics.
+- They leave out layouts with 2^63 waits or more. The limits above allow none, but that isn't proved.
+- They share a few helpers with the code, chiefly `Place.address` and the room that a swizzle needs
+  in a row. The tests have their own versions of those.
+
+**Only tested,** mostly on small generated tiles:
+- That the text is parsed into the right loads and steps, against a generator that works out each
+  description's meaning by itself. Mistakes, `--budget` and exit codes are tested by examples.
+- That a tie in both waits and size goes to fewer XOR terms and then fewer arrays, and that
+  src/tried.stet matches "What it tries", against brute force.
+- The printed report, against a byte-by-byte model. That includes its sizes and totals, when `plain`
+  is `-`, and that `floor` is no lower than the bytes force. The picture's counts are compared with
+  the model too, and its drawing with examples.
+- That the printed formulas are the chosen layout, by evaluating them, also at real sizes.
