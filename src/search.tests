@@ -59,6 +59,20 @@ test "a tie goes to fewer arrays, even if the earlier ones are larger for it" {
     == Score { waits: 0, bytes: 108, xor_terms: 0, arrays: 2 }
 }
 
+test "a swizzle is tried with just the padding that its columns need" {
+  // XORing 2 into columns 0 to 16 goes no further than slot 18, so rows of 19 are enough.
+  text = """
+    banks 16
+    lanes 8
+    tile 16 by 17
+    field x 4
+    budget 1216
+    read near: x[lane / 2][lane % 4]
+    read far: x[lane / 2][lane % 4 * 2]
+    """
+  expect score_for(text) == Score { waits: 0, bytes: 16 * 19 * 4, xor_terms: 1, arrays: 1 }
+}
+
 test "it says why there's no layout" {
   expect best_for(two_floats + "read r: x[0][0]\nbudget 255") fails NoLayout.over_budget(256)
   expect best_for(two_floats + "read r: x[0][lane % 2] wide 2") fails NoLayout.wide_reads_clash
