@@ -94,7 +94,8 @@ fn grids(given: Problem, record_bytes: Int, padding: Int) -> List<Grid> {
     term = Term { row_bit: code % 4, column_bit: code / 4 % 4, bits: 1 + code / 16 }
     block = 1 << (term.column_bit + term.bits)
     if (1 << (term.row_bit + term.bits - 1)) >= given.tile.rows or block / 2 >= repeat { continue }
-    if columns.round_up(block) * record_bytes <= row_bytes { terms.push(term) }
+    grid = Grid { record_bytes, row_bytes, swizzle: Swizzle { first: term } }
+    if model.keeps_records_in_their_rows(given.tile, grid) { terms.push(term) }
   }
 
   var swizzles: List<Swizzle> = [Swizzle {}]

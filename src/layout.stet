@@ -1,6 +1,6 @@
 // Where each element of a tile is stored, and what makes a layout safe to use.
 import ./problem { Cell, Field, Tile }
-import ./swizzle { Swizzle }
+import ./swizzle { Swizzle, Term }
 
 pub type Stride = Int where 1 <= it <= 1 << 36
 
@@ -219,6 +219,17 @@ pub proof fn records_never_overlap(place: Place, tile: Tile, a: Cell, b: Cell) {
   swizzle.stays_in_row(grid.swizzle, tile.columns, a.row, a.column)
   swizzle.stays_in_row(grid.swizzle, tile.columns, b.row, b.column)
   swizzle.keeps_columns_apart(grid.swizzle, a.row, a.column, b.column)
+}
+
+// The other side of `ends_in_its_row`: room is only refused if a record would leave its row. Pairs
+// of terms are left out, since two can cancel, and are then tried as the one term that remains.
+pub proof fn room_is_never_wasted(grid: Grid, tile: Tile) {
+  require grid.swizzle.second == Term {}, not grid.has_room_for(tile)
+  claim any cell: Cell {
+    cell.row < tile.rows
+      and cell.column < tile.columns
+      and (grid.swizzle.slot(cell.row, cell.column) + 1) * grid.record_bytes > grid.row_bytes
+  }
 }
 
 // In a C struct, each field is aligned and ends within the record.

@@ -1,4 +1,5 @@
-import ./swizzle { Term }
+import random
+import ./model
 
 fn tile_of(sizes: [Int]) -> Tile {
   Tile { rows: 3, columns: 5, fields: sizes.map(bytes => Field { name: "f", bytes }) }
@@ -38,4 +39,15 @@ test "the check refuses each way to spoil a layout" {
   }
 
   expect not layout.is_sound(tile)
+}
+
+test "a swizzle has room just when every record stays in its row" (seed: u32) {
+  var rng = random.new(seed)
+  for _ in 0..20 {
+    tile = Tile { rows: 1 + rng.below(20), columns: 1 + rng.below(40), fields: [] }
+    first = Term { row_bit: rng.below(4), column_bit: rng.below(4), bits: rng.below(4) }
+    row_bytes = 2 * tile.columns + rng.below(32)
+    grid = Grid { record_bytes: 2, row_bytes, swizzle: Swizzle { first } }
+    expect grid.has_room_for(tile) == model.keeps_records_in_their_rows(tile, grid)
+  }
 }

@@ -1,6 +1,6 @@
 // A slow and obvious reading of the spec, which calls none of the program's functions.
 import ./layout { Grid, Layout, Place }
-import ./problem { Cell, Problem, Read }
+import ./problem { Cell, Problem, Read, Tile }
 
 pub fn address(place: Place, row: Int, column: Int) -> Int {
   var slot = column
@@ -11,6 +11,13 @@ pub fn address(place: Place, row: Int, column: Int) -> Int {
   }
 
   place.base + place.offset + row * place.grid.row_bytes + slot * place.grid.record_bytes
+}
+
+pub fn keeps_records_in_their_rows(tile: Tile, grid: Grid) -> Bool {
+  place = Place { base: 0, grid, offset: 0 }
+  tile.rows.all_below(row => tile.columns.all_below(column => {
+    address(place, row, column) + grid.record_bytes <= (row + 1) * grid.row_bytes
+  }))
 }
 
 // The address of every byte that one lane reads, in the order that it wants them.

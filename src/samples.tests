@@ -11,7 +11,7 @@ pub fn pick(edit rng: random.Rng, choices: [Int]) -> Int { choices[rng.below(cho
 // Returns a valid description with no budget. Its wide reads may be impossible to lay out.
 pub fn draw(edit rng: random.Rng) -> Sample {
   rows = pick(edit rng, [1, 3, 4, 8])
-  columns = pick(edit rng, [3, 4, 6, 8])
+  columns = pick(edit rng, [3, 4, 5, 6, 8])
   memory = Memory {
     banks: pick(edit rng, [1, 3, 4, 4, 6, 8]),
     word_bytes: pick(edit rng, [1, 2, 4, 4, 8]),
