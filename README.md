@@ -81,7 +81,8 @@ array then gets its own choice of:
 - row padding, of every aligned amount until both the banks and the alignment repeat
 - record padding, if a wide read's alignment calls for it
 - a swizzle that XORs any run of the row's bits into the column, among the column bits that pass
-  before the banks repeat. Unpadded rows also get every pair of such runs.
+  before the banks repeat, if every record stays in its padded row. Unpadded rows also get every
+  pair of such runs.
 
 A tile of one row gains nothing from row padding or swizzles, so fold a flat array into rows.
 
@@ -115,8 +116,9 @@ and by contiguous, and src/tried.stet which layouts are tried.
 - They start from the parsed description, and end before its results are turned into text.
 - They don't show that a run finishes, or that it never panics.
 - They leave out layouts with 2^63 waits or more. The limits above allow none, but that isn't proved.
-- They share a few helpers with the code, chiefly `Place.address` and the room that a swizzle needs
-  in a row. The tests have their own versions of those.
+- They share a few helpers with the code, chiefly `Place.address`. The tests have their own versions.
+- That no swizzle is left out for want of room, when it would fit, is proved for one run of bits. For
+  pairs it's only tested.
 
 **Only tested,** mostly on small generated tiles:
 - That the text is parsed into the right loads and steps, against a generator that works out each

@@ -22,7 +22,7 @@ pub fn Place.address(self, cell: Cell) -> Int {
 }
 
 pub fn Grid.has_room_for(self, tile: Tile) -> Bool {
-  @swizzle.slots_needed(tile.columns) * @record_bytes <= @row_bytes
+  @swizzle.slots_needed(tile.rows, tile.columns) * @record_bytes <= @row_bytes
 }
 
 // Fields that are laid out as in a C struct.
@@ -202,7 +202,7 @@ proof fn ends_in_its_row(place: Place, field: Field, tile: Tile, bytes: Size, ce
   claim place.address(cell) + field.bytes <= row_start + place.grid.row_bytes
   claim row_start + place.grid.row_bytes <= place.base + tile.rows * place.grid.row_bytes
 
-  swizzle.stays_in_row(place.grid.swizzle, tile.columns, cell.row, cell.column)
+  swizzle.stays_in_row(place.grid.swizzle, tile.rows, tile.columns, cell.row, cell.column)
 }
 
 proof fn multiples_are_apart(a: Int, b: Int, stride: Stride) {
@@ -211,13 +211,14 @@ proof fn multiples_are_apart(a: Int, b: Int, stride: Stride) {
 }
 
 pub proof fn records_never_overlap(place: Place, tile: Tile, a: Cell, b: Cell) {
-  require place.grid.has_room_for(tile), a.column < tile.columns, b.column < tile.columns, a != b
+  require place.grid.has_room_for(tile), a != b
+  require a.row < tile.rows, a.column < tile.columns, b.row < tile.rows, b.column < tile.columns
   claim place.address(a) + place.grid.record_bytes <= place.address(b)
     or place.address(b) + place.grid.record_bytes <= place.address(a)
 
   grid = place.grid
-  swizzle.stays_in_row(grid.swizzle, tile.columns, a.row, a.column)
-  swizzle.stays_in_row(grid.swizzle, tile.columns, b.row, b.column)
+  swizzle.stays_in_row(grid.swizzle, tile.rows, tile.columns, a.row, a.column)
+  swizzle.stays_in_row(grid.swizzle, tile.rows, tile.columns, b.row, b.column)
   swizzle.keeps_columns_apart(grid.swizzle, a.row, a.column, b.column)
 }
 
@@ -230,6 +231,8 @@ pub proof fn room_is_never_wasted(grid: Grid, tile: Tile) {
       and cell.column < tile.columns
       and (grid.swizzle.slot(cell.row, cell.column) + 1) * grid.record_bytes > grid.row_bytes
   }
+
+  swizzle.fills_the_row(grid.swizzle, tile.rows, tile.columns)
 }
 
 // In a C struct, each field is aligned and ends within the record.
@@ -269,5 +272,5 @@ proof fn plain_field_is_held(tile: Tile, record: Record, place: Place, at: Int, 
   field_is_aligned(tile.fields, at)
   problem.smaller_power_divides(alignment, record.alignment)
   problem.divides_in_turn(alignment, record.bytes, place.grid.row_bytes)
-  prove place.grid.swizzle.slots_needed(tile.columns) == tile.columns
+  prove place.grid.swizzle.slots_needed(tile.rows, tile.columns) == tile.columns
 }

@@ -1,5 +1,5 @@
 // Permutations of a row's columns, made by XORing bits of the row number into the column number.
-import ./problem { Extent, Index, max_extent }
+import ./problem { Cell, Extent, Index, max_extent }
 
 pub type Bit = Int where 0 <= it <= 20
 
@@ -11,8 +11,9 @@ pub fn Term.mask(self) -> u32 { (u32(1) << @bits) - 1 }
 
 fn Term.key(self, row: Index) -> u32 { ((row >> @row_bit) & @mask()) << @column_bit }
 
-// Covers every bit of the column up to the highest that the term can change.
-fn Term.block_mask(self) -> u32 { (u32(1) << (@column_bit + @bits)) - 1 }
+fn Term.largest_key(self, rows: Extent) -> Index {
+  min(u32(rows - 1) >> @row_bit, @mask()) << @column_bit
+}
 
 pub data Swizzle { first: Term = Term {}, second: Term = Term {} }
 
@@ -23,39 +24,76 @@ pub fn Swizzle.slot(self, row: Index, column: Index) -> u32 {
   claim result < max_extent
 
   // One key at a time is much quicker to prove.
-  prove @first.key(row) < max_extent by { key_stays_in_block(@first, row) }
-  prove @second.key(row) < max_extent by { key_stays_in_block(@second, row) }
+  prove @first.key(row) < max_extent by { key_is_an_index(@first, row) }
+  prove @second.key(row) < max_extent by { key_is_an_index(@second, row) }
   column ^ @first.key(row) ^ @second.key(row)
 }
 
-// Columns move around within blocks whose size is a power of two, so a row needs whole blocks.
-pub fn Swizzle.slots_needed(self, columns: Extent) -> Int {
-  Int(u32(columns - 1) | @first.block_mask() | @second.block_mask()) + 1
+// Returns one more than the last slot that's used, or for two terms that cancel, perhaps more.
+pub fn Swizzle.slots_needed(self, rows: Extent, columns: Extent) -> Int {
+  keys = largest_xor(@first.largest_key(rows), @second.largest_key(rows))
+  Int(largest_xor(u32(columns - 1), keys)) + 1
 }
 
-pub proof fn stays_in_row(swizzle: Swizzle, columns: Extent, row: Index, column: Index) {
-  require column < columns
-  claim swizzle.slot(row, column) < swizzle.slots_needed(columns)
+// Returns the largest XOR of a number up to `a` with one up to `b`. Where both have a bit, one can
+// give it up, and is then free to set all those below.
+fn largest_xor(a: Index, b: Index) -> Index { a | b | ((u32(1) << (a & b).bit_width()) - 1) }
+
+pub proof fn stays_in_row(
+  swizzle: Swizzle,
+  rows: Extent,
+  columns: Extent,
+  row: Index,
+  column: Index,
+) {
+  require row < rows, column < columns
+  claim swizzle.slot(row, column) < swizzle.slots_needed(rows, columns)
 
   (first, second) = (swizzle.first, swizzle.second)
-  block = first.block_mask() | second.block_mask()
+  key_is_at_most_the_largest(first, rows, row)
+  key_is_at_most_the_largest(second, rows, row)
+  xor_is_at_most_the_largest(
+    first.key(row),
+    first.largest_key(rows),
+    second.key(row),
+    second.largest_key(rows),
+  )
   key = first.key(row) ^ second.key(row)
-  xor_stays_in_block(column, u32(columns - 1), key, block)
-
-  // Without these smaller steps, a new search for this proof is slow and may fail.
+  keys = largest_xor(first.largest_key(rows), second.largest_key(rows))
+  xor_is_at_most_the_largest(column, u32(columns - 1), key, keys)
   prove swizzle.slot(row, column) == column ^ key by bits
-  prove swizzle.slots_needed(columns) == Int(u32(columns - 1) | block) + 1 by bits
 }
 
-proof fn key_stays_in_block(term: Term, row: Index) {
-  spec block = term.block_mask()
-  claim term.key(row) < max_extent by bits
-  claim term.key(row) & ~block == 0 and block & (block + 1) == 0 and block < max_extent by bits
+// With one term, some record is in the last slot.
+pub proof fn fills_the_row(swizzle: Swizzle, rows: Extent, columns: Extent) {
+  require swizzle.second == Term {}
+  claim any cell: Cell {
+    cell.row < rows
+      and cell.column < columns
+      and swizzle.slot(cell.row, cell.column) + 1 == swizzle.slots_needed(rows, columns)
+  }
+
+  term = swizzle.first
+  key = term.largest_key(rows)
+  last = u32(columns - 1)
+  row = (key >> term.column_bit) << term.row_bit
+  prove row < rows and term.key(row) == key by bits
+  column = largest_xor(last, key) ^ key
+  prove column <= last by bits
+  cell = Cell { row, column }
+  prove swizzle.slot(cell.row, cell.column) + 1 == swizzle.slots_needed(rows, columns)
 }
 
-proof fn xor_stays_in_block(column: Index, last: Index, key: u32, block: Index) {
-  require column <= last, key & ~block == 0, block & (block + 1) == 0
-  claim column ^ key <= last | block by bits
+proof fn key_is_an_index(term: Term, row: Index) { claim term.key(row) < max_extent by bits }
+
+proof fn key_is_at_most_the_largest(term: Term, rows: Extent, row: Index) {
+  require row < rows
+  claim term.key(row) <= term.largest_key(rows) by bits
+}
+
+proof fn xor_is_at_most_the_largest(x: Index, a: Index, y: Index, b: Index) {
+  require x <= a, y <= b
+  claim x ^ y <= largest_xor(a, b) by bits
 }
 
 pub proof fn keeps_columns_apart(swizzle: Swizzle, row: Index, a: Index, b: Index) {

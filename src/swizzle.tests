@@ -11,8 +11,9 @@ test "two terms are both applied" {
   expect swizzle.term_count() == 2
 }
 
-test "a row is rounded up to whole blocks" {
+test "a row needs slots up to the last one that's used" {
   swizzle = Swizzle { first: Term { column_bit: 2, bits: 1 } }
-  expect [1, 8, 9, 24].map(columns => swizzle.slots_needed(columns)) == [8, 8, 16, 24]
-  expect Swizzle {}.slots_needed(7) == 7
+  expect [1, 8, 9, 13, 24].map(columns => swizzle.slots_needed(2, columns)) == [5, 8, 13, 16, 24]
+  expect swizzle.slots_needed(1, 9) == 9
+  expect Swizzle {}.slots_needed(2, 7) == 7
 }
