@@ -53,6 +53,17 @@ test "malformed formulas are refused" {
   expect value_of(text) fails scan.ParseError { .. }
 }
 
+test "a sign can be + as well as -, and can follow an operator" {
+  expect value_of("+lane * +2", 5) == 10
+  expect value_of("lane--1", 5) == 6
+  expect value_of("- -lane", 5) == 5
+}
+
+test "C's increments and octal numbers are refused, and not read as something else" {
+  text = each("--lane", "2 * --lane", "++lane", "lane++", "lane & 017")
+  expect value_of(text) fails scan.ParseError { .. }
+}
+
 test "a long formula works, and a deep one is refused" {
   expect value_of("1" + "+1".repeat(50_000)) == 50_001
   expect value_of(each("(", "-").repeat(1000) + "1") fails scan.ParseError { .. }
