@@ -1,3 +1,6 @@
+import random
+import ./c_formulas
+
 fn value_of(text: Str, lane: Int = 0) -> Int {
   var input = scan.new(text)
   formula = parse(edit input, ["lane"])
@@ -62,6 +65,17 @@ test "a sign can be + as well as -, and can follow an operator" {
 test "C's increments and octal numbers are refused, and not read as something else" {
   text = each("--lane", "2 * --lane", "++lane", "lane++", "lane & 017")
   expect value_of(text) fails scan.ParseError { .. }
+}
+
+test "a drawn formula has its value in C, unless README.md rules it out" (seed: u32) {
+  var rng = random.new(seed)
+  for _ in 0..50 {
+    lane = rng.below(12)
+    drawn = c_formulas.draw(edit rng, lane, 1 + rng.below(4))
+    parsed: Int? = value_of(drawn.text, lane) catch scan.ParseError { .. } { none }
+    expected: Int? = if drawn.is_refused { none } else { drawn.value }
+    expect (drawn.text, parsed) == (drawn.text, expected)
+  }
 }
 
 test "a long formula works, and a deep one is refused" {
