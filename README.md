@@ -63,7 +63,8 @@ Write one statement on each line, in any order. `#` starts a comment.
 
 LOOPS is any number of `for i in START..END`, where END is left out. FIELDS is one field, or
 neighbors that are loaded in one piece, as in `x, y`. ROW and COLUMN are integer formulas of `lane`
-and the loops' variables, with C's unary and binary operators. The clauses are optional:
+and the loops' variables, with C's unary and binary operators. Numbers are decimal, or hexadecimal
+after `0x`. C's octal `017` is refused in a formula, and so is `--i`. The clauses are optional:
 
 | Clause | Meaning |
 |-|-|
@@ -122,7 +123,7 @@ and by contiguous, and src/tried.stet which layouts are tried.
 
 **Only tested,** mostly on small generated tiles:
 - That the text is parsed into the right loads and steps, against a generator that works out each
-  description's meaning by itself. Mistakes, `--budget` and exit codes are tested by examples.
+  description's meaning by itself, and each formula's value in C. Mistakes, `--budget` and exit codes are tested by examples.
 - That a tie in both waits and size goes to fewer XOR terms and then fewer arrays, and that
   src/tried.stet matches "What it tries", against brute force.
 - The printed report, against a byte-by-byte model. That includes its sizes and totals, when `plain`

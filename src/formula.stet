@@ -93,6 +93,11 @@ fn parse_above(edit input: scan.Scanner, variables: [Text], precedence: Int) -> 
 
 // Each prefix is short for a binary operator: -x is 0 - x, ~x is -1 ^ x, and !x is 0 == x.
 fn eat_prefix(edit input: scan.Scanner) -> (Int, Operator)? {
+  if input.eat_token("++") or input.eat_token("--") {
+    fail input.error("a formula can't change a variable with ++ or --")
+  }
+
+  if input.eat_token("+") { return (0, :plus) }
   if input.eat_token("-") { return (0, :minus) }
   if input.eat_token("~") { return (-1, :bit_xor) }
   if input.eat_token("!") { return (0, :equal) }
@@ -105,7 +110,14 @@ fn next_operator(edit input: scan.Scanner) -> Operator? {
 }
 
 fn parse_atom(edit input: scan.Scanner, variables: [Text]) -> Formula {
-  if input.skip_to_token() is some('0'..='9') { return :number(parse_number(edit input)) }
+  if input.skip_to_token() is some('0'..='9') {
+    if input.rest.bytes is ['0', '0'..='9', ..] {
+      fail input.error("in C, a number with a leading 0 is octal. Write it in decimal, or after 0x")
+    }
+
+    return :number(parse_number(edit input))
+  }
+
   start = input.offset()
   name = input.eat_word(word_bytes)
   if name.is_empty() { fail input.error("expected a number, a variable or (") }
