@@ -92,6 +92,19 @@ test "each way to fail has its message and exit code" with scenarios {
   })
 }
 
+test "a read that no alignment could mend is blamed on its gap" with scenarios {
+  fields_and_reads = each(
+    "field a 1\nfield b 4\nread r: a, b[0][0] align 1",
+    "field a 12\nfield b 8\nread r: a, b[0][0]",
+    "field a 4\nfield b 2\nread r: a, b[0][0] wide 2",
+    "field a 4\nfield b 4\nread r: a[0][0] wide 2\nread s: a, b[0][0]",
+  )
+  message = "no layout tried keeps every wide read contiguous, however it's aligned. One would span a gap between fields, or a field that it doesn't read"
+  with_tool(() => {
+    expect run_command("", input: "tile 4 by 4\n{fields_and_reads}") == refused(1, message)
+  })
+}
+
 const every_part = "banks 4\nword 4\nlanes 4\nbudget 900\ntile 4 by 8\nfield x 4\nfield y 2\nread r for i in 0..2: x, y[lane][i*2] wide 1 align 4 group 2 times 3 if lane<3"
 
 test "a damaged description gets an answer or a refusal, and never a panic" {
