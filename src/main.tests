@@ -1,5 +1,7 @@
 // These tests run the real main on a simulated machine.
+import random
 import server/scenarios { CommandResult, run_command, write_file }
+import ./samples
 
 const transpose: [u8] = embed "../examples/transpose.tile"
 const tight: [u8] = embed "../examples/tight.tile"
@@ -103,6 +105,33 @@ test "a read that no alignment could mend is blamed on its gap" with scenarios {
   with_tool(() => {
     expect run_command("", input: "tile 4 by 4\n{fields_and_reads}") == refused(1, message)
   })
+}
+
+fn refusal_of(text: Str, budget: Size?) -> Text? {
+  _ = answer(text, budget) catch e { return e.message }
+  none
+}
+
+fn with_align_1(line: Str) -> Text {
+  if not line.starts_with("read ") { return line }
+  (before, rest) = line.cut_text(" align ")
+  "{before} align 1 {rest?.cut(' ').1 else ""}"
+}
+
+test "a refusal's advice works, and is given whenever it would" (seed: u32) {
+  var rng = random.new(seed)
+  for _ in 0..4 {
+    text = samples.draw(edit rng).text
+    message = refusal_of(text, 0) else panic("a tile fits in no memory")
+    if message.cut_text("needs a budget of ").1 is some(digits) {
+      enough = digits.to_int() else panic("the budget isn't a number")
+      expect refusal_of(text, enough) is none
+      expect refusal_of(text, enough - 1) == message
+    } else {
+      unaligned = text.lines().map(line => with_align_1(line)).join("\n")
+      expect message.contains("`align 1`") == (refusal_of(unaligned, none) is none)
+    }
+  }
 }
 
 const every_part = "banks 4\nword 4\nlanes 4\nbudget 900\ntile 4 by 8\nfield x 4\nfield y 2\nread r for i in 0..2: x, y[lane][i*2] wide 1 align 4 group 2 times 3 if lane<3"
