@@ -18,11 +18,12 @@
 
 ## Other rules
 - Fields keep their declared order, with a C struct's gaps. Fields with a gap between them can't be
-  read in one piece, so declare the larger one first.
+  read in one piece, so declare the more strictly aligned one first: 8 bytes before 12.
 - Each separate array starts on a word boundary, and the last row's padding counts toward the size.
 - If waits and size both tie, the search prefers fewer XOR terms, and then fewer arrays, counted
   over the whole layout. The answer is the same on any number of cores.
-- If nothing fits, the message gives the size of the smallest layout that would be tried.
+- If nothing fits, the message gives the size of the smallest layout that would be tried. If
+  no size would do, it suggests `align 1` only if giving that to every read would get a layout.
 - Formulas use 64-bit integers, and division rounds toward zero. Overflow, division by zero, an
   index outside the tile, and a read in which no lane ever takes part are all refused.
 - The picture shows the first of a read's worst steps, and doesn't multiply by `times`.

@@ -41,6 +41,7 @@ fn explanation(reason: search.NoLayout) -> Text {
   match reason {
     :over_budget(smallest) => "nothing fits: the smallest layout needs a budget of {smallest}"
     :wide_reads_clash => "no layout tried keeps every wide read contiguous and aligned. If one needn't be aligned, give it `align 1`"
+    :wide_read_has_gap => "no layout tried keeps every wide read contiguous, however it's aligned. One would span a gap between fields, or a field that it doesn't read"
   }
 }
 

@@ -5,12 +5,12 @@ import ./array_search { Array, is_traffic_of }
 import ./front { Candidate, Front }
 import ./layout { Grid, Layout, Place }
 import ./lemmas/queues
-import ./problem { Problem, Read }
+import ./problem { Load, Problem, Read }
 import ./rules
 import ./traffic { Traffic }
 import ./tried { is_option, size_of, waits_of }
 
-pub type NoLayout = over_budget(smallest_bytes: Int) | wide_reads_clash
+pub type NoLayout = over_budget(smallest_bytes: Int) | wide_reads_clash | wide_read_has_gap
 
 pub fn best_layout(given: Problem) -> Candidate {
   proved require given.is_valid()
@@ -71,7 +71,22 @@ fn why_none(given: Problem, reads: [Frozen<Traffic>]) -> NoLayout {
 
   unlimited = explore(given, reads, Int.max_value())
   sizes = unlimited.candidates.map(candidate => candidate.layout.bytes)
-  if sizes.min() is some(smallest) { :over_budget(smallest) } else { :wide_reads_clash }
+  if sizes.min() is some(smallest) { return :over_budget(smallest) }
+  if can_be_contiguous(given) { :wide_reads_clash } else { :wide_read_has_gap }
+}
+
+// Whether there would be a layout if no read had to be aligned. A gap is in all of a read's loads
+// or in none, so one step of each is enough.
+fn can_be_contiguous(given: Problem) -> Bool {
+  proved require given.is_valid()
+
+  reads = given.reads.map(statement => {
+    load = Load { ..statement.load, alignment: 1 }
+    Read { ..statement, load, steps: statement.steps.first_items(1) }
+  })
+
+  flows = reads.map(statement => Frozen.of(Traffic.of(statement, given.memory)))
+  not explore(Problem { ..given, reads }, flows, Int.max_value()).candidates.is_empty()
 }
 
 // A load stays within one array, so the arrays' waits simply add up. That means each run of fields

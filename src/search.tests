@@ -88,7 +88,10 @@ test "the best layout is safe, and nothing that brute force finds beats it" (see
 fn compare_with_brute_force(take given: Problem, edit rng: random.Rng) {
   scores = brute_force.scores(given)
   smallest = scores.map(score => score.bytes).min() else {
-    expect best_layout(given) fails NoLayout.wide_reads_clash
+    var unaligned = copy given
+    for edit statement in unaligned.reads { statement.load.alignment = 1 }
+    has_gap = brute_force.scores(unaligned).is_empty()
+    expect refusal(given) == if has_gap { :wide_read_has_gap } else { :wide_reads_clash }
     return
   }
 
