@@ -6,10 +6,15 @@ import re
 import subprocess
 
 
-def run(description):
+def run(description, timeout=None):
     """Returns each field's address function, the size, and the total of waits, as printed."""
     out = subprocess.run(
-        [os.environ["PROGRAM"]], input=description, stdout=subprocess.PIPE, text=True, check=True
+        [os.environ["PROGRAM"]],
+        input=description,
+        stdout=subprocess.PIPE,
+        text=True,
+        check=True,
+        timeout=timeout,
     ).stdout.replace(",", "")
     formulas = re.findall(r"^  (\w+)\[row\]\[col\] = (.*)$", out, re.M)
     return (
@@ -75,6 +80,11 @@ assert run(largest)[1:] == (1 << 32, 0)
 over = largest.replace("0..1024", "0..1025").encode()
 refusal = subprocess.run([os.environ["PROGRAM"]], input=over, capture_output=True)
 assert refusal.returncode == 2 and b"over 4194304" in refusal.stderr
+
+# A generated trace, with a read for each step. It takes seconds, if time grows only with its lines.
+trace = "lanes 2\ntile 32 by 32\nfield x 4\n"
+trace += "".join(f"read r{n}: x[lane][{n % 32}]\n" for n in range(400_000))
+assert run(trace, timeout=60)[1:] == (4096, 0)
 
 # An answer that can't be written isn't reported as a success.
 with open("/dev/full", "wb") as full:
