@@ -26,10 +26,10 @@ pub fn parse(text: Str) -> Problem {
   each_statement(text, (edit input) => draft.parse_statement(edit input))
 
   // Reads take a second pass, since they depend on statements that may come after them.
-  var parsed = draft.finish(), lane_reads_left = max_lane_reads
+  var parsed = draft.finish(), lane_reads_left = max_lane_reads, names = Set<Text>()
   each_statement(text, (edit input) => {
     if not eat_keyword(edit input, "read") { return skip_line(edit input) }
-    statement = parse_read(edit input, parsed)
+    statement = parse_read(edit input, parsed, edit names)
     lane_reads_left -= statement.lane_reads(parsed.memory, lane_reads_left)
       else fail input.error("lanes times iterations is over {max_lane_reads}, for all reads so far")
     parsed.reads.push(statement.expand(parsed) catch e { fail input.error(e.message) })

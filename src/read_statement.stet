@@ -24,13 +24,11 @@ type Clauses {
 
 type BadRead { message: Text }
 
-fn parse_read(edit input: scan.Scanner, parsed: Problem) -> ReadStatement {
+fn parse_read(edit input: scan.Scanner, parsed: Problem, edit names: Set<Text>) -> ReadStatement {
   claim if succeeds { result.load.fits(parsed.tile) }
 
   name = parse_name(edit input)
-  if parsed.reads.any(other => other.name == name) {
-    fail input.error("two reads are named {name}")
-  }
+  if not names.add(name) { fail input.error("two reads are named {name}") }
 
   loops = parse_loops(edit input)
   variables = loops.map(range => range.variable) + ["lane"]
