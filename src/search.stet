@@ -40,6 +40,21 @@ pub fn best_layout(given: Problem) -> Candidate {
     }
   }
 
+  // The size that's suggested is that of a tried layout, and none is smaller.
+  claim if fails :over_budget(smallest) {
+    any places: List<Place> {
+      places.size == given.tile.fields.size
+        and tried.is_layout(given, places)
+        and size_of(places, given.tile) == smallest
+    }
+  }
+
+  claim every rival: List<Place> {
+    if fails and is_option(given, rival, given.tile.fields.size, Int.max_value()) {
+      fails :over_budget(smallest) and smallest <= size_of(rival, given.tile)
+    }
+  }
+
   reads = given.reads.map(statement => Frozen.of(Traffic.of(statement, given.memory)))
   budget = given.budget else Int.max_value()
   best = explore(given, reads, budget).best_within(budget) else fail why_none(given, reads)
@@ -53,21 +68,6 @@ pub fn best_layout(given: Problem) -> Candidate {
 
 fn why_none(given: Problem, reads: [Frozen<Traffic>]) -> NoLayout {
   proved require is_traffic_of(reads, given)
-
-  // The size that's suggested is that of a tried layout, and none is smaller.
-  claim if result is :over_budget(smallest) {
-    any places: List<Place> {
-      places.size == given.tile.fields.size
-        and tried.is_layout(given, places)
-        and size_of(places, given.tile) == smallest
-    }
-  }
-
-  claim every rival: List<Place> {
-    if is_option(given, rival, given.tile.fields.size, Int.max_value()) {
-      result is :over_budget(smallest) and smallest <= size_of(rival, given.tile)
-    }
-  }
 
   unlimited = explore(given, reads, Int.max_value())
   sizes = unlimited.candidates.map(candidate => candidate.layout.bytes)
