@@ -6,7 +6,17 @@
 - **Must a wide read be aligned as a whole?** The spec only says contiguous. Real vector loads
   fault otherwise, so here it must, unless the read says `align 1`.
 - **Do all lanes of a wide read go at once?** Here they do, unless the read says `group N`. Many
-  GPUs serve 16-byte reads 8 lanes at a time, and their users have to say so.
+  GPUs serve 16-byte reads 8 lanes at a time, and their users have to say so. Without its `group 8`,
+  examples/matmul.tile gets a layout that has 512 waits on such a GPU, and not 0.
+- **Should more layouts be tried before a budget is refused?** These are refused, though a layout
+  exists. Trying it would mean a longer search.
+  - Fields aren't reordered: a 3 by 3 tile of 1 and then 8 bytes needs 88 bytes, and not 81.
+  - Arrays start on a word: a 3 by 3 tile of 2 and then 1 byte needs 29, and not 27.
+  - A record is only padded to its reads' strictest alignment: one of 10 bytes that's read 4-aligned
+    in every column, and 8-aligned in the even ones, takes 16, and not 12.
+- **Should a long search give up?** Here it runs to the end in silence, so its answer is always the
+  best. README.md has the times. It could stop at a time limit, with the best so far.
+- **May a loop start below 0?** Here a stencil's `for d in -1..2` is refused, and has to be shifted.
 
 ## Rules that must always hold
 1. No two elements ever share a byte.

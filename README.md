@@ -61,10 +61,11 @@ Write one statement on each line, in any order. `#` starts a comment.
 | `budget BYTES` | The most memory to use | no limit | |
 | `read NAME LOOPS: FIELDS[ROW][COLUMN] CLAUSES` | What each lane reads | | 2^22 lanes times iterations, in all |
 
-LOOPS is any number of `for i in START..END`, where END is left out. FIELDS is one field, or
-neighbors that are loaded in one piece, as in `x, y`. ROW and COLUMN are integer formulas of `lane`
-and the loops' variables, with C's unary and binary operators. Numbers are decimal, or hexadecimal
-after `0x`. C's octal `017` is refused in a formula, and so is `--i`. The clauses are optional:
+LOOPS is any number of `for i in START..END`, where END is left out and START is 0 or more. FIELDS
+is one field, or neighbors that are loaded in one piece, as in `x, y`. ROW and COLUMN are integer
+formulas of `lane` and the loops' variables, with C's unary and binary operators. Numbers are
+decimal, or hexadecimal after `0x`. C's octal `017` is refused in a formula, and so is `--i`. The
+clauses are optional:
 
 | Clause | Meaning |
 |-|-|
@@ -80,16 +81,18 @@ Fields, and pieces with no `align`, are aligned to the largest power of two that
 The record is cut into separate arrays at every combination of places between its fields. Each
 array then gets its own choice of:
 - row padding, of every aligned amount until both the banks and the alignment repeat
-- record padding, if a wide read's alignment calls for it
+- record padding, of none or else up to the strictest alignment of the array's reads
 - a swizzle that XORs any run of the row's bits into the column, among the column bits that pass
   before the banks repeat, if every record stays in its padded row. Unpadded rows also get every
   pair of such runs.
 
 A tile of one row gains nothing from row padding or swizzles, so fold a flat array into rows.
 
-On four cores the examples take milliseconds, and a 256 by 256 tile that's read at random takes up
-to 2 seconds. The search stops early at the floor. Otherwise its time grows with the reads and the
-paddings, so irregular reads near the limits above can take minutes, or much longer.
+On four cores the examples take milliseconds, and a 256 by 256 tile of one field that's read at
+random takes up to 5 seconds. The search stops early at the floor. Otherwise its time grows with the
+reads, the paddings and up to the cube of the number of fields. A 32 by 32 tile of 32 one-byte
+fields, each read at random, takes over a minute, and input near the limits above can take much
+longer. A refusal can take as long as an answer.
 
 ## What's proved
 The claims start at `best_layout` in src/search.stet. src/rules.stet says what they mean by a wait
@@ -117,13 +120,14 @@ and by contiguous, and src/tried.stet which layouts are tried.
 - They start from the parsed description, and end before its results are turned into text.
 - They don't show that a run finishes, or that it never panics.
 - They leave out layouts with 2^63 waits or more. The limits above allow none, but that isn't proved.
-- They share a few helpers with the code, chiefly `Place.address`. The tests have their own versions.
-- That no swizzle is left out for want of room, when it would fit, is proved for one run of bits. For
-  pairs it's only tested.
+- They share a few helpers with the code, chiefly `Place.address`. The tests have their own.
+- A swizzle of one run is proved to be given room whenever it fits its row. A pair of runs isn't.
 
 **Only tested,** mostly on small generated tiles:
 - That the text is parsed into the right loads and steps, against a generator that works out each
-  description's meaning by itself, and each formula's value in C. Mistakes, `--budget` and exit codes are tested by examples.
+  description's meaning by itself, and each formula's value in C. Mistakes, `--budget` and exit
+  codes are tested by examples.
+- That a refusal blames a gap or an alignment rightly, by following its advice.
 - That a tie in both waits and size goes to fewer XOR terms and then fewer arrays, and that
   src/tried.stet matches "What it tries", against brute force.
 - The printed report, against a byte-by-byte model. That includes its sizes and totals, when `plain`
