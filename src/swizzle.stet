@@ -49,6 +49,7 @@ pub proof fn stays_in_row(
   require row < rows, column < columns
   claim swizzle.slot(row, column) < swizzle.slots_needed(rows, columns)
 
+  // Each key is at most its term's largest, and the bound carries through both XORs.
   (first, second) = (swizzle.first, swizzle.second)
   key_is_at_most_the_largest(first, rows, row)
   key_is_at_most_the_largest(second, rows, row)
@@ -73,6 +74,7 @@ pub proof fn fills_the_row(swizzle: Swizzle, rows: Extent, columns: Extent) {
       and swizzle.slot(cell.row, cell.column) + 1 == swizzle.slots_needed(rows, columns)
   }
 
+  // It's in a row with the largest key, in the column that this key sends there.
   term = swizzle.first
   key = term.largest_key(rows)
   last = u32(columns - 1)
