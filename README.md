@@ -81,7 +81,7 @@ Fields, and pieces with no `align`, are aligned to the largest power of two that
 The record is cut into separate arrays at every combination of places between its fields. Each
 array then gets its own choice of:
 - row padding, of every aligned amount until both the banks and the alignment repeat
-- record padding, of none or else up to the strictest alignment of the array's reads
+- records as in C, or rounded up to the strictest alignment of the array's reads
 - a swizzle that XORs any run of the row's bits into the column, among the column bits that pass
   before the banks repeat, if every record stays in its padded row. Unpadded rows also get every
   pair of such runs.
