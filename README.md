@@ -85,6 +85,9 @@ array then gets its own choice of:
 - a swizzle that XORs any run of the row's bits into the column, among the column bits that pass
   before the banks repeat, if every record stays in its padded row. Unpadded rows also get every
   pair of such runs.
+- or a *spread*, in which any one bit of the row flips three or more neighbors among those column
+  bits, as in `col ^ ((row & 1) * 15)`. It's tried alone, in unpadded rows, if every record stays in
+  its row. In a tie it counts as one XOR term for each bit that it flips.
 
 A tile of one row gains nothing from row padding or swizzles, so fold a flat array into rows.
 

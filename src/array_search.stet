@@ -168,7 +168,8 @@ fn Array.search_rows(self, record_bytes: Int, budget: Int, most_waits: Int) -> L
   claim @has_finished(result, record_bytes, budget, most_waits)
 
   floor = @reads.sum(flow => flow.floor)
-  singles = swizzle.singles((@tile.rows - 1).bit_width(), @column_bits(record_bytes))
+  column_bits = @column_bits(record_bytes)
+  singles = swizzle.singles((@tile.rows - 1).bit_width(), column_bits)
   var found = List<Candidate>()
   proof nothing_comes_first(self, record_bytes, budget, most_waits)
   for padding in 0..@padding_period() by @record.alignment {
@@ -182,8 +183,8 @@ fn Array.search_rows(self, record_bytes: Int, budget: Int, most_waits: Int) -> L
       return found
     }
 
-    // There are too many pairs of terms to try them with each padding.
-    most_terms = if padding == 0 { 2 } else { 1 }
+    // Only unpadded rows get pairs of terms, and spreads, which count a term for each column bit.
+    most_terms = if padding == 0 { max(2, column_bits) } else { 1 }
     for xor_terms in 0..most_terms + 1 {
       invariant @has_reached(found, record_bytes, padding, xor_terms, budget, most_waits)
 
@@ -219,7 +220,9 @@ fn Array.best_with_terms(
   swizzles: [Swizzle] = match xor_terms {
     0 => [Swizzle {}]
     1 => singles
-    else => swizzle.pairs(singles)
+    2 => swizzle.pairs(singles)
+    else =>
+      swizzle.spreads(xor_terms, (@tile.rows - 1).bit_width(), @column_bits(padded.record_bytes))
   }
 
   prove swizzle.are_all(swizzles, xor_terms, row_bits, column_bits) by {

@@ -44,7 +44,10 @@ fn keep_best(edit best_of_size: Map<Int, Score>, score: Score) {
 // Goes by the places alone. Each array has one field at offset 0.
 pub fn score(layout: Layout, waits: Int) -> Score {
   swizzles = layout.places.filter(place => place.offset == 0).map(place => place.grid.swizzle)
-  xor_terms = swizzles.sum(one => [one.first, one.second].count(term => term.bits > 0))
+  xor_terms = swizzles.sum(one => {
+    [one.first, one.second].sum(term => if term.is_spread { term.bits } else { min(term.bits, 1) })
+  })
+
   Score { waits, bytes: layout.bytes, xor_terms, arrays: swizzles.size }
 }
 
@@ -106,5 +109,24 @@ fn grids(given: Problem, record_bytes: Int, padding: Int) -> List<Grid> {
     }
   }
 
-  swizzles.map(one => Grid { record_bytes, row_bytes, swizzle: one })
+  found = swizzles.map(one => Grid { record_bytes, row_bytes, swizzle: one })
+  if padding == 0 { found + spread_grids(given, record_bytes, repeat) } else { found }
+}
+
+// `repeat` is how many columns pass before the banks repeat or the row ends.
+fn spread_grids(given: Problem, record_bytes: Int, repeat: Int) -> List<Grid> {
+  var found = List<Grid>()
+  for row_bit in 0..8 {
+    for lowest in 0..8 {
+      for highest in lowest + 2..8 {
+        if (1 << row_bit) >= given.tile.rows or (1 << highest) >= repeat { continue }
+        first = Term { row_bit, column_bit: lowest, bits: highest - lowest + 1, is_spread: true }
+        row_bytes = given.tile.columns * record_bytes
+        grid = Grid { record_bytes, row_bytes, swizzle: Swizzle { first } }
+        if model.keeps_records_in_their_rows(given.tile, grid) { found.push(grid) }
+      }
+    }
+  }
+
+  found
 }

@@ -45,7 +45,8 @@ test "a swizzle has room just when every record stays in its row" (seed: u32) {
   var rng = random.new(seed)
   for _ in 0..20 {
     tile = Tile { rows: 1 + rng.below(20), columns: 1 + rng.below(40), fields: [] }
-    first = Term { row_bit: rng.below(4), column_bit: rng.below(4), bits: rng.below(4) }
+    is_spread = rng.below(2) == 0
+    first = Term { row_bit: rng.below(4), column_bit: rng.below(4), bits: rng.below(4), is_spread }
     row_bytes = 2 * tile.columns + rng.below(32)
     grid = Grid { record_bytes: 2, row_bytes, swizzle: Swizzle { first } }
     expect grid.has_room_for(tile) == model.keeps_records_in_their_rows(tile, grid)

@@ -45,6 +45,29 @@ test "it prints README.md's worked example" with scenarios {
   })
 }
 
+test "a spread mends a tile's butterflies" with scenarios {
+  index = "((lane >> s << (s + 1)) + lane % (1 << s))"
+  input = "tile 2 by 8\nbanks 8\nlanes 8\nfield v 4\nread pairs for s in 0..4: v[{index} / 8][{index} % 8]\n"
+  expected = """
+    Byte addresses
+      v[row][col] = 32*row + 4*(col ^ ((row & 1) * 7))
+
+    Memory
+      64 bytes: 64 of data and 0 of padding, starting at a multiple of 4
+      A plain array of records takes 64 bytes
+
+    Waits        plain  best  floor
+      pairs          3     0      0
+      all reads      3     0      0
+
+    No collisions remain.
+
+    """
+  with_tool(() => {
+    expect run_command("", input: input) == CommandResult { stdout: expected }
+  })
+}
+
 test "--budget replaces the file's budget, whether it's higher or lower" with scenarios {
   // A word of padding in each row takes 48 bytes, and saves both waits.
   tile = "banks 3\nlanes 3\ntile 3 by 3\nfield x 4\nread r: x[lane][0]\n"

@@ -6,7 +6,8 @@ pub fn address(place: Place, row: Int, column: Int) -> Int {
   var slot = column
   for term in [place.grid.swizzle.first, place.grid.swizzle.second] {
     for bit in 0..term.bits {
-      if ((row >> (term.row_bit + bit)) & 1) == 1 { slot ^= 1 << (term.column_bit + bit) }
+      row_bit = if term.is_spread { term.row_bit } else { term.row_bit + bit }
+      if ((row >> row_bit) & 1) == 1 { slot ^= 1 << (term.column_bit + bit) }
     }
   }
 

@@ -38,6 +38,10 @@ fn address_formula(place: Place) -> Text {
 
 fn key_formula(term: Term) -> Text {
   shifted: Text = if term.row_bit == 0 { "row" } else { "(row >> {term.row_bit})" }
+  if term.is_spread {
+    return "(({shifted} & 1) * {term.mask() << term.column_bit})"
+  }
+
   masked = "({shifted} & {term.mask()})"
   if term.column_bit == 0 { masked } else { "({masked} << {term.column_bit})" }
 }

@@ -25,6 +25,17 @@ test "a formula leaves out shifts and offsets of 0" {
     == "132*row + 4*(col ^ (row & 3) ^ (((row >> 3) & 7) << 1)) + 66"
 }
 
+test "a spread is printed as a product with its mask" {
+  for (row_bit, column_bit, bits, printed) in [
+    (0, 0, 4, "64*row + 4*(col ^ ((row & 1) * 15))"),
+    (2, 1, 3, "64*row + 4*(col ^ (((row >> 2) & 1) * 14))"),
+  ] {
+    first = Term { row_bit, column_bit, bits, is_spread: true }
+    grid = Grid { record_bytes: 4, row_bytes: 64, swizzle: Swizzle { first } }
+    expect address_formula(Place { base: 0, grid, offset: 0 }) == printed
+  }
+}
+
 // Returns a report's lines, with single spaces and no commas.
 fn plain_lines(report: Str) -> List<Text> {
   report.replace(",", "").lines().map(line => line.words().list().join(" "))

@@ -41,6 +41,18 @@ pub fn draw(edit rng: random.Rng) -> Sample {
   Sample { text, meaning }
 }
 
+// Returns a tile that's read as in an FFT, since spreads seldom win on the other samples.
+pub fn draw_butterflies(edit rng: random.Rng) -> Text {
+  (lanes, wide) = [(8, 1), (8, 1), (16, 1), (16, 1), (8, 2)][rng.below(5)]
+  row_step = pick(edit rng, [1, 1, 2])
+  columns = lanes * wide + pick(edit rng, [0, 0, 0, 4, 8])
+  var text = "tile {row_step + 1} by {columns}\nbanks {lanes * wide}\nlanes {lanes}\nfield f0 4\n"
+  if rng.below(3) == 0 { text.add("field f1 {pick(edit rng, [1, 4, 32])}\n") }
+  index = "((lane >> s << (s + 1)) + lane % (1 << s))"
+  text.add("read r for s in {pick(edit rng, [0, 0, 0, 1])}..{lanes.bit_width()}: ")
+  text + "f0[{index} / {lanes} * {row_step}][{index} % {lanes} * {wide}] wide {wide}\n"
+}
+
 // The formula `(lane * a / b + i * c + j * d) % count * scale`, with a weight for each loop.
 type Formula { lane_times: Int, lane_over: Int, weights: List<Int>, count: Int, scale: Int }
 

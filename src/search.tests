@@ -3,6 +3,7 @@ import ./brute_force { Score }
 import ./description
 import ./model
 import ./samples
+import ./swizzle { Term }
 
 fn best_for(text: Str) -> Candidate { best_layout(description.parse(text)) }
 
@@ -73,6 +74,30 @@ test "a swizzle is tried with just the padding that its columns need" {
   expect score_for(text) == Score { waits: 0, bytes: 16 * 19 * 4, xor_terms: 1, arrays: 1 }
 }
 
+// Stage s of an FFT reads the columns that have a 0 in bit s, here in rows 0 and 2.
+fn butterflies(stages: Int) -> Text {
+  index = "((lane >> s << (s + 1)) + lane % (1 << s))"
+  "banks 8\nlanes 8\nfield x 4\nread r for s in 0..{stages}: x[{index} / 8 * 2][{index} % 8]\n"
+}
+
+test "a spread is only tried if every record stays in its unpadded row" {
+  expect score_for(butterflies(3) + "tile 3 by 24")
+    == Score { waits: 0, bytes: 288, xor_terms: 3, arrays: 1 }
+
+  // Padded to 16 slots, these rows would have room for the spread, and no waits.
+  expect score_for(butterflies(3) + "tile 3 by 12").waits == 1
+}
+
+test "a spread loses a tie to a pair of terms" {
+  expect score_for(butterflies(2) + "tile 3 by 8")
+    == Score { waits: 0, bytes: 96, xor_terms: 2, arrays: 1 }
+}
+
+test "on butterflies, where spreads often win, it agrees with brute force" (seed: u32) {
+  var rng = random.new(seed)
+  compare_with_brute_force(description.parse(samples.draw_butterflies(edit rng)), edit rng)
+}
+
 test "it says why there's no layout" {
   expect best_for(two_floats + "read r: x[0][0]\nbudget 255") fails NoLayout.over_budget(256)
   expect best_for(two_floats + "read r: x[0][lane % 2] wide 2") fails NoLayout.wide_reads_clash
@@ -107,6 +132,19 @@ fn compare_with_brute_force(take given: Problem, edit rng: random.Rng) {
     waits = given.reads.filter_map(statement => model.read_waits(given, best.layout, statement))
     expect waits.size == given.reads.size and waits.sum() == best.waits
   }
+}
+
+test "spreads of both sizes win on the drawn butterflies, and not always" {
+  var rng = random.new(1), terms = List<Term>()
+  for _ in 0..100 {
+    terms.push(best_for(samples.draw_butterflies(edit rng)).layout.places[0].grid.swizzle.first)
+  }
+
+  expect terms.count(term => term.is_spread and term.bits == 3) >= 5
+  expect terms.count(term => term.is_spread and term.bits == 4) >= 5
+  expect terms.any(term => term.is_spread and term.row_bit > 0)
+  expect terms.any(term => term.is_spread and term.column_bit > 0)
+  expect terms.count(term => not term.is_spread) >= 20
 }
 
 test "the samples have every kind of read, and most of them can be laid out" {

@@ -4,20 +4,31 @@ import ./problem { Cell, Extent, Index, max_extent }
 pub type Bit = Int where 0 <= it <= 20
 
 // Takes `bits` bits of the row, from `row_bit` up, and XORs them into the column from `column_bit`
-// up. With no bits, it does nothing.
-pub data Term { row_bit: Bit = 0, column_bit: Bit = 0, bits: Bit = 0 } where column_bit + bits <= 20
+// up. With no bits, it does nothing. A spread takes only `row_bit`, and XORs it into all of those.
+pub data Term { row_bit: Bit = 0, column_bit: Bit = 0, bits: Bit = 0, is_spread: Bool = false }
+  where column_bit + bits <= 20
 
 pub fn Term.mask(self) -> u32 { (u32(1) << @bits) - 1 }
 
-fn Term.key(self, row: Index) -> u32 { ((row >> @row_bit) & @mask()) << @column_bit }
+// One product serves both kinds of term, so that counting waits doesn't branch for each lane.
+fn Term.key(self, row: Index) -> u32 {
+  (row_mask, factor) = if @is_spread { (u32(1), @mask()) } else { (@mask(), u32(1)) }
+  ((row >> @row_bit) & row_mask) * (factor << @column_bit)
+}
 
 fn Term.largest_key(self, rows: Extent) -> Index {
-  min(u32(rows - 1) >> @row_bit, @mask()) << @column_bit
+  high = u32(rows - 1) >> @row_bit
+  (if @is_spread and high > 0 { @mask() } else { min(high, @mask()) }) << @column_bit
+}
+
+// A spread counts as a term for each bit that it flips.
+fn Term.count(self) -> Int {
+  if @is_spread { @bits } else { Int(@bits > 0) }
 }
 
 pub data Swizzle { first: Term = Term {}, second: Term = Term {} }
 
-pub fn Swizzle.term_count(self) -> Int { Int(@first.bits > 0) + Int(@second.bits > 0) }
+pub fn Swizzle.term_count(self) -> Int { @first.count() + @second.count() }
 
 // Returns the position of a column in its row.
 pub fn Swizzle.slot(self, row: Index, column: Index) -> u32 {
@@ -78,7 +89,8 @@ pub proof fn fills_the_row(swizzle: Swizzle, rows: Extent, columns: Extent) {
   term = swizzle.first
   key = term.largest_key(rows)
   last = u32(columns - 1)
-  row = (key >> term.column_bit) << term.row_bit
+  run = key >> term.column_bit
+  row = (if term.is_spread { run & 1 } else { run }) << term.row_bit
   prove row < rows and term.key(row) == key by bits
   column = largest_xor(last, key) ^ key
   prove column <= last by bits
@@ -102,9 +114,17 @@ pub proof fn keeps_columns_apart(swizzle: Swizzle, row: Index, a: Index, b: Inde
   claim if a != b { swizzle.slot(row, a) != swizzle.slot(row, b) } by bits
 }
 
-// The term has some bits, and stays within these low bits of the row and the column.
+// The term is a run of some bits, and stays within these low bits of the row and the column.
 pub spec fn Term.fits(self, row_bits: Int, column_bits: Int) -> Bool {
-  @bits > 0 and @row_bit + @bits <= row_bits and @column_bit + @bits <= column_bits
+  not @is_spread
+    and @bits > 0
+    and @row_bit + @bits <= row_bits
+    and @column_bit + @bits <= column_bits
+}
+
+// The same, for a spread that flips this many bits.
+pub spec fn Term.spreads_over(self, bits: Int, row_bits: Int, column_bits: Int) -> Bool {
+  @is_spread and @bits == bits and @row_bit < row_bits and @column_bit + @bits <= column_bits
 }
 
 // An order on terms. XOR doesn't care which of two is first, so pairs are only tried in this one.
@@ -114,7 +134,8 @@ spec fn rank_of(bits: Int, column_bit: Int, row_bit: Int) -> Int {
   1024 * bits + 32 * column_bit + row_bit
 }
 
-// The swizzle is made of this many different terms, which all fit.
+// The swizzle is made of this many different terms, which all fit. More than two are only
+// tried as one spread.
 pub spec fn Swizzle.is_made_of(self, terms: Int, row_bits: Int, column_bits: Int) -> Bool {
   match terms {
     0 => self == Swizzle {}
@@ -122,7 +143,7 @@ pub spec fn Swizzle.is_made_of(self, terms: Int, row_bits: Int, column_bits: Int
     2 => @first.fits(row_bits, column_bits)
       and @second.fits(row_bits, column_bits)
       and @first.rank() < @second.rank()
-    else => false
+    else => terms >= 3 and @first.spreads_over(terms, row_bits, column_bits) and @second == Term {}
   }
 }
 
@@ -166,6 +187,20 @@ pub fn singles(row_bits: Bit, column_bits: Bit) -> List<Swizzle> {
 
         found.push(Swizzle { first: Term { row_bit, column_bit, bits } })
       }
+    }
+  }
+
+  found
+}
+
+// Lists every spread of this many bits that stays within these low bits.
+pub fn spreads(bits: Bit, row_bits: Bit, column_bits: Bit) -> List<Swizzle> {
+  claim if bits >= 3 { are_all(result, bits, row_bits, column_bits) }
+
+  var found = List<Swizzle>()
+  for column_bit in 0..=column_bits - bits {
+    for row_bit in 0..row_bits {
+      found.push(Swizzle { first: Term { row_bit, column_bit, bits, is_spread: true } })
     }
   }
 

@@ -11,6 +11,14 @@ test "two terms are both applied" {
   expect swizzle.term_count() == 2
 }
 
+test "a spread flips a run of column bits by one row bit, and counts a term for each" {
+  swizzle = Swizzle { first: Term { row_bit: 2, column_bit: 1, bits: 3, is_spread: true } }
+  expect swizzle.slot(0b0100, 0b10011) == 0b11101
+  expect swizzle.slot(0b1011, 0b10011) == 0b10011
+  expect swizzle.term_count() == 3
+  expect [4, 5].map(rows => swizzle.slots_needed(rows, 24)) == [24, 32]
+}
+
 test "a row needs slots up to the last one that's used" {
   swizzle = Swizzle { first: Term { column_bit: 2, bits: 1 } }
   expect [1, 8, 9, 13, 24].map(columns => swizzle.slots_needed(2, columns)) == [5, 8, 13, 16, 24]

@@ -12,7 +12,11 @@ spec fn Array.is_stage(self, padded: Grid, terms: Int) -> Bool {
   @tries_record(padded.record_bytes)
     and 0 <= padding < tried.repeat_after(@memory, @alignment) * @alignment
     and padding % @record.alignment == 0
-    and 0 <= terms <= if padding == 0 { 2 } else { 1 }
+    and 0 <= terms <= @most_terms(padded.record_bytes, padding)
+}
+
+spec fn Array.most_terms(self, record_bytes: Int, padding: Int) -> Int {
+  if padding == 0 { max(2, tried.column_bits(@tile, @memory, record_bytes)) } else { 1 }
 }
 
 spec fn is_in_stage(grid: Grid, padded: Grid, terms: Int) -> Bool {
@@ -190,14 +194,10 @@ proof fn on_to_the_next_padding(
   most_waits: Int,
 ) {
   require padding >= 0, padding % array.record.alignment == 0
-  require array.has_reached(
-    found,
-    record_bytes,
-    padding,
-    if padding == 0 { 3 } else { 2 },
-    budget,
-    most_waits,
-  )
+
+  spec end_terms = array.most_terms(record_bytes, padding) + 1
+
+  require array.has_reached(found, record_bytes, padding, end_terms, budget, most_waits)
 
   spec next = padding + array.record.alignment
   claim array.has_reached(found, record_bytes, next, 0, budget, most_waits)
@@ -206,8 +206,10 @@ proof fn on_to_the_next_padding(
   }
 
   prove every grid: Grid {
-    if array.tries(grid) and tried.padding_of(grid, array.tile) < next {
-      comes_before(grid, array.tile, padding, if padding == 0 { 3 } else { 2 })
+    if array.tries(grid)
+        and grid.record_bytes == record_bytes
+        and tried.padding_of(grid, array.tile) < next {
+      comes_before(grid, array.tile, padding, end_terms)
     }
   }
 
