@@ -3,7 +3,7 @@ part read_statement
 
 import scan
 import ./formula { Formula, eat_keyword, parse_name, parse_number }
-import ./problem { Cell, Field, Load, Loop, Memory, Problem, Read, Step, Tile }
+import ./problem { Cell, Extent, Field, Load, Loop, Memory, Problem, Read, Step, Tile }
 import ./problem { max_count, max_data_bytes, max_extent, max_lane_reads, max_word_bytes }
 
 // `line` is none if the mistake is in the description as a whole.
@@ -16,6 +16,7 @@ type Draft {
   lanes: Int? = none,
   budget: Int? = none,
   shape: (Int, Int)? = none,
+  array_size: Extent? = none,
   fields: List<Field> = [],
 }
 
@@ -65,7 +66,10 @@ fn Draft.parse_statement(edit self, edit input: scan.Scanner) {
     "lanes" if @lanes is none => @lanes = parse_amount(edit input, "lanes", max_count)
     "budget" if @budget is none => @budget = parse_number(edit input)
     "tile" if @shape is none => @shape = parse_shape(edit input)
-    "banks" | "word" | "lanes" | "budget" | "tile" => fail input.error("{keyword} is given twice")
+    "array" if @array_size is none => @array_size = parse_amount(edit input, "array", max_extent)
+    "banks" | "word" | "lanes" | "budget" | "tile" | "array" => {
+      fail input.error("{keyword} is given twice")
+    }
     "field" => {
       name = parse_name(edit input)
       if @fields.any(field => field.name == name) {
@@ -76,6 +80,10 @@ fn Draft.parse_statement(edit self, edit input: scan.Scanner) {
     }
     "read" => skip_line(edit input)
     else => fail input.error("there's no statement named {keyword}")
+  }
+
+  if @shape is not none and @array_size is not none {
+    fail input.error("there can be a tile or an array, but not both")
   }
 }
 
@@ -98,18 +106,25 @@ fn parse_power(edit input: scan.Scanner, what: Str, most: Int) -> Int {
 }
 
 fn Draft.finish(self) -> Problem {
-  (rows, columns) = @shape else fail Mistake { line: none, message: "there's no tile statement" }
+  (rows, columns) = if @array_size is some(size) {
+    (1, size)
+  } else {
+    @shape else fail Mistake { line: none, message: "there's no tile statement" }
+  }
+
   if @fields.is_empty() {
     fail Mistake { line: none, message: "there's no field statement" }
   }
 
   if @fields.sum(field => field.bytes) > max_data_bytes / (rows * columns) {
-    fail Mistake { line: none, message: "the tile holds more than 4 GiB" }
+    whole = if @array_size is none { "tile" } else { "array" }
+    fail Mistake { line: none, message: "the {whole} holds more than 4 GiB" }
   }
 
   Problem {
     memory: Memory { banks: @banks else 32, word_bytes: @word_bytes else 4, lanes: @lanes else 32 },
     tile: Tile { rows, columns, fields: @fields },
     budget: @budget,
+    array_size: @array_size,
   }
 }

@@ -16,7 +16,7 @@ test "statements come in any order, with comments and blank lines" {
   expect parsed.budget == 900
   expect (parsed.tile.rows, parsed.tile.columns) == (4, 8)
   expect parsed.tile.fields == [Field { name: "x", bytes: 4 }, Field { name: "id", bytes: 2 }]
-  expect parsed.tile.data_bytes() == 192
+  expect parsed.data_bytes() == 192
 }
 
 test "the memory is a GPU's unless it's described, and there's no budget" {
@@ -95,6 +95,45 @@ test "a mistake in a read is reported, with the lane that makes it" {
   }
 
   expect mistake_in(small_tile + "read r: x[0][0]\n".repeat(2)) == "4: two reads are named r"
+}
+
+const small_array = "array 100\nfield x 4\n"
+
+test "an array is one row, and its reads have one index" {
+  parsed = parse(small_array + "lanes 3\nread r: x[96 + lane] wide 2")
+  expect (parsed.array_size, parsed.tile.rows, parsed.tile.columns) == (100, 1, 100)
+  expect positions(parsed.reads[0].steps[0]) == "096 097 098"
+}
+
+test "a mistake in an array or its reads is reported" {
+  for (text, mistake) in [
+    ("array 0", "1: array must be from 1 to 1048576"),
+    ("array 1048577", "1: array must be from 1 to 1048576"),
+    ("array 4 by 8", "1: unexpected `by 8`"),
+    ("array 4\narray 4", "2: array is given twice"),
+    ("array 4\ntile 1 by 4", "2: there can be a tile or an array, but not both"),
+    ("tile 1 by 4\narray 4", "2: there can be a tile or an array, but not both"),
+  ] {
+    expect mistake_in(text) == mistake
+  }
+
+  for (statement, message) in [
+    ("x[0][0]", "an array takes just one index"),
+    ("x[lane + 69]", "at lane 31: record 100 is outside the array"),
+    ("x[-lane]", "at lane 1: record -1 is outside the array"),
+    ("x[-1] wide 2", "at lane 0: record -1 is outside the array"),
+    ("x[98] wide 4", "at lane 0: record 100 is outside the array"),
+    ("x[0] wide 101", "at lane 0: record 100 is outside the array"),
+    ("x[0x7fffffffffffffff] wide 2", "at lane 0: record {Int.max_value()} is outside the array"),
+  ] {
+    expect mistake_in("{small_array}read r: {statement}") == "3: {message}"
+  }
+
+  expect mistake_in(small_array + "read r: x").starts_with("3: expected")
+  expect mistake_in(small_tile + "read r: x[0]").starts_with("3: expected")
+  full = "array 1048576\nfield a 1024\nfield b 1024\nfield c 1024\nfield d 1024\nread r: a[0]\n"
+  expect mistake_in(full) == "accepted"
+  expect mistake_in(full + "field e 1") == "0: the array holds more than 4 GiB"
 }
 
 test "a drawn description means what README.md says" (seed: u32) {

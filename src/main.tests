@@ -117,6 +117,55 @@ test "each way to fail has its message and exit code" with scenarios {
   })
 }
 
+test "a load outside an array is bad input" with scenarios {
+  with_tool(() => {
+    expect run_command("", input: "array 100\nfield v 4\nread last: v[lane + 69]\n")
+      == refused(2, "line 3: at lane 31: record 100 is outside the array")
+  })
+}
+
+test "an array whose loads would span the rows of every fold stays in one row" with scenarios {
+  input = """
+    array 64
+    banks 8
+    lanes 8
+    field v 4
+    read windows for i in 0..7: v[8*i + lane] wide 2 align 4
+    read eighths: v[8*lane]
+    """
+  expected = """
+    Byte addresses
+      v[idx] = 4*idx
+
+    Memory
+      256 bytes: 256 of data and 0 of padding, starting at a multiple of 4
+      A plain array of records takes 256 bytes
+
+    Waits        plain  best  floor
+      windows        7     7      7
+      eighths        7     7      0
+      all reads     14    14      7
+
+    Remaining collisions (o is served at once, # has to wait, . is idle)
+
+      windows collides in 7 of 7 steps. The worst has 1 wait, at i = 0:
+               bank  0       4
+             turn 1  o o o o o o o o
+             turn 2  # . . . . . . .
+        Bank 0 serves these lanes in turn: 0, 7
+
+      eighths collides in 1 of 1 step. The worst has 7 waits:
+               bank  0       4
+             turn 1  o . . . . . . .
+          turns 2-8  # . . . . . . .
+        Bank 0 serves these lanes in turn: 0, 1, 2, 3, 4, 5, 6, 7
+
+    """
+  with_tool(() => {
+    expect run_command("", input: input) == CommandResult { stdout: expected }
+  })
+}
+
 test "a read that no alignment could mend is blamed on its gap" with scenarios {
   fields_and_reads = each(
     "field a 1\nfield b 4\nread r: a, b[0][0] align 1",

@@ -32,9 +32,6 @@ pub fn Field.alignment(self) -> Count { natural_alignment(@bytes) }
 
 pub data Tile { rows: Extent, columns: Extent, fields: List<Field> }
 
-// The size of the tile with no padding at all.
-pub fn Tile.data_bytes(self) -> Int { @rows * @columns * @fields.sum(field => field.bytes) }
-
 pub spec fn bytes_of(fields: [Field]) -> Int { fields.sum(field => field.bytes) }
 
 // The position of one record in the tile.
@@ -91,7 +88,22 @@ pub fn loop_labels(loops: [Loop], iteration: Size) -> List<Text> {
   List.filled_by(loops.size, at => "{loops[at].variable} = {values[at]}")
 }
 
-pub data Problem { memory: Memory, tile: Tile, budget: Int?, reads: List<Read> = [] }
+// A flat array is a tile of one row, until it's folded. Either way, it has an `array_size`.
+pub data Problem {
+  memory: Memory,
+  tile: Tile,
+  budget: Int?,
+  reads: List<Read> = [],
+  array_size: Extent? = none,
+}
+
+// Leaves out the spare records in a folded array's last row.
+pub fn Problem.record_count(self) -> Int {
+  if @array_size is some(size) { size } else { @tile.rows * @tile.columns }
+}
+
+// The size of the records with no padding at all.
+pub fn Problem.data_bytes(self) -> Int { @record_count() * @tile.fields.sum(field => field.bytes) }
 
 // Every lane reads whole elements of the tile. The parser lets nothing else through.
 pub spec fn Problem.is_valid(self) -> Bool {

@@ -7,6 +7,7 @@ type ReadStatement {
   loops: List<Loop>,
   row: Formula,
   column: Formula,
+  is_flat: Bool,  // An array's index is a column of row 0.
   condition: Formula,
   load: Load,
   group_size: Int,
@@ -34,8 +35,10 @@ fn parse_read(edit input: scan.Scanner, parsed: Problem, edit names: Set<Text>) 
   variables = loops.map(range => range.variable) + ["lane"]
   input.expect_token(":")
   (first_field, end_field) = parse_fields(edit input, parsed.tile)
-  row = parse_index(edit input, variables)
+  is_flat = parsed.array_size is not none
+  row: Formula = if is_flat { :number(0) } else { parse_index(edit input, variables) }
   column = parse_index(edit input, variables)
+  if is_flat and input.eat_token("[") { fail input.error("an array takes just one index") }
   clauses = parse_clauses(edit input, variables, parsed.memory)
 
   width = clauses.width else 1
@@ -50,6 +53,7 @@ fn parse_read(edit input: scan.Scanner, parsed: Problem, edit names: Set<Text>) 
     loops,
     row,
     column,
+    is_flat,
     condition: clauses.condition else :number(1),
     load: Load { first_field, end_field, width, bytes, alignment },
     group_size: clauses.group_size else parsed.memory.lanes,
@@ -187,6 +191,11 @@ fn ReadStatement.cell(self, tile: Tile, values: [Int]) -> Cell? {
   if @condition.value(values) == 0 { return none }
   row = @row.value(values)
   column = @column.value(values)
+  if @is_flat and (column < 0 or column > tile.columns - @load.width) {
+    outside = if column < 0 { column } else { max(column, tile.columns) }
+    fail BadRead { message: "record {outside} is outside the array" }
+  }
+
   if row < 0 or row >= tile.rows { fail BadRead { message: "row {row} is outside the tile" } }
   if column < 0 or column >= tile.columns {
     fail BadRead { message: "column {column} is outside the tile" }

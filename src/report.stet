@@ -2,9 +2,9 @@
 import unicode
 import ./layout { Layout, Place }
 import ./lemmas/figures
-import ./problem { Problem }
+import ./problem { Extent, Problem }
 import ./rules
-import ./swizzle { Term }
+import ./swizzle { Swizzle, Term }
 import ./traffic { Traffic }
 import ./waits { Counter }
 
@@ -17,43 +17,69 @@ pub fn text(given: Problem, best: Layout) -> Text {
   )
 }
 
+// Each formula is a valid expression in C, and in most other languages.
 fn formulas(given: Problem, best: Layout) -> Text {
   var out = "Byte addresses\n"
   for at, field in given.tile.fields {
-    out.add("  {field.name}[row][col] = {address_formula(best.places[at])}\n")
+    out.add(
+      if given.array_size is none {
+        "  {field.name}[row][col] = {address_formula(best.places[at])}\n"
+      } else {
+        "  {field.name}[idx] = {flat_formula(best.places[at], given.tile.columns)}\n"
+      }
+    )
   }
 
   out
 }
 
-// This is a valid expression in C, and in most other languages.
 fn address_formula(place: Place) -> Text {
-  terms = [place.grid.swizzle.first, place.grid.swizzle.second].filter(term => term.bits > 0)
-  keys = terms.map(term => key_formula(term)).join(" ^ ")
-  slot: Text = if terms.is_empty() { "col" } else { "(col ^ {keys})" }
-  var out = "{place.grid.row_bytes}*row + {place.grid.record_bytes}*{slot}"
-  if place.base + place.offset > 0 { out.add(" + {place.base + place.offset}") }
-  out
+  slot = swizzled("col", place.grid.swizzle, "row", 0)
+  "{place.grid.row_bytes}*row + {place.grid.record_bytes}*{slot}{start_formula(place)}"
 }
 
-fn key_formula(term: Term) -> Text {
-  shifted: Text = if term.row_bit == 0 { "row" } else { "(row >> {term.row_bit})" }
+// The width is a power of two or the whole array's, so the row is always the high bits of `idx`.
+fn flat_formula(place: Place, width: Extent) -> Text {
+  row_shift = (width - 1).bit_width()
+  padding = place.grid.row_bytes - width * place.grid.record_bytes
+  var out = "{place.grid.record_bytes}*{swizzled("idx", place.grid.swizzle, "idx", row_shift)}"
+  if padding > 0 { out.add(" + {padding}*{shifted("idx", row_shift)}") }
+  out + start_formula(place)
+}
+
+fn start_formula(place: Place) -> Text {
+  if place.base + place.offset > 0 { " + {place.base + place.offset}" } else { "" }
+}
+
+// The row is the bits of the variable `row`, from `row_shift` up.
+fn swizzled(index: Str, permutation: Swizzle, row: Str, row_shift: Int) -> Text {
+  terms = [permutation.first, permutation.second].filter(term => term.bits > 0)
+  keys = terms.map(term => key_formula(term, shifted(row, row_shift + term.row_bit)))
+  if keys.is_empty() { index } else { "({index} ^ {keys.join(" ^ ")})" }
+}
+
+fn key_formula(term: Term, row_bits: Str) -> Text {
   if term.is_spread {
-    return "(({shifted} & 1) * {term.mask() << term.column_bit})"
+    return "(({row_bits} & 1) * {term.mask() << term.column_bit})"
   }
 
-  masked = "({shifted} & {term.mask()})"
+  masked = "({row_bits} & {term.mask()})"
   if term.column_bit == 0 { masked } else { "({masked} << {term.column_bit})" }
 }
 
+fn shifted(variable: Str, bits: Int) -> Text {
+  if bits == 0 { variable } else { "({variable} >> {bits})" }
+}
+
 fn memory_cost(given: Problem, plain: Layout, best: Layout) -> Text {
-  data_bytes = given.tile.data_bytes()
+  data_bytes = given.data_bytes()
   var out = "Memory\n  {byte_count(best.bytes)}: {data_bytes.with_commas()} of data"
   out.add(" and {(best.bytes - data_bytes).with_commas()} of padding")
 
   // The addresses count from the tile's start, so they're only aligned if that is.
   out.add(", starting at a multiple of {given.alignment()}\n")
-  out.add("  A plain array of records takes {byte_count(plain.bytes)}")
+  plain_bytes = given.record_count() * plain.places[0].grid.record_bytes
+  out.add("  A plain array of records takes {byte_count(plain_bytes)}")
   if given.budget is some(budget) { out.add(", and the budget is {budget.with_commas()}") }
   out + "\n"
 }

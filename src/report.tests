@@ -36,6 +36,15 @@ test "a spread is printed as a product with its mask" {
   }
 }
 
+test "an array's formula takes the row's bits from idx, and leaves out what's 0" {
+  grid = Grid { record_bytes: 4, row_bytes: 128 }
+  expect flat_formula(Place { base: 0, grid, offset: 0 }, 32) == "4*idx"
+  expect flat_formula(Place { base: 0, grid, offset: 2 }, 16) == "4*idx + 64*(idx >> 4) + 2"
+  mixed = Swizzle { first: Term { column_bit: 2, bits: 1 }, second: Term { row_bit: 1, bits: 2 } }
+  expect flat_formula(Place { base: 64, grid: Grid { ..grid, swizzle: mixed }, offset: 2 }, 32)
+    == "4*(idx ^ (((idx >> 5) & 1) << 2) ^ ((idx >> 6) & 3)) + 66"
+}
+
 // Returns a report's lines, with single spaces and no commas.
 fn plain_lines(report: Str) -> List<Text> {
   report.replace(",", "").lines().map(line => line.words().list().join(" "))
