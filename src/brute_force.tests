@@ -1,7 +1,7 @@
 // Scores every layout that README.md says is tried, in full and by the model.
 import ./layout { Grid, Layout, Place }
 import ./model
-import ./problem { Problem }
+import ./problem { Cell, Problem }
 import ./swizzle { Swizzle, Term }
 
 // A layout's waits, bytes, XOR terms and arrays, which is the order that they matter in.
@@ -34,6 +34,32 @@ pub fn scores(given: Problem) -> List<Score> {
   }
 
   prefixes[given.tile.fields.size].sorted()
+}
+
+// Returns the tiles that a programmer would get by folding an array by hand, at the widths tried.
+pub fn folds(flat: Problem) -> List<Problem> {
+  size = flat.tile.columns
+  var found = List<Problem>()
+  for width in 1..=size {
+    if width != size and not [2, 4, 8, 16, 32].has(width) { continue }
+    var tile = copy flat, spans_rows = false
+    tile.array_size = none
+    tile.tile.rows = (size + width - 1) / width
+    tile.tile.columns = width
+    for edit statement in tile.reads {
+      for edit step in statement.steps {
+        for edit cell in step.cells {
+          first = Int(cell.column)
+          if (first + statement.load.width - 1) / width != first / width { spans_rows = true }
+          cell = Cell { row: u32(first / width), column: u32(first % width) }
+        }
+      }
+    }
+
+    if not spans_rows { found.push(tile) }
+  }
+
+  found
 }
 
 fn keep_best(edit best_of_size: Map<Int, Score>, score: Score) {

@@ -141,5 +141,7 @@ test "a drawn description means what README.md says" (seed: u32) {
   for _ in 0..10 {
     sample = samples.draw(edit rng)
     expect parse(sample.text) == sample.meaning
+    array = samples.draw_array(edit rng)
+    expect parse(array.text) == array.meaning
   }
 }

@@ -3,13 +3,17 @@ import cli
 import io
 import system
 import ./description
+import ./fold
+import ./layout { Layout }
 import ./picture
+import ./problem { Problem }
 import ./report
 import ./search
 
-// Finds a layout for a tile of records, so that parallel readers collide less on memory banks.
+// Finds a layout for a tile or an array of records, so that parallel readers collide less on memory
+// banks.
 data Options {
-  file: cli.FileOrDash?,  // the tile and its reads (default: standard input)
+  file: cli.FileOrDash?,  // the records and their reads (default: standard input)
   budget: Size?,          // the most memory to use, in place of the file's budget
 }
 
@@ -30,11 +34,19 @@ fn answer(text: Str, budget: Size?) -> Text {
   }
 
   if budget is some(bytes) { given.budget = bytes }
-  best = search.best_layout(given) catch e {
+  {
+    if given.array_size is none { return printed(given, search.best_layout(given).layout) }
+    chosen = fold.best_fold(given)
+    printed(chosen.folded, chosen.best.layout)
+  } catch e {
     fail Failure { exit: :no_layout, message: explanation(e) }
   }
+}
 
-  report.text(given, best.layout) + "\n" + picture.text(given, best.layout)
+fn printed(given: Problem, best: Layout) -> Text {
+  proved require given.is_valid(), layout.sound(best, given.tile)
+
+  report.text(given, best) + "\n" + picture.text(given, best)
 }
 
 fn explanation(reason: search.NoLayout) -> Text {

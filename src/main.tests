@@ -124,6 +124,155 @@ test "a load outside an array is bad input" with scenarios {
   })
 }
 
+test "a reduction's array is folded, and its formula is in idx" with scenarios {
+  input = """
+    array 1024
+    field value 4
+    read tree for s in 0..10 for w in 0..16: value[(32*w + lane) << (s + 1)] if (32*w + lane) << (s + 1) < 1024
+    """
+  expected = """
+    Byte addresses
+      value[idx] = 4*(idx ^ ((idx >> 5) & 31))
+
+    Memory
+      4,096 bytes: 4,096 of data and 0 of padding, starting at a multiple of 4
+      A plain array of records takes 4,096 bytes
+
+    Waits        plain  best  floor
+      tree         155     0      0
+      all reads    155     0      0
+
+    No collisions remain.
+
+    """
+  with_tool(() => {
+    expect run_command("", input: input) == CommandResult { stdout: expected }
+  })
+}
+
+test "an FFT's array gets a spread" with scenarios {
+  input = """
+    array 256
+    field z 8
+    read butterflies for s in 0..8 for w in 0..4 for h in 0..2: z[((32*w + lane) >> s << (s + 1)) + (32*w + lane) % (1 << s) + (h << s)] group 16
+    """
+  expected = """
+    Byte addresses
+      z[idx] = 8*(idx ^ (((idx >> 4) & 1) * 15))
+
+    Memory
+      2,048 bytes: 2,048 of data and 0 of padding, starting at a multiple of 8
+      A plain array of records takes 2,048 bytes
+
+    Waits          plain  best  floor
+      butterflies     64     0      0
+      all reads       64     0      0
+
+    No collisions remain.
+
+    """
+  with_tool(() => {
+    expect run_command("", input: input) == CommandResult { stdout: expected }
+  })
+}
+
+test "the spare records of a short last row are padding" with scenarios {
+  input = """
+    array 100
+    banks 8
+    lanes 8
+    field v 4
+    read strides for s in 0..4: v[lane << s] if lane << s < 100
+    """
+  expected = """
+    Byte addresses
+      v[idx] = 4*(idx ^ ((idx >> 3) & 7))
+
+    Memory
+      416 bytes: 400 of data and 16 of padding, starting at a multiple of 4
+      A plain array of records takes 400 bytes
+
+    Waits        plain  best  floor
+      strides       11     0      0
+      all reads     11     0      0
+
+    No collisions remain.
+
+    """
+  with_tool(() => {
+    expect run_command("", input: input) == CommandResult { stdout: expected }
+  })
+}
+
+test "spare records count against the budget" with scenarios {
+  input = """
+    array 100
+    banks 8
+    lanes 8
+    field v 4
+    read strides for s in 0..4: v[lane << s] if lane << s < 100
+    """
+  expected = """
+    Byte addresses
+      v[idx] = 4*(idx ^ ((idx >> 3) & 3))
+
+    Memory
+      400 bytes: 400 of data and 0 of padding, starting at a multiple of 4
+      A plain array of records takes 400 bytes, and the budget is 400
+
+    Waits        plain  best  floor
+      strides       11     1      0
+      all reads     11     1      0
+
+    Remaining collisions (o is served at once, # has to wait, . is idle)
+
+      strides collides in 1 of 4 steps. The worst has 1 wait, at s = 3:
+               bank  0       4
+             turn 1  o o o o . . . .
+             turn 2  # # # # . . . .
+        Bank 0 serves these lanes in turn: 0, 4
+
+    """
+  with_tool(() => {
+    expect run_command("--budget 400", input: input) == CommandResult { stdout: expected }
+  })
+}
+
+test "an array's fields share a width, and each has its own padding and swizzle" with scenarios {
+  input = """
+    array 64
+    banks 8
+    lanes 8
+    field key 2
+    field value 4
+    read keys for i in 0..8: key[8*i + lane]
+    read blocks for i in 0..8: value[8*lane + i]
+    read triples: value[8*lane + 1] wide 3 group 2
+    """
+  expected = """
+    Byte addresses
+      key[idx] = 2*idx
+      value[idx] = 4*(idx ^ (((idx >> 3) & 1) << 2)) + 4*(idx >> 3) + 128
+
+    Memory
+      416 bytes: 384 of data and 32 of padding, starting at a multiple of 4
+      A plain array of records takes 512 bytes
+
+    Waits        plain  best  floor
+      keys           8     0      0
+      blocks        56     0      0
+      triples        -     0      0
+      all reads      -     0      0
+      (-: a plain array would split or misalign a wide read)
+
+    No collisions remain.
+
+    """
+  with_tool(() => {
+    expect run_command("", input: input) == CommandResult { stdout: expected }
+  })
+}
+
 test "an array whose loads would span the rows of every fold stays in one row" with scenarios {
   input = """
     array 64
@@ -193,27 +342,35 @@ fn with_align_1(line: Str) -> Text {
 test "a refusal's advice works, and is given whenever it would" (seed: u32) {
   var rng = random.new(seed)
   for _ in 0..4 {
-    text = samples.draw(edit rng).text
-    message = refusal_of(text, 0) else panic("a tile fits in no memory")
-    if message.cut_text("needs a budget of ").1 is some(digits) {
-      enough = digits.to_int() else panic("the budget isn't a number")
-      expect refusal_of(text, enough) is none
-      expect refusal_of(text, enough - 1) == message
-    } else {
-      unaligned = text.lines().map(line => with_align_1(line)).join("\n")
-      expect message.contains("`align 1`") == (refusal_of(unaligned, none) is none)
-    }
+    follow_advice(samples.draw(edit rng).text)
+    follow_advice(samples.draw_array(edit rng).text)
+  }
+}
+
+fn follow_advice(text: Str) {
+  message = refusal_of(text, 0) else panic("the records fit in no memory")
+  if message.cut_text("needs a budget of ").1 is some(digits) {
+    enough = digits.to_int() else panic("the budget isn't a number")
+    expect refusal_of(text, enough) is none
+    expect refusal_of(text, enough - 1) == message
+  } else {
+    unaligned = text.lines().map(line => with_align_1(line)).join("\n")
+    expect message.contains("`align 1`") == (refusal_of(unaligned, none) is none)
   }
 }
 
 const every_part = "banks 4\nword 4\nlanes 4\nbudget 900\ntile 4 by 8\nfield x 4\nfield y 2\nread r for i in 0..2: x, y[lane][i*2] wide 1 align 4 group 2 times 3 if lane<3"
 
+const flat_parts =
+  "banks 4\nlanes 4\narray 21\nfield x 4\nread r for i in 0..2: x[4*lane+i*2] wide 2"
+
 test "a damaged description gets an answer or a refusal, and never a panic" {
-  for at in 0..every_part.size {
+  whole = each(every_part, flat_parts)
+  for at in 0..whole.size {
     for damage in ["", "0", "9", "-", " ", "\n", "#", "é"] {
-      _ = answer(every_part[..at] + damage + every_part[at + 1..], none) catch _ { "" }
+      _ = answer(whole[..at] + damage + whole[at + 1..], none) catch _ { "" }
     }
   }
 
-  expect answer(every_part, none).starts_with("Byte addresses")
+  expect answer(whole, none).starts_with("Byte addresses")
 }

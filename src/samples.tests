@@ -12,13 +12,24 @@ pub fn pick(edit rng: random.Rng, choices: [Int]) -> Int { choices[rng.below(cho
 pub fn draw(edit rng: random.Rng) -> Sample {
   rows = pick(edit rng, [1, 3, 4, 8])
   columns = pick(edit rng, [3, 4, 5, 6, 8])
+  draw_with_shape(edit rng, rows, columns, is_flat: false)
+}
+
+// The same, for a flat array, which means a tile of one row.
+pub fn draw_array(edit rng: random.Rng) -> Sample {
+  size = pick(edit rng, [3, 4, 7, 9, 12, 16, 16, 18, 23, 24, 32, 32])
+  draw_with_shape(edit rng, 1, size, is_flat: true)
+}
+
+fn draw_with_shape(edit rng: random.Rng, rows: Int, columns: Int, is_flat: Bool) -> Sample {
   memory = Memory {
     banks: pick(edit rng, [1, 3, 4, 4, 6, 8]),
     word_bytes: pick(edit rng, [1, 2, 4, 4, 8]),
     lanes: pick(edit rng, [3, 4, 8]),
   }
 
-  var text = "tile {rows} by {columns}\nlanes {memory.lanes}\n"
+  var text: Text = if is_flat { "array {columns}" } else { "tile {rows} by {columns}" }
+  text.add("\nlanes {memory.lanes}\n")
   text.add("banks {memory.banks}\nword {memory.word_bytes}\n")
 
   // Fields of one size have no gaps between them, so they can be loaded together.
@@ -32,9 +43,10 @@ pub fn draw(edit rng: random.Rng) -> Sample {
   }
 
   var meaning = Problem { memory, tile: Tile { rows, columns, fields }, budget: none }
+  if is_flat { meaning.array_size = columns }
   for number in 0..1 + rng.below(3) {
     plan = ReadPlan.draw(edit rng, meaning)
-    text.add("read r{number}{plan.text()}\n")
+    text.add("read r{number}{plan.text(is_flat)}\n")
     meaning.reads.push(plan.meaning("r{number}", meaning))
   }
 
@@ -112,7 +124,8 @@ fn ReadPlan.draw(edit rng: random.Rng, given: Problem) -> ReadPlan {
   (count, scale) = if is_sliding {
     (given.tile.columns - width + 1, 1)
   } else {
-    (given.tile.columns / width, width)
+    stride = if given.array_size is none { width } else { width * pick(edit rng, [1, 1, 2, 4]) }
+    ((given.tile.columns - width) / stride + 1, stride)
   }
 
   alignments: List<Int> = if is_sliding { [1, 1, 2, 4] } else { [0, 0, 0, 0, 0, 0, 1, 8, 16] }
@@ -130,14 +143,15 @@ fn ReadPlan.draw(edit rng: random.Rng, given: Problem) -> ReadPlan {
   }
 }
 
-fn ReadPlan.text(self) -> Text {
+fn ReadPlan.text(self, is_flat: Bool) -> Text {
   var text = ""
   for range in @loops {
     text.add(" for {range.variable} in {range.start}..{range.end}")
   }
 
   fields = List.filled_by(@end_field - @first_field, at => "f{@first_field + at}")
-  text.add(": {fields.join(", ")}[{@row.text(@loops)}][{@column.text(@loops)}]")
+  row: Text = if is_flat { "" } else { "[{@row.text(@loops)}]" }
+  text.add(": {fields.join(", ")}{row}[{@column.text(@loops)}]")
   if @wide is some(width) { text.add(" wide {width}") }
   if @condition is some(condition) { text.add(" if lane == 1 || {condition.text(@loops)}") }
   if @align is some(bytes) { text.add(" align {bytes}") }

@@ -55,9 +55,28 @@ pub fn best_layout(given: Problem) -> Candidate {
     }
   }
 
-  reads = given.reads.map(statement => Frozen.of(Traffic.of(statement, given.memory)))
+  reads = traffic_of(given)
+  best_fit(given, reads) else {
+    fail if smallest_size(given, reads) is some(bytes) {
+      NoLayout.over_budget(bytes)
+    } else {
+      why_no_size_would_do(given)
+    }
+  }
+}
+
+pub fn traffic_of(given: Problem) -> List<Frozen<Traffic>> {
+  claim if given.is_valid() { is_traffic_of(result, given) }
+
+  given.reads.map(statement => Frozen.of(Traffic.of(statement, given.memory)))
+}
+
+// Returns none if no layout is within the budget.
+pub fn best_fit(given: Problem, reads: [Frozen<Traffic>]) -> Candidate? {
+  proved require is_traffic_of(reads, given)
+
   budget = given.budget else Int.max_value()
-  best = explore(given, reads, budget).best_within(budget) else fail why_none(given, reads)
+  best = try explore(given, reads, budget).best_within(budget)
   if not best.layout.is_sound(given.tile) { panic("the search chose an unsound layout") }
   if not reads.all(flow => flow.is_whole_in(best.layout, given.tile)) {
     panic("the search chose a layout that breaks a wide read")
@@ -66,12 +85,16 @@ pub fn best_layout(given: Problem) -> Candidate {
   best
 }
 
-fn why_none(given: Problem, reads: [Frozen<Traffic>]) -> NoLayout {
+// Returns none if there's no layout of any size.
+pub fn smallest_size(given: Problem, reads: [Frozen<Traffic>]) -> Int? {
   proved require is_traffic_of(reads, given)
 
-  unlimited = explore(given, reads, Int.max_value())
-  sizes = unlimited.candidates.map(candidate => candidate.layout.bytes)
-  if sizes.min() is some(smallest) { return :over_budget(smallest) }
+  explore(given, reads, Int.max_value()).candidates.map(candidate => candidate.layout.bytes).min()
+}
+
+pub fn why_no_size_would_do(given: Problem) -> NoLayout {
+  proved require given.is_valid()
+
   if can_be_contiguous(given) { :wide_reads_clash } else { :wide_read_has_gap }
 }
 
