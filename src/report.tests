@@ -1,6 +1,7 @@
 import random
 import scan
 import ./description
+import ./fold
 import ./formula
 import ./layout { Grid }
 import ./model
@@ -72,12 +73,13 @@ fn expected_memory(given: Problem, best: Layout) -> List<Text> {
   ]
 }
 
-fn expected_waits(given: Problem, best: Layout) -> List<Text> {
+// `laid_out` is the problem that `best` is for: the given one, or for an array, a fold of it.
+fn expected_waits(given: Problem, laid_out: Problem, best: Layout) -> List<Text> {
   var lines: List<Text> = ["Waits plain best floor"]
   var plain_total = 0, best_total = 0, floor_total = 0, plain_serves_all = true
-  for statement in given.reads {
+  for at, statement in given.reads {
     before = model.read_waits(given, model.plain(given), statement)
-    after = model.read_waits(given, best, statement) else panic("a wide read is broken")
+    after = model.read_waits(laid_out, best, laid_out.reads[at]) else panic("a wide read is broken")
     floor = model.read_floor(given, statement)
     lines.push("{statement.name} {before.map(count => "{count}") else "-"} {after} {floor}")
     if before is some(count) { plain_total += count } else { plain_serves_all = false }
@@ -106,12 +108,72 @@ test "every line of a report agrees with the model" (seed: u32) {
     sections = [
       ["Byte addresses"] + addresses,
       expected_memory(given, best),
-      expected_waits(given, best),
+      expected_waits(given, given, best),
     ]
 
     expect plain_lines(text(given, best)).join("\n")
       == sections.map(lines => lines.join("\n")).join("\n\n")
   }
+}
+
+test "an array's report has the data, plain array and floor of just its records" (seed: u32) {
+  var rng = random.new(seed)
+  for _ in 0..4 {
+    flat = samples.draw_array(edit rng).meaning
+    chosen = fold.best_fold(flat) catch _ { continue }
+    best = chosen.best.layout
+    expect plain_lines(text(chosen.folded, best))[flat.tile.fields.size + 2..].join("\n")
+      == (expected_memory(flat, best) + [""] + expected_waits(flat, chosen.folded, best)).join("\n")
+  }
+}
+
+test "an array's printed formulas give each record the address that was measured" (seed: u32) {
+  var rng = random.new(seed)
+  for _ in 0..4 {
+    flat = samples.draw_array(edit rng).meaning
+    chosen = fold.best_fold(flat) catch _ { continue }
+    lines = text(chosen.folded, chosen.best.layout).lines().map(line => "{line}")
+    width = chosen.folded.tile.columns
+    for at, place in chosen.best.layout.places {
+      printed = lines[at + 1].strip_prefix("  f{at}[idx] = ") else panic("a formula is missing")
+      for idx in 0..flat.tile.columns {
+        expect value_at(printed, idx) == model.address(place, idx / width, idx % width)
+      }
+    }
+  }
+}
+
+test "a formula in idx is right for any swizzle within the width" (seed: u32) {
+  var rng = random.new(seed)
+  shift = 1 + rng.below(19)
+  var terms = List<Term>()
+  for _ in 0..2 {
+    column_bit = rng.below(shift)
+    bits = rng.below(shift - column_bit + 1)
+    terms.push(Term {
+      row_bit: rng.below(20 - shift),
+      column_bit,
+      bits,
+      is_spread: rng.below(2) == 0,
+    })
+  }
+
+  record_bytes = 1 + rng.below(64)
+  row_bytes = (record_bytes << shift) + rng.below(3) * rng.below(64)
+  grid = Grid { record_bytes, row_bytes, swizzle: Swizzle { first: terms[0], second: terms[1] } }
+  place = Place { base: rng.below(2) * 4096, grid, offset: rng.below(4) }
+  for _ in 0..20 {
+    idx = rng.below(1 << 20)
+    expect value_at(flat_formula(place, 1 << shift), idx)
+      == model.address(place, idx >> shift, idx % (1 << shift))
+  }
+}
+
+fn value_at(printed: Str, idx: Int) -> Int {
+  var input = scan.new(printed)
+  parsed = formula.parse(edit input, ["idx"])
+  input.expect_end()
+  parsed.value([idx])
 }
 
 test "a tile that starts where the report allows is as aligned and as fast as at 0" (seed: u32) {

@@ -1,6 +1,7 @@
 #!/usr/bin/env python3
 """Runs the built program at real sizes, and checks its printed formulas by evaluating them."""
 import collections
+import itertools
 import os
 import re
 import subprocess
@@ -16,40 +17,45 @@ def run(description, timeout=None):
         check=True,
         timeout=timeout,
     ).stdout.replace(",", "")
-    formulas = re.findall(r"^  (\w+)\[row\]\[col\] = (.*)$", out, re.M)
+    formulas = re.findall(r"^  (\w+)\[(row\]\[col|idx)\] = (.*)$", out, re.M)
     return (
-        {name: eval("lambda row, col: " + formula) for name, formula in formulas},
+        {name: eval(f"lambda {at.replace('][', ', ')}: {formula}") for name, at, formula in formulas},
         int(re.search(r"(\d+) bytes:", out)[1]),
         int(re.search(r"all reads +\S+ +(\d+)", out)[1]),
     )
 
 
-def check(rows, columns, fields, budget, reads):
-    """Each read is (field, steps, row formula, column formula, width). Returns the waits."""
-    lines = [f"tile {rows} by {columns}", f"budget {budget}"]
+def describe(shape, fields, budget, reads):
+    """The shape is (rows, columns) or (size,). Each read is (field, steps, *indexes, width)."""
+    lines = [("tile {} by {}" if len(shape) == 2 else "array {}").format(*shape), f"budget {budget}"]
     lines += [f"field {name} {size}" for name, size in fields.items()]
-    for n, (field, steps, row, column, width) in enumerate(reads):
-        lines.append(f"read r{n} for i in 0..{steps}: {field}[{row}][{column}] wide {width}")
-    address, total_bytes, printed_waits = run("\n".join(lines))
+    for n, (field, steps, *indexes, width) in enumerate(reads):
+        lines.append(f"read r{n} for i in 0..{steps}: {field}[{']['.join(indexes)}] wide {width}")
+    return "\n".join(lines)
+
+
+def check(shape, fields, budget, reads):
+    """Checks every element and every load at the printed addresses. Returns the waits."""
+    address, total_bytes, printed_waits = run(describe(shape, fields, budget, reads))
 
     assert total_bytes <= budget
     used = bytearray(total_bytes)
     for name, size in fields.items():
-        for cell in range(rows * columns):
-            start = address[name](*divmod(cell, columns))
+        for cell in itertools.product(*map(range, shape)):
+            start = address[name](*cell)
             assert start % size == 0 and used[start : start + size] == bytes(size), (name, cell)
             used[start : start + size] = b"x" * size
 
     waits = 0
-    for field, steps, row, column, width in reads:
-        cell_of, size = eval(f"lambda i, lane: ({row}, {column})"), fields[field]
+    for field, steps, *indexes, width in reads:
+        cell_of, size = eval(f"lambda i, lane: [{', '.join(indexes)}]"), fields[field]
         for i in range(steps):
             words = set()
             for lane in range(32):
-                r, c = cell_of(i, lane)
-                start = address[field](r, c)
+                *r, c = cell_of(i, lane)
+                start = address[field](*r, c)
                 assert start % (size * width) == 0
-                assert all(address[field](r, c + k) == start + k * size for k in range(width))
+                assert all(address[field](*r, c + k) == start + k * size for k in range(width))
                 words.update(byte // 4 for byte in range(start, start + size * width))
             waits += max(collections.Counter(word % 32 for word in words).values()) - 1
     assert waits == printed_waits, (waits, printed_waits)
@@ -58,19 +64,45 @@ def check(rows, columns, fields, budget, reads):
 
 # 256 KiB, read by rows and by columns.
 both_ways = [("x", 2048, "i>>3", "(i&7)*32+lane", 1), ("x", 2048, "(i&7)*32+lane", "i>>3", 1)]
-assert check(256, 256, {"x": 4}, 262144, both_ways) == 0
+assert check((256, 256), {"x": 4}, 262144, both_ways) == 0
 
 # Scattered reads, where no layout ends the search early.
 scattered = [("x", 1024, "((lane+32*i)*(lane+77*i)*40503>>9)%256", "(lane*lane*i*977>>5)%256", 1)]
-check(256, 256, {"x": 4}, 300000, scattered)
+check((256, 256), {"x": 4}, 300000, scattered)
 
 # Mixed sizes in an awkward shape, with wide reads that compete with narrow ones.
 mixed = [("h", 5, "lane", "8*i", 8)] + [(field, 40, "lane+1", "i", 1) for field in "bhd"]
-check(33, 40, {"b": 1, "h": 2, "d": 8}, 15000, mixed)
+check((33, 40), {"b": 1, "h": 2, "d": 8}, 15000, mixed)
 
 # 32 fields, which can be cut apart in two billion ways.
 many = {f"f{n}": 4 for n in range(32)}
-assert check(32, 32, many, 131072, [(field, 32, "lane", "i", 1) for field in many]) == 0
+assert check((32, 32), many, 131072, [(field, 32, "lane", "i", 1) for field in many]) == 0
+
+# An awkward array, with wide reads that compete with strided ones. No fold by hand does better.
+fields = {"b": 1, "h": 2, "d": 8}
+strided = [("h", 4, "8*(32*i+lane)", 8)] + [(field, 6, "(lane<<i)+i", 1) for field in fields]
+strided += [(field, 3, "(lane*64+i*8)%1100", 1) for field in fields]
+for budget in 12200, 12700, 20000:
+    waits = check((1100,), fields, budget, strided)
+    by_hand = []
+    for w in [1100] + [1 << bits for bits in range(3, 11)]:
+        reads = [(field, n, f"({at})/{w}", f"({at})%{w}", wide) for field, n, at, wide in strided]
+        if -(-1100 // w) * w * 11 <= budget:
+            _, size, count = run(describe((-(-1100 // w), w), fields, budget, reads))
+            by_hand.append((count, size))
+    assert min(by_hand) == (waits, run(describe((1100,), fields, budget, strided))[1]), by_hand
+
+# An FFT of 4,096 values has no waits, and takes a few seconds at most.
+with open(os.path.join(os.path.dirname(__file__), "../examples/fft.tile")) as fft:
+    assert run(fft.read(), timeout=10)[1:] == (32768, 0)
+
+# The largest array, read at every stride.
+check((1 << 20,), {"x": 4}, 1 << 22, [("x", 16, "lane<<i", 1)])
+
+# The largest array, with the most data and the most lane reads.
+longest = "array 1048576\nword 64\n" + "".join(f"field f{n} 1024\n" for n in range(4))
+longest += "read r for i in 0..131072: f0[8*i + lane%2]"
+assert run(longest)[1:] == (1 << 32, 0)
 
 # The largest tile, with the most lane reads.
 largest = "tile 32768 by 32768\nfield x 4\nread r for i in 0..128 for j in 0..1024: x[32*j+lane][i]"
