@@ -22,6 +22,9 @@ type Draft {
 
 pub fn parse(text: Str) -> Problem {
   claim if succeeds { result.is_valid() }
+  claim if succeeds and result.array_size is some(size) {
+    result.tile.rows == 1 and result.tile.columns == size
+  }
 
   var draft = Draft {}
   each_statement(text, (edit input) => draft.parse_statement(edit input))

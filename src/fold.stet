@@ -2,15 +2,41 @@
 import ./front { Candidate }
 import ./problem { Cell, Extent, Problem, Read, Step, Tile }
 import ./search { NoLayout }
+import ./tried { by_hand, is_width }
 
 // The best layout of an array that's been folded into this problem's tile.
 pub data Fold { folded: Problem, best: Candidate }
 
 pub fn best_fold(flat: Problem) -> Fold {
   proved require flat.is_valid(), flat.tile.rows == 1
+  claim if succeeds { is_answer(flat, result) }
 
+  // It's never worse than folding by hand at a width that's tried, and never refused if that isn't.
+  claim every width: Extent {
+    if is_width(flat, width) {
+      if succeeds {
+        search.is_unbeaten(by_hand(flat, width), result.best)
+      } else {
+        search.is_unbeaten(by_hand(flat, width), none)
+      }
+    }
+  }
+
+  // The size that's suggested is that of a layout at some width, and no width has a smaller one.
+  claim if fails :over_budget(smallest) {
+    has_layout_of(flat, smallest) and has_none_below(flat, smallest)
+  }
+
+  claim if fails :wide_reads_clash or fails :wide_read_has_gap { has_none_below(flat, none) }
+
+  all_widths = widths(flat.tile.columns)
   var chosen: Fold? = none
-  for width in widths(flat.tile.columns) {
+  for at, width in all_widths {
+    invariant if chosen is some(wider) { is_answer(flat, wider) }
+    invariant every done in all_widths[..at] {
+      if is_width(flat, done) { search.is_unbeaten(by_hand(flat, done), chosen?.best) }
+    }
+
     folded = fold(flat, width) else continue
     best = search.best_fit(folded, search.traffic_of(folded)) else continue
 
@@ -19,30 +45,64 @@ pub fn best_fold(flat: Problem) -> Fold {
     chosen = Fold { folded, best }
   }
 
-  chosen else fail why_none(flat)
+  chosen else {
+    // A gap is within a load, so it's there at every width or at none.
+    smallest = smallest_size(flat) else fail search.why_no_size_would_do(flat)
+    fail NoLayout.over_budget(smallest)
+  }
+}
+
+// The array is folded at a width that's tried, and the layout is a safe answer for that tile.
+spec fn is_answer(flat: Problem, chosen: Fold) -> Bool {
+  width = chosen.folded.tile.columns
+  is_width(flat, width)
+    and chosen.folded == by_hand(flat, width)
+    and chosen.folded.is_valid()
+    and search.is_answer(chosen.folded, chosen.best)
+}
+
+spec fn has_layout_of(flat: Problem, bytes: Int) -> Bool {
+  any width: Extent {
+    is_width(flat, width) and search.has_layout_of(by_hand(flat, width), bytes)
+  }
+}
+
+spec fn has_none_below(flat: Problem, least: Int?) -> Bool {
+  every width: Extent {
+    if is_width(flat, width) { search.has_none_below(by_hand(flat, width), least) }
+  }
 }
 
 fn cost(best: Candidate) -> (Int, Int, Int, Int) {
   (best.waits, best.layout.bytes, best.xor_terms, best.arrays)
 }
 
-fn why_none(flat: Problem) -> NoLayout {
+// Returns none if no width has a layout of any size.
+fn smallest_size(flat: Problem) -> Int? {
   proved require flat.is_valid(), flat.tile.rows == 1
+  claim if result is some(bytes) { has_layout_of(flat, bytes) }
+  claim has_none_below(flat, result)
 
-  var sizes = List<Int>()
-  for width in widths(flat.tile.columns) {
+  all_widths = widths(flat.tile.columns)
+  var smallest: Int? = none
+  for at, width in all_widths {
+    invariant if smallest is some(bytes) { has_layout_of(flat, bytes) }
+    invariant every done in all_widths[..at] {
+      if is_width(flat, done) { search.has_none_below(by_hand(flat, done), smallest) }
+    }
+
     folded = fold(flat, width) else continue
-    if search.smallest_size(folded, search.traffic_of(folded)) is some(bytes) { sizes.push(bytes) }
+    bytes = search.smallest_size(folded, search.traffic_of(folded)) else continue
+    smallest = min(bytes, smallest else bytes)
   }
 
-  if sizes.min() is some(smallest) { return :over_budget(smallest) }
-
-  // A gap is within a load, so it's there at every width or at none.
-  search.why_no_size_would_do(flat)
+  smallest
 }
 
 // Lists the widths that are tried, with the greatest first.
 fn widths(size: Extent) -> List<Extent> {
+  claim every width: Extent { result.has(width) == tried.is_listed(size, width) }
+
   var found: List<Extent> = [size]
   for bits in reverse 1..(size - 1).bit_width() { found.push(1 << bits) }
   found
@@ -50,6 +110,12 @@ fn widths(size: Extent) -> List<Extent> {
 
 // Returns none if a load would span two rows.
 fn fold(flat: Problem, width: Extent) -> Problem? {
+  proved require flat.is_valid(), flat.tile.rows == 1
+  claim (result is not none) == tried.keeps_loads_in_rows(flat, width)
+  claim if result is some(folded) {
+    folded == by_hand(flat, width) and folded.is_valid() and folded.tile.columns == width
+  }
+
   if not flat.reads.all(statement => stays_in_rows(statement, width)) { return none }
   tile = Tile { ..flat.tile, rows: flat.tile.columns.ceil_div(width), columns: width }
   Problem { ..flat, tile, reads: flat.reads.map(statement => fold_read(statement, width)) }
@@ -62,6 +128,8 @@ fn stays_in_rows(statement: Read, width: Extent) -> Bool {
 }
 
 fn fold_read(statement: Read, width: Extent) -> Read {
+  claim result == tried.read_by_hand(statement, width)
+
   steps = statement.steps.map(step => Step {
     ..step,
     cells: step.cells.map(cell => fold_cell(cell, width)),

@@ -71,9 +71,52 @@ pub fn traffic_of(given: Problem) -> List<Frozen<Traffic>> {
   given.reads.map(statement => Frozen.of(Traffic.of(statement, given.memory)))
 }
 
+// A tried layout that's safe to use and within the budget, with its true waits and size.
+pub spec fn is_answer(given: Problem, best: Candidate) -> Bool {
+  layout.sound(best.layout, given.tile)
+    and (every statement in given.reads {
+      rules.stays_contiguous(statement, given.tile, best.layout.places)
+    })
+    and best.layout.bytes <= (given.budget else Int.max_value())
+    and tried.is_layout(given, best.layout.places)
+    and best.waits == waits_of(given, best.layout.places)
+    and best.layout.bytes == size_of(best.layout.places, given.tile)
+}
+
+// If any tried layout fits, there's a best. None has fewer waits, or as few in less memory.
+pub spec fn is_unbeaten(given: Problem, best: Candidate?) -> Bool {
+  every rival: List<Place> {
+    if is_option(given, rival, given.tile.fields.size, given.budget else Int.max_value()) {
+      best is some(found)
+        and (found.waits < waits_of(given, rival)
+          or (found.waits == waits_of(given, rival)
+            and found.layout.bytes <= size_of(rival, given.tile)))
+    }
+  }
+}
+
+pub spec fn has_layout_of(given: Problem, bytes: Int) -> Bool {
+  any places: List<Place> {
+    places.size == given.tile.fields.size
+      and tried.is_layout(given, places)
+      and size_of(places, given.tile) == bytes
+  }
+}
+
+// If any layout is tried, there's a least size, and none is smaller.
+pub spec fn has_none_below(given: Problem, least: Int?) -> Bool {
+  every rival: List<Place> {
+    if is_option(given, rival, given.tile.fields.size, Int.max_value()) {
+      least is some(bytes) and bytes <= size_of(rival, given.tile)
+    }
+  }
+}
+
 // Returns none if no layout is within the budget.
 pub fn best_fit(given: Problem, reads: [Frozen<Traffic>]) -> Candidate? {
   proved require is_traffic_of(reads, given)
+  claim if result is some(best) { is_answer(given, best) }
+  claim is_unbeaten(given, result)
 
   budget = given.budget else Int.max_value()
   best = try explore(given, reads, budget).best_within(budget)
@@ -88,12 +131,15 @@ pub fn best_fit(given: Problem, reads: [Frozen<Traffic>]) -> Candidate? {
 // Returns none if there's no layout of any size.
 pub fn smallest_size(given: Problem, reads: [Frozen<Traffic>]) -> Int? {
   proved require is_traffic_of(reads, given)
+  claim if result is some(bytes) { has_layout_of(given, bytes) }
+  claim has_none_below(given, result)
 
   explore(given, reads, Int.max_value()).candidates.map(candidate => candidate.layout.bytes).min()
 }
 
 pub fn why_no_size_would_do(given: Problem) -> NoLayout {
   proved require given.is_valid()
+  claim result is :wide_reads_clash | :wide_read_has_gap
 
   if can_be_contiguous(given) { :wide_reads_clash } else { :wide_read_has_gap }
 }

@@ -89,13 +89,28 @@ pub proof fn fills_the_row(swizzle: Swizzle, rows: Extent, columns: Extent) {
   term = swizzle.first
   key = term.largest_key(rows)
   last = u32(columns - 1)
-  run = key >> term.column_bit
-  row = (if term.is_spread { run & 1 } else { run }) << term.row_bit
-  prove row < rows and term.key(row) == key by bits
+  row = term.row_with_largest_key(rows)
+  largest_key_is_reached(term, rows)
   column = largest_xor(last, key) ^ key
   prove column <= last by bits
   cell = Cell { row, column }
   prove swizzle.slot(cell.row, cell.column) + 1 == swizzle.slots_needed(rows, columns)
+}
+
+spec fn Term.row_with_largest_key(self, rows: Extent) -> u32 {
+  min(u32(rows - 1) >> @row_bit, if @is_spread { 1 } else { @mask() }) << @row_bit
+}
+
+proof fn largest_key_is_reached(term: Term, rows: Extent) {
+  spec row = term.row_with_largest_key(rows)
+  claim row < rows and term.key(row) == term.largest_key(rows)
+
+  prove row < rows by bits
+  if term.is_spread {
+    prove term.key(row) == term.largest_key(rows) by bits
+  } else {
+    prove term.key(row) == term.largest_key(rows) by bits
+  }
 }
 
 proof fn key_is_an_index(term: Term, row: Index) { claim term.key(row) < max_extent by bits }
@@ -193,13 +208,38 @@ pub fn singles(row_bits: Bit, column_bits: Bit) -> List<Swizzle> {
   found
 }
 
+spec fn are_spreads_below(
+  list: [Swizzle],
+  rank: Int,
+  bits: Int,
+  row_bits: Int,
+  column_bits: Int,
+) -> Bool {
+  every one: Swizzle {
+    list.has(one)
+      == (one.first.spreads_over(bits, row_bits, column_bits)
+        and one.second == Term {}
+        and one.first.rank() < rank)
+  }
+}
+
 // Lists every spread of this many bits that stays within these low bits.
 pub fn spreads(bits: Bit, row_bits: Bit, column_bits: Bit) -> List<Swizzle> {
   claim if bits >= 3 { are_all(result, bits, row_bits, column_bits) }
 
   var found = List<Swizzle>()
   for column_bit in 0..=column_bits - bits {
+    invariant are_spreads_below(found, rank_of(bits, column_bit, 0), bits, row_bits, column_bits)
+
     for row_bit in 0..row_bits {
+      invariant are_spreads_below(
+        found,
+        rank_of(bits, column_bit, row_bit),
+        bits,
+        row_bits,
+        column_bits,
+      )
+
       found.push(Swizzle { first: Term { row_bit, column_bit, bits, is_spread: true } })
     }
   }

@@ -1,6 +1,6 @@
 // Which layouts are tried, as README.md lists them. Only claims use this.
 import ./layout { Grid, Place, rounded_up }
-import ./problem { Field, Load, Memory, Problem, Read, Tile }
+import ./problem { Cell, Extent, Field, Index, Load, Memory, Problem, Read, Step, Tile }
 import ./rules
 
 // Whether this is a layout of the tile's first fields that's tried: a row of arrays, from
@@ -126,4 +126,47 @@ pub spec fn repeat_after(memory: Memory, stride: Int) -> Int {
 
 pub spec fn column_bits(tile: Tile, memory: Memory, record_bytes: Int) -> Int {
   (min(tile.columns, repeat_after(memory, record_bytes)) - 1).bit_width()
+}
+
+// Whether a flat array is folded at this width.
+pub spec fn is_width(flat: Problem, width: Extent) -> Bool {
+  is_listed(flat.tile.columns, width) and keeps_loads_in_rows(flat, width)
+}
+
+pub spec fn is_listed(size: Extent, width: Extent) -> Bool {
+  width == size or (2 <= width < size and width.is_power_of_two())
+}
+
+// Each load ends in the row where it starts.
+pub spec fn keeps_loads_in_rows(flat: Problem, width: Extent) -> Bool {
+  every statement in flat.reads {
+    every step in statement.steps {
+      every cell in step.cells {
+        cell.column / width == (Int(cell.column) + statement.load.width - 1) / width
+      }
+    }
+  }
+}
+
+// The tile and the reads that a programmer would get by folding the array by hand.
+pub spec fn by_hand(flat: Problem, width: Extent) -> Problem {
+  opaque
+
+  Problem {
+    ..flat,
+    tile: Tile { ..flat.tile, rows: (flat.tile.columns + width - 1) / width, columns: width },
+    reads: flat.reads.map(statement => read_by_hand(statement, width)),
+  }
+}
+
+pub spec fn read_by_hand(statement: Read, width: Extent) -> Read {
+  Read { ..statement, steps: statement.steps.map(step => step_by_hand(step, width)) }
+}
+
+pub spec fn step_by_hand(step: Step, width: Extent) -> Step {
+  Step { ..step, cells: step.cells.map(cell => cell_of(cell.column, width)) }
+}
+
+pub spec fn cell_of(idx: Index, width: Extent) -> Cell {
+  Cell { row: u32(idx / width), column: u32(idx % width) }
 }
