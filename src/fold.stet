@@ -1,6 +1,8 @@
 // Lays out a flat array, by folding it into a tile at each width and searching those.
 import ./front { Candidate }
+import ./lemmas/indexes
 import ./problem { Cell, Extent, Problem, Read, Step, Tile }
+import ./rules
 import ./search { NoLayout }
 import ./tried { by_hand, is_width }
 
@@ -39,6 +41,7 @@ pub fn best_fold(flat: Problem) -> Fold {
 
     folded = fold(flat, width) else continue
     best = search.best_fit(folded, search.traffic_of(folded)) else continue
+    proof indexes.records_are_found(folded, flat.tile.columns, best.layout.places)
 
     // The greater width came first, so it stays if all else ties.
     if chosen is some(wider) and cost(wider.best) <= cost(best) { continue }
@@ -52,13 +55,15 @@ pub fn best_fold(flat: Problem) -> Fold {
   }
 }
 
-// The array is folded at a width that's tried, and the layout is a safe answer for that tile.
+// The array is folded at a width that's tried, and the layout is a safe answer for that tile. The
+// addresses in `idx` are that layout's.
 spec fn is_answer(flat: Problem, chosen: Fold) -> Bool {
   width = chosen.folded.tile.columns
   is_width(flat, width)
     and chosen.folded == by_hand(flat, width)
     and chosen.folded.is_valid()
     and search.is_answer(chosen.folded, chosen.best)
+    and rules.finds_every_record(chosen.best.layout.places, flat.tile.columns, chosen.folded.tile)
 }
 
 spec fn has_layout_of(flat: Problem, bytes: Int) -> Bool {

@@ -1,7 +1,7 @@
 // The spec's rules about reads, in the plainest terms. Only claims use these, and they're never
 // run.
 import ./layout { Place }
-import ./problem { Cell, Field, Load, Memory, Read, Tile, bytes_of, max_extent }
+import ./problem { Cell, Extent, Field, Index, Load, Memory, Read, Tile, bytes_of, max_extent }
 
 // The load that starts at this cell is aligned, and its elements follow one another in order, with
 // no gaps. `fields` and `places` are only those that it reads.
@@ -107,5 +107,28 @@ pub spec fn total_waits(reads: [Read], places: [Place], memory: Memory) -> Int {
     earlier + waits(last, place, memory)
   } else {
     earlier
+  }
+}
+
+// What an array's formula says: the record's size times the swizzled index, the row padding times
+// the row, and the field's start. The row is taken from `idx` by a shift.
+pub spec fn flat_address(place: Place, width: Extent, idx: Index) -> Int {
+  grid = place.grid
+  row = idx >> (width - 1).bit_width()
+  grid.record_bytes * grid.swizzle.slot(row, idx)
+    + (grid.row_bytes - width * grid.record_bytes) * row
+    + place.base
+    + place.offset
+}
+
+// Each record of the array is in the tile, and its formula gives the address of that cell.
+pub spec fn finds_every_record(places: [Place], size: Extent, tile: Tile) -> Bool {
+  every idx: Index {
+    if idx < size {
+      idx / tile.columns < tile.rows and every place in places {
+        flat_address(place, tile.columns, idx)
+          == place.address(Cell { row: u32(idx / tile.columns), column: u32(idx % tile.columns) })
+      }
+    }
   }
 }

@@ -129,6 +129,36 @@ pub proof fn keeps_columns_apart(swizzle: Swizzle, row: Index, a: Index, b: Inde
   claim if a != b { swizzle.slot(row, a) != swizzle.slot(row, b) } by bits
 }
 
+// The swizzle only changes this many low bits of a column.
+pub spec fn Swizzle.stays_below(self, bits: Int) -> Bool {
+  @first.column_bit + @first.bits <= bits and @second.column_bit + @second.bits <= bits
+}
+
+// If the row is the high bits of an index, swizzling the whole index only changes its column.
+pub proof fn keys_leave_the_row_alone(swizzle: Swizzle, shift: Bit, idx: Index) {
+  require swizzle.stays_below(shift)
+
+  spec row = idx >> shift
+  spec column = idx - (row << shift)
+  claim swizzle.slot(row, idx) == (row << shift) + swizzle.slot(row, column)
+
+  key_stays_below(swizzle.first, row, shift)
+  key_stays_below(swizzle.second, row, shift)
+  low_keys_change_low_bits(idx, swizzle.first.key(row), swizzle.second.key(row), shift)
+}
+
+proof fn key_stays_below(term: Term, row: Index, shift: Bit) {
+  require term.column_bit + term.bits <= shift
+  claim term.key(row) >> shift == 0 by bits
+}
+
+proof fn low_keys_change_low_bits(idx: Index, a: u32, b: u32, shift: Bit) {
+  require a >> shift == 0, b >> shift == 0
+
+  spec high = (idx >> shift) << shift
+  claim idx ^ a ^ b == high + ((idx - high) ^ a ^ b) by bits
+}
+
 // The term is a run of some bits, and stays within these low bits of the row and the column.
 pub spec fn Term.fits(self, row_bits: Int, column_bits: Int) -> Bool {
   not @is_spread

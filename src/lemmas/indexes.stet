@@ -1,0 +1,64 @@
+// Lemmas that tie an address in `idx` alone to the row and column at which it was measured.
+import ../layout { Place }
+import ../problem { Extent, Index, Problem }
+import ../rules { flat_address }
+import ../swizzle
+import ../tried { cell_of }
+
+// In a tried layout of a folded array, each record has a cell in the tile, and is found there.
+pub proof fn records_are_found(folded: Problem, size: Extent, places: [Place]) {
+  spec width = folded.tile.columns
+
+  require tried.is_listed(size, width), folded.tile.rows == (size + width - 1) / width
+  require tried.is_layout(folded, places)
+
+  claim rules.finds_every_record(places, size, folded.tile)
+
+  swizzles_stay_in_the_width(folded, places)
+  prove every place in places {
+    every idx: Index {
+      if idx < size {
+        flat_address(place, width, idx) == place.address(cell_of(idx, width))
+      }
+    }
+  } by {
+    if idx < size { record_is_found(place, size, width, idx) }
+  }
+}
+
+proof fn swizzles_stay_in_the_width(given: Problem, places: [Place]) {
+  require tried.is_layout(given, places)
+  decreases places.size
+
+  spec bits = (given.tile.columns - 1).bit_width()
+  claim every place in places { place.grid.swizzle.stays_below(bits) }
+
+  prove every cut in 0..places.size {
+    if tried.ends_with_array(given, places, cut) and tried.is_layout(given, places[..cut]) {
+      every place in places { place.grid.swizzle.stays_below(bits) }
+    }
+  } by {
+    swizzles_stay_in_the_width(given, places[..cut])
+    prove places[cut].grid.swizzle.stays_below(bits)
+  }
+}
+
+proof fn record_is_found(place: Place, size: Extent, width: Extent, idx: Index) {
+  spec shift = (width - 1).bit_width()
+
+  require tried.is_listed(size, width), idx < size, place.grid.swizzle.stays_below(shift)
+
+  claim flat_address(place, width, idx) == place.address(cell_of(idx, width))
+
+  permutation = place.grid.swizzle
+  cell = cell_of(idx, width)
+  if width == size {
+    prove idx >> shift == 0 and cell.row == 0 and cell.column == idx
+  } else {
+    prove width == 1 << shift
+    prove cell.row == idx >> shift and cell.column == idx - (cell.row << shift)
+    swizzle.keys_leave_the_row_alone(permutation, shift, idx)
+    prove permutation.slot(cell.row, idx)
+      == cell.row * width + permutation.slot(cell.row, cell.column)
+  }
+}
