@@ -34,7 +34,6 @@ pub fn best_fold(flat: Problem) -> Fold {
   all_widths = widths(flat.tile.columns)
   var chosen: Fold? = none
   for at, width in all_widths {
-    invariant if chosen is some(wider) { is_answer(flat, wider) }
     invariant every done in all_widths[..at] {
       if is_width(flat, done) { search.is_unbeaten(by_hand(flat, done), chosen?.best) }
     }
@@ -91,7 +90,6 @@ fn smallest_size(flat: Problem) -> Int? {
   all_widths = widths(flat.tile.columns)
   var smallest: Int? = none
   for at, width in all_widths {
-    invariant if smallest is some(bytes) { has_layout_of(flat, bytes) }
     invariant every done in all_widths[..at] {
       if is_width(flat, done) { search.has_none_below(by_hand(flat, done), smallest) }
     }

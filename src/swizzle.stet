@@ -105,6 +105,7 @@ proof fn largest_key_is_reached(term: Term, rows: Extent) {
   spec row = term.row_with_largest_key(rows)
   claim row < rows and term.key(row) == term.largest_key(rows)
 
+  // Each kind of term is decided by itself, which keeps the product in its key simple.
   prove row < rows by bits
   if term.is_spread {
     prove term.key(row) == term.largest_key(rows) by bits
@@ -144,19 +145,11 @@ pub proof fn keys_leave_the_row_alone(swizzle: Swizzle, shift: Bit, idx: Index) 
 
   key_stays_below(swizzle.first, row, shift)
   key_stays_below(swizzle.second, row, shift)
-  low_keys_change_low_bits(idx, swizzle.first.key(row), swizzle.second.key(row), shift)
 }
 
 proof fn key_stays_below(term: Term, row: Index, shift: Bit) {
   require term.column_bit + term.bits <= shift
   claim term.key(row) >> shift == 0 by bits
-}
-
-proof fn low_keys_change_low_bits(idx: Index, a: u32, b: u32, shift: Bit) {
-  require a >> shift == 0, b >> shift == 0
-
-  spec high = (idx >> shift) << shift
-  claim idx ^ a ^ b == high + ((idx - high) ^ a ^ b) by bits
 }
 
 // The term is a run of some bits, and stays within these low bits of the row and the column.

@@ -50,15 +50,9 @@ proof fn record_is_found(place: Place, size: Extent, width: Extent, idx: Index) 
 
   claim flat_address(place, width, idx) == place.address(cell_of(idx, width))
 
-  permutation = place.grid.swizzle
-  cell = cell_of(idx, width)
-  if width == size {
-    prove idx >> shift == 0 and cell.row == 0 and cell.column == idx
-  } else {
+  // At the array's own width, every record is in row 0. Any other width is a power of two.
+  if width != size {
     prove width == 1 << shift
-    prove cell.row == idx >> shift and cell.column == idx - (cell.row << shift)
-    swizzle.keys_leave_the_row_alone(permutation, shift, idx)
-    prove permutation.slot(cell.row, idx)
-      == cell.row * width + permutation.slot(cell.row, cell.column)
+    swizzle.keys_leave_the_row_alone(place.grid.swizzle, shift, idx)
   }
 }
