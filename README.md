@@ -1,8 +1,9 @@
 # bankfit
 
-Finds a layout for a tile of records, so that parallel readers collide less often on memory banks.
-You describe the tile and each lane's index formulas. It tries row padding, field separation and XOR
-swizzles, and prints the best address formula, its memory cost and the collisions that remain.
+Finds a layout for a tile or a flat array of records, so that parallel readers collide less often on
+memory banks. You describe the records and each lane's index formulas. It tries row padding, field
+separation and XOR swizzles, and prints the best address formula, its memory cost and the collisions
+that remain.
 
     stet build -o tmp/bankfit
     tmp/bankfit examples/tight.tile
@@ -48,12 +49,24 @@ of bytes forces, which no layout can beat and perhaps none can reach.
 With no file, or `-`, it reads standard input. `--budget BYTES` replaces the file's budget. It exits
 with 1 if there's no layout, 2 for bad input, and 3 if output was lost.
 
-## Describing a tile
+For a scan, a reduction, a sort or an FFT, describe a flat array. examples/fft.tile says:
+
+    array 4096
+    field z 8
+
+    read butterflies for s in 0..12 for w in 0..64 for h in 0..2: z[((32*w + lane) >> s << (s + 1)) + (32*w + lane) % (1 << s) + (h << s)] group 16
+
+Its 1,024 waits all go, in no more memory, and the formula uses `idx` alone:
+
+    z[idx] = 8*(idx ^ (((idx >> 4) & 1) * 15))
+
+## Describing a tile or an array
 Write one statement on each line, in any order. `#` starts a comment.
 
 | Statement | Meaning | Default | At most |
 |-|-|-|-|
 | `tile ROWS by COLUMNS` | The shape, in records | | 2^20 each, and 4 GiB of data |
+| `array N` | A flat array of N records, in place of `tile` | | 2^20, and 4 GiB of data |
 | `field NAME BYTES` | The record's next field | | 1024 bytes |
 | `banks N` | The number of banks | 32 | 1024 |
 | `word BYTES` | A bank's width, a power of two | 4 | 64 |
@@ -64,12 +77,13 @@ Write one statement on each line, in any order. `#` starts a comment.
 LOOPS is any number of `for i in START..END`, where END is left out and START is 0 or more. FIELDS
 is one field, or neighbors that are loaded in one piece, as in `x, y`. ROW and COLUMN are integer
 formulas of `lane` and the loops' variables, with C's unary and binary operators. Numbers are
-decimal, or hexadecimal after `0x`. C's octal `017` is refused in a formula, and so is `--i`. The
-clauses are optional:
+decimal, or hexadecimal after `0x`. C's octal `017` is refused in a formula, and so is `--i`. An
+array's reads have one index, as in `value[2*lane]`, and every record that they load has to be from
+0 to N-1. The clauses are optional:
 
 | Clause | Meaning |
 |-|-|
-| `wide N` | Each lane loads N neighboring columns in one piece, of up to 1024 bytes |
+| `wide N` | Each lane loads N neighboring columns, or an array's neighboring records, in one piece, of up to 1024 bytes |
 | `align BYTES` | The alignment that the piece needs, a power of two up to 1024 |
 | `group N` | Lanes go N at a time, and only collide within their group |
 | `times N` | The read counts N times, up to 2^20 |
@@ -89,29 +103,44 @@ array then gets its own choice of:
   bits, as in `col ^ ((row & 1) * 15)`. It's tried alone, in unpadded rows, if every record stays in
   its row. In a tie it counts as one XOR term for each bit that it flips.
 
-A tile of one row gains nothing from row padding or swizzles, so fold a flat array into rows.
+A flat array of N records is first folded into a tile, at the width N and at every power of two from
+2 up that's below N. At width W, record `idx` is in row `idx / W` and column `idx % W`, for all
+fields, and that tile gets all of the above.
+- A width is skipped if any lane's load would span two rows.
+- A short last row takes as much memory as a full one. Its spare records count as padding, and
+  against the budget. The report's data and plain array are of exactly N records.
 
-On four cores the examples take milliseconds, and a 256 by 256 tile of one field that's read at
+The fewest waits wins, then the smaller size, fewer XOR terms, fewer arrays, and last the greater
+width. A flat array is only refused if no width has a layout within the budget.
+
+On four cores the examples take under a second, and a 256 by 256 tile of one field that's read at
 random takes up to 5 seconds. The search stops early at the floor. Otherwise its time grows with the
 reads, the paddings and up to the cube of the number of fields. A 32 by 32 tile of 32 one-byte
 fields, each read at random, takes over a minute, and input near the limits above can take much
-longer. A refusal can take as long as an answer.
+longer. A flat array takes a search for each width, so up to 20: an FFT of 65,536 values takes 15
+seconds, and millions of strided reads of 2^20 records take minutes. A refusal can take as long as
+an answer.
 
 ## What's proved
-The claims start at `best_layout` in src/search.stet. src/rules.stet says what they mean by a wait
-and by contiguous, and src/tried.stet which layouts are tried.
+The claims start at `best_layout` in src/search.stet, and at `best_fold` in src/fold.stet.
+src/rules.stet says what they mean by a wait and by contiguous, and src/tried.stet which layouts and
+widths are tried.
 
 **Proved, for every description that's accepted:**
 - The answer is one of the layouts that are tried, and is within the budget.
 - No tried layout within the budget has fewer waits, or as few in less memory, so the search's
   shortcuts lose nothing. If any of them fits, you aren't refused. If none does, the size that's
   suggested is the smallest.
+- For a flat array, that holds over all the widths that are tried. So folding it by hand at one of
+  them never gets fewer waits within the budget, or as few in less memory.
+- Each record of a flat array has a place in its folded tile, and the sum in `idx` (swizzled index,
+  row padding and start) is the address that was measured there. Its text is only tested.
 - The waits that layouts are compared by are the true ones: lanes that read the same word count as
   one access, and different words in one bank wait. So are the numbers that are worked out for each
   read's `plain` and `best`.
 - No layout that passes the two checks below beats a read's `floor`, whether or not it's tried.
 - The starting alignment that's worked out suits the word, every field and every read.
-- Every load that the parser accepts is of whole elements inside the tile.
+- Every load that the parser accepts is of whole elements inside the tile or the array.
 
 **Checked on every run,** before anything is printed. If a check fails, the program panics.
 - The answer's strides and offsets pass a short check. It's proved that any layout which passes
@@ -124,16 +153,18 @@ and by contiguous, and src/tried.stet which layouts are tried.
 - They don't show that a run finishes, or that it never panics.
 - They leave out layouts with 2^63 waits or more. The limits above allow none, but that isn't proved.
 - They share a few helpers with the code, chiefly `Place.address`. The tests have their own.
-- A swizzle of one run is proved to be given room whenever it fits its row. A pair of runs isn't.
+- A spread, or a swizzle of one run, is proved to be given room whenever it fits its row. A pair of
+  runs isn't.
 
-**Only tested,** mostly on small generated tiles:
+**Only tested,** mostly on small generated tiles and arrays:
 - That the text is parsed into the right loads and steps, against a generator that works out each
   description's meaning by itself, and each formula's value in C. Mistakes, `--budget` and exit
   codes are tested by examples.
 - That a refusal blames a gap or an alignment rightly, by following its advice.
-- That a tie in both waits and size goes to fewer XOR terms and then fewer arrays, and that
-  src/tried.stet matches "What it tries", against brute force.
+- That a tie in both waits and size goes to fewer XOR terms, then fewer arrays and then the greater
+  width, and that src/tried.stet matches "What it tries", against brute force.
 - The printed report, against a byte-by-byte model. That includes its sizes and totals, when `plain`
-  is `-`, and that `floor` is no lower than the bytes force. The picture's counts are compared with
-  the model too, and its drawing with examples.
+  is `-`, that a flat array's `plain` and `floor` are the same as before it was folded, and that
+  `floor` is no lower than the bytes force. The picture's counts are compared with the model too, on
+  tiles, and its drawing with examples.
 - That the printed formulas are the chosen layout, by evaluating them, also at real sizes.

@@ -48,7 +48,7 @@ pub fn best_fold(flat: Problem) -> Fold {
   }
 
   chosen else {
-    // A gap is within a load, so it's there at every width or at none.
+    // A gap is within a load, so it's there at every width or at none, and one row can show it.
     smallest = smallest_size(flat) else fail search.why_no_size_would_do(flat)
     fail NoLayout.over_budget(smallest)
   }
