@@ -1,7 +1,11 @@
 # Notes
 
 ## Open questions about the spec
-None.
+- **What should `--elements` print for a field that no index can reach?** A field of 12 bytes is only
+  aligned to 4, so the best layout may put it in records of 16, or start its array at byte 4,096. A
+  rounded index would break rule 6, and another layout rule 8. So here that run is refused, with exit
+  code 2 and the field's name. It could print that one field in bytes, under a heading of its own,
+  but that would be easy to paste as an index. Sizes that are powers of two never meet this.
 
 ## Rules that must always hold
 1. No two elements ever share a byte.
@@ -10,9 +14,12 @@ None.
 4. Lanes that read the same word count as one access, and different words in one bank wait.
 5. No layout that was tried has fewer waits than the one I'm given, or as few in less memory.
 6. The formula that's printed is the layout that was measured, whether it's in `row` and `col` or in
-   `idx`. So rules 1 to 3 hold of what I paste.
+   `idx`, in bytes or in elements. So rules 1 to 3 hold of what I paste.
 7. A flat array's answer is never worse than what I'd get by folding it by hand, at any width that's
    tried, within the same budget.
+8. Asking for elements never changes which layout is chosen.
+9. `--elements` has no effect on an answer that doesn't ask for it. Byte addresses keep a factor of 1,
+   as in `1*col`.
 
 ## Other rules
 - The banks work side by side, so a step waits for its busiest bank, and their queues aren't added up.
@@ -41,3 +48,6 @@ None.
 - Formulas use 64-bit integers, and division rounds toward zero. Overflow, division by zero, a load
   that reaches outside the tile or the array, and a read in which no lane ever takes part are all refused.
 - The picture shows the first of a read's worst steps, and doesn't multiply by `times`.
+- `--elements` is only refused if some element's address isn't a multiple of its size. With one row,
+  one column or one record, a stride that's only ever multiplied by 0 needn't be a whole number of
+  elements, and is rounded down.
