@@ -21,6 +21,26 @@ pub fn Place.address(self, cell: Cell) -> Int {
   @base + cell.row * @grid.row_bytes + slot * @grid.record_bytes + @offset
 }
 
+// Returns the same place, counted in elements of this size, so that its addresses are indexes for a
+// typed pointer. Returns none if an element lies between two indexes, as one of 12 bytes can.
+pub fn Place.in_elements(self, size: problem.Count, tile: Tile) -> Place? {
+  require size <= @grid.record_bytes <= @grid.row_bytes
+
+  start = @base + @offset
+  if start % size != 0 { return none }
+
+  // The stride of a lone row or column is only ever multiplied by 0, so it needn't be whole.
+  if tile.columns > 1 and @grid.record_bytes % size != 0 { return none }
+  if tile.rows > 1 and @grid.row_bytes % size != 0 { return none }
+  grid = Grid {
+    ..@grid,
+    record_bytes: @grid.record_bytes / size,
+    row_bytes: @grid.row_bytes / size,
+  }
+
+  Place { base: start / size, grid, offset: 0 }
+}
+
 pub fn Grid.has_room_for(self, tile: Tile) -> Bool {
   @swizzle.slots_needed(tile.rows, tile.columns) * @record_bytes <= @row_bytes
 }

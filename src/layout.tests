@@ -52,3 +52,35 @@ test "a swizzle has room just when every record stays in its row" (seed: u32) {
     expect grid.has_room_for(tile) == model.keeps_records_in_their_rows(tile, grid)
   }
 }
+
+test "a place has indexes just when every address is a multiple of the size" (seed: u32) {
+  var rng = random.new(seed)
+  for _ in 0..50 {
+    tile = Tile { rows: 1 + rng.below(3), columns: 1 << rng.below(3), fields: [] }
+    size = [1, 3, 4, 6, 12][rng.below(5)]
+    step = model.alignment_of(size)
+    record_bytes = size + step * rng.below(4)
+    row_bytes = tile.columns * record_bytes + step * rng.below(4)
+    first = Term { bits: rng.below(tile.columns.bit_width()) }
+    grid = Grid { record_bytes, row_bytes, swizzle: Swizzle { first } }
+    place = Place { base: step * rng.below(4), grid, offset: step * rng.below(4) }
+    if place.in_elements(size, tile) is some(counted) {
+      expect addresses(counted, tile).map(index => index * size) == addresses(place, tile)
+    } else {
+      expect addresses(place, tile).any(address => address % size != 0)
+    }
+  }
+}
+
+fn addresses(place: Place, tile: Tile) -> List<Int> {
+  List.filled_by(
+    tile.rows * tile.columns,
+    at => model.address(place, at / tile.columns, at % tile.columns),
+  )
+}
+
+test "a start can be a whole number of elements when its base and offset aren't" {
+  place = Place { base: 16, grid: Grid { record_bytes: 24, row_bytes: 120 }, offset: 8 }
+  expect place.in_elements(12, tile_of([12]))
+    == Place { base: 2, grid: Grid { record_bytes: 2, row_bytes: 10 }, offset: 0 }
+}
