@@ -1,4 +1,4 @@
-// bankfit [FILE] [--budget BYTES]
+// bankfit [FILE] [--budget BYTES] [--elements]
 import cli
 import io
 import system
@@ -6,8 +6,8 @@ import ./description
 import ./fold
 import ./layout { Layout }
 import ./picture
-import ./problem { Problem }
-import ./report
+import ./problem { Field, Problem }
+import ./report { Unit }
 import ./search
 
 // Finds a layout for a tile or an array of records, so that parallel readers collide less on memory
@@ -15,6 +15,7 @@ import ./search
 data Options {
   file: cli.FileOrDash?,  // the records and their reads (default: standard input)
   budget: Size?,          // the most memory to use, in place of the file's budget
+  elements: Bool,         // print indexes for typed pointers, in place of byte addresses
 }
 
 Options is cli.Cli { file as "FILE", budget as "-b --budget BYTES" }
@@ -27,7 +28,7 @@ table Exit    | code: u8 {
 
 type Failure { exit: Exit, message: Text }
 
-fn answer(text: Str, budget: Size?) -> Text {
+fn answer(text: Str, budget: Size?, unit: Unit) -> Text {
   var given = description.parse(text) catch e {
     message = if e.line is some(line) { "line {line}: {e.message}" } else { e.message }
     fail Failure { exit: :bad_input, message }
@@ -35,18 +36,29 @@ fn answer(text: Str, budget: Size?) -> Text {
 
   if budget is some(bytes) { given.budget = bytes }
   {
-    if given.array_size is none { return printed(given, search.best_layout(given).layout) }
+    if given.array_size is none {
+      return printed(given, search.best_layout(given).layout, unit)
+    }
+
     chosen = fold.best_fold(given)
-    printed(chosen.folded, chosen.best.layout)
-  } catch e {
+    printed(chosen.folded, chosen.best.layout, unit)
+  } catch search.NoLayout(e) {
     fail Failure { exit: :no_layout, message: explanation(e) }
   }
 }
 
-fn printed(given: Problem, best: Layout) -> Text {
+fn printed(given: Problem, best: Layout, unit: Unit) -> Text {
   proved require given.is_valid(), layout.sound(best, given.tile)
 
-  report.text(given, best) + "\n" + picture.text(given, best)
+  summary = report.text(given, best, unit) catch e {
+    fail Failure { exit: :bad_input, message: why_no_index(e.field) }
+  }
+
+  summary + "\n" + picture.text(given, best)
+}
+
+fn why_no_index(field: Field) -> Text {
+  "--elements can't index {field.name}: in the best layout, its addresses aren't all multiples of its {field.bytes} bytes. Leave the option out to get byte addresses"
 }
 
 fn explanation(reason: search.NoLayout) -> Text {
@@ -63,7 +75,8 @@ fn run(options: Options) {
   }
 
   text = bytes.utf8() else fail Failure { exit: :bad_input, message: "the input isn't UTF-8" }
-  output = answer(text.trim_prefix("\u{feff}"), options.budget)
+  unit: Unit = if options.elements { :elements } else { :bytes }
+  output = answer(text.trim_prefix("\u{feff}"), options.budget, unit)
   io.write_stdout(output) catch e {
     fail Failure { exit: :output_lost, message: "output was lost: {e}" }
   }

@@ -315,6 +315,274 @@ test "an array whose loads would span the rows of every fold stays in one row" w
   })
 }
 
+test "--elements prints indexes, with no factor of 1" with scenarios {
+  input = """
+    tile 8 by 8
+    banks 8
+    lanes 8
+    field value 4
+    read rows for i in 0..8: value[i][lane]
+    read columns for i in 0..8: value[lane][i]
+    """
+  expected = """
+    Element indexes
+      value[row][col] = 8*row + (col ^ (row & 7))
+
+    Memory
+      256 bytes: 256 of data and 0 of padding, starting at a multiple of 4
+      A plain array of records takes 256 bytes
+
+    Waits        plain  best  floor
+      rows           0     0      0
+      columns       56     0      0
+      all reads     56     0      0
+
+    No collisions remain.
+
+    """
+  with_tool(() => {
+    expect run_command("--elements", input: input) == CommandResult { stdout: expected }
+  })
+}
+
+test "each field of a record is counted in its own size" with scenarios {
+  input = """
+    tile 4 by 4
+    banks 8
+    lanes 4
+    field x 4
+    field id 2
+    field kind 1
+    field live 1
+    read records for i in 0..4: x, id, kind, live[lane][i]
+    """
+  expected = """
+    Element indexes
+      x[row][col] = 8*row + 2*(col ^ (row & 3))
+      id[row][col] = 16*row + 4*(col ^ (row & 3)) + 2
+      kind[row][col] = 32*row + 8*(col ^ (row & 3)) + 6
+      live[row][col] = 32*row + 8*(col ^ (row & 3)) + 7
+
+    Memory
+      128 bytes: 128 of data and 0 of padding, starting at a multiple of 8
+      A plain array of records takes 128 bytes
+
+    Waits        plain  best  floor
+      records       12     0      0
+      all reads     12     0      0
+
+    No collisions remain.
+
+    """
+  with_tool(() => {
+    expect run_command("--elements", input: input) == CommandResult { stdout: expected }
+  })
+}
+
+test "an array's row padding and start are counted in elements" with scenarios {
+  input = """
+    array 64
+    banks 8
+    lanes 8
+    field key 2
+    field value 4
+    read keys for i in 0..8: key[8*i + lane]
+    read blocks for i in 0..8: value[8*lane + i]
+    read triples: value[8*lane + 1] wide 3 group 2
+    """
+  expected = """
+    Element indexes
+      key[idx] = idx
+      value[idx] = (idx ^ (((idx >> 3) & 1) << 2)) + (idx >> 3) + 32
+
+    Memory
+      416 bytes: 384 of data and 32 of padding, starting at a multiple of 4
+      A plain array of records takes 512 bytes
+
+    Waits        plain  best  floor
+      keys           8     0      0
+      blocks        56     0      0
+      triples        -     0      0
+      all reads      -     0      0
+      (-: a plain array would split or misalign a wide read)
+
+    No collisions remain.
+
+    """
+  with_tool(() => {
+    expect run_command("--elements", input: input) == CommandResult { stdout: expected }
+  })
+}
+
+test "an index keeps a spread's multiplier, and its parentheses" with scenarios {
+  input = """
+    array 16
+    banks 16
+    lanes 8
+    field z 8
+    read pairs for s in 0..4: z[(lane >> s << (s + 1)) + lane % (1 << s)]
+    """
+  expected = """
+    Element indexes
+      z[idx] = (idx ^ (((idx >> 3) & 1) * 7))
+
+    Memory
+      128 bytes: 128 of data and 0 of padding, starting at a multiple of 8
+      A plain array of records takes 128 bytes
+
+    Waits        plain  best  floor
+      pairs          3     0      0
+      all reads      3     0      0
+
+    No collisions remain.
+
+    """
+  with_tool(() => {
+    expect run_command("--elements", input: input) == CommandResult { stdout: expected }
+  })
+}
+
+test "with --elements, the budget is still in bytes" with scenarios {
+  input = """
+    array 100
+    banks 8
+    lanes 8
+    field v 4
+    read strides for s in 0..4: v[lane << s] if lane << s < 100
+    """
+  expected = """
+    Element indexes
+      v[idx] = (idx ^ ((idx >> 3) & 3))
+
+    Memory
+      400 bytes: 400 of data and 0 of padding, starting at a multiple of 4
+      A plain array of records takes 400 bytes, and the budget is 400
+
+    Waits        plain  best  floor
+      strides       11     1      0
+      all reads     11     1      0
+
+    Remaining collisions (o is served at once, # has to wait, . is idle)
+
+      strides collides in 1 of 4 steps. The worst has 1 wait, at s = 3:
+               bank  0       4
+             turn 1  o o o o . . . .
+             turn 2  # # # # . . . .
+        Bank 0 serves these lanes in turn: 0, 4
+
+    """
+  with_tool(() => {
+    expect run_command("--budget 400 --elements", input: input)
+      == CommandResult { stdout: expected }
+  })
+}
+
+test "a row stride of one element is left out" with scenarios {
+  input = """
+    tile 8 by 1
+    banks 8
+    lanes 8
+    field sum 4
+    read down: sum[lane][0]
+    """
+  expected = """
+    Element indexes
+      sum[row][col] = row + col
+
+    Memory
+      32 bytes: 32 of data and 0 of padding, starting at a multiple of 4
+      A plain array of records takes 32 bytes
+
+    Waits        plain  best  floor
+      down           0     0      0
+      all reads      0     0      0
+
+    No collisions remain.
+
+    """
+  with_tool(() => {
+    expect run_command("--elements", input: input) == CommandResult { stdout: expected }
+  })
+}
+
+test "a field's size needn't be a power of two to have indexes" with scenarios {
+  input = """
+    tile 8 by 8
+    banks 8
+    lanes 8
+    field point 12
+    read columns for i in 0..8: point[lane][i]
+    """
+  expected = """
+    Element indexes
+      point[row][col] = 8*row + (col ^ (row & 7))
+
+    Memory
+      768 bytes: 768 of data and 0 of padding, starting at a multiple of 4
+      A plain array of records takes 768 bytes
+
+    Waits        plain  best  floor
+      columns       56    16     16
+      all reads     56    16     16
+
+    Remaining collisions (o is served at once, # has to wait, . is idle)
+
+      columns collides in 8 of 8 steps. The worst has 2 waits, at i = 0:
+               bank  0       4
+             turn 1  o o o o o o o o
+          turns 2-3  # # # # # # # #
+        Bank 0 serves these lanes in turn: 0, 2, 5
+
+    """
+  with_tool(() => {
+    expect run_command("--elements", input: input) == CommandResult { stdout: expected }
+  })
+}
+
+test "with --elements, a refusal still suggests a budget in bytes" with scenarios {
+  input = "tile 8 by 8\nbanks 8\nlanes 8\nfield value 4\nread rows for i in 0..8: value[i][lane]\nread columns for i in 0..8: value[lane][i]\n"
+  with_tool(() => {
+    expect run_command("--elements --budget 255", input: input)
+      == refused(1, "nothing fits: the smallest layout needs a budget of 256")
+  })
+}
+
+test "--elements is refused if a record, a row or a start falls between indexes" with scenarios {
+  (input, size, in_bytes) = each(
+    ("tile 4 by 3\nfield p 12\nfield m 4\nread r: p, m[0][0]", 12, "48*row + 16*col"),
+    (
+      "tile 3 by 3\nbanks 3\nlanes 3\nfield p 3\nread r: p[lane][0]",
+      3,
+      "13*row + 3*(col ^ (row & 3))",
+    ),
+    ("array 32\nfield m 4\nfield p 12\nread r: p[lane]\nread s: m[lane]", 12, "12*idx + 128"),
+  )
+  message = "--elements can't index p: in the best layout, its addresses aren't all multiples of its {size} bytes. Leave the option out to get byte addresses"
+  with_tool(() => {
+    expect run_command("--elements", input: input) == refused(2, message)
+    expect run_command("", input: input).stdout.contains("] = {in_bytes}\n")
+  })
+}
+
+test "only an index leaves out a factor of 1" with scenarios {
+  (input, in_bytes, in_elements) = each(
+    ("tile 2 by 1\nfield b 1\nread r: b[0][0]", "1*row + 1*col", "row + col"),
+    ("array 2\nfield b 1\nread r: b[0]", "1*idx", "idx"),
+  )
+  with_tool(() => {
+    expect run_command("", input: input).stdout.contains("] = {in_bytes}\n")
+    expect run_command("--elements", input: input).stdout.contains("] = {in_elements}\n")
+  })
+}
+
+test "--elements is in the help, and takes no value" with scenarios {
+  with_tool(() => {
+    expect run_command("--help").stdout.contains("  --elements  ")
+    expect run_command("--elements transpose").stdout.starts_with("Element indexes\n")
+    expect run_command("transpose --elements=4").exit_code == 2
+  })
+}
+
 test "a read that no alignment could mend is blamed on its gap" with scenarios {
   fields_and_reads = each(
     "field a 1\nfield b 4\nread r: a, b[0][0] align 1",
@@ -329,7 +597,7 @@ test "a read that no alignment could mend is blamed on its gap" with scenarios {
 }
 
 fn refusal_of(text: Str, budget: Size?) -> Text? {
-  _ = answer(text, budget) catch e { return e.message }
+  _ = answer(text, budget, :bytes) catch e { return e.message }
   none
 }
 
@@ -368,9 +636,9 @@ test "a damaged description gets an answer or a refusal, and never a panic" {
   whole = each(every_part, flat_parts)
   for at in 0..whole.size {
     for damage in ["", "0", "9", "-", " ", "\n", "#", "é"] {
-      _ = answer(whole[..at] + damage + whole[at + 1..], none) catch _ { "" }
+      _ = answer(whole[..at] + damage + whole[at + 1..], none, :bytes) catch _ { "" }
     }
   }
 
-  expect answer(whole, none).starts_with("Byte addresses")
+  expect answer(whole, none, :bytes).starts_with("Byte addresses")
 }

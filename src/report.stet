@@ -2,30 +2,46 @@
 import unicode
 import ./layout { Layout, Place }
 import ./lemmas/figures
-import ./problem { Extent, Problem }
+import ./problem { Extent, Field, Problem }
 import ./rules
 import ./swizzle { Swizzle, Term }
 import ./traffic { Traffic }
 import ./waits { Counter }
 
-pub fn text(given: Problem, best: Layout) -> Text {
+// What the formulas count in. The rest of the report is always in bytes.
+pub table Unit | heading: Str {
+  bytes        | "Byte addresses"
+  elements     | "Element indexes"
+}
+
+// Some of this field's elements lie between two indexes.
+pub data NoIndex { field: Field }
+
+pub fn text(given: Problem, best: Layout, unit: Unit) -> Text {
   proved require given.is_valid(), layout.sound(best, given.tile)
 
   plain = layout.plain(given.tile)
-  [formulas(given, best), memory_cost(given, plain, best), waits_table(given, plain, best)].join(
-    "\n"
-  )
+  [
+    formulas(given, best, unit),
+    memory_cost(given, plain, best),
+    waits_table(given, plain, best),
+  ].join("\n")
 }
 
 // Each formula is a valid expression in C, and in most other languages.
-fn formulas(given: Problem, best: Layout) -> Text {
-  var out = "Byte addresses\n"
+fn formulas(given: Problem, best: Layout, unit: Unit) -> Text {
+  var out = "{unit.heading}\n"
   for at, field in given.tile.fields {
+    place = match unit {
+      :bytes => best.places[at]
+      :elements => best.places[at].in_elements(field.bytes, given.tile) else fail NoIndex { field }
+    }
+
     out.add(
       if given.array_size is none {
-        "  {field.name}[row][col] = {address_formula(best.places[at])}\n"
+        "  {field.name}[row][col] = {address_formula(place, unit)}\n"
       } else {
-        "  {field.name}[idx] = {flat_formula(best.places[at], given.tile.columns)}\n"
+        "  {field.name}[idx] = {flat_formula(place, given.tile.columns, unit)}\n"
       }
     )
   }
@@ -33,18 +49,28 @@ fn formulas(given: Problem, best: Layout) -> Text {
   out
 }
 
-fn address_formula(place: Place) -> Text {
+// Here and below, the place is already counted in the unit.
+fn address_formula(place: Place, unit: Unit) -> Text {
   slot = swizzled("col", place.grid.swizzle, "row", 0)
-  "{place.grid.row_bytes}*row + {place.grid.record_bytes}*{slot}{start_formula(place)}"
+  rows = product(place.grid.row_bytes, "row", unit)
+  "{rows} + {product(place.grid.record_bytes, slot, unit)}{start_formula(place)}"
 }
 
 // The width is a power of two or the whole array's, so the row is always the high bits of `idx`.
-fn flat_formula(place: Place, width: Extent) -> Text {
+fn flat_formula(place: Place, width: Extent, unit: Unit) -> Text {
   row_shift = (width - 1).bit_width()
   padding = place.grid.row_bytes - width * place.grid.record_bytes
-  var out = "{place.grid.record_bytes}*{swizzled("idx", place.grid.swizzle, "idx", row_shift)}"
-  if padding > 0 { out.add(" + {padding}*{shifted("idx", row_shift)}") }
+  slot = swizzled("idx", place.grid.swizzle, "idx", row_shift)
+  var out = product(place.grid.record_bytes, slot, unit)
+  if padding > 0 {
+    out.add(" + {product(padding, shifted("idx", row_shift), unit)}")
+  }
+
   out + start_formula(place)
+}
+
+fn product(factor: Int, operand: Str, unit: Unit) -> Text {
+  if factor == 1 and unit is :elements { operand } else { "{factor}*{operand}" }
 }
 
 fn start_formula(place: Place) -> Text {

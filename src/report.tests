@@ -11,7 +11,7 @@ import ./search
 import ./swizzle { Swizzle }
 
 test "a printed formula gives the address that was measured" (place: Place, cell: Cell) {
-  printed = address_formula(place)
+  printed = address_formula(place, :bytes)
   var input = scan.new(printed)
   parsed = formula.parse(edit input, ["row", "col"])
   input.expect_end()
@@ -20,10 +20,12 @@ test "a printed formula gives the address that was measured" (place: Place, cell
 
 test "a formula leaves out shifts and offsets of 0" {
   grid = Grid { record_bytes: 4, row_bytes: 132 }
-  expect address_formula(Place { base: 0, grid, offset: 0 }) == "132*row + 4*col"
+  expect address_formula(Place { base: 0, grid, offset: 0 }, :bytes) == "132*row + 4*col"
   mixed = Swizzle { first: Term { bits: 2 }, second: Term { row_bit: 3, column_bit: 1, bits: 3 } }
-  expect address_formula(Place { base: 64, grid: Grid { ..grid, swizzle: mixed }, offset: 2 })
-    == "132*row + 4*(col ^ (row & 3) ^ (((row >> 3) & 7) << 1)) + 66"
+  expect address_formula(
+    Place { base: 64, grid: Grid { ..grid, swizzle: mixed }, offset: 2 },
+    :bytes,
+  ) == "132*row + 4*(col ^ (row & 3) ^ (((row >> 3) & 7) << 1)) + 66"
 }
 
 test "a spread is printed as a product with its mask" {
@@ -33,17 +35,20 @@ test "a spread is printed as a product with its mask" {
   ] {
     first = Term { row_bit, column_bit, bits, is_spread: true }
     grid = Grid { record_bytes: 4, row_bytes: 64, swizzle: Swizzle { first } }
-    expect address_formula(Place { base: 0, grid, offset: 0 }) == printed
+    expect address_formula(Place { base: 0, grid, offset: 0 }, :bytes) == printed
   }
 }
 
 test "an array's formula takes the row's bits from idx, and leaves out what's 0" {
   grid = Grid { record_bytes: 4, row_bytes: 128 }
-  expect flat_formula(Place { base: 0, grid, offset: 0 }, 32) == "4*idx"
-  expect flat_formula(Place { base: 0, grid, offset: 2 }, 16) == "4*idx + 64*(idx >> 4) + 2"
+  expect flat_formula(Place { base: 0, grid, offset: 0 }, 32, :bytes) == "4*idx"
+  expect flat_formula(Place { base: 0, grid, offset: 2 }, 16, :bytes) == "4*idx + 64*(idx >> 4) + 2"
   mixed = Swizzle { first: Term { column_bit: 2, bits: 1 }, second: Term { row_bit: 1, bits: 2 } }
-  expect flat_formula(Place { base: 64, grid: Grid { ..grid, swizzle: mixed }, offset: 2 }, 32)
-    == "4*(idx ^ (((idx >> 5) & 1) << 2) ^ ((idx >> 6) & 3)) + 66"
+  expect flat_formula(
+    Place { base: 64, grid: Grid { ..grid, swizzle: mixed }, offset: 2 },
+    32,
+    :bytes,
+  ) == "4*(idx ^ (((idx >> 5) & 1) << 2) ^ ((idx >> 6) & 3)) + 66"
 }
 
 // Returns a report's lines, with single spaces and no commas.
@@ -102,7 +107,7 @@ test "every line of a report agrees with the model" (seed: u32) {
     if rng.below(2) == 0 { given.budget = model.plain(given).bytes + rng.below(24) }
     best = search.best_layout(given).layout catch _ { continue }
     addresses = List.filled_by(best.places.size, at => {
-      "f{at}[row][col] = {address_formula(best.places[at])}"
+      "f{at}[row][col] = {address_formula(best.places[at], :bytes)}"
     })
 
     sections = [
@@ -111,7 +116,7 @@ test "every line of a report agrees with the model" (seed: u32) {
       expected_waits(given, given, best),
     ]
 
-    expect plain_lines(text(given, best)).join("\n")
+    expect plain_lines(text(given, best, :bytes)).join("\n")
       == sections.map(lines => lines.join("\n")).join("\n\n")
   }
 }
@@ -122,7 +127,7 @@ test "an array's report has the data, plain array and floor of just its records"
     flat = samples.draw_array(edit rng).meaning
     chosen = fold.best_fold(flat) catch _ { continue }
     best = chosen.best.layout
-    expect plain_lines(text(chosen.folded, best))[flat.tile.fields.size + 2..].join("\n")
+    expect plain_lines(text(chosen.folded, best, :bytes))[flat.tile.fields.size + 2..].join("\n")
       == (expected_memory(flat, best) + [""] + expected_waits(flat, chosen.folded, best)).join("\n")
   }
 }
@@ -132,7 +137,7 @@ test "an array's printed formulas give each record the address that was measured
   for _ in 0..4 {
     flat = samples.draw_array(edit rng).meaning
     chosen = fold.best_fold(flat) catch _ { continue }
-    lines = text(chosen.folded, chosen.best.layout).lines().map(line => "{line}")
+    lines = text(chosen.folded, chosen.best.layout, :bytes).lines().map(line => "{line}")
     width = chosen.folded.tile.columns
     for at, place in chosen.best.layout.places {
       printed = lines[at + 1].strip_prefix("  f{at}[idx] = ") else panic("a formula is missing")
@@ -164,7 +169,7 @@ test "a formula in idx is right for any swizzle within the width" (seed: u32) {
   place = Place { base: rng.below(2) * 4096, grid, offset: rng.below(4) }
   for _ in 0..20 {
     idx = rng.below(1 << 20)
-    expect value_at(flat_formula(place, 1 << shift), idx)
+    expect value_at(flat_formula(place, 1 << shift, :bytes), idx)
       == model.address(place, idx >> shift, idx % (1 << shift))
   }
 }
@@ -181,7 +186,7 @@ test "a tile that starts where the report allows is as aligned and as fast as at
   for _ in 0..4 {
     given = samples.draw(edit rng).meaning
     best = search.best_layout(given).layout catch _ { continue }
-    alignment = printed_alignment(text(given, best)) else panic("no alignment is printed")
+    alignment = printed_alignment(text(given, best, :bytes)) else panic("no alignment is printed")
     start = alignment * (1 + 2 * rng.below(4))
     moved = Layout {
       places: best.places.map(place => Place { ..place, base: place.base + start }),
@@ -197,7 +202,7 @@ test "a tile that starts where the report allows is as aligned and as fast as at
 
 fn report_for(description_text: Str) -> Text {
   given = description.parse(description_text)
-  text(given, search.best_layout(given).layout)
+  text(given, search.best_layout(given).layout, :bytes)
 }
 
 test "the start is aligned for the word, the field or the read, whichever needs most" {
