@@ -1,6 +1,8 @@
 // These tests run the real main on a simulated machine.
 import random
+import scan
 import server/scenarios { CommandResult, run_command, write_file }
+import ./formula
 import ./samples
 
 const transpose: [u8] = embed "../examples/transpose.tile"
@@ -564,6 +566,17 @@ test "--elements is refused if a record, a row or a start falls between indexes"
   })
 }
 
+test "a stride that no record uses needn't be a whole number of elements" with scenarios {
+  (shape, indexes, lines) = each(
+    ("array 1", "[0]", "  p[idx] = idx\n  m[idx] = 4*idx + 3\n"),
+    ("tile 1 by 1", "[0][0]", "  p[row][col] = row + col\n  m[row][col] = 4*row + 4*col + 3\n"),
+  )
+  input = "{shape}\nfield p 12\nfield m 4\nread r: p, m{indexes}"
+  with_tool(() => {
+    expect run_command("--elements", input: input).stdout.starts_with("Element indexes\n{lines}\n")
+  })
+}
+
 test "only an index leaves out a factor of 1" with scenarios {
   (input, in_bytes, in_elements) = each(
     ("tile 2 by 1\nfield b 1\nread r: b[0][0]", "1*row + 1*col", "row + col"),
@@ -581,6 +594,64 @@ test "--elements is in the help, and takes no value" with scenarios {
     expect run_command("--elements transpose").stdout.starts_with("Element indexes\n")
     expect run_command("transpose --elements=4").exit_code == 2
   })
+}
+
+test "indexes reach the same bytes, and the rest of the answer is the same" (seed: u32) {
+  var rng = random.new(seed)
+  for _ in 0..2 {
+    for sample in [samples.draw(edit rng), samples.draw_array(edit rng)] {
+      budget: Size? = if rng.below(2) == 0 {
+        none
+      } else {
+        sample.meaning.data_bytes() + rng.below(24)
+      }
+
+      compare_units(sample, budget)
+    }
+  }
+}
+
+fn compare_units(sample: samples.Sample, budget: Size?) {
+  in_bytes = answer(sample.text, budget, :bytes) catch e {
+    expect failure_in_elements(sample.text, budget) == e
+    return
+  }
+
+  given = sample.meaning
+  for field in given.tile.fields {
+    if formula_values(in_bytes, field, given).any(address => address % field.bytes != 0) {
+      expect failure_in_elements(sample.text, budget)
+        == Failure { exit: :bad_input, message: why_no_index(field) }
+      return
+    }
+  }
+
+  in_elements = answer(sample.text, budget, :elements)
+  expect in_elements.cut_text("\n\n").1 == in_bytes.cut_text("\n\n").1
+  for field in given.tile.fields {
+    expect formula_values(in_elements, field, given).map(index => index * field.bytes)
+      == formula_values(in_bytes, field, given)
+  }
+}
+
+fn failure_in_elements(text: Str, budget: Size?) -> Failure? {
+  _ = answer(text, budget, :elements) catch e { return e }
+  none
+}
+
+// Evaluates a field's printed formula for every record.
+fn formula_values(output: Str, field: Field, given: Problem) -> List<Int> {
+  label = if given.array_size is none { "[row][col]" } else { "[idx]" }
+  rest = output.cut_text("  {field.name}{label} = ").1 else panic("a formula is missing")
+  var input = scan.new(rest.cut('\n').0)
+  parsed = formula.parse(edit input, ["row", "col", "idx"])
+  input.expect_end()
+  var values = List<Int>()
+  for row in 0..given.tile.rows {
+    for column in 0..given.tile.columns { values.push(parsed.value([row, column, column])) }
+  }
+
+  values
 }
 
 test "a read that no alignment could mend is blamed on its gap" with scenarios {

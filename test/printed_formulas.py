@@ -7,10 +7,10 @@ import re
 import subprocess
 
 
-def run(description, timeout=None):
+def run(description, *options, timeout=None):
     """Returns each field's address function, the size, and the total of waits, as printed."""
     out = subprocess.run(
-        [os.environ["PROGRAM"]],
+        [os.environ["PROGRAM"], *options],
         input=description,
         stdout=subprocess.PIPE,
         text=True,
@@ -35,14 +35,17 @@ def describe(shape, fields, budget, reads):
 
 
 def check(shape, fields, budget, reads):
-    """Checks every element and every load at the printed addresses. Returns the waits."""
+    """Checks every element's printed address and index, and every load. Returns the waits."""
     address, total_bytes, printed_waits = run(describe(shape, fields, budget, reads))
+    index, *figures = run(describe(shape, fields, budget, reads), "--elements")
 
+    assert figures == [total_bytes, printed_waits]
     assert total_bytes <= budget
     used = bytearray(total_bytes)
     for name, size in fields.items():
         for cell in itertools.product(*map(range, shape)):
             start = address[name](*cell)
+            assert index[name](*cell) * size == start, (name, cell)
             assert start % size == 0 and used[start : start + size] == bytes(size), (name, cell)
             used[start : start + size] = b"x" * size
 
@@ -103,10 +106,13 @@ check((1 << 20,), {"x": 4}, 1 << 22, [("x", 16, "lane<<i", 1)])
 longest = "array 1048576\nword 64\n" + "".join(f"field f{n} 1024\n" for n in range(4))
 longest += "read r for i in 0..131072: f0[8*i + lane%2]"
 assert run(longest)[1:] == (1 << 32, 0)
+assert run(longest, "--elements")[0]["f3"]((1 << 20) - 1) == (1 << 22) - 1
 
 # The largest tile, with the most lane reads.
 largest = "tile 32768 by 32768\nfield x 4\nread r for i in 0..128 for j in 0..1024: x[32*j+lane][i]"
-assert run(largest)[1:] == (1 << 32, 0)
+in_bytes, in_elements = run(largest), run(largest, "--elements")
+assert in_bytes[1:] == in_elements[1:] == (1 << 32, 0)
+assert in_elements[0]["x"](32767, 32767) * 4 == in_bytes[0]["x"](32767, 32767)
 
 # One more iteration is refused.
 over = largest.replace("0..1024", "0..1025").encode()
