@@ -26,7 +26,7 @@ pub proof fn records_are_found(folded: Problem, size: Extent, places: [Place]) {
   }
 }
 
-proof fn swizzles_stay_in_the_width(given: Problem, places: [Place]) {
+pub proof fn swizzles_stay_in_the_width(given: Problem, places: [Place]) {
   require tried.is_layout(given, places)
   decreases places.size
 
@@ -43,7 +43,7 @@ proof fn swizzles_stay_in_the_width(given: Problem, places: [Place]) {
   }
 }
 
-proof fn record_is_found(place: Place, size: Extent, width: Extent, idx: Index) {
+pub proof fn record_is_found(place: Place, size: Extent, width: Extent, idx: Index) {
   spec shift = (width - 1).bit_width()
 
   require tried.is_listed(size, width), idx < size, place.grid.swizzle.stays_below(shift)
