@@ -89,22 +89,9 @@ proof fn refusal_is_needed(place: Place, size: Count, tile: Tile) {
   start = place.base + place.offset
   prove place.address(Cell { row: 0, column: 0 }) == start
   prove place.address(Cell { row: 0, column: 1 }) == start + grid.record_bytes
-  if start % size == 0 {
-    multiple_leaves_the_remainder(start, 1, grid.record_bytes, size)
-    if tile.columns == 1 or grid.record_bytes % size == 0 {
-      slot = grid.swizzle.slot(1, 0)
-      prove tile.columns > 1 or slot == 0
-      multiple_leaves_the_remainder(start, 1, grid.row_bytes, size)
-      if slot > 0 {
-        multiple_leaves_the_remainder(grid.record_bytes, slot, start + grid.row_bytes, size)
-      }
-
-      prove place.address(Cell { row: 1, column: 0 }) % size == grid.row_bytes % size
-    }
+  if start % size == 0 and (tile.columns == 1 or grid.record_bytes % size == 0) {
+    // A swizzle can only move the one below by whole elements.
+    prove tile.columns > 1 or grid.swizzle.slot(1, 0) == 0
+    prove place.address(Cell { row: 1, column: 0 }) % size == grid.row_bytes % size
   }
-}
-
-proof fn multiple_leaves_the_remainder(stride: Int, count: Int, rest: Int, size: Count) {
-  require stride >= 0, count >= 0, rest >= 0, stride % size == 0
-  claim (stride * count + rest) % size == rest % size
 }
