@@ -47,7 +47,8 @@ busiest bank, less one. `plain` is an ordinary array of C structs. `floor` is wh
 of bytes forces, which no layout can beat and perhaps none can reach.
 
 With no file, or `-`, it reads standard input. `--budget BYTES` replaces the file's budget. It exits
-with 1 if there's no layout, 2 for bad input, and 3 if output was lost.
+with 1 if there's no layout, 2 for bad input or a field that `--elements` can't index, and 3 if output
+was lost.
 
 For a scan, a reduction, a sort or an FFT, describe a flat array. examples/fft.tile says:
 
@@ -59,6 +60,24 @@ For a scan, a reduction, a sort or an FFT, describe a flat array. examples/fft.t
 Its 1,024 waits all go, in no more memory, and the formula uses `idx` alone:
 
     z[idx] = 8*(idx ^ (((idx >> 4) & 1) * 15))
+
+## Indexes for typed pointers
+With `--elements`, each formula is an index for a pointer to that field's type. It works for tiles
+and flat arrays. examples/particles.tile has three fields of 4 bytes, and
+`tmp/bankfit --elements examples/particles.tile` begins:
+
+    Element indexes
+      x[row][col] = 48*row + 2*(col ^ ((row >> 1) & 7))
+      y[row][col] = 48*row + 2*(col ^ ((row >> 1) & 7)) + 1
+      mass[row][col] = 24*row + (col ^ ((row >> 2) & 7)) + 1536
+
+Every pointer points at the start of the whole layout, since the formula includes its field's start.
+So here `x`, `y` and `mass` are all `(float *)scratch`. The layout and the rest of the report are the
+same as without the option, and memory, alignment and budgets are still in bytes.
+
+A field whose size isn't a power of two can lie between indexes, as one of 12 bytes does in a record
+of 16, after 4 bytes of row padding, or in an array that starts at byte 128. If the best layout has
+such a field, `--elements` is refused, and the message names it. Use byte addresses for that layout.
 
 ## Describing a tile or an array
 Write one statement on each line, in any order. `#` starts a comment.
@@ -124,7 +143,7 @@ an answer.
 ## What's proved
 The claims start at `best_layout` in src/search.stet, and at `best_fold` in src/fold.stet.
 src/rules.stet says what they mean by a wait and by contiguous, and src/tried.stet which layouts and
-widths are tried.
+widths are tried. Those about `--elements` are in src/lemmas/elements.stet.
 
 **Proved, for every description that's accepted:**
 - The answer is one of the layouts that are tried, and is within the budget.
@@ -135,6 +154,9 @@ widths are tried.
   them never gets fewer waits within the budget, or as few in less memory.
 - Each record of a flat array has a place in its folded tile, and the sum in `idx` (swizzled index,
   row padding and start) is the address that was measured there. Its text is only tested.
+- The index that's worked out for `--elements`, times its field's size, is the address that was
+  measured, in a tile or a flat array. A field only gets no index if one of its addresses isn't a
+  multiple of its size, and never if that size is a power of two. The index's text is only tested.
 - The waits that layouts are compared by are the true ones: lanes that read the same word count as
   one access, and different words in one bank wait. So are the numbers that are worked out for each
   read's `plain` and `best`.
@@ -168,3 +190,5 @@ widths are tried.
   `floor` is no lower than the bytes force. The picture's counts are compared with the model too, on
   tiles, and its drawing with examples.
 - That the printed formulas are the chosen layout, by evaluating them, also at real sizes.
+- That `--elements` changes only the heading and the formulas' units, or is refused for the right
+  field, by comparing the answers with and without it. The search is never given the option.

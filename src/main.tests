@@ -7,6 +7,7 @@ import ./samples
 
 const transpose: [u8] = embed "../examples/transpose.tile"
 const tight: [u8] = embed "../examples/tight.tile"
+const particles: [u8] = embed "../examples/particles.tile"
 const readme_bytes: [u8] = embed "../README.md"
 
 fn with_tool(scene: fn()) {
@@ -44,6 +45,15 @@ test "it prints README.md's worked example" with scenarios {
     printed = run_command("", input: tight).stdout
     quoted = printed.lines().map(line => if line.is_empty() { "" } else { "    {line}" })
     expect readme.contains("And the answer is:\n\n{quoted.join("\n")}\n\nA *step*")
+  })
+}
+
+test "it prints README.md's example of --elements" with scenarios {
+  readme = readme_bytes.utf8() else panic("README.md isn't UTF-8")
+  with_tool(() => {
+    printed = run_command("--elements", input: particles).stdout
+    quoted = printed.cut_text("\n\n").0.lines().map(line => "    {line}")
+    expect readme.contains("begins:\n\n{quoted.join("\n")}\n\nEvery pointer")
   })
 }
 
