@@ -147,36 +147,37 @@ widths are tried. Those about `--elements` are in src/lemmas/elements.stet.
 
 **Proved, for every description that's accepted:**
 - The answer is one of the layouts that are tried, and is within the budget.
-- No tried layout within the budget has fewer waits, or as few in less memory, so the search's
-  shortcuts lose nothing. If any of them fits, you aren't refused. If none does, the size that's
-  suggested is the smallest.
-- For a flat array, that holds over all the widths that are tried. So folding it by hand at one of
+- No tried layout within the budget has fewer waits, or as few in less memory.
+- If any tried layout fits the budget, one is chosen, though `--elements` may then be refused. If
+  they're all too large, the budget that's suggested is the size of the smallest.
+- For a flat array, those hold over all the widths that are tried. So folding it by hand at one of
   them never gets fewer waits within the budget, or as few in less memory.
-- Each record of a flat array has a place in its folded tile, and the sum in `idx` (swizzled index,
-  row padding and start) is the address that was measured there. Its text is only tested.
-- The index that's worked out for `--elements`, times its field's size, is the address that was
-  measured, in a tile or a flat array. A field only gets no index if one of its addresses isn't a
-  multiple of its size, and never if that size is a power of two. The index's text is only tested.
-- The waits that layouts are compared by are the true ones: lanes that read the same word count as
-  one access, and different words in one bank wait. So are the numbers that are worked out for each
-  read's `plain` and `best`.
+- Each record of a flat array has a place in its folded tile. Working out its address from `idx`
+  alone gives the same result as from its row and column.
+- With `--elements`, an element's index times its size is its byte address. A field is only refused if
+  one of its addresses in the chosen layout isn't a multiple of its size. That never happens if the
+  size is a power of two.
+- Waits are counted rightly, both in the search and for each read's `plain` and `best`: lanes that
+  read the same word count as one access, and different words in one bank wait.
 - No layout that passes the two checks below beats a read's `floor`, whether or not it's tried.
-- The starting alignment that's worked out suits the word, every field and every read.
-- Every load that the parser accepts is of whole elements inside the tile or the array.
+- The starting alignment suits the word, every field and every read.
+- Every load is of whole elements inside the tile or the array.
 
-**Checked on every run,** before anything is printed. If a check fails, the program panics.
-- The answer's strides and offsets pass a short check. It's proved that any layout which passes
-  gives every element its own aligned bytes, inside the layout's size.
-- Its wide reads are checked too. It's proved that this passes just when every lane's load, in every
-  step, is contiguous, in order and aligned.
+**Checked on every run,** before anything is printed. If a check fails, the program panics. It's
+proved that neither check lets a bad layout through.
+- Every element has its own aligned bytes, inside the layout's size.
+- Every lane's load, in every step, is contiguous, in order and aligned.
 
 **Where the proofs stop:**
-- They start from the parsed description, and end before its results are turned into text.
+- They don't cover reading your description, or writing the report. So **the formula that you paste
+  is only tested,** in bytes and in elements. That includes the shifts and row padding in a flat
+  array's formula, which the report works out for itself.
 - They don't show that a run finishes, or that it never panics.
 - They leave out layouts with 2^63 waits or more. The limits above allow none, but that isn't proved.
-- They share a few helpers with the code, chiefly `Place.address`. The tests have their own.
-- A spread, or a swizzle of one run, is proved to be given room whenever it fits its row. A pair of
-  runs isn't.
+- They share a few helpers with the code, chiefly `Place.address`, which works out an element's
+  address. The tests have their own.
+- They don't show that a swizzle of two runs is tried whenever its records stay in their row. That's
+  only proved for one run, and for a spread.
 
 **Only tested,** mostly on small generated tiles and arrays:
 - That the text is parsed into the right loads and steps, against a generator that works out each
@@ -185,10 +186,10 @@ widths are tried. Those about `--elements` are in src/lemmas/elements.stet.
 - That a refusal blames a gap or an alignment rightly, by following its advice.
 - That a tie in both waits and size goes to fewer XOR terms, then fewer arrays and then the greater
   width, and that src/tried.stet matches "What it tries", against brute force.
-- The printed report, against a byte-by-byte model. That includes its sizes and totals, when `plain`
-  is `-`, that a flat array's `plain` and `floor` are the same as before it was folded, and that
-  `floor` is no lower than the bytes force. The picture's counts are compared with the model too, on
-  tiles, and its drawing with examples.
+- The printed report, against a byte-by-byte model. That includes its sizes and totals, that `plain`
+  is an ordinary array of C structs, and when it's `-`. It also includes that `floor` is no lower than
+  the bytes force, and that folding a flat array doesn't change its `plain` or `floor`. The picture's
+  counts are compared with the model too, on tiles, and its drawing with examples.
 - That the printed formulas are the chosen layout, by evaluating them, also at real sizes.
 - That `--elements` changes only the heading and the formulas' units, or is refused for the right
   field, by comparing the answers with and without it. The search is never given the option.
