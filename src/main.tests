@@ -109,6 +109,96 @@ test "a plain array that can't serve a wide read gets no count" with scenarios {
   })
 }
 
+test "a wide read with no group gets a warning" with scenarios {
+  input = """
+    tile 32 by 32
+    field v 4
+    read q for i in 0..8: v[4*i + lane%4][lane/4*4] wide 4
+    """
+  expected = """
+    Byte addresses
+      v[row][col] = 128*row + 4*col
+
+    Memory
+      4,096 bytes: 4,096 of data and 0 of padding, starting at a multiple of 16
+      A plain array of records takes 4,096 bytes
+
+    Waits        plain  best  floor
+      q             24    24     24
+      all reads     24    24     24
+      (q: all lanes go at once. If your hardware serves fewer at a time, add `group N`)
+
+    Remaining collisions (o is served at once, # has to wait, . is idle)
+
+      q collides in 8 of 8 steps. The worst has 3 waits, at i = 0:
+               bank  0       4       8       12      16      20      24      28
+             turn 1  o o o o o o o o o o o o o o o o o o o o o o o o o o o o o o o o
+          turns 2-4  # # # # # # # # # # # # # # # # # # # # # # # # # # # # # # # #
+        Bank 0 serves these lanes in turn: 0, 1, 2, 3
+
+    """
+  with_tool(() => {
+    expect run_command("", input: input) == CommandResult { stdout: expected }
+  })
+}
+
+test "warnings follow the plain array's note, in the reads' order" with scenarios {
+  input = """
+    array 16
+    banks 4
+    lanes 8
+    field z 8
+    field v 4
+    read pairs: v[2*lane] wide 2 if lane < 2
+    read singles: v[lane]
+    read grouped: z[lane] group 8
+    read doubles: z[lane]
+    """
+  expected = """
+    Byte addresses
+      z[idx] = 8*idx
+      v[idx] = 4*idx + 128
+
+    Memory
+      192 bytes: 192 of data and 0 of padding, starting at a multiple of 8
+      A plain array of records takes 256 bytes
+
+    Waits        plain  best  floor
+      pairs          -     0      0
+      singles        7     1      1
+      grouped        7     3      3
+      doubles        7     3      3
+      all reads      -     7      7
+      (-: a plain array would split or misalign a wide read)
+      (pairs: all lanes go at once. If your hardware serves fewer at a time, add `group N`)
+      (doubles: all lanes go at once. If your hardware serves fewer at a time, add `group N`)
+
+    Remaining collisions (o is served at once, # has to wait, . is idle)
+
+      singles collides in 1 of 1 step. The worst has 1 wait:
+               bank  0
+             turn 1  o o o o
+             turn 2  # # # #
+        Bank 0 serves these lanes in turn: 0, 4
+
+      grouped collides in 1 of 1 step. The worst has 3 waits:
+               bank  0
+             turn 1  o o o o
+          turns 2-4  # # # #
+        Bank 0 serves these lanes in turn: 0, 2, 4, 6
+
+      doubles collides in 1 of 1 step. The worst has 3 waits:
+               bank  0
+             turn 1  o o o o
+          turns 2-4  # # # #
+        Bank 0 serves these lanes in turn: 0, 2, 4, 6
+
+    """
+  with_tool(() => {
+    expect run_command("", input: input) == CommandResult { stdout: expected }
+  })
+}
+
 fn refused(exit_code: u8, message: Str) -> CommandResult {
   CommandResult { exit_code, stderr: "bankfit: {message}\n" }
 }
@@ -306,6 +396,7 @@ test "an array whose loads would span the rows of every fold stays in one row" w
       windows        7     7      7
       eighths        7     7      0
       all reads     14    14      7
+      (windows: all lanes go at once. If your hardware serves fewer at a time, add `group N`)
 
     Remaining collisions (o is served at once, # has to wait, . is idle)
 
@@ -536,6 +627,7 @@ test "a field's size needn't be a power of two to have indexes" with scenarios {
     Waits        plain  best  floor
       columns       56    16     16
       all reads     56    16     16
+      (columns: all lanes go at once. If your hardware serves fewer at a time, add `group N`)
 
     Remaining collisions (o is served at once, # has to wait, . is idle)
 
