@@ -199,6 +199,41 @@ test "warnings follow the plain array's note, in the reads' order" with scenario
   })
 }
 
+// Goes by the text for `group`, since a group of all the lanes has the same steps as none.
+fn expected_warnings(sample: samples.Sample) -> List<Text> {
+  memory = sample.meaning.memory
+  var warnings = List<Text>()
+  for at, line in sample.text.lines().filter(line => line.starts_with("read ")) {
+    bytes = sample.meaning.reads[at].load.bytes
+    if line.contains(" group ") or bytes <= memory.word_bytes or memory.lanes == 1 { continue }
+    if memory.lanes * bytes <= memory.banks * memory.word_bytes { continue }
+    warnings.push(
+      "  (r{at}: all lanes go at once. If your hardware serves fewer at a time, add `group N`)"
+    )
+  }
+
+  warnings
+}
+
+test "just the reads that may need a group are warned of, under the waits" (seed: u32) {
+  var rng = random.new(seed)
+  for sample in [samples.draw(edit rng), samples.draw_array(edit rng)] {
+    output = answer(sample.text, none, :bytes) catch _ { continue }
+    from_totals = output.cut_text("  all reads").1 else panic("the totals are missing")
+    under_table = from_totals.cut_text("\n\n").0.lines().map(line => "{line}")
+    expected = expected_warnings(sample)
+    expect under_table[1 + output.count("(-: ")..] == expected
+    expect output.count("`group N`") == expected.size
+  }
+}
+
+test "a warning needs several lanes, even idle ones, and more bytes than the banks hold" {
+  (lanes, clause, warnings) =
+    each((1, "wide 8", 0), (2, "wide 2", 0), (2, "wide 3 if lane == 0", 1))
+  input = "array 8\nbanks 4\nlanes {lanes}\nfield v 4\nread r: v[0] {clause}"
+  expect answer(input, none, :bytes).count("`group N`") == warnings
+}
+
 fn refused(exit_code: u8, message: Str) -> CommandResult {
   CommandResult { exit_code, stderr: "bankfit: {message}\n" }
 }
