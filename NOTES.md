@@ -24,7 +24,8 @@
 ## Other rules
 - The banks work side by side, so a step waits for its busiest bank, and their queues aren't added up.
 - A wide read is aligned as a whole, unless its `align` asks for less.
-- All lanes go at once, even in a wide read, unless the read says `group N`.
+- All lanes go at once, even in a wide read, unless the read says `group N`. The hardware is never
+  guessed, so the warning about `group` changes no layout and no count.
 - A search runs to its end, in silence, however long that takes.
 - Loops start at 0 or more, so a stencil's `for d in -1..2` is refused, and has to be shifted.
 - No further layouts are tried before a budget is refused, even if one would fit:

@@ -110,6 +110,26 @@ array's reads have one index, as in `value[2*lane]`, and every record that they 
 
 Fields, and pieces with no `align`, are aligned to the largest power of two that divides their size.
 
+### When a read needs `group`
+Without `group`, all lanes go at once. But hardware often serves loads that are larger than a word a
+few lanes at a time. A GPU with 32 banks of 4 bytes commonly takes 16 lanes of 8-byte loads, and 8
+lanes of 16-byte ones. Give such a read `group N` with your hardware's number, or collisions can hide:
+
+    tile 32 by 32
+    field v 4
+    read q for i in 0..8: v[4*i + lane%4][lane/4*4] wide 4
+
+This keeps the plain array, with `best` at the floor. With `group 8`, that array has 96 waits, and a
+swizzle has none. bankfit doesn't guess your hardware, but warns you under the table of waits:
+
+    (q: all lanes go at once. If your hardware serves fewer at a time, add `group N`)
+
+A read gets that line if all of these hold:
+- It has no `group`. If your lanes really do go at once, a group of all of them silences it.
+- One lane's load is larger than a word, through `wide`, several fields or one large field.
+- `lanes` is more than 1, and `lanes` times the load's bytes is more than `banks` times `word`. Idle
+  lanes count.
+
 ## What it tries
 The record is cut into separate arrays at every combination of places between its fields. Each
 array then gets its own choice of:

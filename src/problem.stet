@@ -63,7 +63,14 @@ pub data Loop { variable: Text, start: Int, end: Int } where 0 <= start < end
 pub data Step { iteration: Size, lanes: List<u16>, cells: List<Cell> }
 
 // A read statement, with its formulas worked out. All its steps happen `times` times.
-pub data Read { name: Text, load: Load, times: Extent, loops: List<Loop>, steps: List<Step> }
+pub data Read {
+  name: Text,
+  load: Load,
+  times: Extent,
+  has_group: Bool,
+  loops: List<Loop>,
+  steps: List<Step>,
+}
 
 pub spec fn Read.fits(self, tile: Tile) -> Bool {
   @load.fits(tile) and every step in @steps {

@@ -10,7 +10,7 @@ type ReadStatement {
   is_flat: Bool,  // An array's index is a column of row 0.
   condition: Formula,
   load: Load,
-  group_size: Int,
+  group_size: Int?,
   times: Int,
 }
 
@@ -56,7 +56,7 @@ fn parse_read(edit input: scan.Scanner, parsed: Problem, edit names: Set<Text>) 
     is_flat,
     condition: clauses.condition else :number(1),
     load: Load { first_field, end_field, width, bytes, alignment },
-    group_size: clauses.group_size else parsed.memory.lanes,
+    group_size: clauses.group_size,
     times: clauses.times else 1,
   }
 }
@@ -143,9 +143,10 @@ fn ReadStatement.expand(self, parsed: Problem) -> Read {
   var steps = List<Step>(), iterations = 1
   for range in @loops { iterations *= range.end - range.start }
   lanes = parsed.memory.lanes
+  group_size = @group_size else lanes
   for iteration in 0..iterations {
-    for first_lane in 0..lanes by @group_size {
-      step = @step(parsed.tile, iteration, first_lane, min(first_lane + @group_size, lanes))
+    for first_lane in 0..lanes by group_size {
+      step = @step(parsed.tile, iteration, first_lane, min(first_lane + group_size, lanes))
       if not step.lanes.is_empty() { steps.push(step) }
     }
   }
@@ -154,7 +155,8 @@ fn ReadStatement.expand(self, parsed: Problem) -> Read {
     fail BadRead { message: "no lane ever takes part in this read" }
   }
 
-  Read { name: @name, load: @load, times: @times, loops: @loops, steps }
+  has_group = @group_size is not none
+  Read { name: @name, load: @load, times: @times, has_group, loops: @loops, steps }
 }
 
 fn ReadStatement.step(self, tile: Tile, iteration: Size, first_lane: Int, end_lane: Int) -> Step {

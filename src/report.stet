@@ -2,7 +2,7 @@
 import unicode
 import ./layout { Layout, Place }
 import ./lemmas/figures
-import ./problem { Extent, Field, Problem }
+import ./problem { Extent, Field, Memory, Problem, Read }
 import ./rules
 import ./swizzle { Swizzle, Term }
 import ./traffic { Traffic }
@@ -135,7 +135,21 @@ fn waits_table(given: Problem, plain: Layout, best: Layout) -> Text {
     out.add("  (-: a plain array would split or misalign a wide read)\n")
   }
 
+  for statement in given.reads {
+    if not may_need_group(statement, given.memory) { continue }
+    out.add("  ({statement.name}: all lanes go at once. ")
+    out.add("If your hardware serves fewer at a time, add `group N`)\n")
+  }
+
   out
+}
+
+// Hardware often splits wide loads that don't all fit in the banks, and then other lanes collide.
+fn may_need_group(statement: Read, memory: Memory) -> Bool {
+  not statement.has_group
+    and statement.load.bytes > memory.word_bytes
+    and memory.lanes > 1
+    and memory.lanes * statement.load.bytes > memory.sweep_bytes()
 }
 
 fn waits_row(name: Str, plain: Int?, best: Int, floor: Int) -> List<Text> {

@@ -93,11 +93,18 @@ fn expected_waits(given: Problem, laid_out: Problem, best: Layout) -> List<Text>
   }
 
   if plain_serves_all {
-    return lines + ["all reads {plain_total} {best_total} {floor_total}"]
+    lines.push("all reads {plain_total} {best_total} {floor_total}")
+  } else {
+    lines.push("all reads - {best_total} {floor_total}")
+    lines.push("(-: a plain array would split or misalign a wide read)")
   }
 
-  lines.push("all reads - {best_total} {floor_total}")
-  lines + ["(-: a plain array would split or misalign a wide read)"]
+  // main.tests has the model of which reads these are.
+  lines + given.reads
+    .filter(one => may_need_group(one, given.memory))
+    .map(
+      one => "({one.name}: all lanes go at once. If your hardware serves fewer at a time add `group N`)"
+    )
 }
 
 test "every line of a report agrees with the model" (seed: u32) {

@@ -184,7 +184,7 @@ fn ReadPlan.meaning(self, name: Str, given: Problem) -> Read {
     steps.append(step_of_group.values())
   }
 
-  Read { name, load, times: @times else 1, loops: @loops, steps }
+  Read { name, load, times: @times else 1, has_group: @group is not none, loops: @loops, steps }
 }
 
 // Lists the variables' values in the order that nested loops would reach them.
