@@ -1,6 +1,8 @@
 #!/usr/bin/env python3
 """Checks that the built program does no needless searching at real sizes."""
+import math
 import os
+import random
 import resource
 import subprocess
 
@@ -26,6 +28,32 @@ def check_refusal(description, budget, smallest):
     assert (done.returncode, done.stdout, done.stderr) == (1, "", message), (description, done)
 
 
+def describe(shape, sizes, steps, index):
+    """The shape is (rows, columns) or (size,). Each field is read at this record, in reading order."""
+    lines = [("tile {} by {}" if len(shape) == 2 else "array {}").format(*shape)]
+    at = f"[({index}) / {shape[1]}][({index}) % {shape[1]}]" if len(shape) == 2 else f"[{index}]"
+    for n, size in enumerate(sizes):
+        lines += [f"field f{n} {size}", f"read r{n} for i in 0..{steps // len(sizes)}: f{n}{at}"]
+    return "\n".join(lines) + "\n"
+
+
+def round_up(size, step):
+    return -(-size // step) * step
+
+
+def smallest_size(records, sizes, word):
+    """With no wide reads, no row needs padding, so it only matters where the record is cut."""
+    least = [0] + [math.inf] * len(sizes)
+    for cut in range(len(sizes)):
+        packed, alignment = 0, 1
+        for end, size in enumerate(sizes[cut:], cut + 1):
+            packed = round_up(packed, size & -size) + size
+            alignment = max(alignment, size & -size)
+            base = round_up(least[cut], max(alignment, word))
+            least[end] = min(least[end], base + records * round_up(packed, alignment))
+    return least[-1]
+
+
 IMAGE = """array 196608
 field v 1
 read pixels for i in 0..2048 for c in 0..3: v[3*(32*i+lane)+c]
@@ -40,3 +68,18 @@ read tags for i in 0..2048: tag[i*i*(lane + 1)*(lane + 7)/97 % 16383]
 
 check_refusal(IMAGE, 49152, 196608)
 check_refusal(TABLE, 49150, 49151)
+
+# Scattered reads never end a search for few waits early, but a refusal needs no such search.
+rng = random.Random(1)
+for shape in (256, 256), (255, 257), (127, 129), (16383,), (65537,), (196608,):
+    for count in 1, rng.randrange(2, 7), 32:
+        records, sizes = math.prod(shape), rng.choices([1, 1, 2, 3, 4], k=count)
+        banks, word = rng.choice([(32, 4), (32, 4), (48, 32)])
+        text = describe(shape, sizes, 4096, f"i*i*(lane + 1)*(lane + 7)/97 % {records}")
+        smallest = smallest_size(records, sizes, word)
+        budget = rng.choice([0, records * sum(sizes) - 1, smallest - 1, smallest - 1])
+        check_refusal(text + f"banks {banks}\nword {word}", budget, smallest)
+
+# Only the very last load rules out most layouts. It takes two rows, each with a byte of padding.
+quads = "array 196608\nfield v 1\nread quads for i in 0..1024: v[4*(32*i+lane)] wide 4\n"
+check_refusal(quads + "read odd: v[196601] wide 2", 262145, 2 * (131072 + 1))
