@@ -1,5 +1,5 @@
 // Tries paddings and swizzles for one array, which holds a run of neighboring fields.
-part lemmas/arrays, lemmas/placing, lemmas/stages
+part array_size, lemmas/arrays, lemmas/placing, lemmas/stages
 
 import parallel
 import ./front { Candidate }
@@ -168,8 +168,6 @@ fn Array.search_rows(self, record_bytes: Int, budget: Int, most_waits: Int) -> L
   claim @has_finished(result, record_bytes, budget, most_waits)
 
   floor = @reads.sum(flow => flow.floor)
-  column_bits = @column_bits(record_bytes)
-  singles = swizzle.singles((@tile.rows - 1).bit_width(), column_bits)
   var found = List<Candidate>()
   proof nothing_comes_first(self, record_bytes, budget, most_waits)
   for padding in 0..@padding_period() by @record.alignment {
@@ -183,13 +181,11 @@ fn Array.search_rows(self, record_bytes: Int, budget: Int, most_waits: Int) -> L
       return found
     }
 
-    // Only unpadded rows get pairs of terms, and spreads, which count a term for each column bit.
-    most_terms = if padding == 0 { max(2, column_bits) } else { 1 }
-    for xor_terms in 0..most_terms + 1 {
+    for xor_terms in 0..@most_terms(record_bytes, padding) + 1 {
       invariant @has_reached(found, record_bytes, padding, xor_terms, budget, most_waits)
 
       allowed = @waits_allowed(found, bytes, xor_terms, most_waits)
-      best = @best_with_terms(grid, singles, xor_terms, floor, allowed)
+      best = @best_with_terms(grid, xor_terms, floor, allowed)
       if best is some(candidate) { found.push(candidate) }
     }
 
@@ -203,34 +199,17 @@ fn Array.search_rows(self, record_bytes: Int, budget: Int, most_waits: Int) -> L
 fn Array.best_with_terms(
   self,
   padded: Grid,
-  singles: [Swizzle],
   xor_terms: Int,
   floor: Int,
   allowed: Int,
 ) -> Candidate? {
   proved require @is_stage(padded, xor_terms), floor == @reads.sum(flow => flow.floor)
-  spec row_bits = (@tile.rows - 1).bit_width()
-  spec column_bits = tried.column_bits(@tile, @memory, padded.record_bytes)
-  proved require swizzle.are_all(singles, 1, row_bits, column_bits), swizzle.are_ranked(singles)
   claim @is_best_of_stage(result, padded, xor_terms, allowed)
 
   proof stage_is_tried(self, padded, xor_terms)
   proof floor_is_a_floor(self)
   if allowed < floor { return none }
-  swizzles: [Swizzle] = match xor_terms {
-    0 => [Swizzle {}]
-    1 => singles
-    2 => swizzle.pairs(singles)
-    else =>
-      swizzle.spreads(xor_terms, (@tile.rows - 1).bit_width(), @column_bits(padded.record_bytes))
-  }
-
-  prove swizzle.are_all(swizzles, xor_terms, row_bits, column_bits) by {
-    if xor_terms == 2 {
-      swizzle.pairs_of_all_singles(swizzles, singles, row_bits, column_bits)
-    }
-  }
-
+  swizzles = @swizzles(padded.record_bytes, xor_terms)
   trial = @best_swizzle(padded, swizzles, allowed - floor)
   prove every grid: Grid {
     if is_in_stage(grid, padded, xor_terms) and @tries(grid) {
@@ -243,6 +222,33 @@ fn Array.best_with_terms(
   candidate = Candidate { layout, waits: floor + best.avoidable_waits, xor_terms, arrays: 1 }
   prove @tries(best.grid) and candidate.layout.places[0].grid == best.grid
   candidate
+}
+
+// Only unpadded rows get pairs of terms, and spreads, which count a term for each column bit.
+fn Array.most_terms(self, record_bytes: Int, padding: Int) -> Int {
+  if padding == 0 { max(2, @column_bits(record_bytes)) } else { 1 }
+}
+
+fn Array.swizzles(self, record_bytes: layout.Stride, xor_terms: Size) -> List<Swizzle> {
+  claim swizzle.are_all(
+    result,
+    xor_terms,
+    (@tile.rows - 1).bit_width(),
+    tried.column_bits(@tile, @memory, record_bytes),
+  )
+
+  (row_bits, column_bits) = ((@tile.rows - 1).bit_width(), @column_bits(record_bytes))
+  match xor_terms {
+    0 => [Swizzle {}]
+    1 => swizzle.singles(row_bits, column_bits)
+    2 => {
+      singles = swizzle.singles(row_bits, column_bits)
+      pairs = swizzle.pairs(singles)
+      proof swizzle.pairs_of_all_singles(pairs, singles, row_bits, column_bits)
+      pairs
+    }
+    else => swizzle.spreads(xor_terms, row_bits, column_bits)
+  }
 }
 
 // To matter, a layout needs fewer waits than the last one found, or as few with a simpler formula

@@ -95,7 +95,7 @@ fn smallest_size(flat: Problem) -> Int? {
     }
 
     folded = fold(flat, width) else continue
-    bytes = search.smallest_size(folded, search.traffic_of(folded)) else continue
+    bytes = search.smallest_size(folded, search.traffic_of(folded), Int.max_value()) else continue
     smallest = min(bytes, smallest else bytes)
   }
 

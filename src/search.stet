@@ -57,7 +57,7 @@ pub fn best_layout(given: Problem) -> Candidate {
 
   reads = traffic_of(given)
   best_fit(given, reads) else {
-    fail if smallest_size(given, reads) is some(bytes) {
+    fail if smallest_size(given, reads, Int.max_value()) is some(bytes) {
       NoLayout.over_budget(bytes)
     } else {
       why_no_size_would_do(given)
@@ -119,6 +119,7 @@ pub fn best_fit(given: Problem, reads: [Frozen<Traffic>]) -> Candidate? {
   claim is_unbeaten(given, result)
 
   budget = given.budget else Int.max_value()
+  if smallest_size(given, reads, budget) is none { return none }
   best = try explore(given, reads, budget).best_within(budget)
   if not best.layout.is_sound(given.tile) { panic("the search chose an unsound layout") }
   if not reads.all(flow => flow.is_whole_in(best.layout, given.tile)) {
@@ -128,13 +129,29 @@ pub fn best_fit(given: Problem, reads: [Frozen<Traffic>]) -> Candidate? {
   best
 }
 
-// Returns none if there's no layout of any size.
-pub fn smallest_size(given: Problem, reads: [Frozen<Traffic>]) -> Int? {
+// Returns none if no layout is within the budget. It counts no waits, so it's far quicker than
+// `explore`.
+pub fn smallest_size(given: Problem, reads: [Frozen<Traffic>], budget: Int) -> Int? {
   proved require is_traffic_of(reads, given)
   claim if result is some(bytes) { has_layout_of(given, bytes) }
-  claim has_none_below(given, result)
+  claim if budget == Int.max_value() { has_none_below(given, result) }
 
-  explore(given, reads, Int.max_value()).candidates.map(candidate => candidate.layout.bytes).min()
+  // `sizes[n]` is the least that the first n fields can take.
+  var sizes: List<Int?> = [0]
+  for end in 1..given.tile.fields.size + 1 {
+    var least: Int? = none
+    for cut in reverse 0..end {
+      head = sizes[cut] else continue
+      array = Array.of(given, reads, cut, end) else continue
+      base = head.round_up(array.base_alignment())
+      most = if least is some(bytes) { bytes - 1 } else { budget }
+      if array.smallest_size(most - base) is some(tail) { least = base + tail }
+    }
+
+    sizes.push(least)
+  }
+
+  sizes[given.tile.fields.size]
 }
 
 pub fn why_no_size_would_do(given: Problem) -> NoLayout {
@@ -155,7 +172,7 @@ fn can_be_contiguous(given: Problem) -> Bool {
   })
 
   flows = reads.map(statement => Frozen.of(Traffic.of(statement, given.memory)))
-  not explore(Problem { ..given, reads }, flows, Int.max_value()).candidates.is_empty()
+  smallest_size(Problem { ..given, reads }, flows, Int.max_value()) is not none
 }
 
 // A load stays within one array, so the arrays' waits simply add up. That means each run of fields

@@ -189,7 +189,7 @@ pub fn Traffic.stays_whole(self, fields: [Field], places: [Place]) -> Bool {
   @starts.all(start => is_whole_at(@load, fields, places, start))
 }
 
-inline fn is_whole_at(load: Load, fields: [Field], places: [Place], start: Cell) -> Bool {
+pub inline fn is_whole_at(load: Load, fields: [Field], places: [Place], start: Cell) -> Bool {
   proved require fields.size == places.size, fields.size > 0
   claim result == is_one_piece(load, fields, places, start)
 

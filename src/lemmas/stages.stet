@@ -12,10 +12,10 @@ spec fn Array.is_stage(self, padded: Grid, terms: Int) -> Bool {
   @tries_record(padded.record_bytes)
     and 0 <= padding < tried.repeat_after(@memory, @alignment) * @alignment
     and padding % @record.alignment == 0
-    and 0 <= terms <= @most_terms(padded.record_bytes, padding)
+    and 0 <= terms <= @last_stage(padded.record_bytes, padding)
 }
 
-spec fn Array.most_terms(self, record_bytes: Int, padding: Int) -> Int {
+spec fn Array.last_stage(self, record_bytes: Int, padding: Int) -> Int {
   if padding == 0 { max(2, tried.column_bits(@tile, @memory, record_bytes)) } else { 1 }
 }
 
@@ -195,7 +195,7 @@ proof fn on_to_the_next_padding(
 ) {
   require padding >= 0, padding % array.record.alignment == 0
 
-  spec end_terms = array.most_terms(record_bytes, padding) + 1
+  spec end_terms = array.last_stage(record_bytes, padding) + 1
 
   require array.has_reached(found, record_bytes, padding, end_terms, budget, most_waits)
 
