@@ -313,6 +313,42 @@ test "an FFT's array gets a spread" with scenarios {
   })
 }
 
+test "a plain array with no waits still loses if it has gaps" with scenarios {
+  input = """
+    array 8
+    banks 8
+    lanes 8
+    field live 1
+    field x 4
+    field y 4
+    read flags: live[lane]
+    read xs: x[lane]
+    read ys: y[lane]
+    """
+  expected = """
+    Byte addresses
+      live[idx] = 1*idx
+      x[idx] = 4*idx + 8
+      y[idx] = 4*idx + 40
+
+    Memory
+      72 bytes: 72 of data and 0 of padding, starting at a multiple of 4
+      A plain array of records takes 96 bytes
+
+    Waits        plain  best  floor
+      flags          0     0      0
+      xs             0     0      0
+      ys             0     0      0
+      all reads      0     0      0
+
+    No collisions remain.
+
+    """
+  with_tool(() => {
+    expect run_command("", input: input) == CommandResult { stdout: expected }
+  })
+}
+
 test "the spare records of a short last row are padding" with scenarios {
   input = """
     array 100

@@ -3,6 +3,7 @@
 import math
 import os
 import random
+import re
 import resource
 import subprocess
 
@@ -28,6 +29,13 @@ def check_refusal(description, budget, smallest):
     assert (done.returncode, done.stdout, done.stderr) == (1, "", message), (description, done)
 
 
+def check_answer(description, limit, formulas, size, waits):
+    out = run(description, limit).stdout.replace(",", "")
+    assert re.findall(r"\] = (.*)", out) == formulas, (description, out)
+    assert f"  {size} bytes: " in out, (description, out)
+    assert re.search(rf"all reads +\S+ +{waits} ", out), (description, out)
+
+
 def describe(shape, sizes, steps, index):
     """The shape is (rows, columns) or (size,). Each field is read at this record, in reading order."""
     lines = [("tile {} by {}" if len(shape) == 2 else "array {}").format(*shape)]
@@ -35,6 +43,12 @@ def describe(shape, sizes, steps, index):
     for n, size in enumerate(sizes):
         lines += [f"field f{n} {size}", f"read r{n} for i in 0..{steps // len(sizes)}: f{n}{at}"]
     return "\n".join(lines) + "\n"
+
+
+def plain_formulas(shape, sizes):
+    record = sum(sizes)
+    formula = f"{record * shape[1]}*row + {record}*col" if len(shape) == 2 else f"{record}*idx"
+    return [formula] + [f"{formula} + {sum(sizes[:n])}" for n in range(1, len(sizes))]
 
 
 def round_up(size, step):
@@ -83,3 +97,8 @@ for shape in (256, 256), (255, 257), (127, 129), (16383,), (65537,), (196608,):
 # Only the very last load rules out most layouts. It takes two rows, each with a byte of padding.
 quads = "array 196608\nfield v 1\nread quads for i in 0..1024: v[4*(32*i+lane)] wide 4\n"
 check_refusal(quads + "read odd: v[196601] wide 2", 262145, 2 * (131072 + 1))
+
+# A palette with a copy for each lane, which nothing can improve on.
+for shape in (8192,), (256, 32):
+    palette = describe(shape, [1, 1, 1, 1], 8192, "32*(i*i*(lane + 1)/97 % 256) + lane")
+    check_answer(palette, A_FEW_SECONDS, plain_formulas(shape, [1, 1, 1, 1]), 32768, 0)
