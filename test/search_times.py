@@ -102,3 +102,13 @@ check_refusal(quads + "read odd: v[196601] wide 2", 262145, 2 * (131072 + 1))
 for shape in (8192,), (256, 32):
     palette = describe(shape, [1, 1, 1, 1], 8192, "32*(i*i*(lane + 1)/97 % 256) + lane")
     check_answer(palette, A_FEW_SECONDS, plain_formulas(shape, [1, 1, 1, 1]), 32768, 0)
+
+# Each lane keeps to its own bank, in records of an odd number of words with no gaps. So the plain
+# array is at the floor, which is a wait in each step if 64 lanes read a word each.
+for shape in (8192,), (16389,), (65536,), (128, 64), (255, 256):
+    for lanes, words in (32, [[4], [2, 2], [1, 1, 2], [3, 1], [1, 1, 1, 1]]), (64, [[4]]):
+        records, sizes = math.prod(shape), sum(rng.choices(words, k=rng.choice([3, 5, 9])), [])
+        index = f"{lanes}*(i*i*(lane + 1)/97 % {records // lanes}) + lane"
+        text = describe(shape, sizes, 8192, index) + f"lanes {lanes}"
+        floor = (lanes // 32 - 1) * (8192 // len(sizes)) * len(sizes)
+        check_answer(text, A_FEW_SECONDS, plain_formulas(shape, sizes), records * sum(sizes), floor)
