@@ -161,6 +161,15 @@ pub fn Array.search(self, budget: Int, most_waits: Int) -> List<Candidate> {
   found
 }
 
+// Returns this array with no padding or swizzle, if that serves all its reads at their floor.
+pub fn Array.plain_at_floor(self) -> Candidate? {
+  claim if result is some(plain) { @is_scored(plain) }
+
+  grid = Grid { record_bytes: @record.bytes, row_bytes: @tile.columns * @record.bytes }
+  floor = @reads.sum(flow => flow.floor)
+  @best_with_terms(grid, 0, floor, floor)
+}
+
 // Goes from small to large, and from simple to complex, so that a layout only matters if it does
 // better than the last one found. Most are given up after a few steps.
 fn Array.search_rows(self, record_bytes: Int, budget: Int, most_waits: Int) -> List<Candidate> {

@@ -39,7 +39,9 @@ pub fn best_fold(flat: Problem) -> Fold {
     }
 
     folded = fold(flat, width) else continue
-    best = search.best_fit(folded, search.traffic_of(folded)) else continue
+    reads = search.traffic_of(folded)
+    if chosen is some(wider) and search.is_ideal(folded, reads, wider.best) { continue }
+    best = search.best_fit(folded, reads) else continue
     proof indexes.records_are_found(folded, flat.tile.columns, best.layout.places)
 
     // The greater width came first, so it stays if all else ties.

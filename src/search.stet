@@ -120,13 +120,36 @@ pub fn best_fit(given: Problem, reads: [Frozen<Traffic>]) -> Candidate? {
 
   budget = given.budget else Int.max_value()
   if smallest_size(given, reads, budget) is none { return none }
-  best = try explore(given, reads, budget).best_within(budget)
+  best = ideal_plain(given, reads) else try explore(given, reads, budget).best_within(budget)
   if not best.layout.is_sound(given.tile) { panic("the search chose an unsound layout") }
   if not reads.all(flow => flow.is_whole_in(best.layout, given.tile)) {
     panic("the search chose a layout that breaks a wide read")
   }
 
   best
+}
+
+// Whether it's at the floor, in one array with no padding or XOR. Then nothing beats it, even in a
+// tie.
+pub fn is_ideal(given: Problem, reads: [Frozen<Traffic>], best: Candidate) -> Bool {
+  proved require is_traffic_of(reads, given)
+  claim if result {
+    is_unbeaten(given, best) and has_none_below(given, best.layout.bytes)
+  }
+
+  tile = given.tile
+  best.waits == reads.sum(flow => flow.floor)
+    and best.layout.bytes <= tile.rows * tile.columns * tile.fields.sum(field => field.bytes)
+    and (best.xor_terms, best.arrays) == (0, 1)
+}
+
+// Returns the plain array of records, if it's ideal. `explore` would only come to it last.
+fn ideal_plain(given: Problem, reads: [Frozen<Traffic>]) -> Candidate? {
+  proved require is_traffic_of(reads, given)
+
+  array = try Array.of(given, reads, 0, given.tile.fields.size)
+  plain = try array.plain_at_floor()
+  if is_ideal(given, reads, plain) { plain } else { none }
 }
 
 // Returns none if no layout is within the budget. It counts no waits, so it's far quicker than
