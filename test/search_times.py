@@ -9,6 +9,7 @@ import subprocess
 
 # Limits are in seconds of processor time, over all cores, so that a busy machine doesn't matter.
 A_FEW_SECONDS = 12
+WELL_UNDER_A_MINUTE = 100
 
 
 def run(description, limit, *options):
@@ -112,3 +113,5 @@ for shape in (8192,), (16389,), (65536,), (128, 64), (255, 256):
         text = describe(shape, sizes, 8192, index) + f"lanes {lanes}"
         floor = (lanes // 32 - 1) * (8192 // len(sizes)) * len(sizes)
         check_answer(text, A_FEW_SECONDS, plain_formulas(shape, sizes), records * sum(sizes), floor)
+
+check_answer(IMAGE, WELL_UNDER_A_MINUTE, ["1*idx + 4*(idx >> 8)"], 199680, 0)
