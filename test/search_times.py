@@ -30,11 +30,16 @@ def check_refusal(description, budget, smallest):
     assert (done.returncode, done.stdout, done.stderr) == (1, "", message), (description, done)
 
 
-def check_answer(description, limit, formulas, size, waits):
+def answer(description, limit):
+    """Returns the total of waits, the size and the formulas, as printed."""
     out = run(description, limit).stdout.replace(",", "")
-    assert re.findall(r"\] = (.*)", out) == formulas, (description, out)
-    assert f"  {size} bytes: " in out, (description, out)
-    assert re.search(rf"all reads +\S+ +{waits} ", out), (description, out)
+    waits, size = re.search(r"all reads +\S+ +(\d+)", out)[1], re.search(r"(\d+) bytes:", out)[1]
+    return int(waits), int(size), re.findall(r"\] = (.*)", out)
+
+
+def check_answer(description, limit, formulas, size, waits):
+    found = answer(description, limit)
+    assert found == (waits, size, formulas), (description, found)
 
 
 def describe(shape, sizes, steps, index):
@@ -115,3 +120,21 @@ for shape in (8192,), (16389,), (65536,), (128, 64), (255, 256):
         check_answer(text, A_FEW_SECONDS, plain_formulas(shape, sizes), records * sum(sizes), floor)
 
 check_answer(IMAGE, WELL_UNDER_A_MINUTE, ["1*idx + 4*(idx >> 8)"], 199680, 0)
+
+# Other images of bytes, read along and then down. Few layouts collide in the first half of the
+# steps, and most widths have none that's good. The answer is no worse than a good fold by hand.
+for is_one_read in False, True:
+    for is_tight in False, True:
+        rows, pitch = rng.choice([192, 256]), rng.choice([512, 768, 1024])
+        along, down = "32*i + lane", f"{pitch}*(i % {rows // 32} * 32 + lane) + i / {rows // 32}"
+        loop = f"for i in 0..{rows * pitch // 32}"
+        reads = {f"along {loop}": along, f"down {loop}": down}
+        if is_one_read:
+            reads = {f"both for k in 0..2 {loop}": f"(1 - k)*({along}) + k*({down})"}
+        common = "field v 1\n" + (f"budget {rows * pitch}\n" if is_tight else "")
+        flat, by_hand = f"array {rows * pitch}\n", f"tile {rows * pitch // 256} by 256\n"
+        for head, at in reads.items():
+            flat += f"read {head}: v[{at}]\n"
+            by_hand += f"read {head}: v[({at}) / 256][({at}) % 256]\n"
+        found = answer(flat + common, WELL_UNDER_A_MINUTE)
+        assert found[:2] <= answer(by_hand + common, WELL_UNDER_A_MINUTE)[:2], (flat, found)
