@@ -31,7 +31,7 @@ pub fn best_fold(flat: Problem) -> Fold {
 
   claim if fails :wide_reads_clash or fails :wide_read_has_gap { has_none_below(flat, none) }
 
-  all_widths = widths(flat.tile.columns)
+  all_widths = likeliest_first(flat)
   var chosen: Fold? = none
   for at, width in all_widths {
     invariant every done in all_widths[..at] {
@@ -40,13 +40,12 @@ pub fn best_fold(flat: Problem) -> Fold {
 
     folded = fold(flat, width) else continue
     reads = search.traffic_of(folded)
-    if chosen is some(wider) and search.is_ideal(folded, reads, wider.best) { continue }
-    best = search.best_fit(folded, reads) else continue
+    if chosen is some(kept) and search.is_ideal(folded, reads, kept.best) { continue }
+    best = search.best_fit(folded, reads, chosen?.best) else continue
     proof indexes.records_are_found(folded, flat.tile.columns, best.layout.places)
-
-    // The greater width came first, so it stays if all else ties.
-    if chosen is some(wider) and cost(wider.best) <= cost(best) { continue }
-    chosen = Fold { folded, best }
+    found = Fold { folded, best }
+    if chosen is some(kept) and kept.cost() <= found.cost() { continue }
+    chosen = found
   }
 
   chosen else {
@@ -79,8 +78,8 @@ spec fn has_none_below(flat: Problem, least: Int?) -> Bool {
   }
 }
 
-fn cost(best: Candidate) -> (Int, Int, Int, Int) {
-  (best.waits, best.layout.bytes, best.xor_terms, best.arrays)
+fn Fold.cost(self) -> (Int, Int, Int, Int, Int) {
+  (@best.waits, @best.layout.bytes, @best.xor_terms, @best.arrays, -@folded.tile.columns)
 }
 
 // Returns none if no width has a layout of any size.
@@ -111,6 +110,20 @@ fn widths(size: Extent) -> List<Extent> {
   var found: List<Extent> = [size]
   for bits in reverse 1..(size - 1).bit_width() { found.push(1 << bits) }
   found
+}
+
+// The order only matters for speed, since a good layout cuts the later widths' searches short. The
+// plain array comes first, and then the widths whose rows come nearest to one sweep of the banks.
+fn likeliest_first(flat: Problem) -> List<Extent> {
+  claim every width: Extent {
+    result.has(width) == tried.is_listed(flat.tile.columns, width)
+  }
+
+  smallest = flat.tile.fields.min_by(field => field.bytes) else panic("there are no fields")
+  sweep_bits = flat.memory.sweep_bytes().bit_width()
+  widths(flat.tile.columns).sorted_by(
+    width => (width != flat.tile.columns, ((width * smallest.bytes).bit_width() - sweep_bits).abs())
+  )
 }
 
 // Returns none if a load would span two rows.

@@ -71,6 +71,9 @@ fn compare_with_folds(take flat: Problem, edit rng: random.Rng) {
     expect scores.first_where(((score, _)) => score.bytes <= budget)
       == (brute_force.score(best.layout, best.waits), -folded.tile.columns)
     expect brute_force.folds(flat).has(Problem { ..folded, array_size: none })
+
+    // What the other widths found never changes which of a width's tied layouts is taken.
+    expect best == search.best_layout(folded)
   }
 }
 

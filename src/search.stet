@@ -56,7 +56,7 @@ pub fn best_layout(given: Problem) -> Candidate {
   }
 
   reads = traffic_of(given)
-  best_fit(given, reads) else {
+  best_fit(given, reads, none) else {
     fail if smallest_size(given, reads, Int.max_value()) is some(bytes) {
       NoLayout.over_budget(bytes)
     } else {
@@ -112,15 +112,21 @@ pub spec fn has_none_below(given: Problem, least: Int?) -> Bool {
   }
 }
 
-// Returns none if no layout is within the budget.
-pub fn best_fit(given: Problem, reads: [Frozen<Traffic>]) -> Candidate? {
+// Returns none if no layout is within the budget, and may if they're all worse than `to_match`.
+pub fn best_fit(given: Problem, reads: [Frozen<Traffic>], to_match: Candidate?) -> Candidate? {
   proved require is_traffic_of(reads, given)
   claim if result is some(best) { is_answer(given, best) }
-  claim is_unbeaten(given, result)
+  claim if result is none { is_unbeaten(given, to_match) } else { is_unbeaten(given, result) }
 
-  budget = given.budget else Int.max_value()
+  var budget = given.budget else Int.max_value()
+  if to_match is some(mark) and mark.waits == floor_from(reads, 0) {
+    budget = min(budget, mark.layout.bytes)
+  }
+
   if smallest_size(given, reads, budget) is none { return none }
-  best = ideal_plain(given, reads) else try explore(given, reads, budget).best_within(budget)
+  ceiling = to_match?.waits else Int.max_value()
+  best =
+    ideal_plain(given, reads) else try explore(given, reads, budget, ceiling).best_within(budget)
   if not best.layout.is_sound(given.tile) { panic("the search chose an unsound layout") }
   if not reads.all(flow => flow.is_whole_in(best.layout, given.tile)) {
     panic("the search chose a layout that breaks a wide read")
@@ -138,7 +144,7 @@ pub fn is_ideal(given: Problem, reads: [Frozen<Traffic>], best: Candidate) -> Bo
   }
 
   tile = given.tile
-  best.waits == reads.sum(flow => flow.floor)
+  best.waits == floor_from(reads, 0)
     and best.layout.bytes <= tile.rows * tile.columns * tile.fields.sum(field => field.bytes)
     and (best.xor_terms, best.arrays) == (0, 1)
 }
@@ -198,9 +204,15 @@ fn can_be_contiguous(given: Problem) -> Bool {
   smallest_size(Problem { ..given, reads }, flows, Int.max_value()) is not none
 }
 
+// The fewest waits that the reads of this field and the later ones could have.
+fn floor_from(reads: [Frozen<Traffic>], field: Int) -> Int {
+  reads.sum(flow => if flow.load.first_field >= field { flow.floor } else { 0 })
+}
+
 // A load stays within one array, so the arrays' waits simply add up. That means each run of fields
-// is searched once, rather than once for every way to lay out the others.
-fn explore(given: Problem, reads: [Frozen<Traffic>], budget: Int) -> Front {
+// is searched once, rather than once for every way to lay out the others. Layouts with more
+// waits than the ceiling may be left out.
+fn explore(given: Problem, reads: [Frozen<Traffic>], budget: Int, ceiling: Int) -> Front {
   proved require is_traffic_of(reads, given)
   claim is_finished(given, result, given.tile.fields.size, budget)
 
@@ -217,6 +229,7 @@ fn explore(given: Problem, reads: [Frozen<Traffic>], budget: Int) -> Front {
     invariant every done in 0..end { is_finished(given, fronts[done], done, budget) }
 
     var reached = Front(slack)
+    ceiling_here = ceiling - floor_from(reads, end)
 
     // Short runs come first. They're quick to search, and set a mark for the long ones to beat.
     for cut in reverse 0..end {
@@ -231,7 +244,7 @@ fn explore(given: Problem, reads: [Frozen<Traffic>], budget: Int) -> Front {
       }
 
       spec before = reached
-      extend(edit reached, fronts[cut].candidates, array, budget)
+      extend(edit reached, fronts[cut].candidates, array, budget, ceiling_here)
       proof best_heads_are_enough(given, fronts[cut], reached, array, budget)
       prove every done in cut + 1..end { matches_cut(given, reached, done, end, budget) } by {
         cuts_stay_matched(given, before, reached, done, end, budget)
@@ -246,7 +259,7 @@ fn explore(given: Problem, reads: [Frozen<Traffic>], budget: Int) -> Front {
 }
 
 // Adds the layouts that consist of one of the heads, followed by the array.
-fn extend(edit reached: Front, heads: [Candidate], array: Array, budget: Int) {
+fn extend(edit reached: Front, heads: [Candidate], array: Array, budget: Int, ceiling: Int) {
   spec given = array.given
   spec end = array.end_field()
   proved require given.is_valid(), tried.can_be_array(given, array.first_field, end)
@@ -261,13 +274,14 @@ fn extend(edit reached: Front, heads: [Candidate], array: Array, budget: Int) {
   prove every at, head in heads { bases[at] == base_after(head, array) }
   lowest_base = bases.min() else return
 
-  // The array is of no use unless, after some head, it can match what's been reached already.
+  // The array is of no use unless, after some head, it can match both the ceiling and what's been
+  // reached already.
   var most_waits = -1
   for at, head in heads {
     invariant every done in heads[..at] { is_enough(most_waits, reached, done, array) }
 
     rival = reached.best_within(bases[at] + array.unpadded_bytes())
-    most_waits = max(most_waits, rival.map(best => best.waits - head.waits) else Int.max_value())
+    most_waits = max(most_waits, min(ceiling, rival?.waits else ceiling) - head.waits)
   }
 
   tails = array.search(budget - lowest_base, most_waits)
