@@ -321,14 +321,14 @@ fn Array.best_in_share(self, padded: Grid, share: [Swizzle], first_limit: Int) -
   proved require @is_spaced(padded), first_limit >= 0
   claim @is_best(result, padded, share, first_limit)
 
-  var counter = Counter(@memory), best: Trial? = none, limit = first_limit
+  var counter = Counter(@memory), best: Trial? = none, limit = first_limit, first_read = 0
   for at, permutation in share {
     invariant counter.memory == @memory and 0 <= limit <= first_limit
     invariant limit == if best is some(trial) { trial.avoidable_waits - 1 } else { first_limit }
     invariant @is_best(best, padded, share[..at], first_limit)
 
     grid = Grid { ..padded, swizzle: permutation }
-    avoidable_waits = @avoidable_waits(edit counter, grid, limit) else continue
+    avoidable_waits = @avoidable_waits(edit counter, edit first_read, grid, limit) else continue
     best = Trial { grid, avoidable_waits }
     if avoidable_waits == 0 {
       prove every one in share { @cannot_beat(with_swizzle(padded, one), best, first_limit) } by {
@@ -346,8 +346,15 @@ fn Array.best_in_share(self, padded: Grid, share: [Swizzle], first_limit: Int) -
   best
 }
 
-// Returns none if the grid can't be used, or if its avoidable waits are over `limit`.
-fn Array.avoidable_waits(self, edit counter: Counter, grid: Grid, limit: Int) -> Int? {
+// Returns none if the grid can't be used, or if its avoidable waits are over `limit`. Similar
+// grids fail in the same read, so counting goes around from `first_read`, where the last one did.
+fn Array.avoidable_waits(
+  self,
+  edit counter: Counter,
+  edit first_read: Int,
+  grid: Grid,
+  limit: Int,
+) -> Int? {
   spec is_ready = (old counter.memory) == @memory and @is_spaced(grid) and limit >= 0
   spec avoidable = @waits_over_floor(grid, @reads.size)
   claim if is_ready {
@@ -362,9 +369,16 @@ fn Array.avoidable_waits(self, edit counter: Counter, grid: Grid, limit: Int) ->
   if not @reads.all(flow => @keeps_whole(flow, places)) { return none }
   prove if is_ready { @can_use(grid) }
   var total = 0
-  for at, flow in @reads {
-    invariant if is_ready { total == @waits_over_floor(grid, at) and total <= limit }
+  for turn in 0..@reads.size {
+    invariant if is_ready { total <= limit }
 
+    at = if first_read + turn < @reads.size {
+      first_read + turn
+    } else {
+      first_read + turn - @reads.size
+    }
+
+    flow = @reads[at]
     place = places[flow.load.first_field - @first_field]
     prove place == @place_of(flow.load, grid) and @holds(flow)
     prove if is_ready {
@@ -374,7 +388,10 @@ fn Array.avoidable_waits(self, edit counter: Counter, grid: Grid, limit: Int) ->
       reads_only_add_waits(self, grid, at + 1)
     }
 
-    total += try counter.avoidable_waits(flow, place, limit - total)
+    total += counter.avoidable_waits(flow, place, limit - total) else {
+      first_read = at
+      return none
+    }
   }
 
   total

@@ -4,6 +4,7 @@ import ./lemmas/floors
 import ./lemmas/queues
 import ./problem { Cell, Field, Load, Memory, Read, Step, Tile, bytes_of, max_extent }
 import ./rules { is_one_piece, step_waits }
+import ./word_set { hash_factor }
 
 // A set of cells at which loads start at the same moment, which happens `repeats` times. No layout
 // can serve it with fewer than `floor` waits.
@@ -59,10 +60,12 @@ pub fn Traffic.of(statement: Read, memory: Memory) -> Traffic {
 
   load = statement.load
   merged = merged_steps(statement, proof_only(memory))
-  patterns = merged.map((cells, repeats) => {
+  var patterns = merged.map((cells, repeats) => {
     Pattern { cells, repeats, floor: bytes_read(cells, load).ceil_div(memory.sweep_bytes()) - 1 }
   })
 
+  // Steps that collide often come in runs. With a sample first, a count soon meets some of them.
+  patterns.sort_by_int(pattern => Int(not is_in_sample(pattern.cells[0])))
   floor = patterns.sum(pattern => pattern.floor * pattern.repeats)
   starts = starts_of(patterns)
 
@@ -84,6 +87,11 @@ pub fn Traffic.of(statement: Read, memory: Memory) -> Traffic {
     statement: proof_only(statement),
     memory: proof_only(memory),
   }
+}
+
+// Picks about one cell in 32. Shuffling all the patterns would cost too many cache misses.
+fn is_in_sample(cell: Cell) -> Bool {
+  (u64(Int(cell.row) * max_extent + cell.column) *% hash_factor) >> 59 == 0
 }
 
 // Returns how often each set of cells is read.

@@ -3,7 +3,7 @@
 // A small set is kept very sparse, so that its first probe nearly always settles the matter.
 const least_slot_bits = 10
 
-const hash_factor: u64 = 0x9e37_79b9_7f4a_7c15
+pub const hash_factor: u64 = 0x9e37_79b9_7f4a_7c15
 
 // A slot is empty unless it has the set's current generation.
 data Slot { word: Int = 0, generation: Int = 0 }
