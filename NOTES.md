@@ -46,8 +46,9 @@
   lowest column bits, and then the lowest row bit. The answer is the same on any number of cores.
 - If nothing fits, the message gives the size of the smallest layout that would be tried, at any
   width. If no size would do, it suggests `align 1` only if giving that to every read would get a layout.
-- Formulas use 64-bit integers, and division rounds toward zero. Overflow, division by zero, a load
-  that reaches outside the tile or the array, and a read in which no lane ever takes part are all refused.
+- Formulas use signed 64-bit integers, and division rounds toward zero. Overflow, division by zero, a
+  load that reaches outside the tile or the array, and a read in which no lane ever takes part are all
+  refused.
 - The picture shows the first of a read's worst steps, and doesn't multiply by `times`.
 - `--elements` is only refused if some element's address isn't a multiple of its size. With one row,
   one column or one record, a stride that's only ever multiplied by 0 needn't be a whole number of

@@ -110,6 +110,12 @@ array's reads have one index, as in `value[2*lane]`, and every record that they 
 
 Fields, and pieces with no `align`, are aligned to the largest power of two that divides their size.
 
+### Formulas are signed
+Every value in a formula, including `lane`, is a signed 64-bit integer. So `if lane - 16 < 8` takes
+lanes 0 to 23, where a kernel with an unsigned lane number, such as `threadIdx.x`, takes 16 to 23. For
+the unsigned meaning, write `if lane >= 16 && lane < 24`, or keep the difference's low 32 bits, as in
+`if ((lane - 16) & 0xffffffff) < 8`.
+
 ### When a read needs `group`
 Without `group`, all lanes go at once. But hardware often serves loads that are larger than a word a
 few lanes at a time. A GPU with 32 banks of 4 bytes commonly takes 16 lanes of 8-byte loads, and 8

@@ -254,6 +254,44 @@ test "each way to fail has its message and exit code" with scenarios {
   })
 }
 
+test "formulas are signed, so a difference can be below 0" with scenarios {
+  input = """
+    tile 32 by 32
+    field v 4
+    read down: v[lane][0] if lane - 16 < 8
+    """
+  expected = """
+    Byte addresses
+      v[row][col] = 128*row + 4*(col ^ (row & 31))
+
+    Memory
+      4,096 bytes: 4,096 of data and 0 of padding, starting at a multiple of 4
+      A plain array of records takes 4,096 bytes
+
+    Waits        plain  best  floor
+      down          23     0      0
+      all reads     23     0      0
+
+    No collisions remain.
+
+    """
+  with_tool(() => {
+    expect run_command("", input: input) == CommandResult { stdout: expected }
+  })
+}
+
+test "README.md's signed and unsigned conditions take the lanes that it says" {
+  (condition, first_lane) = each(
+    ("if lane - 16 < 8", 0),
+    ("if lane >= 16 && lane < 24", 16),
+    ("if ((lane - 16) & 0xffffffff) < 8", 16),
+  )
+  expect readme_bytes.contains("`{condition}`")
+  given = description.parse("array 32\nfield v 4\nread r: v[lane] {condition}")
+  expect given.reads[0].steps[0].lanes
+    == List.filled_by(24 - first_lane, at => u16(first_lane + at))
+}
+
 test "a load outside an array is bad input" with scenarios {
   with_tool(() => {
     expect run_command("", input: "array 100\nfield v 4\nread last: v[lane + 69]\n")
