@@ -1,18 +1,15 @@
 # Notes
 
 ## Open questions about the spec
-- **What should `--elements` print for a field that no index can reach?** A field of 12 bytes is only
-  aligned to 4, so the best layout may put it in records of 16, or start its array at byte 4,096. A
-  rounded index would break rule 6, and another layout rule 8. So here that run is refused, with exit
-  code 2 and the field's name. It could print that one field in bytes, under a heading of its own,
-  but that would be easy to paste as an index. Sizes that are powers of two never meet this.
+None.
 
 ## Rules that must always hold
 1. No two elements ever share a byte.
 2. Every element is aligned, and lies within my memory budget.
 3. My wide reads stay contiguous, in order and aligned.
 4. Lanes that read the same word count as one access, and different words in one bank wait.
-5. No layout that was tried has fewer waits than the one I'm given, or as few in less memory.
+5. No layout that README.md lists as tried has fewer waits than the one I'm given, or as few in less
+   memory, however early the search stops.
 6. The formula that's printed is the layout that was measured, whether it's in `row` and `col` or in
    `idx`, in bytes or in elements. So rules 1 to 3 hold of what I paste.
 7. A flat array's answer is never worse than what I'd get by folding it by hand, at any width that's
@@ -20,6 +17,8 @@
 8. Asking for elements never changes which layout is chosen.
 9. `--elements` has no effect on an answer that doesn't ask for it. Byte addresses keep a factor of 1,
    as in `1*col`.
+10. If no index reaches a field in the chosen layout, `--elements` is refused, with exit code 2 and the
+    field's name.
 
 ## Other rules
 - The banks work side by side, so a step waits for its busiest bank, and their queues aren't added up.

@@ -77,7 +77,8 @@ same as without the option, and memory, alignment and budgets are still in bytes
 
 A field whose size isn't a power of two can lie between indexes, as one of 12 bytes does in a record
 of 16, after 4 bytes of row padding, or in an array that starts at byte 128. If the best layout has
-such a field, `--elements` is refused, and the message names it. Use byte addresses for that layout.
+such a field, `--elements` is refused, and the message names it. Declaring that field first may help,
+as it does for a 4-byte mass and a 12-byte position. Otherwise, use byte addresses for that layout.
 
 ## Describing a tile or an array
 Write one statement on each line, in any order. `#` starts a comment.

@@ -777,6 +777,14 @@ test "--elements is refused if a record, a row or a start falls between indexes"
   })
 }
 
+test "a position that's refused after a mass has indexes if it's declared first" {
+  reads = "array 256\nread m for i in 0..8: mass[32*i+lane]\nread p for i in 0..8: pos[32*i+lane]\n"
+  expect failure_in_elements(reads + "field mass 4\nfield pos 12", none)?.message
+    == why_no_index(Field { name: "pos", bytes: 12 })
+  expect answer(reads + "field pos 12\nfield mass 4", none, :elements)
+    .starts_with("Element indexes\n  pos[idx] = idx\n  mass[idx] = idx + 768\n")
+}
+
 test "a stride that no record uses needn't be a whole number of elements" with scenarios {
   (shape, indexes, lines) = each(
     ("array 1", "[0]", "  p[idx] = idx\n  m[idx] = 4*idx + 3\n"),
