@@ -324,6 +324,7 @@ fn Array.best_in_share(self, padded: Grid, share: [Swizzle], first_limit: Int) -
   var counter = Counter(@memory), best: Trial? = none, limit = first_limit, first_read = 0
   for at, permutation in share {
     invariant counter.memory == @memory and 0 <= limit <= first_limit
+    invariant 0 <= first_read <= @reads.size
     invariant limit == if best is some(trial) { trial.avoidable_waits - 1 } else { first_limit }
     invariant @is_best(best, padded, share[..at], first_limit)
 
@@ -333,7 +334,7 @@ fn Array.best_in_share(self, padded: Grid, share: [Swizzle], first_limit: Int) -
     if avoidable_waits == 0 {
       prove every one in share { @cannot_beat(with_swizzle(padded, one), best, first_limit) } by {
         if @can_use(with_swizzle(padded, one)) {
-          reads_only_add_waits(self, with_swizzle(padded, one), 0)
+          reads_only_add_waits(self, with_swizzle(padded, one), 0, @reads.size)
         }
       }
 
@@ -355,6 +356,7 @@ fn Array.avoidable_waits(
   grid: Grid,
   limit: Int,
 ) -> Int? {
+  proved require 0 <= first_read <= @reads.size
   spec is_ready = (old counter.memory) == @memory and @is_spaced(grid) and limit >= 0
   spec avoidable = @waits_over_floor(grid, @reads.size)
   claim if is_ready {
@@ -363,14 +365,21 @@ fn Array.avoidable_waits(
 
   claim if is_ready and result is some(count) { count == avoidable and count >= 0 }
   claim counter.memory == old counter.memory
+  claim 0 <= first_read <= @reads.size
 
   if not grid.has_room_for(@tile) { return none }
   places = @places(grid)
   if not @reads.all(flow => @keeps_whole(flow, places)) { return none }
-  prove if is_ready { @can_use(grid) }
+  prove if is_ready { @can_use(grid) and avoidable >= 0 } by {
+    reads_only_add_waits(self, grid, 0, @reads.size)
+  }
+
   var total = 0
   for turn in 0..@reads.size {
-    invariant if is_ready { total <= limit }
+    invariant first_read == old first_read
+    invariant if is_ready {
+      total == @waits_around(grid, first_read, turn) and total <= limit
+    }
 
     at = if first_read + turn < @reads.size {
       first_read + turn
@@ -382,10 +391,13 @@ fn Array.avoidable_waits(
     place = places[flow.load.first_field - @first_field]
     prove place == @place_of(flow.load, grid) and @holds(flow)
     prove if is_ready {
-      floors.suit(flow.starts, flow.load, place) and @waits_over_floor(grid, at + 1) <= avoidable
+      floors.suit(flow.starts, flow.load, place)
+        and @waits_around(grid, first_read, turn + 1) <= avoidable
+        and @waits_around(grid, first_read, turn + 1)
+          == total + rules.waits(flow.statement, place, @memory) - flow.floor
     } by {
       whole_loads_suit(self, flow, grid)
-      reads_only_add_waits(self, grid, at + 1)
+      one_more_read(self, grid, first_read, turn, at)
     }
 
     total += counter.avoidable_waits(flow, place, limit - total) else {

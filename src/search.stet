@@ -1,9 +1,10 @@
 // Finds the best layout of a whole tile, by trying every way to cut its record into arrays.
-part lemmas/cuts
+part lemmas/cuts, lemmas/sizes
 
 import ./array_search { Array, is_traffic_of }
 import ./front { Candidate, Front }
 import ./layout { Grid, Layout, Place }
+import ./lemmas/bounds
 import ./lemmas/queues
 import ./problem { Load, Problem, Read }
 import ./rules
@@ -112,12 +113,22 @@ pub spec fn has_none_below(given: Problem, least: Int?) -> Bool {
   }
 }
 
+// The same, for the layouts of the first `end` fields that are within a budget.
+pub spec fn is_lower_bound(given: Problem, least: Int?, end: Int, budget: Int) -> Bool {
+  every rival: List<Place> {
+    if is_option(given, rival, end, budget) {
+      least is some(bytes) and bytes <= size_of(rival, given.tile)
+    }
+  }
+}
+
 // Returns none if no layout is within the budget, and may if they're all worse than `to_match`.
 pub fn best_fit(given: Problem, reads: [Frozen<Traffic>], to_match: Candidate?) -> Candidate? {
   proved require is_traffic_of(reads, given)
   claim if result is some(best) { is_answer(given, best) }
   claim if result is none { is_unbeaten(given, to_match) } else { is_unbeaten(given, result) }
 
+  proof bounds.nothing_beats_the_bounds(given, reads)
   var budget = given.budget else Int.max_value()
   if to_match is some(mark) and mark.waits == floor_from(reads, 0) {
     budget = min(budget, mark.layout.bytes)
@@ -127,6 +138,7 @@ pub fn best_fit(given: Problem, reads: [Frozen<Traffic>], to_match: Candidate?) 
   ceiling = to_match?.waits else Int.max_value()
   best =
     ideal_plain(given, reads) else try explore(given, reads, budget, ceiling).best_within(budget)
+  if best.waits > ceiling { return none }
   if not best.layout.is_sound(given.tile) { panic("the search chose an unsound layout") }
   if not reads.all(flow => flow.is_whole_in(best.layout, given.tile)) {
     panic("the search chose a layout that breaks a wide read")
@@ -140,9 +152,10 @@ pub fn best_fit(given: Problem, reads: [Frozen<Traffic>], to_match: Candidate?) 
 pub fn is_ideal(given: Problem, reads: [Frozen<Traffic>], best: Candidate) -> Bool {
   proved require is_traffic_of(reads, given)
   claim if result {
-    is_unbeaten(given, best) and has_none_below(given, best.layout.bytes)
+    is_unbeaten(given, best) and best.layout.bytes <= bounds.data_bytes(given, given.tile.fields)
   }
 
+  proof bounds.nothing_beats_the_bounds(given, reads)
   tile = given.tile
   best.waits == floor_from(reads, 0)
     and best.layout.bytes <= tile.rows * tile.columns * tile.fields.sum(field => field.bytes)
@@ -152,9 +165,15 @@ pub fn is_ideal(given: Problem, reads: [Frozen<Traffic>], best: Candidate) -> Bo
 // Returns the plain array of records, if it's ideal. `explore` would only come to it last.
 fn ideal_plain(given: Problem, reads: [Frozen<Traffic>]) -> Candidate? {
   proved require is_traffic_of(reads, given)
+  claim if result is some(plain) {
+    is_scored(given, plain, given.tile.fields.size)
+      and is_unbeaten(given, plain)
+      and plain.layout.bytes <= bounds.data_bytes(given, given.tile.fields)
+  }
 
   array = try Array.of(given, reads, 0, given.tile.fields.size)
   plain = try array.plain_at_floor()
+  proof first_array_is_scored(given, plain, array)
   if is_ideal(given, reads, plain) { plain } else { none }
 }
 
@@ -162,25 +181,58 @@ fn ideal_plain(given: Problem, reads: [Frozen<Traffic>]) -> Candidate? {
 // `explore`.
 pub fn smallest_size(given: Problem, reads: [Frozen<Traffic>], budget: Int) -> Int? {
   proved require is_traffic_of(reads, given)
-  claim if result is some(bytes) { has_layout_of(given, bytes) }
-  claim if budget == Int.max_value() { has_none_below(given, result) }
+  claim if result is some(bytes) { has_layout_of(given, bytes) and bytes <= budget }
+  claim is_lower_bound(given, result, given.tile.fields.size, budget)
 
   // `sizes[n]` is the least that the first n fields can take.
   var sizes: List<Int?> = [0]
+  proof no_fields_take_nothing(given, budget)
   for end in 1..given.tile.fields.size + 1 {
+    invariant sizes.size == end
+    invariant every done in 0..end { is_least(given, sizes[done], done, budget) }
+
     var least: Int? = none
     for cut in reverse 0..end {
-      head = sizes[cut] else continue
-      array = Array.of(given, reads, cut, end) else continue
-      base = head.round_up(array.base_alignment())
-      most = if least is some(bytes) { bytes - 1 } else { budget }
-      if array.smallest_size(most - base) is some(tail) { least = base + tail }
+      invariant if least is some(bytes) { can_take(given, end, bytes) and bytes <= budget }
+      invariant every done in cut..end { bounds_cut(given, least, done, end, budget) }
+
+      spec before = least
+      least = smaller_with_cut(given, reads, sizes[cut], cut, end, least, budget)
+      prove every done in cut + 1..end { bounds_cut(given, least, done, end, budget) } by {
+        cuts_stay_bounded(given, before, least, done, end, budget)
+      }
     }
 
+    proof every_cut_is_bounded(given, least, end, budget)
     sizes.push(least)
   }
 
   sizes[given.tile.fields.size]
+}
+
+// Returns `least`, or a smaller size whose last array starts at `cut`, after `head` bytes.
+fn smaller_with_cut(
+  given: Problem,
+  reads: [Frozen<Traffic>],
+  head: Int?,
+  cut: Size,
+  end: Size,
+  least: Int?,
+  budget: Int,
+) -> Int? {
+  proved require is_traffic_of(reads, given), is_least(given, head, cut, budget)
+  proved require if least is some(bytes) { can_take(given, end, bytes) and bytes <= budget }
+  claim if result is some(bytes) { can_take(given, end, bytes) and bytes <= budget }
+  claim is_no_larger(result, least) and bounds_cut(given, result, cut, end, budget)
+
+  array = Array.of(given, reads, cut, end) else return least
+  proof smallest_head_is_enough(given, head, array, budget)
+  head_bytes = head else return least
+  base: Size = head_bytes.round_up(array.base_alignment())
+  most = if least is some(bytes) { bytes - 1 } else { budget }
+  tail = array.smallest_size(most - base) else return least
+  proof sizes_join(given, head_bytes, array, base, tail)
+  base + tail
 }
 
 pub fn why_no_size_would_do(given: Problem) -> NoLayout {
@@ -206,6 +258,8 @@ fn can_be_contiguous(given: Problem) -> Bool {
 
 // The fewest waits that the reads of this field and the later ones could have.
 fn floor_from(reads: [Frozen<Traffic>], field: Int) -> Int {
+  claim result == bounds.floor_from(reads, field)
+
   reads.sum(flow => if flow.load.first_field >= field { flow.floor } else { 0 })
 }
 
@@ -214,7 +268,7 @@ fn floor_from(reads: [Frozen<Traffic>], field: Int) -> Int {
 // waits than the ceiling may be left out.
 fn explore(given: Problem, reads: [Frozen<Traffic>], budget: Int, ceiling: Int) -> Front {
   proved require is_traffic_of(reads, given)
-  claim is_finished(given, result, given.tile.fields.size, budget)
+  claim is_finished(given, result, given.tile.fields.size, budget, ceiling)
 
   field_count = given.tile.fields.size
   slack = given.alignment()
@@ -224,9 +278,17 @@ fn explore(given: Problem, reads: [Frozen<Traffic>], budget: Int, ceiling: Int) 
   start = Candidate { layout: Layout { places: [], bytes: 0 }, waits: 0 }
   spec empty = start
   fronts[0].add(start)
-  proof no_fields_cost_nothing(given, fronts[0], empty, budget)
+  proof no_fields_cost_nothing(
+    given,
+    fronts[0],
+    empty,
+    budget,
+    ceiling - bounds.floor_from(reads, 0),
+  )
   for end in 1..field_count + 1 {
-    invariant every done in 0..end { is_finished(given, fronts[done], done, budget) }
+    invariant every done in 0..end {
+      is_finished(given, fronts[done], done, budget, ceiling - bounds.floor_from(reads, done))
+    }
 
     var reached = Front(slack)
     ceiling_here = ceiling - floor_from(reads, end)
@@ -236,25 +298,30 @@ fn explore(given: Problem, reads: [Frozen<Traffic>], budget: Int, ceiling: Int) 
       invariant are_scored(given, reached, end)
 
       // No layout whose last array starts at a later cut can beat what's been reached.
-      invariant every done in cut..end { matches_cut(given, reached, done, end, budget) }
+      invariant every done in cut..end {
+        matches_cut(given, reached, done, end, budget, ceiling_here)
+      }
 
       array = Array.of(given, reads, cut, end) else {
-        proof no_array_has_no_layouts(given, reached, cut, end, budget)
+        proof no_array_has_no_layouts(given, reached, cut, end, budget, ceiling_here)
         continue
       }
 
       spec before = reached
       extend(edit reached, fronts[cut].candidates, array, budget, ceiling_here)
-      proof best_heads_are_enough(given, fronts[cut], reached, array, budget)
-      prove every done in cut + 1..end { matches_cut(given, reached, done, end, budget) } by {
-        cuts_stay_matched(given, before, reached, done, end, budget)
+      proof best_heads_are_enough(given, reads, fronts[cut], reached, array, budget, ceiling)
+      prove every done in cut + 1..end {
+        matches_cut(given, reached, done, end, budget, ceiling_here)
+      } by {
+        cuts_stay_matched(given, before, reached, done, end, budget, ceiling_here)
       }
     }
 
-    proof every_layout_has_a_cut(given, reached, end, budget)
+    proof every_layout_has_a_cut(given, reached, end, budget, ceiling_here)
     fronts[end] = reached
   }
 
+  proof bounds.nothing_beats_the_bounds(given, reads)
   fronts[field_count]
 }
 
@@ -267,7 +334,7 @@ fn extend(edit reached: Front, heads: [Candidate], array: Array, budget: Int, ce
   proved require are_scored(given, reached, end)
   claim are_scored(given, reached, end) and reached.improves_on(old reached)
   claim every head in heads {
-    every grid: Grid { matches_join(reached, head, array, grid, budget) }
+    every grid: Grid { matches_join(reached, head, array, grid, budget, ceiling) }
   }
 
   bases = heads.map(head => head.layout.bytes.round_up(array.base_alignment()))
@@ -278,7 +345,7 @@ fn extend(edit reached: Front, heads: [Candidate], array: Array, budget: Int, ce
   // reached already.
   var most_waits = -1
   for at, head in heads {
-    invariant every done in heads[..at] { is_enough(most_waits, reached, done, array) }
+    invariant every done in heads[..at] { is_enough(most_waits, reached, done, array, ceiling) }
 
     rival = reached.best_within(bases[at] + array.unpadded_bytes())
     most_waits = max(most_waits, min(ceiling, rival?.waits else ceiling) - head.waits)
@@ -295,9 +362,9 @@ fn extend(edit reached: Front, heads: [Candidate], array: Array, budget: Int, ce
   }
 
   prove every head in heads {
-    every grid: Grid { matches_join(reached, head, array, grid, budget) }
+    every grid: Grid { matches_join(reached, head, array, grid, budget, ceiling) }
   } by {
-    tails_are_enough(reached, head, tails, array, budget, lowest_base, most_waits)
+    tails_are_enough(reached, head, tails, array, budget, ceiling, lowest_base, most_waits)
   }
 }
 

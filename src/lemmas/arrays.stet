@@ -52,6 +52,13 @@ spec fn Array.waits_over_floor(self, grid: Grid, end: Int) -> Int {
 
 spec fn Array.avoidable(self, grid: Grid) -> Int { @waits_over_floor(grid, @reads.size) }
 
+// The same for `count` reads, which start at `first` and go around.
+spec fn Array.waits_around(self, grid: Grid, first: Int, count: Int) -> Int {
+  @waits_over_floor(grid, min(first + count, @reads.size))
+    - @waits_over_floor(grid, first)
+    + @waits_over_floor(grid, first + count - @reads.size)
+}
+
 proof fn multiples_add_up(place: Place, cell: Cell, alignment: Int) {
   require alignment > 0, place.base % alignment == 0, place.offset % alignment == 0
   require place.grid.record_bytes % alignment == 0, place.grid.row_bytes % alignment == 0
@@ -134,15 +141,36 @@ proof fn whole_loads_suit(array: Array, flow: Traffic, grid: Grid) {
 }
 
 // No read goes below its floor, so counting can stop once the total is over a limit.
-proof fn reads_only_add_waits(array: Array, grid: Grid, end: Int) {
-  require array.is_spaced(grid), array.can_use(grid), 0 <= end <= array.reads.size
-  decreases array.reads.size - end
-  claim array.waits_over_floor(grid, end) <= array.waits_over_floor(grid, array.reads.size)
+proof fn reads_only_add_waits(array: Array, grid: Grid, end: Int, later: Int) {
+  require array.is_spaced(grid), array.can_use(grid), 0 <= end <= later <= array.reads.size
+  decreases later - end
+  claim array.waits_over_floor(grid, end) <= array.waits_over_floor(grid, later)
 
-  if end < array.reads.size {
+  if end < later {
     flow = array.reads[end]
-    reads_only_add_waits(array, grid, end + 1)
+    reads_only_add_waits(array, grid, end + 1, later)
     whole_loads_suit(array, flow, grid)
     traffic.waits_only_grow(flow, array.place_of(flow.load, grid), 0)
+  }
+}
+
+proof fn one_more_read(array: Array, grid: Grid, first: Int, count: Int, at: Int) {
+  spec size = array.reads.size
+
+  require array.is_spaced(grid), array.can_use(grid), 0 <= first <= size, 0 <= count < size
+  require 0 <= at < size, at == first + count or at == first + count - size
+
+  spec flow = array.reads[at]
+  claim array.waits_around(grid, first, count + 1) <= array.avoidable(grid)
+  claim array.waits_around(grid, first, count + 1)
+    == array.waits_around(grid, first, count)
+      + rules.waits(flow.statement, array.place_of(flow.load, grid), array.memory)
+      - flow.floor
+
+  if first + count < size {
+    reads_only_add_waits(array, grid, 0, first)
+    reads_only_add_waits(array, grid, at + 1, size)
+  } else {
+    reads_only_add_waits(array, grid, at + 1, first)
   }
 }

@@ -16,25 +16,34 @@ spec fn are_scored(given: Problem, kept: Front, end: Int) -> Bool {
   every candidate in kept.candidates { is_scored(given, candidate, end) }
 }
 
-spec fn matches(given: Problem, kept: Front, rival: [Place]) -> Bool {
-  kept.achieves(waits_of(given, rival), size_of(rival, given.tile))
+spec fn matches(given: Problem, kept: Front, rival: [Place], ceiling: Int) -> Bool {
+  waits_of(given, rival) > ceiling
+    or kept.achieves(waits_of(given, rival), size_of(rival, given.tile))
 }
 
-// For every layout of the first `end` fields, the front has one that's no slower and no larger.
-spec fn matches_all(given: Problem, kept: Front, end: Int, budget: Int) -> Bool {
+// For every layout of the first `end` fields that's within both limits, the front has one that's no
+// slower and no larger.
+spec fn matches_all(given: Problem, kept: Front, end: Int, budget: Int, ceiling: Int) -> Bool {
   opaque
 
   every rival: List<Place> {
-    if is_option(given, rival, end, budget) { matches(given, kept, rival) }
+    if is_option(given, rival, end, budget) { matches(given, kept, rival, ceiling) }
   }
 }
 
 // The same, for just the layouts whose last array starts at `cut`.
-spec fn matches_cut(given: Problem, kept: Front, cut: Int, end: Int, budget: Int) -> Bool {
+spec fn matches_cut(
+  given: Problem,
+  kept: Front,
+  cut: Int,
+  end: Int,
+  budget: Int,
+  ceiling: Int,
+) -> Bool {
   opaque
 
   every rival: List<Place> {
-    if is_option_cut_at(given, rival, cut, end, budget) { matches(given, kept, rival) }
+    if is_option_cut_at(given, rival, cut, end, budget) { matches(given, kept, rival, ceiling) }
   }
 }
 
@@ -45,14 +54,20 @@ spec fn is_option_cut_at(given: Problem, rival: [Place], cut: Int, end: Int, bud
     and tried.is_layout(given, rival[..cut])
 }
 
-spec fn is_finished(given: Problem, kept: Front, end: Int, budget: Int) -> Bool {
-  are_scored(given, kept, end) and matches_all(given, kept, end, budget)
+spec fn is_finished(given: Problem, kept: Front, end: Int, budget: Int, ceiling: Int) -> Bool {
+  are_scored(given, kept, end) and matches_all(given, kept, end, budget, ceiling)
 }
 
-proof fn no_fields_cost_nothing(given: Problem, kept: Front, start: Candidate, budget: Int) {
+proof fn no_fields_cost_nothing(
+  given: Problem,
+  kept: Front,
+  start: Candidate,
+  budget: Int,
+  ceiling: Int,
+) {
   require start.layout.places.size == 0, start.layout.bytes == 0, start.waits == 0
   require kept.achieves(0, 0), every candidate in kept.candidates { candidate == start }
-  claim is_finished(given, kept, 0, budget)
+  claim is_finished(given, kept, 0, budget, ceiling)
 }
 
 proof fn waits_are_never_negative(given: Problem, places: [Place], reads: [Read]) {
@@ -68,9 +83,16 @@ proof fn waits_are_never_negative(given: Problem, places: [Place], reads: [Read]
   }
 }
 
-proof fn no_array_has_no_layouts(given: Problem, kept: Front, cut: Int, end: Int, budget: Int) {
+proof fn no_array_has_no_layouts(
+  given: Problem,
+  kept: Front,
+  cut: Int,
+  end: Int,
+  budget: Int,
+  ceiling: Int,
+) {
   require not tried.can_be_array(given, cut, end)
-  claim matches_cut(given, kept, cut, end, budget)
+  claim matches_cut(given, kept, cut, end, budget, ceiling)
 }
 
 proof fn cuts_stay_matched(
@@ -80,17 +102,18 @@ proof fn cuts_stay_matched(
   cut: Int,
   end: Int,
   budget: Int,
+  ceiling: Int,
 ) {
-  require matches_cut(given, before, cut, end, budget), after.improves_on(before)
-  claim matches_cut(given, after, cut, end, budget)
+  require matches_cut(given, before, cut, end, budget, ceiling), after.improves_on(before)
+  claim matches_cut(given, after, cut, end, budget, ceiling)
 }
 
-proof fn every_layout_has_a_cut(given: Problem, kept: Front, end: Int, budget: Int) {
-  require end > 0, every cut in 0..end { matches_cut(given, kept, cut, end, budget) }
-  claim matches_all(given, kept, end, budget)
+proof fn every_layout_has_a_cut(given: Problem, kept: Front, end: Int, budget: Int, ceiling: Int) {
+  require end > 0, every cut in 0..end { matches_cut(given, kept, cut, end, budget, ceiling) }
+  claim matches_all(given, kept, end, budget, ceiling)
 
   prove every rival: List<Place> {
-    if is_option(given, rival, end, budget) { matches(given, kept, rival) }
+    if is_option(given, rival, end, budget) { matches(given, kept, rival, ceiling) }
   }
 }
 
@@ -99,12 +122,19 @@ spec fn base_after(head: Candidate, array: Array) -> Int {
 }
 
 // The front matches this head, followed by the array in this grid.
-spec fn matches_join(kept: Front, head: Candidate, array: Array, grid: Grid, budget: Int) -> Bool {
+spec fn matches_join(
+  kept: Front,
+  head: Candidate,
+  array: Array,
+  grid: Grid,
+  budget: Int,
+  ceiling: Int,
+) -> Bool {
   bytes = base_after(head, array) + array.bytes(grid)
   if array.tries(grid)
       and array.can_use(grid)
       and bytes <= budget
-      and array.waits(grid) <= Int.max_value() {
+      and head.waits + array.waits(grid) <= ceiling {
     kept.achieves(head.waits + array.waits(grid), bytes)
   }
 }
@@ -122,31 +152,43 @@ spec fn has_joined(
 }
 
 // After this head, the array can't matter if it has more than `most_waits`.
-spec fn is_enough(most_waits: Int, kept: Front, head: Candidate, array: Array) -> Bool {
-  most_waits >= Int.max_value()
+spec fn is_enough(
+  most_waits: Int,
+  kept: Front,
+  head: Candidate,
+  array: Array,
+  ceiling: Int,
+) -> Bool {
+  head.waits + most_waits >= ceiling
     or kept.achieves(head.waits + most_waits, base_after(head, array) + array.least_bytes())
 }
 
 // If a layout's first arrays are swapped for ones that are no worse, it's no worse as a whole.
 proof fn best_heads_are_enough(
   given: Problem,
+  reads: [Frozen<Traffic>],
   heads: Front,
   kept: Front,
   array: Array,
   budget: Int,
+  final_ceiling: Int,
 ) {
   spec cut = array.first_field
   spec end = array.end_field()
+  spec head_ceiling = final_ceiling - bounds.floor_from(reads, cut)
+  spec ceiling = final_ceiling - bounds.floor_from(reads, end)
 
-  require array.given == given, given.is_valid(), matches_all(given, heads, cut, budget)
+  require array.given == given,
+    is_traffic_of(reads, given),
+    matches_all(given, heads, cut, budget, head_ceiling)
   require every head in heads.candidates {
-    every grid: Grid { matches_join(kept, head, array, grid, budget) }
+    every grid: Grid { matches_join(kept, head, array, grid, budget, ceiling) }
   }
 
-  claim matches_cut(given, kept, cut, end, budget)
+  claim matches_cut(given, kept, cut, end, budget, ceiling)
 
   prove every rival: List<Place> {
-    if is_option_cut_at(given, rival, cut, end, budget) { matches(given, kept, rival) }
+    if is_option_cut_at(given, rival, cut, end, budget) { matches(given, kept, rival, ceiling) }
   } by {
     grid = rival[cut].grid
     earlier = rival[..cut]
@@ -154,19 +196,21 @@ proof fn best_heads_are_enough(
     array_search.placed_array_is_tried(array, rival, grid)
     array_search.placed_array_adds_up(array, rival, grid)
     waits_are_never_negative(given, earlier, given.reads)
-    prove matches(given, heads, earlier)
+    bounds.later_fields_add_their_floor(given, reads, rival, cut, reads.size)
+    prove waits_of(given, rival) - waits_of(given, earlier) >= ceiling - head_ceiling
+    prove matches(given, heads, earlier, head_ceiling)
     prove every head in heads.candidates {
       if head.waits <= waits_of(given, earlier)
           and head.layout.bytes <= size_of(earlier, given.tile) {
-        matches(given, kept, rival)
+        matches(given, kept, rival, ceiling)
       }
     } by {
-      prove matches_join(kept, head, array, grid, budget)
+      prove matches_join(kept, head, array, grid, budget, ceiling)
     }
   }
 }
 
-// A grid that the array's search left out is over the budget, or beaten by one that it returned, or
+// A grid that the array's search left out is over a limit, or beaten by one that it returned, or
 // beaten by what had been reached already.
 proof fn tails_are_enough(
   kept: Front,
@@ -174,19 +218,20 @@ proof fn tails_are_enough(
   tails: [Candidate],
   array: Array,
   budget: Int,
+  ceiling: Int,
   lowest_base: Int,
   most_waits: Int,
 ) {
-  require lowest_base <= base_after(head, array), is_enough(most_waits, kept, head, array)
+  require lowest_base <= base_after(head, array), is_enough(most_waits, kept, head, array, ceiling)
   require every grid: Grid {
     not array.tries(grid) or array.covers(tails, grid, budget - lowest_base, most_waits)
   }
 
   require every tail in tails { has_joined(kept, head, tail, array, budget) }
-  claim every grid: Grid { matches_join(kept, head, array, grid, budget) }
+  claim every grid: Grid { matches_join(kept, head, array, grid, budget, ceiling) }
 
   prove every grid: Grid {
-    if array.tries(grid) { matches_join(kept, head, array, grid, budget) }
+    if array.tries(grid) { matches_join(kept, head, array, grid, budget, ceiling) }
   } by {
     array_search.padding_only_adds_bytes(array, grid)
   }
@@ -214,6 +259,18 @@ proof fn joined_is_scored(
   array_search.placed_array_is_tried(array, places, tail.layout.places[0].grid)
   array_search.placed_array_adds_up(array, places, tail.layout.places[0].grid)
   prove tried.is_layout(given, places)
+}
+
+proof fn first_array_is_scored(given: Problem, found: Candidate, array: Array) {
+  require array.given == given, given.is_valid(), tried.can_be_array(given, 0, array.end_field())
+  require array.first_field == 0, array.is_scored(found)
+  claim is_scored(given, found, array.end_field())
+
+  // It's the same as that array after an empty head.
+  empty = Candidate { layout: Layout { places: [], bytes: 0 }, waits: 0 }
+  waits_are_never_negative(given, empty.layout.places, given.reads)
+  prove every place in found.layout.places { place.base == 0 }
+  joined_is_scored(given, empty, found, found, array, 0)
 }
 
 spec fn is_join(whole: Candidate, head: Candidate, tail: Candidate, base: Size) -> Bool {

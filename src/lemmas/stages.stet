@@ -157,7 +157,7 @@ proof fn floor_is_a_floor(array: Array) {
     if array.tries(grid) and array.can_use(grid) { array.avoidable(grid) >= 0 }
   } by {
     record_is_spaced(array, grid)
-    reads_only_add_waits(array, grid, 0)
+    reads_only_add_waits(array, grid, 0, array.reads.size)
   }
 }
 
@@ -215,4 +215,23 @@ proof fn on_to_the_next_padding(
 
   prove (array.tile.columns * record_bytes + padding) * array.tile.rows
     <= (array.tile.columns * record_bytes + next) * array.tile.rows
+}
+
+// No grid can be used that has less padding, or as much and fewer terms.
+spec fn Array.offers_none_before(self, record_bytes: Int, padding: Int, terms: Int) -> Bool {
+  every grid: Grid {
+    if @offers(grid) and grid.record_bytes == record_bytes {
+      not comes_before(grid, @tile, padding, terms)
+    }
+  }
+}
+
+proof fn no_stage_is_skipped(array: Array, record_bytes: Int, padding: Int) {
+  require padding >= 0, padding % array.record.alignment == 0
+  require array.offers_none_before(
+    record_bytes,
+    padding,
+    array.last_stage(record_bytes, padding) + 1,
+  )
+  claim array.offers_none_before(record_bytes, padding + array.record.alignment, 0)
 }
