@@ -58,20 +58,7 @@ pub fn Array.of(
   record = Record.of(tile.fields)
   var reads = List<Frozen<Traffic>>(), alignment: Int = record.alignment
   for at, flow in all_reads {
-    invariant every kept in reads {
-      kept.memory == given.memory
-        and kept.statement.fits(given.tile)
-        and tried.is_inside(kept.load, first_field, end_field)
-    }
-
-    invariant every done in given.reads[..at] {
-      tried.is_inside(done.load, first_field, end_field)
-        or done.load.end_field <= first_field
-        or done.load.first_field >= end_field
-    }
-
     prove flow.statement == given.reads[at] and flow.statement.fits(given.tile)
-    prove given.reads[..at + 1][..at] == given.reads[..at]
     if flow.load.end_field <= first_field or flow.load.first_field >= end_field { continue }
     if flow.load.first_field < first_field or flow.load.end_field > end_field { return none }
     prove statements_of(reads + [flow]) == statements_of(reads) + [flow.statement]
@@ -178,7 +165,6 @@ fn Array.search_rows(self, record_bytes: Int, budget: Int, most_waits: Int) -> L
 
   floor = @reads.sum(flow => flow.floor)
   var found = List<Candidate>()
-  proof nothing_comes_first(self, record_bytes, budget, most_waits)
   for padding in 0..@padding_period() by @record.alignment {
     // No grid with less padding can beat what's been found.
     invariant @has_reached(found, record_bytes, padding, 0, budget, most_waits)
@@ -215,7 +201,6 @@ fn Array.best_with_terms(
   proved require @is_stage(padded, xor_terms), floor == @reads.sum(flow => flow.floor)
   claim @is_best_of_stage(result, padded, xor_terms, allowed)
 
-  proof stage_is_tried(self, padded, xor_terms)
   proof floor_is_a_floor(self)
   if allowed < floor { return none }
   swizzles = @swizzles(padded.record_bytes, xor_terms)
@@ -324,7 +309,6 @@ fn Array.best_in_share(self, padded: Grid, share: [Swizzle], first_limit: Int) -
   var counter = Counter(@memory), best: Trial? = none, limit = first_limit, first_read = 0
   for at, permutation in share {
     invariant counter.memory == @memory and 0 <= limit <= first_limit
-    invariant 0 <= first_read <= @reads.size
     invariant limit == if best is some(trial) { trial.avoidable_waits - 1 } else { first_limit }
     invariant @is_best(best, padded, share[..at], first_limit)
 

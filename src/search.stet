@@ -193,14 +193,10 @@ pub fn smallest_size(given: Problem, reads: [Frozen<Traffic>], budget: Int) -> I
 
     var least: Int? = none
     for cut in reverse 0..end {
-      invariant if least is some(bytes) { can_take(given, end, bytes) and bytes <= budget }
+      // No layout whose last array starts at a later cut is smaller.
       invariant every done in cut..end { bounds_cut(given, least, done, end, budget) }
 
-      spec before = least
       least = smaller_with_cut(given, reads, sizes[cut], cut, end, least, budget)
-      prove every done in cut + 1..end { bounds_cut(given, least, done, end, budget) } by {
-        cuts_stay_bounded(given, before, least, done, end, budget)
-      }
     }
 
     proof every_cut_is_bounded(given, least, end, budget)

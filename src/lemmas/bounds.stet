@@ -28,12 +28,9 @@ pub proof fn nothing_beats_the_bounds(given: Problem, reads: [Frozen<Traffic>]) 
     later_fields_add_their_floor(given, reads, places, 0, reads.size)
     layout_holds_its_data(given, places)
   }
-
-  prove every flow in reads { flow.load.first_field < given.tile.fields.size }
-  prove floor_from(reads, given.tile.fields.size) == 0
 }
 
-// It's about the first `count` reads, and the fields from `cut` on.
+// Of the first `count` reads, those of the fields from `cut` on wait at least for their floors.
 pub proof fn later_fields_add_their_floor(
   given: Problem,
   reads: [Frozen<Traffic>],
@@ -52,7 +49,6 @@ pub proof fn later_fields_add_their_floor(
   if count > 0 {
     flow = reads[count - 1]
     later_fields_add_their_floor(given, reads, places, cut, count - 1)
-    prove given.reads[..count][..count - 1] == given.reads[..count - 1]
     if flow.load.first_field < places.size { read_reaches_its_floor(given, places, flow) }
   }
 }
@@ -85,7 +81,6 @@ proof fn last_array_suits(given: Problem, places: [Place], cut: Int, flow: Traff
   claim floors.suit(flow.starts, flow.load, places[flow.load.first_field])
 
   (load, first, end) = (flow.load, flow.load.first_field, flow.load.end_field)
-  prove flow.statement.fits(given.tile) and tried.can_be_array(given, cut, places.size)
   prove tried.is_inside(load, cut, places.size)
   prove rules.stays_contiguous(flow.statement, given.tile, places)
   traffic.starts_are_inside(flow, given.tile)
@@ -138,8 +133,6 @@ proof fn array_holds_its_data(given: Problem, places: [Place], cut: Int) {
   record_holds_its_data(fields, fields.size - 1)
   prove grid.record_bytes >= bytes_of(fields)
   prove grid.row_bytes >= given.tile.columns * bytes_of(fields)
-  prove size_of(places, given.tile)
-    >= size_of(places[..cut], given.tile) + grid.row_bytes * given.tile.rows
 }
 
 proof fn record_holds_its_data(fields: [Field], at: Int) {

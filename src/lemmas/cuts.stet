@@ -192,10 +192,8 @@ proof fn best_heads_are_enough(
   } by {
     grid = rival[cut].grid
     earlier = rival[..cut]
-    array_search.tried_array_is_placed(array, rival)
     array_search.placed_array_is_tried(array, rival, grid)
     array_search.placed_array_adds_up(array, rival, grid)
-    waits_are_never_negative(given, earlier, given.reads)
     bounds.later_fields_add_their_floor(given, reads, rival, cut, reads.size)
     prove waits_of(given, rival) - waits_of(given, earlier) >= ceiling - head_ceiling
     prove matches(given, heads, earlier, head_ceiling)
@@ -258,7 +256,6 @@ proof fn joined_is_scored(
   array_search.moved_candidate_is_placed(array, tail, head.layout.places, places, base)
   array_search.placed_array_is_tried(array, places, tail.layout.places[0].grid)
   array_search.placed_array_adds_up(array, places, tail.layout.places[0].grid)
-  prove tried.is_layout(given, places)
 }
 
 proof fn first_array_is_scored(given: Problem, found: Candidate, array: Array) {
@@ -269,7 +266,6 @@ proof fn first_array_is_scored(given: Problem, found: Candidate, array: Array) {
   // It's the same as that array after an empty head.
   empty = Candidate { layout: Layout { places: [], bytes: 0 }, waits: 0 }
   waits_are_never_negative(given, empty.layout.places, given.reads)
-  prove every place in found.layout.places { place.base == 0 }
   joined_is_scored(given, empty, found, found, array, 0)
 }
 

@@ -198,11 +198,3 @@ pub proof fn moved_candidate_is_placed(
 pub spec fn Array.places_at(self, base: Size, grid: Grid) -> [Place] {
   @record.offsets.map(offset => Place { base, grid, offset })
 }
-
-pub proof fn moved_grid_is_placed(array: Array, head: [Place], base: Size, grid: Grid) {
-  require head.size == array.first_field
-  require base == layout.rounded_up(tried.size_of(head, array.given.tile), array.base_alignment())
-
-  spec places = head + array.places_at(base, grid)
-  claim places[..head.size] == head and array.is_placed(places, grid)
-}

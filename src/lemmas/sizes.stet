@@ -42,18 +42,6 @@ proof fn no_fields_take_nothing(given: Problem, budget: Int) {
   prove tried.is_layout(given, places) and size_of(places, given.tile) == 0
 }
 
-proof fn cuts_stay_bounded(
-  given: Problem,
-  before: Int?,
-  after: Int?,
-  cut: Int,
-  end: Int,
-  budget: Int,
-) {
-  require bounds_cut(given, before, cut, end, budget), is_no_larger(after, before)
-  claim bounds_cut(given, after, cut, end, budget)
-}
-
 proof fn every_cut_is_bounded(given: Problem, least: Int?, end: Int, budget: Int) {
   require end > 0, every cut in 0..end { bounds_cut(given, least, cut, end, budget) }
   require if least is some(bytes) { can_take(given, end, bytes) and bytes <= budget }
@@ -79,7 +67,6 @@ proof fn smallest_head_is_enough(given: Problem, head: Int?, array: Array, budge
     array_search.tried_array_is_placed(array, rival)
     array_search.placed_array_is_tried(array, rival, rival[cut].grid)
     array_search.placed_array_adds_up(array, rival, rival[cut].grid)
-    prove is_option(given, rival[..cut], cut, budget)
     prove head is some(bytes) and 0 <= bytes <= size_of(rival[..cut], given.tile)
   }
 }
@@ -105,7 +92,6 @@ proof fn sizes_join(given: Problem, head: Int, array: Array, base: Size, tail: I
     }
   } by {
     places = earlier + array.places_at(base, grid)
-    array_search.moved_grid_is_placed(array, earlier, base, grid)
     array_search.placed_array_is_tried(array, places, grid)
     array_search.placed_array_adds_up(array, places, grid)
     prove tried.is_layout(given, places)

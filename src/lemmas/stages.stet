@@ -161,10 +161,6 @@ proof fn floor_is_a_floor(array: Array) {
   }
 }
 
-proof fn nothing_comes_first(array: Array, record_bytes: Int, budget: Int, most_waits: Int) {
-  claim array.has_reached([], record_bytes, 0, 0, budget, most_waits)
-}
-
 proof fn the_rest_cannot_matter(
   array: Array,
   found: [Candidate],
