@@ -134,11 +134,13 @@ pub fn best_fit(given: Problem, reads: [Frozen<Traffic>], to_match: Candidate?) 
     budget = min(budget, mark.layout.bytes)
   }
 
-  if smallest_size(given, reads, budget) is none { return none }
   ceiling = to_match?.waits else Int.max_value()
-  best =
-    ideal_plain(given, reads) else try explore(given, reads, budget, ceiling).best_within(budget)
-  if best.waits > ceiling { return none }
+  best = ideal_plain(given, reads) else {
+    if smallest_size(given, reads, budget) is none { return none }
+    try explore(given, reads, budget, ceiling).best_within(budget)
+  }
+
+  if best.waits > ceiling or best.layout.bytes > budget { return none }
   if not best.layout.is_sound(given.tile) { panic("the search chose an unsound layout") }
   if not reads.all(flow => flow.is_whole_in(best.layout, given.tile)) {
     panic("the search chose a layout that breaks a wide read")
