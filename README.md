@@ -159,13 +159,31 @@ fields, and that tile gets all of the above.
 The fewest waits wins, then the smaller size, fewer XOR terms, fewer arrays, and last the greater
 width. A flat array is only refused if no width has a layout within the budget.
 
-On four cores the examples take under a second, and a 256 by 256 tile of one field that's read at
-random takes up to 5 seconds. The search stops early at the floor. Otherwise its time grows with the
-reads, the paddings and up to the cube of the number of fields. A 32 by 32 tile of 32 one-byte
-fields, each read at random, takes over a minute, and input near the limits above can take much
-longer. A flat array takes a search for each width, so up to 20: an FFT of 65,536 values takes 15
-seconds, and millions of strided reads of 2^20 records take minutes. A refusal can take as long as
-an answer.
+## How long it takes
+A budget that's too small is refused without a search for the fewest waits. A plain array that has no
+padding, and serves every read at its floor, is kept without one too. Otherwise the time grows with the
+reads, the paddings and up to the cube of the number of fields. More or wider banks take longer, since
+they bring more paddings and swizzles. A flat array takes a search for each width, so up to 20, though
+a good layout at one cuts the others short.
+
+These were measured on four cores, and a slower machine can take twice as long:
+
+| Input | Time |
+|-|-|
+| Each file in examples/ | under 0.1 s |
+| A palette of 8,192 records, whose plain array can't be beaten | 0.1 s |
+| A flat image of 196,608 bytes, read by pixels and by columns | 3 s |
+| Refusing a budget for that image | 0.4 s |
+| An FFT of 65,536 values | 1 s |
+| A 256 by 256 tile of a 4-byte field, with 65,536 scattered lane reads | 0.4 s |
+| The same with a 1-byte field, and with a 3-byte one | 3 s, and 6 s |
+| A 256 by 256 tile of a 2-byte field, read by rows and by columns, with `banks 48`, `word 32` and `lanes 128` | 10 s |
+| An array of 16,383 with fields of 2 bytes and 1, each with 65,536 scattered lane reads | 30 s |
+| A 32 by 32 tile of 32 one-byte fields, each with 1,024 scattered lane reads | 50 s |
+| An array of 2^20, with 2^22 strided lane reads | minutes |
+| Refusing a budget for that array | 6 s |
+
+Input near several of the limits at once can take much longer.
 
 ## What's proved
 The claims start at `best_layout` in src/search.stet, and at `best_fold` in src/fold.stet.
@@ -174,7 +192,8 @@ widths are tried. Those about `--elements` are in src/lemmas/elements.stet.
 
 **Proved, for every description that's accepted:**
 - The answer is one of the layouts that are tried, and is within the budget.
-- No tried layout within the budget has fewer waits, or as few in less memory.
+- No tried layout within the budget has fewer waits, or as few in less memory, however early the
+  search stops.
 - If any tried layout fits the budget, one is chosen, though `--elements` may then be refused. If
   they're all too large, the budget that's suggested is the size of the smallest.
 - For a flat array, those hold over all the widths that are tried. So folding it by hand at one of
@@ -220,3 +239,5 @@ proved that neither check lets a bad layout through.
 - That the printed formulas are the chosen layout, by evaluating them, also at real sizes.
 - That `--elements` changes only the heading and the formulas' units, or is refused for the right
   field, by comparing the answers with and without it. The search is never given the option.
+- That just the right reads are warned of for having no `group`.
+- That refusals, plain arrays that can't be beaten and flat images are quick, at real sizes.
