@@ -17,6 +17,28 @@ fn with_tool(scene: fn()) {
   })
 }
 
+fn expect_answer(arguments: Str, input: Str, expected: Str) {
+  with_tool(() => {
+    expect run_command(arguments, input: input) == CommandResult { stdout: expected }
+  })
+}
+
+fn expect_refusal(arguments: Str, input: Str, exit_code: u8, message: Str) {
+  with_tool(() => {
+    expect run_command(arguments, input: input) == refused(exit_code, message)
+  })
+}
+
+fn refused(exit_code: u8, message: Str) -> CommandResult {
+  CommandResult { exit_code, stderr: "bankfit: {message}\n" }
+}
+
+// What the command would print. It needs no simulated machine, so it suits generated inputs.
+fn result_of(text: Str, budget: Size? = none, unit: Unit = :bytes) -> CommandResult {
+  stdout = answer(text, budget, unit) catch e { return refused(e.exit.code, e.message) }
+  CommandResult { stdout }
+}
+
 test "it prints the formula, the memory and the waits" with scenarios {
   expected = """
     Byte addresses
@@ -34,9 +56,7 @@ test "it prints the formula, the memory and the waits" with scenarios {
     No collisions remain.
 
     """
-  with_tool(() => {
-    expect run_command("transpose") == CommandResult { stdout: expected }
-  })
+  expect_answer("transpose", "", expected)
 }
 
 test "it prints README.md's worked example" with scenarios {
@@ -75,9 +95,7 @@ test "a spread mends a tile's butterflies" with scenarios {
     No collisions remain.
 
     """
-  with_tool(() => {
-    expect run_command("", input: input) == CommandResult { stdout: expected }
-  })
+  expect_answer("", input, expected)
 }
 
 test "--budget replaces the file's budget, whether it's higher or lower" with scenarios {
@@ -137,9 +155,7 @@ test "a wide read with no group gets a warning" with scenarios {
         Bank 0 serves these lanes in turn: 0, 1, 2, 3
 
     """
-  with_tool(() => {
-    expect run_command("", input: input) == CommandResult { stdout: expected }
-  })
+  expect_answer("", input, expected)
 }
 
 test "warnings follow the plain array's note, in the reads' order" with scenarios {
@@ -194,9 +210,7 @@ test "warnings follow the plain array's note, in the reads' order" with scenario
         Bank 0 serves these lanes in turn: 0, 2, 4, 6
 
     """
-  with_tool(() => {
-    expect run_command("", input: input) == CommandResult { stdout: expected }
-  })
+  expect_answer("", input, expected)
 }
 
 // Goes by the text for `group`, since a group of all the lanes has the same steps as none.
@@ -218,7 +232,8 @@ fn expected_warnings(sample: samples.Sample) -> List<Text> {
 test "just the reads that may need a group are warned of, under the waits" (seed: u32) {
   var rng = random.new(seed)
   for sample in [samples.draw(edit rng), samples.draw_array(edit rng)] {
-    output = answer(sample.text, none, :bytes) catch _ { continue }
+    CommandResult { exit_code, stdout: output, .. } = result_of(sample.text)
+    if exit_code != 0 { continue }
     from_totals = output.cut_text("  all reads").1 else panic("the totals are missing")
     under_table = from_totals.cut_text("\n\n").0.lines().map(line => "{line}")
     expected = expected_warnings(sample)
@@ -231,11 +246,8 @@ test "a warning needs several lanes, even idle ones, and more bytes than the ban
   (lanes, clause, warnings) =
     each((1, "wide 8", 0), (2, "wide 2", 0), (2, "wide 3 if lane == 0", 1))
   input = "array 8\nbanks 4\nlanes {lanes}\nfield v 4\nread r: v[0] {clause}"
-  expect answer(input, none, :bytes).count("`group N`") == warnings
-}
-
-fn refused(exit_code: u8, message: Str) -> CommandResult {
-  CommandResult { exit_code, stderr: "bankfit: {message}\n" }
+  printed = result_of(input)
+  expect printed.exit_code == 0 and printed.stdout.count("`group N`") == warnings
 }
 
 test "each way to fail has its message and exit code" with scenarios {
@@ -275,9 +287,7 @@ test "formulas are signed, so a difference can be below 0" with scenarios {
     No collisions remain.
 
     """
-  with_tool(() => {
-    expect run_command("", input: input) == CommandResult { stdout: expected }
-  })
+  expect_answer("", input, expected)
 }
 
 test "README.md's signed and unsigned conditions take the lanes that it says" {
@@ -293,10 +303,8 @@ test "README.md's signed and unsigned conditions take the lanes that it says" {
 }
 
 test "a load outside an array is bad input" with scenarios {
-  with_tool(() => {
-    expect run_command("", input: "array 100\nfield v 4\nread last: v[lane + 69]\n")
-      == refused(2, "line 3: at lane 31: record 100 is outside the array")
-  })
+  input = "array 100\nfield v 4\nread last: v[lane + 69]\n"
+  expect_refusal("", input, 2, "line 3: at lane 31: record 100 is outside the array")
 }
 
 test "a reduction's array is folded, and its formula is in idx" with scenarios {
@@ -320,9 +328,7 @@ test "a reduction's array is folded, and its formula is in idx" with scenarios {
     No collisions remain.
 
     """
-  with_tool(() => {
-    expect run_command("", input: input) == CommandResult { stdout: expected }
-  })
+  expect_answer("", input, expected)
 }
 
 test "an FFT's array gets a spread" with scenarios {
@@ -346,9 +352,7 @@ test "an FFT's array gets a spread" with scenarios {
     No collisions remain.
 
     """
-  with_tool(() => {
-    expect run_command("", input: input) == CommandResult { stdout: expected }
-  })
+  expect_answer("", input, expected)
 }
 
 test "a plain array with no waits still loses if it has gaps" with scenarios {
@@ -382,9 +386,7 @@ test "a plain array with no waits still loses if it has gaps" with scenarios {
     No collisions remain.
 
     """
-  with_tool(() => {
-    expect run_command("", input: input) == CommandResult { stdout: expected }
-  })
+  expect_answer("", input, expected)
 }
 
 test "the spare records of a short last row are padding" with scenarios {
@@ -410,9 +412,7 @@ test "the spare records of a short last row are padding" with scenarios {
     No collisions remain.
 
     """
-  with_tool(() => {
-    expect run_command("", input: input) == CommandResult { stdout: expected }
-  })
+  expect_answer("", input, expected)
 }
 
 test "spare records count against the budget" with scenarios {
@@ -444,9 +444,7 @@ test "spare records count against the budget" with scenarios {
         Bank 0 serves these lanes in turn: 0, 4
 
     """
-  with_tool(() => {
-    expect run_command("--budget 400", input: input) == CommandResult { stdout: expected }
-  })
+  expect_answer("--budget 400", input, expected)
 }
 
 test "an array's fields share a width, and each has its own padding and swizzle" with scenarios {
@@ -479,9 +477,7 @@ test "an array's fields share a width, and each has its own padding and swizzle"
     No collisions remain.
 
     """
-  with_tool(() => {
-    expect run_command("", input: input) == CommandResult { stdout: expected }
-  })
+  expect_answer("", input, expected)
 }
 
 test "an array whose loads would span the rows of every fold stays in one row" with scenarios {
@@ -522,9 +518,7 @@ test "an array whose loads would span the rows of every fold stays in one row" w
         Bank 0 serves these lanes in turn: 0, 1, 2, 3, 4, 5, 6, 7
 
     """
-  with_tool(() => {
-    expect run_command("", input: input) == CommandResult { stdout: expected }
-  })
+  expect_answer("", input, expected)
 }
 
 test "--elements prints indexes, with no factor of 1" with scenarios {
@@ -552,9 +546,7 @@ test "--elements prints indexes, with no factor of 1" with scenarios {
     No collisions remain.
 
     """
-  with_tool(() => {
-    expect run_command("--elements", input: input) == CommandResult { stdout: expected }
-  })
+  expect_answer("--elements", input, expected)
 }
 
 test "each field of a record is counted in its own size" with scenarios {
@@ -586,9 +578,7 @@ test "each field of a record is counted in its own size" with scenarios {
     No collisions remain.
 
     """
-  with_tool(() => {
-    expect run_command("--elements", input: input) == CommandResult { stdout: expected }
-  })
+  expect_answer("--elements", input, expected)
 }
 
 test "an array's row padding and start are counted in elements" with scenarios {
@@ -621,9 +611,7 @@ test "an array's row padding and start are counted in elements" with scenarios {
     No collisions remain.
 
     """
-  with_tool(() => {
-    expect run_command("--elements", input: input) == CommandResult { stdout: expected }
-  })
+  expect_answer("--elements", input, expected)
 }
 
 test "an index keeps a spread's multiplier, and its parentheses" with scenarios {
@@ -649,9 +637,7 @@ test "an index keeps a spread's multiplier, and its parentheses" with scenarios 
     No collisions remain.
 
     """
-  with_tool(() => {
-    expect run_command("--elements", input: input) == CommandResult { stdout: expected }
-  })
+  expect_answer("--elements", input, expected)
 }
 
 test "with --elements, the budget is still in bytes" with scenarios {
@@ -683,10 +669,7 @@ test "with --elements, the budget is still in bytes" with scenarios {
         Bank 0 serves these lanes in turn: 0, 4
 
     """
-  with_tool(() => {
-    expect run_command("--budget 400 --elements", input: input)
-      == CommandResult { stdout: expected }
-  })
+  expect_answer("--budget 400 --elements", input, expected)
 }
 
 test "a row stride of one element is left out" with scenarios {
@@ -712,9 +695,7 @@ test "a row stride of one element is left out" with scenarios {
     No collisions remain.
 
     """
-  with_tool(() => {
-    expect run_command("--elements", input: input) == CommandResult { stdout: expected }
-  })
+  expect_answer("--elements", input, expected)
 }
 
 test "a field's size needn't be a power of two to have indexes" with scenarios {
@@ -747,17 +728,18 @@ test "a field's size needn't be a power of two to have indexes" with scenarios {
         Bank 0 serves these lanes in turn: 0, 2, 5
 
     """
-  with_tool(() => {
-    expect run_command("--elements", input: input) == CommandResult { stdout: expected }
-  })
+  expect_answer("--elements", input, expected)
 }
 
 test "with --elements, a refusal still suggests a budget in bytes" with scenarios {
   input = "tile 8 by 8\nbanks 8\nlanes 8\nfield value 4\nread rows for i in 0..8: value[i][lane]\nread columns for i in 0..8: value[lane][i]\n"
-  with_tool(() => {
-    expect run_command("--elements --budget 255", input: input)
-      == refused(1, "nothing fits: the smallest layout needs a budget of 256")
-  })
+  message = "nothing fits: the smallest layout needs a budget of 256"
+  expect_refusal("--elements --budget 255", input, 1, message)
+}
+
+fn cannot_index(name: Str, size: Int) -> CommandResult {
+  message = "--elements can't index {name}: in the best layout, its addresses aren't all multiples of its {size} bytes. Leave the option out to get byte addresses"
+  refused(2, message)
 }
 
 test "--elements is refused if a record, a row or a start falls between indexes" with scenarios {
@@ -770,18 +752,16 @@ test "--elements is refused if a record, a row or a start falls between indexes"
     ),
     ("array 32\nfield m 4\nfield p 12\nread r: p[lane]\nread s: m[lane]", 12, "12*idx + 128"),
   )
-  message = "--elements can't index p: in the best layout, its addresses aren't all multiples of its {size} bytes. Leave the option out to get byte addresses"
   with_tool(() => {
-    expect run_command("--elements", input: input) == refused(2, message)
+    expect run_command("--elements", input: input) == cannot_index("p", size)
     expect run_command("", input: input).stdout.contains("] = {in_bytes}\n")
   })
 }
 
 test "a position that's refused after a mass has indexes if it's declared first" {
   reads = "array 256\nread m for i in 0..8: mass[32*i+lane]\nread p for i in 0..8: pos[32*i+lane]\n"
-  expect failure_in_elements(reads + "field mass 4\nfield pos 12", none)?.message
-    == why_no_index(Field { name: "pos", bytes: 12 })
-  expect answer(reads + "field pos 12\nfield mass 4", none, :elements)
+  expect result_of(reads + "field mass 4\nfield pos 12", unit: :elements) == cannot_index("pos", 12)
+  expect result_of(reads + "field pos 12\nfield mass 4", unit: :elements).stdout
     .starts_with("Element indexes\n  pos[idx] = idx\n  mass[idx] = idx + 768\n")
 }
 
@@ -831,31 +811,26 @@ test "indexes reach the same bytes, and the rest of the answer is the same" (see
 }
 
 fn compare_units(sample: samples.Sample, budget: Size?) {
-  in_bytes = answer(sample.text, budget, :bytes) catch e {
-    expect failure_in_elements(sample.text, budget) == e
+  in_bytes = result_of(sample.text, budget, :bytes)
+  in_elements = result_of(sample.text, budget, :elements)
+  if in_bytes.exit_code != 0 {
+    expect in_elements == in_bytes
     return
   }
 
   given = sample.meaning
   for field in given.tile.fields {
-    if formula_values(in_bytes, field, given).any(address => address % field.bytes != 0) {
-      expect failure_in_elements(sample.text, budget)
-        == Failure { exit: :bad_input, message: why_no_index(field) }
+    if formula_values(in_bytes.stdout, field, given).any(address => address % field.bytes != 0) {
+      expect in_elements == cannot_index(field.name, field.bytes)
       return
     }
   }
 
-  in_elements = answer(sample.text, budget, :elements)
-  expect in_elements.cut_text("\n\n").1 == in_bytes.cut_text("\n\n").1
+  expect in_elements.stdout.cut_text("\n\n").1 == in_bytes.stdout.cut_text("\n\n").1
   for field in given.tile.fields {
-    expect formula_values(in_elements, field, given).map(index => index * field.bytes)
-      == formula_values(in_bytes, field, given)
+    expect formula_values(in_elements.stdout, field, given).map(index => index * field.bytes)
+      == formula_values(in_bytes.stdout, field, given)
   }
-}
-
-fn failure_in_elements(text: Str, budget: Size?) -> Failure? {
-  _ = answer(text, budget, :elements) catch e { return e }
-  none
 }
 
 // Evaluates a field's printed formula for every record.
@@ -881,14 +856,7 @@ test "a read that no alignment could mend is blamed on its gap" with scenarios {
     "field a 4\nfield b 4\nread r: a[0][0] wide 2\nread s: a, b[0][0]",
   )
   message = "no layout tried keeps every wide read contiguous, however it's aligned. One would span a gap between fields, or a field that it doesn't read"
-  with_tool(() => {
-    expect run_command("", input: "tile 4 by 4\n{fields_and_reads}") == refused(1, message)
-  })
-}
-
-fn refusal_of(text: Str, budget: Size?) -> Text? {
-  _ = answer(text, budget, :bytes) catch e { return e.message }
-  none
+  expect_refusal("", "tile 4 by 4\n{fields_and_reads}", 1, message)
 }
 
 fn with_align_1(line: Str) -> Text {
@@ -906,14 +874,15 @@ test "a refusal's advice works, and is given whenever it would" (seed: u32) {
 }
 
 fn follow_advice(text: Str) {
-  message = refusal_of(text, 0) else panic("the records fit in no memory")
-  if message.cut_text("needs a budget of ").1 is some(digits) {
-    enough = digits.to_int() else panic("the budget isn't a number")
-    expect refusal_of(text, enough) is none
-    expect refusal_of(text, enough - 1) == message
+  refusal = result_of(text, 0)
+  expect refusal.exit_code == 1
+  if refusal.stderr.cut_text("needs a budget of ").1 is some(digits) {
+    enough = digits.trim_end().to_int() else panic("the budget isn't a number")
+    expect result_of(text, enough).exit_code == 0
+    expect result_of(text, enough - 1) == refusal
   } else {
     unaligned = text.lines().map(line => with_align_1(line)).join("\n")
-    expect message.contains("`align 1`") == (refusal_of(unaligned, none) is none)
+    expect refusal.stderr.contains("`align 1`") == (result_of(unaligned).exit_code == 0)
   }
 }
 
@@ -926,9 +895,9 @@ test "a damaged description gets an answer or a refusal, and never a panic" {
   whole = each(every_part, flat_parts)
   for at in 0..whole.size {
     for damage in ["", "0", "9", "-", " ", "\n", "#", "é"] {
-      _ = answer(whole[..at] + damage + whole[at + 1..], none, :bytes) catch _ { "" }
+      _ = result_of(whole[..at] + damage + whole[at + 1..])
     }
   }
 
-  expect answer(whole, none, :bytes).starts_with("Byte addresses")
+  expect result_of(whole).stdout.starts_with("Byte addresses")
 }
