@@ -1,12 +1,15 @@
 import random
 import ./c_formulas
 
-fn value_of(text: Str, lane: Int = 0) -> Int {
+// Evaluates a whole formula, such as one that was printed. It may only use these variables.
+pub fn evaluate(text: Str, variables: [Text], values: [Int]) -> Int {
   var input = scan.new(text)
-  formula = parse(edit input, ["lane"])
+  formula = parse(edit input, variables)
   input.expect_end()
-  formula.value([lane])
+  formula.value(values)
 }
+
+fn value_of(text: Str, lane: Int = 0) -> Int { evaluate(text, ["lane"], [lane]) }
 
 test "operators have C's precedence, and group from the left" {
   expect value_of("1 + 2 * 3") == 7

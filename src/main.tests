@@ -1,8 +1,7 @@
 // These tests run the real main on a simulated machine.
 import random
-import scan
 import server/scenarios { CommandResult, run_command, write_file }
-import ./formula
+import ./formula { evaluate }
 import ./samples
 
 const transpose: [u8] = embed "../examples/transpose.tile"
@@ -837,12 +836,12 @@ fn compare_units(sample: samples.Sample, budget: Size?) {
 fn formula_values(output: Str, field: Field, given: Problem) -> List<Int> {
   label = if given.array_size is none { "[row][col]" } else { "[idx]" }
   rest = output.cut_text("  {field.name}{label} = ").1 else panic("a formula is missing")
-  var input = scan.new(rest.cut('\n').0)
-  parsed = formula.parse(edit input, ["row", "col", "idx"])
-  input.expect_end()
+  (printed, _) = rest.cut('\n')
   var values = List<Int>()
   for row in 0..given.tile.rows {
-    for column in 0..given.tile.columns { values.push(parsed.value([row, column, column])) }
+    for column in 0..given.tile.columns {
+      values.push(evaluate(printed, ["row", "col", "idx"], [row, column, column]))
+    }
   }
 
   values

@@ -1,8 +1,7 @@
 import random
-import scan
 import ./description
 import ./fold
-import ./formula
+import ./formula { evaluate }
 import ./layout { Grid }
 import ./model
 import ./problem { Cell }
@@ -12,10 +11,7 @@ import ./swizzle { Swizzle }
 
 test "a printed formula gives the address that was measured" (place: Place, cell: Cell) {
   printed = address_formula(place, :bytes)
-  var input = scan.new(printed)
-  parsed = formula.parse(edit input, ["row", "col"])
-  input.expect_end()
-  expect parsed.value([cell.row, cell.column]) == place.address(cell)
+  expect evaluate(printed, ["row", "col"], [cell.row, cell.column]) == place.address(cell)
 }
 
 test "a formula leaves out shifts and offsets of 0" {
@@ -149,7 +145,7 @@ test "an array's printed formulas give each record the address that was measured
     for at, place in chosen.best.layout.places {
       printed = lines[at + 1].strip_prefix("  f{at}[idx] = ") else panic("a formula is missing")
       for idx in 0..flat.tile.columns {
-        expect value_at(printed, idx) == model.address(place, idx / width, idx % width)
+        expect evaluate(printed, ["idx"], [idx]) == model.address(place, idx / width, idx % width)
       }
     }
   }
@@ -176,16 +172,9 @@ test "a formula in idx is right for any swizzle within the width" (seed: u32) {
   place = Place { base: rng.below(2) * 4096, grid, offset: rng.below(4) }
   for _ in 0..20 {
     idx = rng.below(1 << 20)
-    expect value_at(flat_formula(place, 1 << shift, :bytes), idx)
+    expect evaluate(flat_formula(place, 1 << shift, :bytes), ["idx"], [idx])
       == model.address(place, idx >> shift, idx % (1 << shift))
   }
-}
-
-fn value_at(printed: Str, idx: Int) -> Int {
-  var input = scan.new(printed)
-  parsed = formula.parse(edit input, ["idx"])
-  input.expect_end()
-  parsed.value([idx])
 }
 
 test "a tile that starts where the report allows is as aligned and as fast as at 0" (seed: u32) {
