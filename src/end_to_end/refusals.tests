@@ -1,0 +1,48 @@
+// Descriptions that get no layout, and the advice that's given.
+import random
+import server/scenarios
+import ../main { expect_refusal, result_of }
+import ../samples
+
+test "a load outside an array is bad input" with scenarios {
+  input = "array 100\nfield v 4\nread last: v[lane + 69]\n"
+  expect_refusal("", input, 2, "line 3: at lane 31: record 100 is outside the array")
+}
+
+test "a read that no alignment could mend is blamed on its gap" with scenarios {
+  fields_and_reads = each(
+    "field a 1\nfield b 4\nread r: a, b[0][0] align 1",
+    "field a 12\nfield b 8\nread r: a, b[0][0]",
+    "field a 4\nfield b 2\nread r: a, b[0][0] wide 2",
+    "field a 4\nfield b 4\nread r: a[0][0] wide 2\nread s: a, b[0][0]",
+  )
+  message = "no layout tried keeps every wide read contiguous, however it's aligned. One would span a gap between fields, or a field that it doesn't read"
+  expect_refusal("", "tile 4 by 4\n{fields_and_reads}", 1, message)
+}
+
+fn with_align_1(line: Str) -> Text {
+  if not line.starts_with("read ") { return line }
+  (before, rest) = line.cut_text(" align ")
+  "{before} align 1 {rest?.cut(' ').1 else ""}"
+}
+
+test "a refusal's advice works, and is given whenever it would" (seed: u32) {
+  var rng = random.new(seed)
+  for _ in 0..4 {
+    follow_advice(samples.draw(edit rng).text)
+    follow_advice(samples.draw_array(edit rng).text)
+  }
+}
+
+fn follow_advice(text: Str) {
+  refusal = result_of(text, 0)
+  expect refusal.exit_code == 1
+  if refusal.stderr.cut_text("needs a budget of ").1 is some(digits) {
+    enough = digits.trim_end().to_int() else panic("the budget isn't a number")
+    expect result_of(text, enough).exit_code == 0
+    expect result_of(text, enough - 1) == refusal
+  } else {
+    unaligned = text.lines().map(line => with_align_1(line)).join("\n")
+    expect refusal.stderr.contains("`align 1`") == (result_of(unaligned).exit_code == 0)
+  }
+}
