@@ -3,6 +3,8 @@ import server/scenarios { CommandResult, run_command, write_file }
 
 const transpose: [u8] = embed "../examples/transpose.tile"
 
+pub const alignment_advice = "no layout tried keeps every wide read contiguous and aligned. If one needn't be aligned, give it `align 1`"
+
 // Runs the scene on a machine that has the real main, and a file named transpose.
 pub fn with_tool(scene: fn()) {
   scenarios.run(main, autostart: false, () => {
@@ -55,6 +57,40 @@ test "a byte-order mark is skipped" with scenarios {
   })
 }
 
+test "a named file can have a byte-order mark, CRLF, comments and hexadecimal" with scenarios {
+  lines = [
+    "\u{feff}# Saved with a byte-order mark and CRLF",
+    "read down for i in 0..8: d[lane & 0x7][i]  # a column",
+    "",
+    "budget 0x200",
+    "field d 8",
+    "word 8",
+    "banks 8",
+    "lanes 8",
+    "tile 8 by 8",
+  ]
+
+  expected = """
+    Byte addresses
+      d[row][col] = 64*row + 8*(col ^ (row & 7))
+
+    Memory
+      512 bytes: 512 of data and 0 of padding, starting at a multiple of 8
+      A plain array of records takes 512 bytes, and the budget is 512
+
+    Waits        plain  best  floor
+      down          56     0      0
+      all reads     56     0      0
+
+    No collisions remain.
+
+    """
+  with_tool(() => {
+    write_file("doubles.tile", lines.join("\r\n") + "\r\n")
+    expect run_command("doubles.tile") == CommandResult { stdout: expected }
+  })
+}
+
 test "--elements is in the help, and takes no value" with scenarios {
   with_tool(() => {
     expect run_command("--help").stdout.contains("  --elements  ")
@@ -68,10 +104,8 @@ test "each way to fail has its message and exit code" with scenarios {
     expect run_command("transpose --budget 4095")
       == refused(1, "nothing fits: the smallest layout needs a budget of 4096")
     expect run_command("transpose --budget 4096").exit_code == 0
-    expect run_command("", input: "tile 1 by 4\nfield x 4\nread r: x[0][1] wide 2") == refused(
-      1,
-      "no layout tried keeps every wide read contiguous and aligned. If one needn't be aligned, give it `align 1`",
-    )
+    expect run_command("", input: "tile 1 by 4\nfield x 4\nread r: x[0][1] wide 2")
+      == refused(1, alignment_advice)
     expect run_command("missing") == refused(2, "\"missing\": no such file or folder")
     expect run_command("", input: "\nword 5") == refused(2, "line 2: word must be a power of two")
     expect run_command("", input: "") == refused(2, "there's no tile statement")

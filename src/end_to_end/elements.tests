@@ -243,6 +243,22 @@ test "--elements is refused if a record, a row or a start falls between indexes"
   })
 }
 
+test "the refusal names the field that can't be indexed" with scenarios {
+  input = """
+    array 8
+    banks 8
+    word 4
+    lanes 8
+    field mass 4
+    field pos 12
+    read masses: mass[lane] wide 1 times 1
+    read places: pos[lane] wide 1 times 1
+    """
+  with_tool(() => {
+    expect run_command("--elements", input: input) == cannot_index("pos", 12)
+  })
+}
+
 test "a position that's refused after a mass has indexes if it's declared first" {
   reads = "array 256\nread m for i in 0..8: mass[32*i+lane]\nread p for i in 0..8: pos[32*i+lane]\n"
   expect result_of(reads + "field mass 4\nfield pos 12", unit: :elements) == cannot_index("pos", 12)

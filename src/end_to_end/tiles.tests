@@ -73,3 +73,108 @@ test "formulas are signed, so a difference can be below 0" with scenarios {
     """
   expect_answer("", input, expected)
 }
+
+test "-b makes room for padding, and `times` decides which field gets it" with scenarios {
+  input = """
+    tile 3 by 3
+    banks 3
+    word 4
+    lanes 3
+    field x 4
+    field y 4
+    budget 72
+    read seldom: x[lane][0] wide 1 times 1
+    read often: y[lane][0] wide 1 times 5
+    read pair: x[0][0] wide 2 times 1 group 3
+    """
+  expected = """
+    Byte addresses
+      x[row][col] = 12*row + 4*col
+      y[row][col] = 16*row + 4*col + 36
+
+    Memory
+      84 bytes: 72 of data and 12 of padding, starting at a multiple of 8
+      A plain array of records takes 72 bytes, and the budget is 84
+
+    Waits        plain  best  floor
+      seldom         2     2      0
+      often         10     0      0
+      pair           -     0      0
+      all reads      -     2      0
+      (-: a plain array would split or misalign a wide read)
+
+    Remaining collisions (o is served at once, # has to wait, . is idle)
+
+      seldom collides in 1 of 1 step. The worst has 2 waits:
+               bank  0
+             turn 1  o . .
+          turns 2-3  # . .
+        Bank 0 serves these lanes in turn: 0, 1, 2
+
+    """
+  expect_answer("- -b 84", input, expected)
+}
+
+test "two strides get a pair of XOR terms" with scenarios {
+  input = """
+    tile 16 by 4
+    banks 4
+    word 4
+    lanes 4
+    field x 4
+    read near: x[lane][0] wide 1 times 1
+    read far: x[4*lane][0] wide 1 times 1
+    """
+  expected = """
+    Byte addresses
+      x[row][col] = 16*row + 4*(col ^ (row & 3) ^ ((row >> 2) & 3))
+
+    Memory
+      256 bytes: 256 of data and 0 of padding, starting at a multiple of 4
+      A plain array of records takes 256 bytes
+
+    Waits        plain  best  floor
+      near           3     0      0
+      far            3     0      0
+      all reads      6     0      0
+
+    No collisions remain.
+
+    """
+  expect_answer("", input, expected)
+}
+
+test "a picture of many banks wraps, and shows shared words and a long queue" with scenarios {
+  input = """
+    tile 1 by 720
+    banks 36
+    word 4
+    lanes 20
+    field h 2
+    read halves: h[0][lane/2*72 + 66 + lane%2] wide 1 times 1
+    """
+  expected = """
+    Byte addresses
+      h[row][col] = 1440*row + 2*col
+
+    Memory
+      1,440 bytes: 1,440 of data and 0 of padding, starting at a multiple of 4
+      A plain array of records takes 1,440 bytes
+
+    Waits        plain  best  floor
+      halves         9     9      0
+      all reads      9     9      0
+
+    Remaining collisions (o is served at once, # has to wait, . is idle)
+
+      halves collides in 1 of 1 step. The worst has 9 waits:
+               bank  0       4       8       12      16      20      24      28
+             turn 1  . . . . . . . . . . . . . . . . . . . . . . . . . . . . . . . .
+               bank  32
+             turn 1  . o . .
+         turns 2-10  . # . .
+        Bank 33 serves these lanes in turn: 0+1, 2+3, 4+5, 6+7, 8+9, 10+11, 12+13, 14+15, and 2 more turns
+
+    """
+  expect_answer("", input, expected)
+}
