@@ -3,52 +3,30 @@
 import math
 import os
 import random
-import re
-import resource
-import subprocess
+
+from bankfit import answer, describe, run
 
 # Limits are in seconds of processor time, over all cores, so that a busy machine doesn't matter.
 A_FEW_SECONDS = 12
 WELL_UNDER_A_MINUTE = 100
 
 
-def run(description, limit, *options):
-    done = subprocess.run(
-        [os.environ["PROGRAM"], *options],
-        input=description,
-        capture_output=True,
-        text=True,
-        preexec_fn=lambda: resource.setrlimit(resource.RLIMIT_CPU, (limit, limit)),
-    )
-    assert done.returncode >= 0, f"stopped after {limit} s of processor time:\n{description}"
-    return done
-
-
 def check_refusal(description, budget, smallest):
-    done = run(description, A_FEW_SECONDS, "--budget", str(budget))
+    done = run(description, "--budget", str(budget), cpu_seconds=A_FEW_SECONDS)
     message = f"bankfit: nothing fits: the smallest layout needs a budget of {smallest}\n"
     assert (done.returncode, done.stdout, done.stderr) == (1, "", message), (description, done)
 
 
-def answer(description, limit):
-    """Returns the total of waits, the size and the formulas, as printed."""
-    out = run(description, limit).stdout.replace(",", "")
-    waits, size = re.search(r"all reads +\S+ +(\d+)", out)[1], re.search(r"(\d+) bytes:", out)[1]
-    return int(waits), int(size), re.findall(r"\] = (.*)", out)
+def check_answer(description, cpu_seconds, formulas, size, waits):
+    found = answer(description, cpu_seconds=cpu_seconds)
+    assert (found.cost, found.formulas) == ((waits, size), formulas), (description, found)
 
 
-def check_answer(description, limit, formulas, size, waits):
-    found = answer(description, limit)
-    assert found == (waits, size, formulas), (description, found)
-
-
-def describe(shape, sizes, steps, index):
-    """The shape is (rows, columns) or (size,). Each field is read at this record, in reading order."""
-    lines = [("tile {} by {}" if len(shape) == 2 else "array {}").format(*shape)]
-    at = f"[({index}) / {shape[1]}][({index}) % {shape[1]}]" if len(shape) == 2 else f"[{index}]"
-    for n, size in enumerate(sizes):
-        lines += [f"field f{n} {size}", f"read r{n} for i in 0..{steps // len(sizes)}: f{n}{at}"]
-    return "\n".join(lines) + "\n"
+def read_every_field(shape, sizes, steps, index):
+    """Describes fields of these sizes, each read at this record, counted in reading order."""
+    at = [f"({index}) / {shape[1]}", f"({index}) % {shape[1]}"] if len(shape) == 2 else [index]
+    fields = {f"f{n}": size for n, size in enumerate(sizes)}
+    return describe(shape, fields, [(field, steps // len(sizes), *at, 1) for field in fields])
 
 
 def plain_formulas(shape, sizes):
@@ -95,7 +73,7 @@ for shape in (256, 256), (255, 257), (127, 129), (16383,), (65537,), (196608,):
     for count in 1, rng.randrange(2, 7), 32:
         records, sizes = math.prod(shape), rng.choices([1, 1, 2, 3, 4], k=count)
         banks, word = rng.choice([(32, 4), (32, 4), (48, 32)])
-        text = describe(shape, sizes, 4096, f"i*i*(lane + 1)*(lane + 7)/97 % {records}")
+        text = read_every_field(shape, sizes, 4096, f"i*i*(lane + 1)*(lane + 7)/97 % {records}")
         smallest = smallest_size(records, sizes, word)
         budget = rng.choice([0, records * sum(sizes) - 1, smallest - 1, smallest - 1])
         check_refusal(text + f"banks {banks}\nword {word}", budget, smallest)
@@ -106,7 +84,7 @@ check_refusal(quads + "read odd: v[196601] wide 2", 262145, 2 * (131072 + 1))
 
 # A palette with a copy for each lane, which nothing can improve on.
 for shape in (8192,), (256, 32):
-    palette = describe(shape, [1, 1, 1, 1], 8192, "32*(i*i*(lane + 1)/97 % 256) + lane")
+    palette = read_every_field(shape, [1, 1, 1, 1], 8192, "32*(i*i*(lane + 1)/97 % 256) + lane")
     check_answer(palette, A_FEW_SECONDS, plain_formulas(shape, [1, 1, 1, 1]), 32768, 0)
 
 # Each lane keeps to its own bank, in records of an odd number of words with no gaps. So the plain
@@ -115,7 +93,7 @@ for shape in (8192,), (16389,), (65536,), (128, 64), (255, 256):
     for lanes, words in (32, [[4], [2, 2], [1, 1, 2], [3, 1], [1, 1, 1, 1]]), (64, [[4]]):
         records, sizes = math.prod(shape), sum(rng.choices(words, k=rng.choice([3, 5, 9])), [])
         index = f"{lanes}*(i*i*(lane + 1)/97 % {records // lanes}) + lane"
-        text = describe(shape, sizes, 8192, index) + f"lanes {lanes}"
+        text = read_every_field(shape, sizes, 8192, index) + f"lanes {lanes}"
         floor = (lanes // 32 - 1) * (8192 // len(sizes)) * len(sizes)
         check_answer(text, A_FEW_SECONDS, plain_formulas(shape, sizes), records * sum(sizes), floor)
 
@@ -136,5 +114,10 @@ for is_one_read in False, True:
         for head, at in reads.items():
             flat += f"read {head}: v[{at}]\n"
             by_hand += f"read {head}: v[({at}) / 256][({at}) % 256]\n"
-        found = answer(flat + common, WELL_UNDER_A_MINUTE)
-        assert found[:2] <= answer(by_hand + common, WELL_UNDER_A_MINUTE)[:2], (flat, found)
+        found = answer(flat + common, cpu_seconds=WELL_UNDER_A_MINUTE)
+        folded = answer(by_hand + common, cpu_seconds=WELL_UNDER_A_MINUTE)
+        assert found.cost <= folded.cost, (flat, found)
+
+# An FFT of 4,096 values has no waits, and takes a few seconds at most.
+with open(os.path.join(os.path.dirname(__file__), "../examples/fft.tile")) as fft:
+    assert answer(fft.read(), timeout=10).cost == (0, 32768)
