@@ -171,7 +171,7 @@ fn Array.search_rows(self, record_bytes: Int, budget: Int, most_waits: Int) -> L
 
     grid = Grid { record_bytes, row_bytes: @tile.columns * record_bytes + padding }
     bytes = grid.row_bytes * @tile.rows
-    if bytes > budget or @waits_allowed(found, bytes, 0, most_waits) < floor {
+    if bytes > budget or @most_useful_waits(found, bytes, 0, most_waits) < floor {
       proof the_rest_cannot_matter(self, found, record_bytes, padding, budget, most_waits)
       return found
     }
@@ -179,8 +179,8 @@ fn Array.search_rows(self, record_bytes: Int, budget: Int, most_waits: Int) -> L
     for xor_terms in 0..@most_terms(record_bytes, padding) + 1 {
       invariant @has_reached(found, record_bytes, padding, xor_terms, budget, most_waits)
 
-      allowed = @waits_allowed(found, bytes, xor_terms, most_waits)
-      best = @best_with_terms(grid, xor_terms, floor, allowed)
+      most_stage_waits = @most_useful_waits(found, bytes, xor_terms, most_waits)
+      best = @best_with_terms(grid, xor_terms, floor, most_stage_waits)
       if best is some(candidate) { found.push(candidate) }
     }
 
@@ -196,15 +196,15 @@ fn Array.best_with_terms(
   padded: Grid,
   xor_terms: Int,
   floor: Int,
-  allowed: Int,
+  most_waits: Int,
 ) -> Candidate? {
   proved require @is_stage(padded, xor_terms), floor == @reads.sum(flow => flow.floor)
-  claim @is_best_of_stage(result, padded, xor_terms, allowed)
+  claim @is_best_of_stage(result, padded, xor_terms, most_waits)
 
   proof floor_is_a_floor(self)
-  if allowed < floor { return none }
+  if most_waits < floor { return none }
   swizzles = @swizzles(padded.record_bytes, xor_terms)
-  trial = @best_swizzle(padded, swizzles, allowed - floor)
+  trial = @best_swizzle(padded, swizzles, most_waits - floor)
   prove every grid: Grid {
     if is_in_stage(grid, padded, xor_terms) and @tries(grid) {
       swizzles.has(grid.swizzle) and grid == with_swizzle(padded, grid.swizzle)
@@ -247,10 +247,16 @@ fn Array.swizzles(self, record_bytes: layout.Stride, xor_terms: Size) -> List<Sw
 
 // To matter, a layout needs fewer waits than the last one found, or as few with a simpler formula
 // and a size that may yet tie.
-fn Array.waits_allowed(self, found: [Candidate], bytes: Int, xor_terms: Int, at_first: Int) -> Int {
-  claim is_safe_limit(result, found, at_first)
+fn Array.most_useful_waits(
+  self,
+  found: [Candidate],
+  bytes: Int,
+  xor_terms: Int,
+  most_waits: Int,
+) -> Int {
+  claim is_safe_limit(result, found, most_waits)
 
-  last = found.last() else return at_first
+  last = found.last() else return most_waits
   may_win_tie = xor_terms < last.xor_terms and bytes < last.layout.bytes + @slack
   if may_win_tie { last.waits } else { last.waits - 1 }
 }
@@ -282,10 +288,11 @@ data Trial { grid: Grid, avoidable_waits: Int }
 // The swizzles are divided into this many shares, for the cores to work on.
 const share_count = 16
 
-// Returns the first of the swizzles with the fewest avoidable waits, unless that's over `limit`.
-fn Array.best_swizzle(self, padded: Grid, swizzles: [Swizzle], limit: Int) -> Trial? {
-  proved require @is_spaced(padded), limit >= 0
-  claim @is_best(result, padded, swizzles, limit)
+// Returns the first of the swizzles with the fewest avoidable waits, unless that's over
+// `most_over_floor`.
+fn Array.best_swizzle(self, padded: Grid, swizzles: [Swizzle], most_over_floor: Int) -> Trial? {
+  proved require @is_spaced(padded), most_over_floor >= 0
+  claim @is_best(result, padded, swizzles, most_over_floor)
 
   if swizzles.is_empty() { return none }
   shares = swizzles.chunks(swizzles.size.ceil_div(share_count)).list()
@@ -297,26 +304,33 @@ fn Array.best_swizzle(self, padded: Grid, swizzles: [Swizzle], limit: Int) -> Tr
     every one in share { swizzles.has(one) }
   }
 
-  winners = parallel.map(shares, share => @best_in_share(padded, share, limit))
-  prove every at, winner in winners { @is_best(winner, padded, shares[at], limit) }
+  winners = parallel.map(shares, share => @best_in_share(padded, share, most_over_floor))
+  prove every at, winner in winners { @is_best(winner, padded, shares[at], most_over_floor) }
   winners.filter_map(winner => winner).min_by(trial => trial.avoidable_waits)
 }
 
-fn Array.best_in_share(self, padded: Grid, share: [Swizzle], first_limit: Int) -> Trial? {
-  proved require @is_spaced(padded), first_limit >= 0
-  claim @is_best(result, padded, share, first_limit)
+fn Array.best_in_share(self, padded: Grid, share: [Swizzle], most_over_floor: Int) -> Trial? {
+  proved require @is_spaced(padded), most_over_floor >= 0
+  claim @is_best(result, padded, share, most_over_floor)
 
-  var counter = Counter(@memory), best: Trial? = none, limit = first_limit, first_read = 0
+  var counter = Counter(@memory)
+  var best: Trial? = none
+  var most_over_floor_now = most_over_floor
+  var first_read = 0
   for at, permutation in share {
-    invariant counter.memory == @memory and 0 <= limit <= first_limit
-    invariant limit == if best is some(trial) { trial.avoidable_waits - 1 } else { first_limit }
-    invariant @is_best(best, padded, share[..at], first_limit)
+    invariant counter.memory == @memory and 0 <= most_over_floor_now <= most_over_floor
+    invariant most_over_floor_now
+      == if best is some(trial) { trial.avoidable_waits - 1 } else { most_over_floor }
+    invariant @is_best(best, padded, share[..at], most_over_floor)
 
     grid = Grid { ..padded, swizzle: permutation }
-    avoidable_waits = @avoidable_waits(edit counter, edit first_read, grid, limit) else continue
+    avoidable_waits =
+      @avoidable_waits(edit counter, edit first_read, grid, most_over_floor_now) else continue
     best = Trial { grid, avoidable_waits }
     if avoidable_waits == 0 {
-      prove every one in share { @cannot_beat(with_swizzle(padded, one), best, first_limit) } by {
+      prove every one in share {
+        @cannot_beat(with_swizzle(padded, one), best, most_over_floor)
+      } by {
         if @can_use(with_swizzle(padded, one)) {
           reads_only_add_waits(self, with_swizzle(padded, one), 0, @reads.size)
         }
@@ -325,26 +339,27 @@ fn Array.best_in_share(self, padded: Grid, share: [Swizzle], first_limit: Int) -
       break
     }
 
-    limit = avoidable_waits - 1
+    most_over_floor_now = avoidable_waits - 1
   }
 
   best
 }
 
-// Returns none if the grid can't be used, or if its avoidable waits are over `limit`. Similar
-// grids fail in the same read, so counting goes around from `first_read`, where the last one did.
+// Returns none if the grid can't be used, or if its avoidable waits are over `most_over_floor`.
+// Similar grids fail in the same read, so counting goes around from `first_read`, where the last
+// one did.
 fn Array.avoidable_waits(
   self,
   edit counter: Counter,
   edit first_read: Int,
   grid: Grid,
-  limit: Int,
+  most_over_floor: Int,
 ) -> Int? {
   proved require 0 <= first_read <= @reads.size
-  spec is_ready = (old counter.memory) == @memory and @is_spaced(grid) and limit >= 0
+  spec is_ready = (old counter.memory) == @memory and @is_spaced(grid) and most_over_floor >= 0
   spec avoidable = @waits_over_floor(grid, @reads.size)
   claim if is_ready {
-    (result is not none) == (@can_use(grid) and avoidable <= limit)
+    (result is not none) == (@can_use(grid) and avoidable <= most_over_floor)
   }
 
   claim if is_ready and result is some(count) { count == avoidable and count >= 0 }
@@ -362,7 +377,7 @@ fn Array.avoidable_waits(
   for turn in 0..@reads.size {
     invariant first_read == old first_read
     invariant if is_ready {
-      total == @waits_around(grid, first_read, turn) and total <= limit
+      total == @waits_around(grid, first_read, turn) and total <= most_over_floor
     }
 
     at = if first_read + turn < @reads.size {
@@ -384,7 +399,7 @@ fn Array.avoidable_waits(
       one_more_read(self, grid, first_read, turn, at)
     }
 
-    total += counter.avoidable_waits(flow, place, limit - total) else {
+    total += counter.avoidable_waits(flow, place, most_over_floor - total) else {
       first_read = at
       return none
     }

@@ -22,7 +22,7 @@ pub fn best_layout(given: Problem) -> Candidate {
     }
   }
 
-  claim if succeeds and given.budget is some(most) { result.layout.bytes <= most }
+  claim if succeeds and given.budget is some(most_bytes) { result.layout.bytes <= most_bytes }
 
   // It's one of the layouts that are tried, and its waits and size are the true ones.
   claim if succeeds { tried.is_layout(given, result.layout.places) }
@@ -134,13 +134,13 @@ pub fn best_fit(given: Problem, reads: [Frozen<Traffic>], to_match: Candidate?) 
     budget = min(budget, mark.layout.bytes)
   }
 
-  ceiling = to_match?.waits else Int.max_value()
+  most_waits = to_match?.waits else Int.max_value()
   best = ideal_plain(given, reads) else {
     if smallest_size(given, reads, budget) is none { return none }
-    try explore(given, reads, budget, ceiling).best_within(budget)
+    try explore(given, reads, budget, most_waits).best_within(budget)
   }
 
-  if best.waits > ceiling or best.layout.bytes > budget { return none }
+  if best.waits > most_waits or best.layout.bytes > budget { return none }
   if not best.layout.is_sound(given.tile) { panic("the search chose an unsound layout") }
   if not reads.all(flow => flow.is_whole_in(best.layout, given.tile)) {
     panic("the search chose a layout that breaks a wide read")
@@ -227,8 +227,8 @@ fn smaller_with_cut(
   proof smallest_head_is_enough(given, head, array, budget)
   head_bytes = head else return least
   base: Size = head_bytes.round_up(array.base_alignment())
-  most = if least is some(bytes) { bytes - 1 } else { budget }
-  tail = array.smallest_size(most - base) else return least
+  most_bytes = if least is some(bytes) { bytes - 1 } else { budget }
+  tail = array.smallest_size(most_bytes - base) else return least
   proof sizes_join(given, head_bytes, array, base, tail)
   base + tail
 }
@@ -263,10 +263,10 @@ fn floor_from(reads: [Frozen<Traffic>], field: Int) -> Int {
 
 // A load stays within one array, so the arrays' waits simply add up. That means each run of fields
 // is searched once, rather than once for every way to lay out the others. Layouts with more
-// waits than the ceiling may be left out.
-fn explore(given: Problem, reads: [Frozen<Traffic>], budget: Int, ceiling: Int) -> Front {
+// than `most_waits` may be left out.
+fn explore(given: Problem, reads: [Frozen<Traffic>], budget: Int, most_waits: Int) -> Front {
   proved require is_traffic_of(reads, given)
-  claim is_finished(given, result, given.tile.fields.size, budget, ceiling)
+  claim is_finished(given, result, given.tile.fields.size, budget, most_waits)
 
   field_count = given.tile.fields.size
   slack = given.alignment()
@@ -281,15 +281,15 @@ fn explore(given: Problem, reads: [Frozen<Traffic>], budget: Int, ceiling: Int) 
     fronts[0],
     empty,
     budget,
-    ceiling - bounds.floor_from(reads, 0),
+    most_waits - bounds.floor_from(reads, 0),
   )
   for end in 1..field_count + 1 {
     invariant every done in 0..end {
-      is_finished(given, fronts[done], done, budget, ceiling - bounds.floor_from(reads, done))
+      is_finished(given, fronts[done], done, budget, most_waits - bounds.floor_from(reads, done))
     }
 
     var reached = Front(slack)
-    ceiling_here = ceiling - floor_from(reads, end)
+    most_waits_here = most_waits - floor_from(reads, end)
 
     // Short runs come first. They're quick to search, and set a mark for the long ones to beat.
     for cut in reverse 0..end {
@@ -297,25 +297,25 @@ fn explore(given: Problem, reads: [Frozen<Traffic>], budget: Int, ceiling: Int) 
 
       // No layout whose last array starts at a later cut can beat what's been reached.
       invariant every done in cut..end {
-        matches_cut(given, reached, done, end, budget, ceiling_here)
+        matches_cut(given, reached, done, end, budget, most_waits_here)
       }
 
       array = Array.of(given, reads, cut, end) else {
-        proof no_array_has_no_layouts(given, reached, cut, end, budget, ceiling_here)
+        proof no_array_has_no_layouts(given, reached, cut, end, budget, most_waits_here)
         continue
       }
 
       spec before = reached
-      extend(edit reached, fronts[cut].candidates, array, budget, ceiling_here)
-      proof best_heads_are_enough(given, reads, fronts[cut], reached, array, budget, ceiling)
+      extend(edit reached, fronts[cut].candidates, array, budget, most_waits_here)
+      proof best_heads_are_enough(given, reads, fronts[cut], reached, array, budget, most_waits)
       prove every done in cut + 1..end {
-        matches_cut(given, reached, done, end, budget, ceiling_here)
+        matches_cut(given, reached, done, end, budget, most_waits_here)
       } by {
-        cuts_stay_matched(given, before, reached, done, end, budget, ceiling_here)
+        cuts_stay_matched(given, before, reached, done, end, budget, most_waits_here)
       }
     }
 
-    proof every_layout_has_a_cut(given, reached, end, budget, ceiling_here)
+    proof every_layout_has_a_cut(given, reached, end, budget, most_waits_here)
     fronts[end] = reached
   }
 
@@ -324,7 +324,7 @@ fn explore(given: Problem, reads: [Frozen<Traffic>], budget: Int, ceiling: Int) 
 }
 
 // Adds the layouts that consist of one of the heads, followed by the array.
-fn extend(edit reached: Front, heads: [Candidate], array: Array, budget: Int, ceiling: Int) {
+fn extend(edit reached: Front, heads: [Candidate], array: Array, budget: Int, most_waits: Int) {
   spec given = array.given
   spec end = array.end_field()
   proved require given.is_valid(), tried.can_be_array(given, array.first_field, end)
@@ -332,24 +332,27 @@ fn extend(edit reached: Front, heads: [Candidate], array: Array, budget: Int, ce
   proved require are_scored(given, reached, end)
   claim are_scored(given, reached, end) and reached.improves_on(old reached)
   claim every head in heads {
-    every grid: Grid { matches_join(reached, head, array, grid, budget, ceiling) }
+    every grid: Grid { matches_join(reached, head, array, grid, budget, most_waits) }
   }
 
   bases = heads.map(head => head.layout.bytes.round_up(array.base_alignment()))
   prove every at, head in heads { bases[at] == base_after(head, array) }
   lowest_base = bases.min() else return
 
-  // The array is of no use unless, after some head, it can match both the ceiling and what's been
-  // reached already.
-  var most_waits = -1
+  // The array is of no use unless, after some head, it can stay within `most_waits` and match
+  // what's been reached already.
+  var most_tail_waits = -1
   for at, head in heads {
-    invariant every done in heads[..at] { is_enough(most_waits, reached, done, array, ceiling) }
+    invariant every done in heads[..at] {
+      is_enough(most_tail_waits, reached, done, array, most_waits)
+    }
 
     rival = reached.best_within(bases[at] + array.unpadded_bytes())
-    most_waits = max(most_waits, min(ceiling, rival?.waits else ceiling) - head.waits)
+    most_tail_waits =
+      max(most_tail_waits, min(most_waits, rival?.waits else most_waits) - head.waits)
   }
 
-  tails = array.search(budget - lowest_base, most_waits)
+  tails = array.search(budget - lowest_base, most_tail_waits)
   for number, tail in tails {
     invariant are_scored(given, reached, end) and reached.improves_on(old reached)
     invariant every done in tails[..number] {
@@ -360,9 +363,9 @@ fn extend(edit reached: Front, heads: [Candidate], array: Array, budget: Int, ce
   }
 
   prove every head in heads {
-    every grid: Grid { matches_join(reached, head, array, grid, budget, ceiling) }
+    every grid: Grid { matches_join(reached, head, array, grid, budget, most_waits) }
   } by {
-    tails_are_enough(reached, head, tails, array, budget, ceiling, lowest_base, most_waits)
+    tails_are_enough(reached, head, tails, array, budget, most_waits, lowest_base, most_tail_waits)
   }
 }
 

@@ -20,15 +20,21 @@ pub fn Counter.new(memory: Memory) -> Counter {
 }
 
 // Returns how many more waits there are than the traffic's floor, or none as soon as that's over
-// `limit`. `place` is that of the first field that's read, and has to keep the loads whole.
-pub fn Counter.avoidable_waits(edit self, flow: Traffic, place: Place, limit: Int) -> Int? {
+// `most_over_floor`. `place` is that of the first field that's read, and has to keep the loads
+// whole.
+pub fn Counter.avoidable_waits(
+  edit self,
+  flow: Traffic,
+  place: Place,
+  most_over_floor: Int,
+) -> Int? {
   spec is_usable = flow.memory == (old @memory) and floors.suit(flow.starts, flow.load, place)
   spec avoidable = rules.waits(flow.statement, place, flow.memory) - flow.floor
   claim if is_usable {
-    if result is some(count) { count == avoidable } else { avoidable > limit }
+    if result is some(count) { count == avoidable } else { avoidable > most_over_floor }
   }
 
-  claim if result is some(count) { count <= max(limit, 0) }
+  claim if result is some(count) { count <= max(most_over_floor, 0) }
   claim @memory == old @memory
 
   unit_bytes = unit_size(flow.load, @memory)
@@ -52,7 +58,7 @@ pub fn Counter.avoidable_waits(edit self, flow: Traffic, place: Place, limit: In
 
     total += (turns - 1 - pattern.floor) * pattern.repeats
     prove if is_usable { total <= avoidable } by { traffic.waits_only_grow(flow, place, at + 1) }
-    if total > limit { return none }
+    if total > most_over_floor { return none }
   }
 
   proof traffic.waits_add_up(flow, place)

@@ -16,18 +16,18 @@ spec fn are_scored(given: Problem, kept: Front, end: Int) -> Bool {
   every candidate in kept.candidates { is_scored(given, candidate, end) }
 }
 
-spec fn matches(given: Problem, kept: Front, rival: [Place], ceiling: Int) -> Bool {
-  waits_of(given, rival) > ceiling
+spec fn matches(given: Problem, kept: Front, rival: [Place], most_waits: Int) -> Bool {
+  waits_of(given, rival) > most_waits
     or kept.achieves(waits_of(given, rival), size_of(rival, given.tile))
 }
 
 // For every layout of the first `end` fields that's within both limits, the front has one that's no
 // slower and no larger.
-spec fn matches_all(given: Problem, kept: Front, end: Int, budget: Int, ceiling: Int) -> Bool {
+spec fn matches_all(given: Problem, kept: Front, end: Int, budget: Int, most_waits: Int) -> Bool {
   opaque
 
   every rival: List<Place> {
-    if is_option(given, rival, end, budget) { matches(given, kept, rival, ceiling) }
+    if is_option(given, rival, end, budget) { matches(given, kept, rival, most_waits) }
   }
 }
 
@@ -38,12 +38,12 @@ spec fn matches_cut(
   cut: Int,
   end: Int,
   budget: Int,
-  ceiling: Int,
+  most_waits: Int,
 ) -> Bool {
   opaque
 
   every rival: List<Place> {
-    if is_option_cut_at(given, rival, cut, end, budget) { matches(given, kept, rival, ceiling) }
+    if is_option_cut_at(given, rival, cut, end, budget) { matches(given, kept, rival, most_waits) }
   }
 }
 
@@ -54,8 +54,8 @@ spec fn is_option_cut_at(given: Problem, rival: [Place], cut: Int, end: Int, bud
     and tried.is_layout(given, rival[..cut])
 }
 
-spec fn is_finished(given: Problem, kept: Front, end: Int, budget: Int, ceiling: Int) -> Bool {
-  are_scored(given, kept, end) and matches_all(given, kept, end, budget, ceiling)
+spec fn is_finished(given: Problem, kept: Front, end: Int, budget: Int, most_waits: Int) -> Bool {
+  are_scored(given, kept, end) and matches_all(given, kept, end, budget, most_waits)
 }
 
 proof fn no_fields_cost_nothing(
@@ -63,11 +63,11 @@ proof fn no_fields_cost_nothing(
   kept: Front,
   start: Candidate,
   budget: Int,
-  ceiling: Int,
+  most_waits: Int,
 ) {
   require start.layout.places.size == 0, start.layout.bytes == 0, start.waits == 0
   require kept.achieves(0, 0), every candidate in kept.candidates { candidate == start }
-  claim is_finished(given, kept, 0, budget, ceiling)
+  claim is_finished(given, kept, 0, budget, most_waits)
 }
 
 proof fn waits_are_never_negative(given: Problem, places: [Place], reads: [Read]) {
@@ -89,10 +89,10 @@ proof fn no_array_has_no_layouts(
   cut: Int,
   end: Int,
   budget: Int,
-  ceiling: Int,
+  most_waits: Int,
 ) {
   require not tried.can_be_array(given, cut, end)
-  claim matches_cut(given, kept, cut, end, budget, ceiling)
+  claim matches_cut(given, kept, cut, end, budget, most_waits)
 }
 
 proof fn cuts_stay_matched(
@@ -102,18 +102,24 @@ proof fn cuts_stay_matched(
   cut: Int,
   end: Int,
   budget: Int,
-  ceiling: Int,
+  most_waits: Int,
 ) {
-  require matches_cut(given, before, cut, end, budget, ceiling), after.improves_on(before)
-  claim matches_cut(given, after, cut, end, budget, ceiling)
+  require matches_cut(given, before, cut, end, budget, most_waits), after.improves_on(before)
+  claim matches_cut(given, after, cut, end, budget, most_waits)
 }
 
-proof fn every_layout_has_a_cut(given: Problem, kept: Front, end: Int, budget: Int, ceiling: Int) {
-  require end > 0, every cut in 0..end { matches_cut(given, kept, cut, end, budget, ceiling) }
-  claim matches_all(given, kept, end, budget, ceiling)
+proof fn every_layout_has_a_cut(
+  given: Problem,
+  kept: Front,
+  end: Int,
+  budget: Int,
+  most_waits: Int,
+) {
+  require end > 0, every cut in 0..end { matches_cut(given, kept, cut, end, budget, most_waits) }
+  claim matches_all(given, kept, end, budget, most_waits)
 
   prove every rival: List<Place> {
-    if is_option(given, rival, end, budget) { matches(given, kept, rival, ceiling) }
+    if is_option(given, rival, end, budget) { matches(given, kept, rival, most_waits) }
   }
 }
 
@@ -128,13 +134,13 @@ spec fn matches_join(
   array: Array,
   grid: Grid,
   budget: Int,
-  ceiling: Int,
+  most_waits: Int,
 ) -> Bool {
   bytes = base_after(head, array) + array.bytes(grid)
   if array.tries(grid)
       and array.can_use(grid)
       and bytes <= budget
-      and head.waits + array.waits(grid) <= ceiling {
+      and head.waits + array.waits(grid) <= most_waits {
     kept.achieves(head.waits + array.waits(grid), bytes)
   }
 }
@@ -151,16 +157,16 @@ spec fn has_joined(
   bytes > budget or kept.achieves(head.waits + tail.waits, bytes)
 }
 
-// After this head, the array can't matter if it has more than `most_waits`.
+// After this head, the array can't matter if it has more than `most_tail_waits`.
 spec fn is_enough(
-  most_waits: Int,
+  most_tail_waits: Int,
   kept: Front,
   head: Candidate,
   array: Array,
-  ceiling: Int,
+  most_waits: Int,
 ) -> Bool {
-  head.waits + most_waits >= ceiling
-    or kept.achieves(head.waits + most_waits, base_after(head, array) + array.least_bytes())
+  head.waits + most_tail_waits >= most_waits
+    or kept.achieves(head.waits + most_tail_waits, base_after(head, array) + array.least_bytes())
 }
 
 // If a layout's first arrays are swapped for ones that are no worse, it's no worse as a whole.
@@ -171,39 +177,39 @@ proof fn best_heads_are_enough(
   kept: Front,
   array: Array,
   budget: Int,
-  final_ceiling: Int,
+  most_total_waits: Int,
 ) {
   spec cut = array.first_field
   spec end = array.end_field()
-  spec head_ceiling = final_ceiling - bounds.floor_from(reads, cut)
-  spec ceiling = final_ceiling - bounds.floor_from(reads, end)
+  spec most_head_waits = most_total_waits - bounds.floor_from(reads, cut)
+  spec most_waits = most_total_waits - bounds.floor_from(reads, end)
 
   require array.given == given,
     is_traffic_of(reads, given),
-    matches_all(given, heads, cut, budget, head_ceiling)
+    matches_all(given, heads, cut, budget, most_head_waits)
   require every head in heads.candidates {
-    every grid: Grid { matches_join(kept, head, array, grid, budget, ceiling) }
+    every grid: Grid { matches_join(kept, head, array, grid, budget, most_waits) }
   }
 
-  claim matches_cut(given, kept, cut, end, budget, ceiling)
+  claim matches_cut(given, kept, cut, end, budget, most_waits)
 
   prove every rival: List<Place> {
-    if is_option_cut_at(given, rival, cut, end, budget) { matches(given, kept, rival, ceiling) }
+    if is_option_cut_at(given, rival, cut, end, budget) { matches(given, kept, rival, most_waits) }
   } by {
     grid = rival[cut].grid
     earlier = rival[..cut]
     array_search.placed_array_is_tried(array, rival, grid)
     array_search.placed_array_adds_up(array, rival, grid)
     bounds.later_fields_add_their_floor(given, reads, rival, cut, reads.size)
-    prove waits_of(given, rival) - waits_of(given, earlier) >= ceiling - head_ceiling
-    prove matches(given, heads, earlier, head_ceiling)
+    prove waits_of(given, rival) - waits_of(given, earlier) >= most_waits - most_head_waits
+    prove matches(given, heads, earlier, most_head_waits)
     prove every head in heads.candidates {
       if head.waits <= waits_of(given, earlier)
           and head.layout.bytes <= size_of(earlier, given.tile) {
-        matches(given, kept, rival, ceiling)
+        matches(given, kept, rival, most_waits)
       }
     } by {
-      prove matches_join(kept, head, array, grid, budget, ceiling)
+      prove matches_join(kept, head, array, grid, budget, most_waits)
     }
   }
 }
@@ -216,20 +222,21 @@ proof fn tails_are_enough(
   tails: [Candidate],
   array: Array,
   budget: Int,
-  ceiling: Int,
-  lowest_base: Int,
   most_waits: Int,
+  lowest_base: Int,
+  most_tail_waits: Int,
 ) {
-  require lowest_base <= base_after(head, array), is_enough(most_waits, kept, head, array, ceiling)
+  require lowest_base <= base_after(head, array),
+    is_enough(most_tail_waits, kept, head, array, most_waits)
   require every grid: Grid {
-    not array.tries(grid) or array.covers(tails, grid, budget - lowest_base, most_waits)
+    not array.tries(grid) or array.covers(tails, grid, budget - lowest_base, most_tail_waits)
   }
 
   require every tail in tails { has_joined(kept, head, tail, array, budget) }
-  claim every grid: Grid { matches_join(kept, head, array, grid, budget, ceiling) }
+  claim every grid: Grid { matches_join(kept, head, array, grid, budget, most_waits) }
 
   prove every grid: Grid {
-    if array.tries(grid) { matches_join(kept, head, array, grid, budget, ceiling) }
+    if array.tries(grid) { matches_join(kept, head, array, grid, budget, most_waits) }
   } by {
     array_search.padding_only_adds_bytes(array, grid)
   }

@@ -28,12 +28,21 @@ spec fn is_in_stage(grid: Grid, padded: Grid, terms: Int) -> Bool {
 spec fn with_swizzle(padded: Grid, one: Swizzle) -> Grid { Grid { ..padded, swizzle: one } }
 
 // `best` is one of these swizzles, and none that's within the limit has fewer waits.
-spec fn Array.is_best(self, best: Trial?, padded: Grid, swizzles: [Swizzle], limit: Int) -> Bool {
+spec fn Array.is_best(
+  self,
+  best: Trial?,
+  padded: Grid,
+  swizzles: [Swizzle],
+  most_over_floor: Int,
+) -> Bool {
   (if best is some(trial) {
     @is_trial(trial, padded) and swizzles.has(trial.grid.swizzle)
   } else {
     true
-  }) and every one in swizzles { @cannot_beat(with_swizzle(padded, one), best, limit) }
+  })
+    and every one in swizzles {
+      @cannot_beat(with_swizzle(padded, one), best, most_over_floor)
+    }
 }
 
 spec fn Array.is_trial(self, trial: Trial, padded: Grid) -> Bool {
@@ -42,9 +51,9 @@ spec fn Array.is_trial(self, trial: Trial, padded: Grid) -> Bool {
     and trial.avoidable_waits == @avoidable(trial.grid)
 }
 
-spec fn Array.cannot_beat(self, grid: Grid, best: Trial?, limit: Int) -> Bool {
+spec fn Array.cannot_beat(self, grid: Grid, best: Trial?, most_over_floor: Int) -> Bool {
   not @can_use(grid)
-    or @avoidable(grid) > limit
+    or @avoidable(grid) > most_over_floor
     or (best is some(trial) and trial.avoidable_waits <= @avoidable(grid))
 }
 
@@ -53,7 +62,7 @@ spec fn Array.is_best_of_stage(
   best: Candidate?,
   padded: Grid,
   terms: Int,
-  allowed: Int,
+  most_waits: Int,
 ) -> Bool {
   (if best is some(found) {
     @is_scored(found) and found.layout.bytes == @bytes(padded)
@@ -64,15 +73,15 @@ spec fn Array.is_best_of_stage(
       if is_in_stage(grid, padded, terms)
           and @tries(grid)
           and @can_use(grid)
-          and @waits(grid) <= allowed {
+          and @waits(grid) <= most_waits {
         best is some(found) and found.waits <= @waits(grid)
       }
     }
 }
 
-// A layout with more waits than this is over the first limit, or no faster than the last one found.
-spec fn is_safe_limit(allowed: Int, found: [Candidate], at_first: Int) -> Bool {
-  allowed >= if found.last() is some(last) { last.waits - 1 } else { at_first }
+// A layout with more waits than this is over `most_waits`, or no faster than the last one found.
+spec fn is_safe_limit(most_useful_waits: Int, found: [Candidate], most_waits: Int) -> Bool {
+  most_useful_waits >= if found.last() is some(last) { last.waits - 1 } else { most_waits }
 }
 
 // The search has dealt with every grid that has less padding, or as much and fewer terms.
