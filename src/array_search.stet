@@ -13,13 +13,13 @@ import ./traffic { Traffic }
 import ./tried
 import ./waits { Counter }
 
-// `tile` has only this array's fields, and `reads` only the reads of them.
+// `tile` has only this array's fields, and `flows` only the reads of them.
 pub type Array {
   memory: Memory,
   tile: Tile,
   pub readonly first_field: Size,
   record: Record,
-  reads: List<Frozen<Traffic>>,
+  flows: List<Frozen<Traffic>>,
   alignment: Int,  // The strictest of any field or load.
   slack: Count,    // Sizes that are closer than this may tie, once later arrays are aligned.
   pub readonly given: ProofOnly<Problem>,
@@ -31,14 +31,14 @@ pub type Array {
     and @end_field() <= @given.tile.fields.size
     and @tile.fields == @given.tile.fields[@first_field..@end_field()]
   claim @record.is_of(@tile.fields)
-  claim every flow in @reads { @holds(flow) }
-  claim statements_of(@reads) == tried.reads_inside(@given.reads, @first_field, @end_field())
-  claim @alignment == tried.alignment_for(@tile.fields, statements_of(@reads))
+  claim every flow in @flows { @holds(flow) }
+  claim statements_of(@flows) == tried.reads_inside(@given.reads, @first_field, @end_field())
+  claim @alignment == tried.alignment_for(@tile.fields, statements_of(@flows))
 
 pub spec fn Array.end_field(self) -> Int { @first_field + @tile.fields.size }
 
-pub spec fn is_traffic_of(reads: [Frozen<Traffic>], given: Problem) -> Bool {
-  given.is_valid() and reads.size == given.reads.size and every at, flow in reads {
+pub spec fn is_traffic_of(flows: [Frozen<Traffic>], given: Problem) -> Bool {
+  given.is_valid() and flows.size == given.reads.size and every at, flow in flows {
     flow.statement == given.reads[at] and flow.memory == given.memory
   }
 }
@@ -46,23 +46,23 @@ pub spec fn is_traffic_of(reads: [Frozen<Traffic>], given: Problem) -> Bool {
 // Returns none if taking these fields apart from the others would cut through a load.
 pub fn Array.of(
   given: Problem,
-  all_reads: [Frozen<Traffic>],
+  all_flows: [Frozen<Traffic>],
   first_field: Size,
   end_field: Size,
 ) -> Array? {
-  proved require is_traffic_of(all_reads, given)
+  proved require is_traffic_of(all_flows, given)
   claim (result is not none) == tried.can_be_array(given, first_field, end_field)
   claim if result is some(array) { array.is_for(given, first_field, end_field) }
 
   tile = Tile { ..given.tile, fields: given.tile.fields[first_field..end_field] }
   record = Record.of(tile.fields)
-  var reads = List<Frozen<Traffic>>(), alignment: Int = record.alignment
-  for at, flow in all_reads {
+  var flows = List<Frozen<Traffic>>(), alignment: Int = record.alignment
+  for at, flow in all_flows {
     prove flow.statement == given.reads[at] and flow.statement.fits(given.tile)
     if flow.load.end_field <= first_field or flow.load.first_field >= end_field { continue }
     if flow.load.first_field < first_field or flow.load.end_field > end_field { return none }
-    prove statements_of(reads + [flow]) == statements_of(reads) + [flow.statement]
-    reads.push(flow)
+    prove statements_of(flows + [flow]) == statements_of(flows) + [flow.statement]
+    flows.push(flow)
     alignment = max(alignment, flow.load.alignment)
   }
 
@@ -71,7 +71,7 @@ pub fn Array.of(
     tile,
     first_field,
     record,
-    reads,
+    flows,
     alignment,
     slack: given.alignment(),
     given: proof_only(given),
@@ -85,7 +85,7 @@ pub spec fn Array.is_for(self, given: Problem, first_field: Int, end_field: Int)
 pub spec fn Array.can_use(self, grid: Grid) -> Bool {
   opaque
 
-  grid.has_room_for(@tile) and every flow in @reads { @is_whole(flow, grid) }
+  grid.has_room_for(@tile) and every flow in @flows { @is_whole(flow, grid) }
 }
 
 // Moving an array by whole words only renumbers its banks, so its waits don't depend on its base.
@@ -102,7 +102,7 @@ pub spec fn Array.tries(self, grid: Grid) -> Bool {
 pub spec fn Array.waits(self, grid: Grid) -> Int {
   opaque
 
-  @reads.sum(flow => flow.floor) + @waits_over_floor(grid, @reads.size)
+  @flows.sum(flow => flow.floor) + @waits_over_floor(grid, @flows.size)
 }
 
 pub spec fn Array.bytes(self, grid: Grid) -> Int { grid.row_bytes * @tile.rows }
@@ -153,7 +153,7 @@ pub fn Array.plain_at_floor(self) -> Candidate? {
   claim if result is some(plain) { @is_scored(plain) }
 
   grid = Grid { record_bytes: @record.bytes, row_bytes: @tile.columns * @record.bytes }
-  floor = @reads.sum(flow => flow.floor)
+  floor = @flows.sum(flow => flow.floor)
   @best_with_terms(grid, 0, floor, floor)
 }
 
@@ -163,7 +163,7 @@ fn Array.search_rows(self, record_bytes: Int, budget: Int, most_waits: Int) -> L
   proved require @tries_record(record_bytes)
   claim @has_finished(result, record_bytes, budget, most_waits)
 
-  floor = @reads.sum(flow => flow.floor)
+  floor = @flows.sum(flow => flow.floor)
   var found = List<Candidate>()
   for padding in 0..@padding_period() by @record.alignment {
     // No grid with less padding can beat what's been found.
@@ -198,7 +198,7 @@ fn Array.best_with_terms(
   floor: Int,
   most_waits: Int,
 ) -> Candidate? {
-  proved require @is_stage(padded, xor_terms), floor == @reads.sum(flow => flow.floor)
+  proved require @is_stage(padded, xor_terms), floor == @flows.sum(flow => flow.floor)
   claim @is_best_of_stage(result, padded, xor_terms, most_waits)
 
   proof floor_is_a_floor(self)
@@ -316,7 +316,7 @@ fn Array.best_in_share(self, padded: Grid, share: [Swizzle], most_over_floor: In
   var counter = Counter(@memory)
   var best: Trial? = none
   var most_over_floor_now = most_over_floor
-  var first_read = 0
+  var first_flow_at = 0
   for at, permutation in share {
     invariant counter.memory == @memory and 0 <= most_over_floor_now <= most_over_floor
     invariant most_over_floor_now
@@ -325,14 +325,14 @@ fn Array.best_in_share(self, padded: Grid, share: [Swizzle], most_over_floor: In
 
     grid = Grid { ..padded, swizzle: permutation }
     avoidable_waits =
-      @avoidable_waits(edit counter, edit first_read, grid, most_over_floor_now) else continue
+      @avoidable_waits(edit counter, edit first_flow_at, grid, most_over_floor_now) else continue
     best = Trial { grid, avoidable_waits }
     if avoidable_waits == 0 {
       prove every one in share {
         @cannot_beat(with_swizzle(padded, one), best, most_over_floor)
       } by {
         if @can_use(with_swizzle(padded, one)) {
-          reads_only_add_waits(self, with_swizzle(padded, one), 0, @reads.size)
+          reads_only_add_waits(self, with_swizzle(padded, one), 0, @flows.size)
         }
       }
 
@@ -346,61 +346,61 @@ fn Array.best_in_share(self, padded: Grid, share: [Swizzle], most_over_floor: In
 }
 
 // Returns none if the grid can't be used, or if its avoidable waits are over `most_over_floor`.
-// Similar grids fail in the same read, so counting goes around from `first_read`, where the last
+// Similar grids fail in the same read, so counting goes around from `first_flow_at`, where the last
 // one did.
 fn Array.avoidable_waits(
   self,
   edit counter: Counter,
-  edit first_read: Int,
+  edit first_flow_at: Int,
   grid: Grid,
   most_over_floor: Int,
 ) -> Int? {
-  proved require 0 <= first_read <= @reads.size
+  proved require 0 <= first_flow_at <= @flows.size
   spec is_ready = (old counter.memory) == @memory and @is_spaced(grid) and most_over_floor >= 0
-  spec avoidable = @waits_over_floor(grid, @reads.size)
+  spec avoidable = @waits_over_floor(grid, @flows.size)
   claim if is_ready {
     (result is not none) == (@can_use(grid) and avoidable <= most_over_floor)
   }
 
   claim if is_ready and result is some(count) { count == avoidable and count >= 0 }
   claim counter.memory == old counter.memory
-  claim 0 <= first_read <= @reads.size
+  claim 0 <= first_flow_at <= @flows.size
 
   if not grid.has_room_for(@tile) { return none }
   places = @places(grid)
-  if not @reads.all(flow => @keeps_whole(flow, places)) { return none }
+  if not @flows.all(flow => @keeps_whole(flow, places)) { return none }
   prove if is_ready { @can_use(grid) and avoidable >= 0 } by {
-    reads_only_add_waits(self, grid, 0, @reads.size)
+    reads_only_add_waits(self, grid, 0, @flows.size)
   }
 
   var total = 0
-  for turn in 0..@reads.size {
-    invariant first_read == old first_read
+  for turn in 0..@flows.size {
+    invariant first_flow_at == old first_flow_at
     invariant if is_ready {
-      total == @waits_around(grid, first_read, turn) and total <= most_over_floor
+      total == @waits_around(grid, first_flow_at, turn) and total <= most_over_floor
     }
 
-    at = if first_read + turn < @reads.size {
-      first_read + turn
+    at = if first_flow_at + turn < @flows.size {
+      first_flow_at + turn
     } else {
-      first_read + turn - @reads.size
+      first_flow_at + turn - @flows.size
     }
 
-    flow = @reads[at]
+    flow = @flows[at]
     place = places[flow.load.first_field - @first_field]
     prove place == @place_of(flow.load, grid) and @holds(flow)
     prove if is_ready {
       floors.suit(flow.starts, flow.load, place)
-        and @waits_around(grid, first_read, turn + 1) <= avoidable
-        and @waits_around(grid, first_read, turn + 1)
+        and @waits_around(grid, first_flow_at, turn + 1) <= avoidable
+        and @waits_around(grid, first_flow_at, turn + 1)
           == total + rules.waits(flow.statement, place, @memory) - flow.floor
     } by {
       whole_loads_suit(self, flow, grid)
-      one_more_read(self, grid, first_read, turn, at)
+      one_more_read(self, grid, first_flow_at, turn, at)
     }
 
     total += counter.avoidable_waits(flow, place, most_over_floor - total) else {
-      first_read = at
+      first_flow_at = at
       return none
     }
   }

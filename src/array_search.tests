@@ -7,8 +7,8 @@ fn costs(
   most_waits: Int = Int.max_value(),
 ) -> List<(Int, Int, Int)> {
   given = description.parse(text)
-  reads = given.reads.map(statement => Frozen.of(Traffic.of(statement, given.memory)))
-  array = Array.of(given, reads, 0, given.tile.fields.size) else panic("nothing is cut")
+  flows = given.reads.map(statement => Frozen.of(Traffic.of(statement, given.memory)))
+  array = Array.of(given, flows, 0, given.tile.fields.size) else panic("nothing is cut")
   array.search(budget, most_waits).map(found => (found.layout.bytes, found.waits, found.xor_terms))
 }
 

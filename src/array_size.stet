@@ -23,9 +23,9 @@ pub fn Array.smallest_size(self, budget: Int) -> Int? {
   @smallest_with_records(@record.bytes.round_up(@alignment), packed else budget) else packed
 }
 
-// The load at `@reads[flow].starts[start]`, which an earlier grid broke. Most grids break the same
-// few, so these are checked first.
-data Suspect { flow: Size, start: Size }
+// The load at `@flows[flow_at].starts[start_at]`, which an earlier grid broke. Most grids break the
+// same few, so these are checked first.
+data Suspect { flow_at: Size, start_at: Size }
 
 fn Array.smallest_with_records(self, record_bytes: Int, budget: Int) -> Int? {
   proved require @tries_record(record_bytes)
@@ -91,9 +91,9 @@ fn Array.is_usable(self, grid: Grid, edit suspects: List<Suspect>) -> Bool {
   if not grid.has_room_for(@tile) { return false }
   places = @places(grid)
   if suspects.any(suspect => @breaks(suspect, places)) { return false }
-  flow = @reads.find_where(one => not @keeps_whole(one, places)) else return true
-  var suspect = Suspect { flow, start: 0 }
-  while not @breaks(suspect, places) { suspect.start += 1 }
+  flow_at = @flows.find_where(flow => not @keeps_whole(flow, places)) else return true
+  var suspect = Suspect { flow_at, start_at: 0 }
+  while not @breaks(suspect, places) { suspect.start_at += 1 }
   suspects.push(suspect)
   false
 }
@@ -102,8 +102,8 @@ fn Array.breaks(self, suspect: Suspect, places: [Place]) -> Bool {
   proved require places.size > 0
   claim if result and places == @places_in(places[0].grid) { not @can_use(places[0].grid) }
 
-  flow = @reads[suspect.flow]
+  flow = @flows[suspect.flow_at]
   (first, end) = (flow.load.first_field - @first_field, flow.load.end_field - @first_field)
-  start = flow.starts[suspect.start]
+  start = flow.starts[suspect.start_at]
   not traffic.is_whole_at(flow.load, @tile.fields[first..end], places[first..end], start)
 }

@@ -39,9 +39,9 @@ pub fn best_fold(flat: Problem) -> Fold {
     }
 
     folded = fold(flat, width) else continue
-    reads = search.traffic_of(folded)
-    if chosen is some(kept) and search.is_ideal(folded, reads, kept.best) { continue }
-    best = search.best_fit(folded, reads, copy chosen?.best) else continue
+    flows = search.traffic_of(folded)
+    if chosen is some(kept) and search.is_ideal(folded, flows, kept.best) { continue }
+    best = search.best_fit(folded, flows, copy chosen?.best) else continue
     proof indexes.records_are_found(folded, flat.tile.columns, best.layout.places)
     found = Fold { folded, best }
     if chosen is some(kept) and kept.cost() <= found.cost() { continue }

@@ -1,7 +1,8 @@
 // Index formulas: integer expressions with C's operators and precedence.
 import scan
 
-const word_bytes = ascii_set_where(c => c is 'a'..='z' | 'A'..='Z' | '0'..='9' | '_')
+// What a name, a keyword or a number is made of.
+const token_characters = ascii_set_where(c => c is 'a'..='z' | 'A'..='Z' | '0'..='9' | '_')
 
 // A symbol comes before any other that it starts with, since the first match is taken.
 pub table Operator | symbol: Str | precedence: Int {
@@ -39,18 +40,18 @@ pub fn parse_name(edit input: scan.Scanner) -> Text {
     fail input.error("expected a name")
   }
 
-  input.eat_word(word_bytes)
+  input.eat_word(token_characters)
 }
 
 pub fn eat_keyword(edit input: scan.Scanner, keyword: Str) -> Bool {
-  input.eat_keyword(keyword, word_bytes)
+  input.eat_keyword(keyword, token_characters)
 }
 
 // Reads a decimal number, or a hexadecimal one after 0x.
 pub fn parse_number(edit input: scan.Scanner) -> Int {
   if input.skip_to_token() is not some('0'..='9') { fail input.error("expected a number") }
   start = input.offset()
-  word = input.eat_word(word_bytes)
+  word = input.eat_word(token_characters)
   number = if word.strip_prefix("0x") is some(hex) {
     Int.parse_radix(hex, 16)
   } else {
@@ -119,7 +120,7 @@ fn parse_atom(edit input: scan.Scanner, variables: [Text]) -> Formula {
   }
 
   start = input.offset()
-  name = input.eat_word(word_bytes)
+  name = input.eat_word(token_characters)
   if name.is_empty() { fail input.error("expected a number, a variable or (") }
   index = variables.find_where(known => known == name)
     else fail input.error_at(start, "there's no variable named {name}")

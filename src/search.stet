@@ -56,9 +56,9 @@ pub fn best_layout(given: Problem) -> Candidate {
     }
   }
 
-  reads = traffic_of(given)
-  best_fit(given, reads, none) else {
-    fail if smallest_size(given, reads, Int.max_value()) is some(bytes) {
+  flows = traffic_of(given)
+  best_fit(given, flows, none) else {
+    fail if smallest_size(given, flows, Int.max_value()) is some(bytes) {
       NoLayout.over_budget(bytes)
     } else {
       why_no_size_would_do(given)
@@ -123,26 +123,26 @@ pub spec fn is_lower_bound(given: Problem, least: Int?, end: Int, budget: Int) -
 }
 
 // Returns none if no layout is within the budget, and may if they're all worse than `to_match`.
-pub fn best_fit(given: Problem, reads: [Frozen<Traffic>], to_match: Candidate?) -> Candidate? {
-  proved require is_traffic_of(reads, given)
+pub fn best_fit(given: Problem, flows: [Frozen<Traffic>], to_match: Candidate?) -> Candidate? {
+  proved require is_traffic_of(flows, given)
   claim if result is some(best) { is_answer(given, best) }
   claim if result is none { is_unbeaten(given, to_match) } else { is_unbeaten(given, result) }
 
-  proof bounds.nothing_beats_the_bounds(given, reads)
+  proof bounds.nothing_beats_the_bounds(given, flows)
   var budget = given.budget else Int.max_value()
-  if to_match is some(mark) and mark.waits == floor_from(reads, 0) {
+  if to_match is some(mark) and mark.waits == floor_from(flows, 0) {
     budget = min(budget, mark.layout.bytes)
   }
 
   most_waits = to_match?.waits else Int.max_value()
-  best = ideal_plain(given, reads) else {
-    if smallest_size(given, reads, budget) is none { return none }
-    try explore(given, reads, budget, most_waits).best_within(budget)
+  best = ideal_plain(given, flows) else {
+    if smallest_size(given, flows, budget) is none { return none }
+    try explore(given, flows, budget, most_waits).best_within(budget)
   }
 
   if best.waits > most_waits or best.layout.bytes > budget { return none }
   if not best.layout.is_sound(given.tile) { panic("the search chose an unsound layout") }
-  if not reads.all(flow => flow.is_whole_in(best.layout, given.tile)) {
+  if not flows.all(flow => flow.is_whole_in(best.layout, given.tile)) {
     panic("the search chose a layout that breaks a wide read")
   }
 
@@ -151,38 +151,38 @@ pub fn best_fit(given: Problem, reads: [Frozen<Traffic>], to_match: Candidate?) 
 
 // Whether it's at the floor, in one array with no padding or XOR. Then nothing beats it, even in a
 // tie.
-pub fn is_ideal(given: Problem, reads: [Frozen<Traffic>], best: Candidate) -> Bool {
-  proved require is_traffic_of(reads, given)
+pub fn is_ideal(given: Problem, flows: [Frozen<Traffic>], best: Candidate) -> Bool {
+  proved require is_traffic_of(flows, given)
   claim if result {
     is_unbeaten(given, best) and best.layout.bytes <= bounds.data_bytes(given, given.tile.fields)
   }
 
-  proof bounds.nothing_beats_the_bounds(given, reads)
+  proof bounds.nothing_beats_the_bounds(given, flows)
   tile = given.tile
-  best.waits == floor_from(reads, 0)
+  best.waits == floor_from(flows, 0)
     and best.layout.bytes <= tile.rows * tile.columns * tile.fields.sum(field => field.bytes)
     and (best.xor_terms, best.arrays) == (0, 1)
 }
 
 // Returns the plain array of records, if it's ideal. `explore` would only come to it last.
-fn ideal_plain(given: Problem, reads: [Frozen<Traffic>]) -> Candidate? {
-  proved require is_traffic_of(reads, given)
+fn ideal_plain(given: Problem, flows: [Frozen<Traffic>]) -> Candidate? {
+  proved require is_traffic_of(flows, given)
   claim if result is some(plain) {
     is_scored(given, plain, given.tile.fields.size)
       and is_unbeaten(given, plain)
       and plain.layout.bytes <= bounds.data_bytes(given, given.tile.fields)
   }
 
-  array = try Array.of(given, reads, 0, given.tile.fields.size)
+  array = try Array.of(given, flows, 0, given.tile.fields.size)
   plain = try array.plain_at_floor()
   proof first_array_is_scored(given, plain, array)
-  if is_ideal(given, reads, plain) { plain } else { none }
+  if is_ideal(given, flows, plain) { plain } else { none }
 }
 
 // Returns none if no layout is within the budget. It counts no waits, so it's far quicker than
 // `explore`.
-pub fn smallest_size(given: Problem, reads: [Frozen<Traffic>], budget: Int) -> Int? {
-  proved require is_traffic_of(reads, given)
+pub fn smallest_size(given: Problem, flows: [Frozen<Traffic>], budget: Int) -> Int? {
+  proved require is_traffic_of(flows, given)
   claim if result is some(bytes) { has_layout_of(given, bytes) and bytes <= budget }
   claim is_lower_bound(given, result, given.tile.fields.size, budget)
 
@@ -198,7 +198,7 @@ pub fn smallest_size(given: Problem, reads: [Frozen<Traffic>], budget: Int) -> I
       // No layout whose last array starts at a later cut is smaller.
       invariant every done in cut..end { bounds_cut(given, least, done, end, budget) }
 
-      least = smaller_with_cut(given, reads, sizes[cut], cut, end, least, budget)
+      least = smaller_with_cut(given, flows, sizes[cut], cut, end, least, budget)
     }
 
     proof every_cut_is_bounded(given, least, end, budget)
@@ -211,19 +211,19 @@ pub fn smallest_size(given: Problem, reads: [Frozen<Traffic>], budget: Int) -> I
 // Returns `least`, or a smaller size whose last array starts at `cut`, after `head` bytes.
 fn smaller_with_cut(
   given: Problem,
-  reads: [Frozen<Traffic>],
+  flows: [Frozen<Traffic>],
   head: Int?,
   cut: Size,
   end: Size,
   least: Int?,
   budget: Int,
 ) -> Int? {
-  proved require is_traffic_of(reads, given), is_least(given, head, cut, budget)
+  proved require is_traffic_of(flows, given), is_least(given, head, cut, budget)
   proved require if least is some(bytes) { can_take(given, end, bytes) and bytes <= budget }
   claim if result is some(bytes) { can_take(given, end, bytes) and bytes <= budget }
   claim is_no_larger(result, least) and bounds_cut(given, result, cut, end, budget)
 
-  array = Array.of(given, reads, cut, end) else return least
+  array = Array.of(given, flows, cut, end) else return least
   proof smallest_head_is_enough(given, head, array, budget)
   head_bytes = head else return least
   base: Size = head_bytes.round_up(array.base_alignment())
@@ -255,17 +255,17 @@ fn can_be_contiguous(given: Problem) -> Bool {
 }
 
 // The fewest waits that the reads of this field and the later ones could have.
-fn floor_from(reads: [Frozen<Traffic>], field: Int) -> Int {
-  claim result == bounds.floor_from(reads, field)
+fn floor_from(flows: [Frozen<Traffic>], field: Int) -> Int {
+  claim result == bounds.floor_from(flows, field)
 
-  reads.sum(flow => if flow.load.first_field >= field { flow.floor } else { 0 })
+  flows.sum(flow => if flow.load.first_field >= field { flow.floor } else { 0 })
 }
 
 // A load stays within one array, so the arrays' waits simply add up. That means each run of fields
 // is searched once, rather than once for every way to lay out the others. Layouts with more
 // than `most_waits` may be left out.
-fn explore(given: Problem, reads: [Frozen<Traffic>], budget: Int, most_waits: Int) -> Front {
-  proved require is_traffic_of(reads, given)
+fn explore(given: Problem, flows: [Frozen<Traffic>], budget: Int, most_waits: Int) -> Front {
+  proved require is_traffic_of(flows, given)
   claim is_finished(given, result, given.tile.fields.size, budget, most_waits)
 
   field_count = given.tile.fields.size
@@ -281,15 +281,15 @@ fn explore(given: Problem, reads: [Frozen<Traffic>], budget: Int, most_waits: In
     fronts[0],
     empty,
     budget,
-    most_waits - bounds.floor_from(reads, 0),
+    most_waits - bounds.floor_from(flows, 0),
   )
   for end in 1..field_count + 1 {
     invariant every done in 0..end {
-      is_finished(given, fronts[done], done, budget, most_waits - bounds.floor_from(reads, done))
+      is_finished(given, fronts[done], done, budget, most_waits - bounds.floor_from(flows, done))
     }
 
     var reached = Front(slack)
-    most_waits_here = most_waits - floor_from(reads, end)
+    most_waits_here = most_waits - floor_from(flows, end)
 
     // Short runs come first. They're quick to search, and set a mark for the long ones to beat.
     for cut in reverse 0..end {
@@ -300,14 +300,14 @@ fn explore(given: Problem, reads: [Frozen<Traffic>], budget: Int, most_waits: In
         matches_cut(given, reached, done, end, budget, most_waits_here)
       }
 
-      array = Array.of(given, reads, cut, end) else {
+      array = Array.of(given, flows, cut, end) else {
         proof no_array_has_no_layouts(given, reached, cut, end, budget, most_waits_here)
         continue
       }
 
       spec before = reached
       extend(edit reached, fronts[cut].candidates, array, budget, most_waits_here)
-      proof best_heads_are_enough(given, reads, fronts[cut], reached, array, budget, most_waits)
+      proof best_heads_are_enough(given, flows, fronts[cut], reached, array, budget, most_waits)
       prove every done in cut + 1..end {
         matches_cut(given, reached, done, end, budget, most_waits_here)
       } by {
@@ -319,7 +319,7 @@ fn explore(given: Problem, reads: [Frozen<Traffic>], budget: Int, most_waits: In
     fronts[end] = reached
   }
 
-  proof bounds.nothing_beats_the_bounds(given, reads)
+  proof bounds.nothing_beats_the_bounds(given, flows)
   fronts[field_count]
 }
 

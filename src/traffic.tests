@@ -10,10 +10,9 @@ fn traffic_of(statement: Str) -> Traffic {
 }
 
 test "steps that read the same cells are merged, whichever lanes read them" {
-  traffic = traffic_of("for i in 0..6: x[i % 2][(lane + i) % 4] times 10")
-  expect traffic.patterns.map(pattern => (pattern.cells.size, pattern.repeats))
-    == [(4, 30), (4, 30)]
-  expect traffic.starts.size == 8
+  flow = traffic_of("for i in 0..6: x[i % 2][(lane + i) % 4] times 10")
+  expect flow.patterns.map(pattern => (pattern.cells.size, pattern.repeats)) == [(4, 30), (4, 30)]
+  expect flow.starts.size == 8
 }
 
 test "the floor comes from how many different bytes are read" {
@@ -24,7 +23,7 @@ test "the floor comes from how many different bytes are read" {
 }
 
 test "a wide read survives only padding and swizzles that move it as a whole" {
-  traffic = traffic_of(": x[lane][4] wide 4")
+  flow = traffic_of(": x[lane][4] wide 4")
   for (record_bytes, row_bytes, column_bit, survives) in [
     (4, 272, 2, true),
     (4, 264, 2, false),
@@ -37,13 +36,13 @@ test "a wide read survives only padding and swizzles that move it as a whole" {
       swizzle: Swizzle { first: Term { column_bit, bits: 1 } },
     }
 
-    expect traffic.stays_whole(floats[..1], [Place { base: 0, grid, offset: 0 }]) == survives
+    expect flow.stays_whole(floats[..1], [Place { base: 0, grid, offset: 0 }]) == survives
   }
 }
 
 test "fields that are read together can have no gap, and can't change places" {
-  traffic = traffic_of(": x, y[lane][0] align 4")
+  flow = traffic_of(": x, y[lane][0] align 4")
   x = Place { base: 0, grid: Grid { record_bytes: 16, row_bytes: 1024 }, offset: 4 }
   offset = each(0, 8, 12)
-  expect traffic.stays_whole(floats, [x, Place { ..x, offset }]) == (offset == 8)
+  expect flow.stays_whole(floats, [x, Place { ..x, offset }]) == (offset == 8)
 }

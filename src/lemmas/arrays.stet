@@ -7,7 +7,7 @@ spec fn Array.holds(self, flow: Traffic) -> Bool {
     and tried.is_inside(flow.load, @first_field, @end_field())
 }
 
-spec fn statements_of(reads: [Frozen<Traffic>]) -> [Read] { reads.map(flow => flow.statement) }
+spec fn statements_of(flows: [Frozen<Traffic>]) -> [Read] { flows.map(flow => flow.statement) }
 
 // The grid has room for a whole record in each slot, and keeps the records aligned.
 spec fn Array.is_spaced(self, grid: Grid) -> Bool {
@@ -43,20 +43,20 @@ spec fn Array.is_whole(self, flow: Traffic, grid: Grid) -> Bool {
 
 // The waits of the first `end` reads, beyond their floors.
 spec fn Array.waits_over_floor(self, grid: Grid, end: Int) -> Int {
-  if not 0 < end <= @reads.size { return 0 }
-  flow = @reads[end - 1]
+  if not 0 < end <= @flows.size { return 0 }
+  flow = @flows[end - 1]
   @waits_over_floor(grid, end - 1)
     + rules.waits(flow.statement, @place_of(flow.load, grid), @memory)
     - flow.floor
 }
 
-spec fn Array.avoidable(self, grid: Grid) -> Int { @waits_over_floor(grid, @reads.size) }
+spec fn Array.avoidable(self, grid: Grid) -> Int { @waits_over_floor(grid, @flows.size) }
 
 // The same for `count` reads, which start at `first` and go around.
 spec fn Array.waits_around(self, grid: Grid, first: Int, count: Int) -> Int {
-  @waits_over_floor(grid, min(first + count, @reads.size))
+  @waits_over_floor(grid, min(first + count, @flows.size))
     - @waits_over_floor(grid, first)
-    + @waits_over_floor(grid, first + count - @reads.size)
+    + @waits_over_floor(grid, first + count - @flows.size)
 }
 
 proof fn multiples_add_up(place: Place, cell: Cell, alignment: Int) {
@@ -142,12 +142,12 @@ proof fn whole_loads_suit(array: Array, flow: Traffic, grid: Grid) {
 
 // No read goes below its floor, so counting can stop once the total is over a limit.
 proof fn reads_only_add_waits(array: Array, grid: Grid, end: Int, later: Int) {
-  require array.is_spaced(grid), array.can_use(grid), 0 <= end <= later <= array.reads.size
+  require array.is_spaced(grid), array.can_use(grid), 0 <= end <= later <= array.flows.size
   decreases later - end
   claim array.waits_over_floor(grid, end) <= array.waits_over_floor(grid, later)
 
   if end < later {
-    flow = array.reads[end]
+    flow = array.flows[end]
     reads_only_add_waits(array, grid, end + 1, later)
     whole_loads_suit(array, flow, grid)
     traffic.waits_only_grow(flow, array.place_of(flow.load, grid), 0)
@@ -155,12 +155,12 @@ proof fn reads_only_add_waits(array: Array, grid: Grid, end: Int, later: Int) {
 }
 
 proof fn one_more_read(array: Array, grid: Grid, first: Int, count: Int, at: Int) {
-  spec size = array.reads.size
+  spec size = array.flows.size
 
   require array.is_spaced(grid), array.can_use(grid), 0 <= first <= size, 0 <= count < size
   require 0 <= at < size, at == first + count or at == first + count - size
 
-  spec flow = array.reads[at]
+  spec flow = array.flows[at]
   claim array.waits_around(grid, first, count + 1) <= array.avoidable(grid)
   claim array.waits_around(grid, first, count + 1)
     == array.waits_around(grid, first, count)

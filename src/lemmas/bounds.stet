@@ -8,24 +8,24 @@ import ../traffic { Traffic }
 import ../tried { ends_with_array, is_layout, size_of }
 import ./floors
 
-pub spec fn floor_from(reads: [Frozen<Traffic>], field: Int) -> Int {
-  reads.sum(flow => if flow.load.first_field >= field { flow.floor } else { 0 })
+pub spec fn floor_from(flows: [Frozen<Traffic>], field: Int) -> Int {
+  flows.sum(flow => if flow.load.first_field >= field { flow.floor } else { 0 })
 }
 
 pub spec fn data_bytes(given: Problem, fields: [Field]) -> Int {
   given.tile.rows * given.tile.columns * bytes_of(fields)
 }
 
-pub proof fn nothing_beats_the_bounds(given: Problem, reads: [Frozen<Traffic>]) {
-  require is_traffic_of(reads, given)
-  claim floor_from(reads, given.tile.fields.size) == 0
+pub proof fn nothing_beats_the_bounds(given: Problem, flows: [Frozen<Traffic>]) {
+  require is_traffic_of(flows, given)
+  claim floor_from(flows, given.tile.fields.size) == 0
   claim every places: List<Place> {
     if places.size == given.tile.fields.size and is_layout(given, places) {
-      tried.waits_of(given, places) >= floor_from(reads, 0)
+      tried.waits_of(given, places) >= floor_from(flows, 0)
         and size_of(places, given.tile) >= data_bytes(given, given.tile.fields)
     }
   } by {
-    later_fields_add_their_floor(given, reads, places, 0, reads.size)
+    later_fields_add_their_floor(given, flows, places, 0, flows.size)
     layout_holds_its_data(given, places)
   }
 }
@@ -33,22 +33,22 @@ pub proof fn nothing_beats_the_bounds(given: Problem, reads: [Frozen<Traffic>]) 
 // Of the first `count` reads, those of the fields from `cut` on wait at least for their floors.
 pub proof fn later_fields_add_their_floor(
   given: Problem,
-  reads: [Frozen<Traffic>],
+  flows: [Frozen<Traffic>],
   places: [Place],
   cut: Int,
   count: Int,
 ) {
-  require is_traffic_of(reads, given), is_layout(given, places)
-  require 0 <= cut <= places.size, 0 <= count <= reads.size
+  require is_traffic_of(flows, given), is_layout(given, places)
+  require 0 <= cut <= places.size, 0 <= count <= flows.size
 
   spec before_cut = total_waits(given.reads[..count], places[..cut], given.memory)
   claim if cut == 0 { before_cut == 0 }
   claim total_waits(given.reads[..count], places, given.memory) - before_cut
-    >= floor_from(reads[..count], cut) - floor_from(reads[..count], places.size)
+    >= floor_from(flows[..count], cut) - floor_from(flows[..count], places.size)
 
   if count > 0 {
-    flow = reads[count - 1]
-    later_fields_add_their_floor(given, reads, places, cut, count - 1)
+    flow = flows[count - 1]
+    later_fields_add_their_floor(given, flows, places, cut, count - 1)
     if flow.load.first_field < places.size { read_reaches_its_floor(given, places, flow) }
   }
 }

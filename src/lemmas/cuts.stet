@@ -172,7 +172,7 @@ spec fn is_enough(
 // If a layout's first arrays are swapped for ones that are no worse, it's no worse as a whole.
 proof fn best_heads_are_enough(
   given: Problem,
-  reads: [Frozen<Traffic>],
+  flows: [Frozen<Traffic>],
   heads: Front,
   kept: Front,
   array: Array,
@@ -181,11 +181,11 @@ proof fn best_heads_are_enough(
 ) {
   spec cut = array.first_field
   spec end = array.end_field()
-  spec most_head_waits = most_total_waits - bounds.floor_from(reads, cut)
-  spec most_waits = most_total_waits - bounds.floor_from(reads, end)
+  spec most_head_waits = most_total_waits - bounds.floor_from(flows, cut)
+  spec most_waits = most_total_waits - bounds.floor_from(flows, end)
 
   require array.given == given,
-    is_traffic_of(reads, given),
+    is_traffic_of(flows, given),
     matches_all(given, heads, cut, budget, most_head_waits)
   require every head in heads.candidates {
     every grid: Grid { matches_join(kept, head, array, grid, budget, most_waits) }
@@ -200,7 +200,7 @@ proof fn best_heads_are_enough(
     earlier = rival[..cut]
     array_search.placed_array_is_tried(array, rival, grid)
     array_search.placed_array_adds_up(array, rival, grid)
-    bounds.later_fields_add_their_floor(given, reads, rival, cut, reads.size)
+    bounds.later_fields_add_their_floor(given, flows, rival, cut, flows.size)
     prove waits_of(given, rival) - waits_of(given, earlier) >= most_waits - most_head_waits
     prove matches(given, heads, earlier, most_head_waits)
     prove every head in heads.candidates {

@@ -72,8 +72,8 @@ pub proof fn placed_array_is_tried(array: Array, places: [Place], grid: Grid) {
   claim tried.ends_with_array(array.given, places, array.first_field)
     == (array.tries(grid) and array.can_use(grid))
 
-  statements = statements_of(array.reads)
-  prove every at, flow in array.reads {
+  statements = statements_of(array.flows)
+  prove every at, flow in array.flows {
     rules.stays_contiguous(statements[at], array.given.tile, places) == array.is_whole(flow, grid)
   } by {
     whole_wherever_placed(array, places, grid, flow)
@@ -81,7 +81,7 @@ pub proof fn placed_array_is_tried(array: Array, places: [Place], grid: Grid) {
 
   prove (every statement in statements {
     rules.stays_contiguous(statement, array.given.tile, places)
-  }) == every flow in array.reads { array.is_whole(flow, grid) }
+  }) == every flow in array.flows { array.is_whole(flow, grid) }
 
   prove array.tile
     == Tile { ..array.given.tile, fields: array.given.tile.fields[array.first_field..places.size] }
@@ -132,14 +132,14 @@ spec fn Array.waits_of(self, reads: [Read], grid: Grid) -> Int {
 }
 
 proof fn floors_cancel(array: Array, grid: Grid, end: Int) {
-  require 0 <= end <= array.reads.size
-  claim array.waits_of(statements_of(array.reads)[..end], grid)
-    == array.reads[..end].sum(flow => flow.floor) + array.waits_over_floor(grid, end)
-  claim array.waits_of(statements_of(array.reads)[..end], grid) >= 0
+  require 0 <= end <= array.flows.size
+  claim array.waits_of(statements_of(array.flows)[..end], grid)
+    == array.flows[..end].sum(flow => flow.floor) + array.waits_over_floor(grid, end)
+  claim array.waits_of(statements_of(array.flows)[..end], grid) >= 0
 
   if end > 0 {
     floors_cancel(array, grid, end - 1)
-    flow = array.reads[end - 1]
+    flow = array.flows[end - 1]
     queues.waits_are_never_negative(
       flow.statement,
       array.given.tile,
@@ -167,7 +167,7 @@ pub proof fn placed_array_adds_up(array: Array, places: [Place], grid: Grid) {
     ) + array.bytes(grid)
 
   waits_split(array, places, grid, given.reads)
-  floors_cancel(array, grid, array.reads.size)
+  floors_cancel(array, grid, array.flows.size)
 }
 
 pub proof fn padding_only_adds_bytes(array: Array, grid: Grid) {

@@ -156,7 +156,7 @@ proof fn stage_is_tried(array: Array, padded: Grid, terms: Int) {
 
 // No grid that's tried goes below the floor, so the search can stop there.
 proof fn floor_is_a_floor(array: Array) {
-  spec floor = array.reads.sum(flow => flow.floor)
+  spec floor = array.flows.sum(flow => flow.floor)
   claim every grid: Grid { array.waits(grid) == floor + array.avoidable(grid) }
   claim every grid: Grid {
     if array.tries(grid) and array.can_use(grid) { array.waits(grid) >= floor }
@@ -166,7 +166,7 @@ proof fn floor_is_a_floor(array: Array) {
     if array.tries(grid) and array.can_use(grid) { array.avoidable(grid) >= 0 }
   } by {
     record_is_spaced(array, grid)
-    reads_only_add_waits(array, grid, 0, array.reads.size)
+    reads_only_add_waits(array, grid, 0, array.flows.size)
   }
 }
 
@@ -183,7 +183,7 @@ proof fn the_rest_cannot_matter(
   spec bytes = (array.tile.columns * record_bytes + padding) * array.tile.rows
 
   require bytes > budget
-    or is_safe_limit(array.reads.sum(flow => flow.floor) - 1, found, most_waits)
+    or is_safe_limit(array.flows.sum(flow => flow.floor) - 1, found, most_waits)
 
   claim array.has_finished(found, record_bytes, budget, most_waits)
 
