@@ -21,9 +21,21 @@ pub fn Place.address(self, cell: Cell) -> Int {
   @base + cell.row * @grid.row_bytes + slot * @grid.record_bytes + @offset
 }
 
-// Returns the same place, counted in elements of this size, so that its addresses are indexes for a
-// typed pointer. Returns none if an element lies between two indexes, as one of 12 bytes can.
-pub fn Place.in_elements(self, size: problem.Count, tile: Tile) -> Place? {
+// The numbers in a field's formula, which count either bytes or elements.
+pub data Mapping { start: Int, row_stride: Stride, record_stride: Stride, swizzle: Swizzle }
+
+pub fn Place.in_bytes(self) -> Mapping {
+  Mapping {
+    start: @base + @offset,
+    row_stride: @grid.row_bytes,
+    record_stride: @grid.record_bytes,
+    swizzle: @grid.swizzle,
+  }
+}
+
+// Counts in elements of this size, which gives indexes for a typed pointer. Returns none if an
+// element lies between two indexes, as one of 12 bytes can.
+pub fn Place.in_elements(self, size: problem.Count, tile: Tile) -> Mapping? {
   require size <= @grid.record_bytes <= @grid.row_bytes
 
   start = @base + @offset
@@ -32,13 +44,12 @@ pub fn Place.in_elements(self, size: problem.Count, tile: Tile) -> Place? {
   // The stride of a lone row or column is only ever multiplied by 0, so it needn't be whole.
   if tile.columns > 1 and @grid.record_bytes % size != 0 { return none }
   if tile.rows > 1 and @grid.row_bytes % size != 0 { return none }
-  grid = Grid {
-    ..@grid,
-    record_bytes: @grid.record_bytes / size,
-    row_bytes: @grid.row_bytes / size,
+  Mapping {
+    start: start / size,
+    row_stride: @grid.row_bytes / size,
+    record_stride: @grid.record_bytes / size,
+    swizzle: @grid.swizzle,
   }
-
-  Place { base: start / size, grid, offset: 0 }
 }
 
 pub fn Grid.has_room_for(self, tile: Tile) -> Bool {

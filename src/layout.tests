@@ -65,7 +65,7 @@ test "a place has indexes just when every address is a multiple of the size" (se
     grid = Grid { record_bytes, row_bytes, swizzle: Swizzle { first } }
     place = Place { base: step * rng.below(4), grid, offset: step * rng.below(4) }
     if place.in_elements(size, tile) is some(counted) {
-      expect addresses(counted, tile).map(index => index * size) == addresses(place, tile)
+      expect indexes(counted, tile).map(index => index * size) == addresses(place, tile)
     } else {
       expect addresses(place, tile).any(address => address % size != 0)
     }
@@ -79,8 +79,16 @@ fn addresses(place: Place, tile: Tile) -> List<Int> {
   )
 }
 
+fn indexes(counted: Mapping, tile: Tile) -> List<Int> {
+  List.filled_by(tile.rows * tile.columns, at => {
+    (row, column) = (at / tile.columns, at % tile.columns)
+    slot = model.slot(counted.swizzle, row, column)
+    counted.start + row * counted.row_stride + slot * counted.record_stride
+  })
+}
+
 test "a start can be a whole number of elements when its base and offset aren't" {
   place = Place { base: 16, grid: Grid { record_bytes: 24, row_bytes: 120 }, offset: 8 }
   expect place.in_elements(12, tile_of([12]))
-    == Place { base: 2, grid: Grid { record_bytes: 2, row_bytes: 10 }, offset: 0 }
+    == Mapping { start: 2, row_stride: 10, record_stride: 2, swizzle: Swizzle {} }
 }

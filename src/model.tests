@@ -1,17 +1,23 @@
 // A slow and obvious reading of the spec, which calls none of the program's functions.
 import ./layout { Grid, Layout, Place }
 import ./problem { Cell, Problem, Read, Tile }
+import ./swizzle { Swizzle }
 
-pub fn address(place: Place, row: Int, column: Int) -> Int {
-  var slot = column
-  for term in [place.grid.swizzle.first, place.grid.swizzle.second] {
+pub fn slot(permutation: Swizzle, row: Int, column: Int) -> Int {
+  var found = column
+  for term in [permutation.first, permutation.second] {
     for bit in 0..term.bits {
       row_bit = if term.is_spread { term.row_bit } else { term.row_bit + bit }
-      if ((row >> row_bit) & 1) == 1 { slot ^= 1 << (term.column_bit + bit) }
+      if ((row >> row_bit) & 1) == 1 { found ^= 1 << (term.column_bit + bit) }
     }
   }
 
-  place.base + place.offset + row * place.grid.row_bytes + slot * place.grid.record_bytes
+  found
+}
+
+pub fn address(place: Place, row: Int, column: Int) -> Int {
+  in_row = slot(place.grid.swizzle, row, column) * place.grid.record_bytes
+  place.base + place.offset + row * place.grid.row_bytes + in_row
 }
 
 pub fn keeps_records_in_their_rows(tile: Tile, grid: Grid) -> Bool {

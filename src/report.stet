@@ -1,6 +1,6 @@
 // Words the result: the address formulas, the memory that they cost, and the waits.
 import unicode
-import ./layout { Layout, Place }
+import ./layout { Layout, Mapping }
 import ./lemmas/figures
 import ./problem { Extent, Field, Memory, Problem, Read }
 import ./rules
@@ -32,16 +32,16 @@ pub fn text(given: Problem, best: Layout, unit: Unit) -> Text {
 fn formulas(given: Problem, best: Layout, unit: Unit) -> Text {
   var out = "{unit.heading}\n"
   for at, field in given.tile.fields {
-    place = match unit {
-      :bytes => best.places[at]
+    mapping = match unit {
+      :bytes => best.places[at].in_bytes()
       :elements => best.places[at].in_elements(field.bytes, given.tile) else fail NoIndex { field }
     }
 
     out.add(
       if given.array_size is none {
-        "  {field.name}[row][col] = {address_formula(place, unit)}\n"
+        "  {field.name}[row][col] = {address_formula(mapping, unit)}\n"
       } else {
-        "  {field.name}[idx] = {flat_formula(place, given.tile.columns, unit)}\n"
+        "  {field.name}[idx] = {flat_formula(mapping, given.tile.columns, unit)}\n"
       }
     )
   }
@@ -49,32 +49,31 @@ fn formulas(given: Problem, best: Layout, unit: Unit) -> Text {
   out
 }
 
-// Here and below, the place is already counted in the unit.
-fn address_formula(place: Place, unit: Unit) -> Text {
-  slot = swizzled("col", place.grid.swizzle, "row", 0)
-  rows = product(place.grid.row_bytes, "row", unit)
-  "{rows} + {product(place.grid.record_bytes, slot, unit)}{start_formula(place)}"
+fn address_formula(mapping: Mapping, unit: Unit) -> Text {
+  slot = swizzled("col", mapping.swizzle, "row", 0)
+  rows = product(mapping.row_stride, "row", unit)
+  "{rows} + {product(mapping.record_stride, slot, unit)}{start_formula(mapping)}"
 }
 
 // The width is a power of two or the whole array's, so the row is always the high bits of `idx`.
-fn flat_formula(place: Place, width: Extent, unit: Unit) -> Text {
+fn flat_formula(mapping: Mapping, width: Extent, unit: Unit) -> Text {
   row_shift = (width - 1).bit_width()
-  padding = place.grid.row_bytes - width * place.grid.record_bytes
-  slot = swizzled("idx", place.grid.swizzle, "idx", row_shift)
-  var out = product(place.grid.record_bytes, slot, unit)
+  padding = mapping.row_stride - width * mapping.record_stride
+  slot = swizzled("idx", mapping.swizzle, "idx", row_shift)
+  var out = product(mapping.record_stride, slot, unit)
   if padding > 0 {
     out.add(" + {product(padding, shifted("idx", row_shift), unit)}")
   }
 
-  out + start_formula(place)
+  out + start_formula(mapping)
 }
 
 fn product(factor: Int, operand: Str, unit: Unit) -> Text {
   if factor == 1 and unit is :elements { operand } else { "{factor}*{operand}" }
 }
 
-fn start_formula(place: Place) -> Text {
-  if place.base + place.offset > 0 { " + {place.base + place.offset}" } else { "" }
+fn start_formula(mapping: Mapping) -> Text {
+  if mapping.start > 0 { " + {mapping.start}" } else { "" }
 }
 
 // The row is the bits of the variable `row`, from `row_shift` up.

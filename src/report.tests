@@ -2,7 +2,7 @@ import random
 import ./description
 import ./fold
 import ./formula { evaluate }
-import ./layout { Grid }
+import ./layout { Grid, Place }
 import ./model
 import ./problem { Cell }
 import ./samples
@@ -10,16 +10,16 @@ import ./search
 import ./swizzle { Swizzle }
 
 test "a printed formula gives the address that was measured" (place: Place, cell: Cell) {
-  printed = address_formula(place, :bytes)
+  printed = address_formula(place.in_bytes(), :bytes)
   expect evaluate(printed, ["row", "col"], [cell.row, cell.column]) == place.address(cell)
 }
 
 test "a formula leaves out shifts and offsets of 0" {
   grid = Grid { record_bytes: 4, row_bytes: 132 }
-  expect address_formula(Place { base: 0, grid, offset: 0 }, :bytes) == "132*row + 4*col"
+  expect address_formula(Place { base: 0, grid, offset: 0 }.in_bytes(), :bytes) == "132*row + 4*col"
   mixed = Swizzle { first: Term { bits: 2 }, second: Term { row_bit: 3, column_bit: 1, bits: 3 } }
   expect address_formula(
-    Place { base: 64, grid: Grid { ..grid, swizzle: mixed }, offset: 2 },
+    Place { base: 64, grid: Grid { ..grid, swizzle: mixed }, offset: 2 }.in_bytes(),
     :bytes,
   ) == "132*row + 4*(col ^ (row & 3) ^ (((row >> 3) & 7) << 1)) + 66"
 }
@@ -31,17 +31,18 @@ test "a spread is printed as a product with its mask" {
   ] {
     first = Term { row_bit, column_bit, bits, is_spread: true }
     grid = Grid { record_bytes: 4, row_bytes: 64, swizzle: Swizzle { first } }
-    expect address_formula(Place { base: 0, grid, offset: 0 }, :bytes) == printed
+    expect address_formula(Place { base: 0, grid, offset: 0 }.in_bytes(), :bytes) == printed
   }
 }
 
 test "an array's formula takes the row's bits from idx, and leaves out what's 0" {
   grid = Grid { record_bytes: 4, row_bytes: 128 }
-  expect flat_formula(Place { base: 0, grid, offset: 0 }, 32, :bytes) == "4*idx"
-  expect flat_formula(Place { base: 0, grid, offset: 2 }, 16, :bytes) == "4*idx + 64*(idx >> 4) + 2"
+  expect flat_formula(Place { base: 0, grid, offset: 0 }.in_bytes(), 32, :bytes) == "4*idx"
+  expect flat_formula(Place { base: 0, grid, offset: 2 }.in_bytes(), 16, :bytes)
+    == "4*idx + 64*(idx >> 4) + 2"
   mixed = Swizzle { first: Term { column_bit: 2, bits: 1 }, second: Term { row_bit: 1, bits: 2 } }
   expect flat_formula(
-    Place { base: 64, grid: Grid { ..grid, swizzle: mixed }, offset: 2 },
+    Place { base: 64, grid: Grid { ..grid, swizzle: mixed }, offset: 2 }.in_bytes(),
     32,
     :bytes,
   ) == "4*(idx ^ (((idx >> 5) & 1) << 2) ^ ((idx >> 6) & 3)) + 66"
@@ -110,7 +111,7 @@ test "every line of a report agrees with the model" (seed: u32) {
     if rng.below(2) == 0 { given.budget = model.plain(given).bytes + rng.below(24) }
     best = search.best_layout(given).layout catch _ { continue }
     addresses = List.filled_by(best.places.size, at => {
-      "f{at}[row][col] = {address_formula(best.places[at], :bytes)}"
+      "f{at}[row][col] = {address_formula(best.places[at].in_bytes(), :bytes)}"
     })
 
     sections = [
@@ -172,7 +173,7 @@ test "a formula in idx is right for any swizzle within the width" (seed: u32) {
   place = Place { base: rng.below(2) * 4096, grid, offset: rng.below(4) }
   for _ in 0..20 {
     idx = rng.below(1 << 20)
-    expect evaluate(flat_formula(place, 1 << shift, :bytes), ["idx"], [idx])
+    expect evaluate(flat_formula(place.in_bytes(), 1 << shift, :bytes), ["idx"], [idx])
       == model.address(place, idx >> shift, idx % (1 << shift))
   }
 }

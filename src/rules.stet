@@ -1,6 +1,6 @@
 // The spec's rules about reads, in the plainest terms. Only claims use these, and they're never
 // run.
-import ./layout { Place }
+import ./layout { Mapping, Place }
 import ./problem { Cell, Extent, Field, Index, Load, Memory, Read, Tile, bytes_of, max_extent }
 
 // The load that starts at this cell is aligned, and its elements follow one another in order, with
@@ -110,15 +110,20 @@ pub spec fn total_waits(reads: [Read], places: [Place], memory: Memory) -> Int {
   }
 }
 
+// What a tile's formula says, in the mapping's unit.
+pub spec fn tile_position(mapping: Mapping, cell: Cell) -> Int {
+  mapping.row_stride * cell.row
+    + mapping.record_stride * mapping.swizzle.slot(cell.row, cell.column)
+    + mapping.start
+}
+
 // What an array's formula says: the record's size times the swizzled index, the row padding times
 // the row, and the field's start. The row is taken from `idx` by a shift.
-pub spec fn flat_address(place: Place, width: Extent, idx: Index) -> Int {
-  grid = place.grid
+pub spec fn flat_position(mapping: Mapping, width: Extent, idx: Index) -> Int {
   row = idx >> (width - 1).bit_width()
-  grid.record_bytes * grid.swizzle.slot(row, idx)
-    + (grid.row_bytes - width * grid.record_bytes) * row
-    + place.base
-    + place.offset
+  mapping.record_stride * mapping.swizzle.slot(row, idx)
+    + (mapping.row_stride - width * mapping.record_stride) * row
+    + mapping.start
 }
 
 // Each record of the array is in the tile, and its formula gives the address of that cell.
@@ -126,7 +131,7 @@ pub spec fn finds_every_record(places: [Place], size: Extent, tile: Tile) -> Boo
   every idx: Index {
     if idx < size {
       idx / tile.columns < tile.rows and every place in places {
-        flat_address(place, tile.columns, idx)
+        flat_position(place.in_bytes(), tile.columns, idx)
           == place.address(Cell { row: u32(idx / tile.columns), column: u32(idx % tile.columns) })
       }
     }

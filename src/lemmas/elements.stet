@@ -1,8 +1,8 @@
 // Lemmas that tie an index for a typed pointer to the address that was measured.
 import ../front { Candidate }
-import ../layout { Place }
+import ../layout { Mapping, Place }
 import ../problem { Cell, Count, Extent, Index, Problem, Tile }
-import ../rules { flat_address }
+import ../rules { flat_position, tile_position }
 import ../search
 import ../tried { cell_of }
 import ./indexes
@@ -42,7 +42,7 @@ pub proof fn flat_indexes_are_exact(
   spec place = best.layout.places[at]
   spec size = folded.tile.fields[at].bytes
   claim if place.in_elements(size, folded.tile) is some(counted) {
-    flat_address(counted, width, idx) * size == place.address(cell_of(idx, width))
+    flat_position(counted, width, idx) * size == place.address(cell_of(idx, width))
   }
 
   indexes.swizzles_stay_in_the_width(folded, best.layout.places)
@@ -52,10 +52,10 @@ pub proof fn flat_indexes_are_exact(
   }
 }
 
-spec fn reaches_the_same_bytes(counted: Place, place: Place, size: Count, tile: Tile) -> Bool {
+spec fn reaches_the_same_bytes(counted: Mapping, place: Place, size: Count, tile: Tile) -> Bool {
   every cell: Cell {
     if cell.row < tile.rows and cell.column < tile.columns {
-      counted.address(cell) * size == place.address(cell)
+      tile_position(counted, cell) * size == place.address(cell)
     }
   }
 }

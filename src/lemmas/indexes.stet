@@ -1,7 +1,7 @@
 // Lemmas that tie an address in `idx` alone to the row and column at which it was measured.
-import ../layout { Place }
+import ../layout { Mapping, Place }
 import ../problem { Extent, Index, Problem }
-import ../rules { flat_address }
+import ../rules { flat_position, tile_position }
 import ../swizzle
 import ../tried { cell_of }
 
@@ -18,11 +18,11 @@ pub proof fn records_are_found(folded: Problem, size: Extent, places: [Place]) {
   prove every place in places {
     every idx: Index {
       if idx < size {
-        flat_address(place, width, idx) == place.address(cell_of(idx, width))
+        flat_position(place.in_bytes(), width, idx) == place.address(cell_of(idx, width))
       }
     }
   } by {
-    if idx < size { record_is_found(place, size, width, idx) }
+    if idx < size { record_is_found(place.in_bytes(), size, width, idx) }
   }
 }
 
@@ -43,16 +43,16 @@ pub proof fn swizzles_stay_in_the_width(given: Problem, places: [Place]) {
   }
 }
 
-pub proof fn record_is_found(place: Place, size: Extent, width: Extent, idx: Index) {
+pub proof fn record_is_found(mapping: Mapping, size: Extent, width: Extent, idx: Index) {
   spec shift = (width - 1).bit_width()
 
-  require tried.is_listed(size, width), idx < size, place.grid.swizzle.stays_below(shift)
+  require tried.is_listed(size, width), idx < size, mapping.swizzle.stays_below(shift)
 
-  claim flat_address(place, width, idx) == place.address(cell_of(idx, width))
+  claim flat_position(mapping, width, idx) == tile_position(mapping, cell_of(idx, width))
 
   // At the array's own width, every record is in row 0. Any other width is a power of two.
   if width != size {
     prove width == 1 << shift
-    swizzle.keys_leave_the_row_alone(place.grid.swizzle, shift, idx)
+    swizzle.keys_leave_the_row_alone(mapping.swizzle, shift, idx)
   }
 }
