@@ -2,6 +2,7 @@
 import ./front { Candidate }
 import ./lemmas/indexes
 import ./problem { Cell, Extent, Problem, Read, Step, Tile }
+import ./promise
 import ./rules
 import ./search { NoLayout }
 import ./tried { by_hand, is_width }
@@ -17,9 +18,9 @@ pub fn best_fold(flat: Problem) -> Fold {
   claim every width: Extent {
     if is_width(flat, width) {
       if succeeds {
-        search.is_unbeaten(by_hand(flat, width), result.best)
+        promise.is_unbeaten(by_hand(flat, width), result.best)
       } else {
-        search.is_unbeaten(by_hand(flat, width), none)
+        promise.is_unbeaten(by_hand(flat, width), none)
       }
     }
   }
@@ -35,7 +36,7 @@ pub fn best_fold(flat: Problem) -> Fold {
   var chosen: Fold? = none
   for at, width in all_widths {
     invariant every done in all_widths[..at] {
-      if is_width(flat, done) { search.is_unbeaten(by_hand(flat, done), chosen?.best) }
+      if is_width(flat, done) { promise.is_unbeaten(by_hand(flat, done), chosen?.best) }
     }
 
     folded = fold(flat, width) else continue
@@ -62,19 +63,19 @@ spec fn is_answer(flat: Problem, chosen: Fold) -> Bool {
   is_width(flat, width)
     and chosen.folded == by_hand(flat, width)
     and chosen.folded.is_valid()
-    and search.is_answer(chosen.folded, chosen.best)
+    and promise.is_answer(chosen.folded, chosen.best)
     and rules.finds_every_record(chosen.best.layout.places, flat.tile.columns, chosen.folded.tile)
 }
 
 spec fn has_layout_of(flat: Problem, bytes: Int) -> Bool {
   any width: Extent {
-    is_width(flat, width) and search.has_layout_of(by_hand(flat, width), bytes)
+    is_width(flat, width) and promise.has_layout_of(by_hand(flat, width), bytes)
   }
 }
 
 spec fn has_none_below(flat: Problem, least: Int?) -> Bool {
   every width: Extent {
-    if is_width(flat, width) { search.has_none_below(by_hand(flat, width), least) }
+    if is_width(flat, width) { promise.has_none_below(by_hand(flat, width), least) }
   }
 }
 
@@ -92,7 +93,7 @@ fn smallest_size(flat: Problem) -> Int? {
   var smallest: Int? = none
   for at, width in all_widths {
     invariant every done in all_widths[..at] {
-      if is_width(flat, done) { search.has_none_below(by_hand(flat, done), smallest) }
+      if is_width(flat, done) { promise.has_none_below(by_hand(flat, done), smallest) }
     }
 
     folded = fold(flat, width) else continue

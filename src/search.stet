@@ -7,6 +7,7 @@ import ./layout { Grid, Layout, Place }
 import ./lemmas/bounds
 import ./lemmas/queues
 import ./problem { Load, Problem, Read }
+import ./promise { can_take, has_layout_of, has_none_below, is_answer, is_lower_bound, is_unbeaten }
 import ./rules
 import ./traffic { Traffic }
 import ./tried { is_option, size_of, waits_of }
@@ -15,46 +16,15 @@ pub type NoLayout = over_budget(smallest_bytes: Int) | wide_reads_clash | wide_r
 
 pub fn best_layout(given: Problem) -> Candidate {
   proved require given.is_valid()
-  claim if succeeds { layout.sound(result.layout, given.tile) }
-  claim if succeeds {
-    every statement in given.reads {
-      rules.stays_contiguous(statement, given.tile, result.layout.places)
-    }
-  }
-
-  claim if succeeds and given.budget is some(most_bytes) { result.layout.bytes <= most_bytes }
-
-  // It's one of the layouts that are tried, and its waits and size are the true ones.
-  claim if succeeds { tried.is_layout(given, result.layout.places) }
-  claim if succeeds { result.waits == waits_of(given, result.layout.places) }
-  claim if succeeds {
-    result.layout.bytes == size_of(result.layout.places, given.tile)
-  }
-
-  // If any tried layout fits, there's an answer. None has fewer waits, or as few in less memory.
-  claim every rival: List<Place> {
-    if is_option(given, rival, given.tile.fields.size, given.budget else Int.max_value()) {
-      succeeds
-        and (result.waits < waits_of(given, rival)
-          or (result.waits == waits_of(given, rival)
-            and result.layout.bytes <= size_of(rival, given.tile)))
-    }
-  }
+  claim if succeeds { is_answer(given, result) }
+  claim if succeeds { is_unbeaten(given, result) } else { is_unbeaten(given, none) }
 
   // The size that's suggested is that of a tried layout, and none is smaller.
   claim if fails :over_budget(smallest) {
-    any places: List<Place> {
-      places.size == given.tile.fields.size
-        and tried.is_layout(given, places)
-        and size_of(places, given.tile) == smallest
-    }
+    has_layout_of(given, smallest) and has_none_below(given, smallest)
   }
 
-  claim every rival: List<Place> {
-    if fails and is_option(given, rival, given.tile.fields.size, Int.max_value()) {
-      fails :over_budget(smallest) and smallest <= size_of(rival, given.tile)
-    }
-  }
+  claim if fails :wide_reads_clash or fails :wide_read_has_gap { has_none_below(given, none) }
 
   flows = traffic_of(given)
   best_fit(given, flows, none) else {
@@ -70,56 +40,6 @@ pub fn traffic_of(given: Problem) -> List<Frozen<Traffic>> {
   claim if given.is_valid() { is_traffic_of(result, given) }
 
   given.reads.map(statement => Frozen.of(Traffic.of(statement, given.memory)))
-}
-
-// A tried layout that's safe to use and within the budget, with its true waits and size.
-pub spec fn is_answer(given: Problem, best: Candidate) -> Bool {
-  layout.sound(best.layout, given.tile)
-    and (every statement in given.reads {
-      rules.stays_contiguous(statement, given.tile, best.layout.places)
-    })
-    and best.layout.bytes <= (given.budget else Int.max_value())
-    and tried.is_layout(given, best.layout.places)
-    and best.waits == waits_of(given, best.layout.places)
-    and best.layout.bytes == size_of(best.layout.places, given.tile)
-}
-
-// If any tried layout fits, there's a best. None has fewer waits, or as few in less memory.
-pub spec fn is_unbeaten(given: Problem, best: Candidate?) -> Bool {
-  every rival: List<Place> {
-    if is_option(given, rival, given.tile.fields.size, given.budget else Int.max_value()) {
-      best is some(found)
-        and (found.waits < waits_of(given, rival)
-          or (found.waits == waits_of(given, rival)
-            and found.layout.bytes <= size_of(rival, given.tile)))
-    }
-  }
-}
-
-pub spec fn has_layout_of(given: Problem, bytes: Int) -> Bool {
-  any places: List<Place> {
-    places.size == given.tile.fields.size
-      and tried.is_layout(given, places)
-      and size_of(places, given.tile) == bytes
-  }
-}
-
-// If any layout is tried, there's a least size, and none is smaller.
-pub spec fn has_none_below(given: Problem, least: Int?) -> Bool {
-  every rival: List<Place> {
-    if is_option(given, rival, given.tile.fields.size, Int.max_value()) {
-      least is some(bytes) and bytes <= size_of(rival, given.tile)
-    }
-  }
-}
-
-// The same, for the layouts of the first `end` fields that are within a budget.
-pub spec fn is_lower_bound(given: Problem, least: Int?, end: Int, budget: Int) -> Bool {
-  every rival: List<Place> {
-    if is_option(given, rival, end, budget) {
-      least is some(bytes) and bytes <= size_of(rival, given.tile)
-    }
-  }
 }
 
 // Returns none if no layout is within the budget, and may if they're all worse than `to_match`.

@@ -2,14 +2,14 @@
 import ../front { Candidate }
 import ../layout { Mapping, Place }
 import ../problem { Cell, Count, Extent, Index, Problem, Tile }
+import ../promise
 import ../rules { flat_position, tile_position }
-import ../search
 import ../tried { cell_of }
 import ./indexes
 
 // A field of an answer gets the right indexes, unless one of its elements has none.
 pub proof fn indexes_are_exact(given: Problem, best: Candidate, at: Size) {
-  require search.is_answer(given, best), at < given.tile.fields.size
+  require promise.is_answer(given, best), at < given.tile.fields.size
 
   spec place = best.layout.places[at]
   spec size = given.tile.fields[at].bytes
@@ -34,7 +34,7 @@ pub proof fn flat_indexes_are_exact(
 ) {
   spec width = folded.tile.columns
 
-  require search.is_answer(folded, best), at < folded.tile.fields.size
+  require promise.is_answer(folded, best), at < folded.tile.fields.size
   require tried.is_listed(records, width),
     folded.tile.rows == (records + width - 1) / width,
     idx < records

@@ -1,14 +1,6 @@
 // Lemmas about the least that the first fields of a tile can take.
 part of search
 
-spec fn can_take(given: Problem, end: Int, bytes: Int) -> Bool {
-  opaque
-
-  any places: List<Place> {
-    places.size == end and tried.is_layout(given, places) and size_of(places, given.tile) == bytes
-  }
-}
-
 spec fn is_least(given: Problem, least: Int?, end: Int, budget: Int) -> Bool {
   opaque
 
