@@ -9,7 +9,7 @@ import ./lemmas/queues
 import ./problem { Cell, Count, Field, Load, Memory, Problem, Read, Tile, bytes_of }
 import ./rules { is_one_piece }
 import ./swizzle { Swizzle }
-import ./traffic { Traffic }
+import ./traffic { Traffic, is_traffic_of }
 import ./tried
 import ./waits { Counter }
 
@@ -36,12 +36,6 @@ pub type Array {
   claim @alignment == tried.alignment_for(@tile.fields, statements_of(@flows))
 
 pub spec fn Array.end_field(self) -> Int { @first_field + @tile.fields.size }
-
-pub spec fn is_traffic_of(flows: [Frozen<Traffic>], given: Problem) -> Bool {
-  given.is_valid() and flows.size == given.reads.size and every at, flow in flows {
-    flow.statement == given.reads[at] and flow.memory == given.memory
-  }
-}
 
 // Returns none if taking these fields apart from the others would cut through a load.
 pub fn Array.of(

@@ -7,7 +7,7 @@ fn costs(
   most_waits: Int = Int.max_value(),
 ) -> List<(Int, Int, Int)> {
   given = description.parse(text)
-  flows = given.reads.map(statement => Frozen.of(Traffic.of(statement, given.memory)))
+  flows = traffic.flows_of(given)
   array = Array.of(given, flows, 0, given.tile.fields.size) else panic("nothing is cut")
   array.search(budget, most_waits).map(found => (found.layout.bytes, found.waits, found.xor_terms))
 }

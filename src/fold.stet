@@ -3,8 +3,11 @@ import ./front { Candidate }
 import ./lemmas/indexes
 import ./problem { Cell, Extent, Problem, Read, Step, Tile }
 import ./promise
+import ./refusal { NoLayout }
 import ./rules
-import ./search { NoLayout }
+import ./search
+import ./size_search
+import ./traffic { flows_of }
 import ./tried { by_hand, is_width }
 
 // The best layout of an array that's been folded into this problem's tile.
@@ -40,7 +43,7 @@ pub fn best_fold(flat: Problem) -> Fold {
     }
 
     folded = fold(flat, width) else continue
-    flows = search.traffic_of(folded)
+    flows = flows_of(folded)
     if chosen is some(kept) and search.is_ideal(folded, flows, kept.best) { continue }
     best = search.best_fit(folded, flows, copy chosen?.best) else continue
     proof indexes.records_are_found(folded, flat.tile.columns, best.layout.places)
@@ -51,7 +54,7 @@ pub fn best_fold(flat: Problem) -> Fold {
 
   chosen else {
     // A gap is within a load, so it's there at every width or at none, and one row can show it.
-    smallest = smallest_size(flat) else fail search.why_no_size_would_do(flat)
+    smallest = smallest_size(flat) else fail refusal.why_no_size_would_do(flat)
     fail NoLayout.over_budget(smallest)
   }
 }
@@ -97,7 +100,7 @@ fn smallest_size(flat: Problem) -> Int? {
     }
 
     folded = fold(flat, width) else continue
-    bytes = search.smallest_size(folded, search.traffic_of(folded), Int.max_value()) else continue
+    bytes = size_search.smallest_size(folded, flows_of(folded), Int.max_value()) else continue
     smallest = min(bytes, smallest else bytes)
   }
 

@@ -5,7 +5,7 @@ import ./samples
 
 fn fold_for(text: Str) -> Fold { best_fold(description.parse(text)) }
 
-fn refusal(flat: Problem) -> NoLayout? {
+fn refusal_of(flat: Problem) -> NoLayout? {
   _ = best_fold(flat) catch e { return e }
   none
 }
@@ -59,12 +59,12 @@ fn compare_with_folds(take flat: Problem, edit rng: random.Rng) {
     var unaligned = copy flat
     for edit statement in unaligned.reads { statement.load.alignment = 1 }
     has_gap = scores_by_hand(unaligned).is_empty()
-    expect refusal(flat) == if has_gap { :wide_read_has_gap } else { :wide_reads_clash }
+    expect refusal_of(flat) == if has_gap { :wide_read_has_gap } else { :wide_reads_clash }
     return
   }
 
   flat.budget = smallest - 1
-  expect refusal(flat) == :over_budget(smallest)
+  expect refusal_of(flat) == :over_budget(smallest)
   for budget in [smallest, smallest + rng.below(24), Int.max_value()] {
     flat.budget = budget
     Fold { folded, best } = best_fold(flat)

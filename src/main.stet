@@ -7,6 +7,7 @@ import ./fold
 import ./layout { Layout }
 import ./picture
 import ./problem { Field, Problem }
+import ./refusal { NoLayout }
 import ./report { Unit }
 import ./search
 
@@ -42,7 +43,7 @@ fn answer(text: Str, budget: Size?, unit: Unit) -> Text {
 
     chosen = fold.best_fold(given)
     printed(chosen.folded, chosen.best.layout, unit)
-  } catch search.NoLayout(e) {
+  } catch NoLayout(e) {
     fail Failure { exit: :no_layout, message: explanation(e) }
   }
 }
@@ -61,7 +62,7 @@ fn why_no_index(field: Field) -> Text {
   "--elements can't index {field.name}: in the best layout, its addresses aren't all multiples of its {field.bytes} bytes. Leave the option out to get byte addresses"
 }
 
-fn explanation(reason: search.NoLayout) -> Text {
+fn explanation(reason: NoLayout) -> Text {
   match reason {
     :over_budget(smallest) => "nothing fits: the smallest layout needs a budget of {smallest}"
     :wide_reads_clash => "no layout tried keeps every wide read contiguous and aligned. If one needn't be aligned, give it `align 1`"

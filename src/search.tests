@@ -7,7 +7,7 @@ import ./swizzle { Term }
 
 fn best_for(text: Str) -> Candidate { best_layout(description.parse(text)) }
 
-fn refusal(given: Problem) -> NoLayout? {
+fn refusal_of(given: Problem) -> NoLayout? {
   _ = best_layout(given) catch e { return e }
   none
 }
@@ -116,12 +116,12 @@ fn compare_with_brute_force(take given: Problem, edit rng: random.Rng) {
     var unaligned = copy given
     for edit statement in unaligned.reads { statement.load.alignment = 1 }
     has_gap = brute_force.scores(unaligned).is_empty()
-    expect refusal(given) == if has_gap { :wide_read_has_gap } else { :wide_reads_clash }
+    expect refusal_of(given) == if has_gap { :wide_read_has_gap } else { :wide_reads_clash }
     return
   }
 
   given.budget = smallest - 1
-  expect refusal(given) == :over_budget(smallest)
+  expect refusal_of(given) == :over_budget(smallest)
   for budget in [smallest, smallest + rng.below(24), Int.max_value()] {
     given.budget = budget
     best = best_layout(given)
@@ -151,7 +151,7 @@ test "the samples have every kind of read, and most of them can be laid out" {
   var rng = random.new(1), laid_out = List<Problem>(), conditions = 0
   for _ in 0..200 {
     sample = samples.draw(edit rng)
-    if refusal(sample.meaning) is not none { continue }
+    if refusal_of(sample.meaning) is not none { continue }
     laid_out.push(sample.meaning)
     conditions += sample.text.count(" if ")
   }
@@ -172,10 +172,10 @@ test "the samples have plain arrays that end the search, and ones at the floor t
     is_at_floor =
       given.reads.all(one => model.read_waits(given, plain, one) == model.read_floor(given, one))
     if is_at_floor and plain.bytes == given.data_bytes() {
-      expect ideal_plain(given, traffic_of(given))?.layout == plain
+      expect ideal_plain(given, flows_of(given))?.layout == plain
       ideal += 1
     } else {
-      expect ideal_plain(given, traffic_of(given)) is none
+      expect ideal_plain(given, flows_of(given)) is none
       if is_at_floor and best_layout(given).layout != plain { beaten += 1 }
     }
   }

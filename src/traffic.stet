@@ -1,8 +1,9 @@
 // A read, reduced to what its cost depends on, so that it can be tried on many layouts.
 import ./layout { Layout, Place }
+import ./lemmas/bounds
 import ./lemmas/floors
 import ./lemmas/queues
-import ./problem { Cell, Field, Load, Memory, Read, Step, Tile, bytes_of, max_extent }
+import ./problem { Cell, Field, Load, Memory, Problem, Read, Step, Tile, bytes_of, max_extent }
 import ./rules { is_one_piece, step_waits }
 import ./word_set { hash_factor }
 
@@ -87,6 +88,25 @@ pub fn Traffic.of(statement: Read, memory: Memory) -> Traffic {
     statement: proof_only(statement),
     memory: proof_only(memory),
   }
+}
+
+pub spec fn is_traffic_of(flows: [Frozen<Traffic>], given: Problem) -> Bool {
+  given.is_valid() and flows.size == given.reads.size and every at, flow in flows {
+    flow.statement == given.reads[at] and flow.memory == given.memory
+  }
+}
+
+pub fn flows_of(given: Problem) -> List<Frozen<Traffic>> {
+  claim if given.is_valid() { is_traffic_of(result, given) }
+
+  given.reads.map(statement => Frozen.of(Traffic.of(statement, given.memory)))
+}
+
+// The fewest waits that the reads of this field and the later ones could have.
+pub fn floor_from(flows: [Frozen<Traffic>], field: Int) -> Int {
+  claim result == bounds.floor_from(flows, field)
+
+  flows.sum(flow => if flow.load.first_field >= field { flow.floor } else { 0 })
 }
 
 // Picks about one cell in 32. Shuffling all the patterns would cost too many cache misses.

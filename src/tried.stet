@@ -24,6 +24,20 @@ pub spec fn is_option(given: Problem, places: [Place], end: Int, budget: Int) ->
     and waits_of(given, places) <= Int.max_value()
 }
 
+// The same, if its last array starts at `cut`.
+pub spec fn is_option_cut_at(
+  given: Problem,
+  rival: [Place],
+  cut: Int,
+  end: Int,
+  budget: Int,
+) -> Bool {
+  0 <= cut < end
+    and is_option(given, rival, end, budget)
+    and ends_with_array(given, rival, cut)
+    and is_layout(given, rival[..cut])
+}
+
 pub spec fn waits_of(given: Problem, places: [Place]) -> Int {
   rules.total_waits(given.reads, places, given.memory)
 }

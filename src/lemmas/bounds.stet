@@ -1,10 +1,9 @@
 // Lemmas that let the search stop early: no tried layout is below the floor, or smaller than its
 // data.
-import ../array_search { is_traffic_of }
 import ../layout { Place }
 import ../problem { Field, Problem, bytes_of }
 import ../rules { total_waits }
-import ../traffic { Traffic }
+import ../traffic { Traffic, is_traffic_of }
 import ../tried { ends_with_array, is_layout, size_of }
 import ./floors
 

@@ -1,8 +1,8 @@
 // Lemmas about joining arrays into layouts of the first fields of a tile.
-part of search
+part of wait_search
 
 // The candidate is a tried layout of the first `end` fields, with its true waits and size.
-spec fn is_scored(given: Problem, candidate: Candidate, end: Int) -> Bool {
+pub spec fn is_scored(given: Problem, candidate: Candidate, end: Int) -> Bool {
   opaque
 
   places = candidate.layout.places
@@ -45,13 +45,6 @@ spec fn matches_cut(
   every rival: List<Place> {
     if is_option_cut_at(given, rival, cut, end, budget) { matches(given, kept, rival, most_waits) }
   }
-}
-
-spec fn is_option_cut_at(given: Problem, rival: [Place], cut: Int, end: Int, budget: Int) -> Bool {
-  0 <= cut < end
-    and is_option(given, rival, end, budget)
-    and tried.ends_with_array(given, rival, cut)
-    and tried.is_layout(given, rival[..cut])
 }
 
 spec fn is_finished(given: Problem, kept: Front, end: Int, budget: Int, most_waits: Int) -> Bool {
@@ -265,7 +258,7 @@ proof fn joined_is_scored(
   array_search.placed_array_adds_up(array, places, tail.layout.places[0].grid)
 }
 
-proof fn first_array_is_scored(given: Problem, found: Candidate, array: Array) {
+pub proof fn first_array_is_scored(given: Problem, found: Candidate, array: Array) {
   require array.given == given, given.is_valid(), tried.can_be_array(given, 0, array.end_field())
   require array.first_field == 0, array.is_scored(found)
   claim is_scored(given, found, array.end_field())

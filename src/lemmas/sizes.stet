@@ -1,5 +1,5 @@
 // Lemmas about the least that the first fields of a tile can take.
-part of search
+part of size_search
 
 spec fn is_least(given: Problem, least: Int?, end: Int, budget: Int) -> Bool {
   opaque
