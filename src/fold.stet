@@ -6,6 +6,7 @@ import ./promise
 import ./refusal { NoLayout }
 import ./rules
 import ./search
+import ./shortcuts
 import ./size_search
 import ./traffic { flows_of }
 import ./tried { by_hand, is_width }
@@ -44,7 +45,10 @@ pub fn best_fold(flat: Problem) -> Fold {
 
     folded = fold(flat, width) else continue
     flows = flows_of(folded)
-    if chosen is some(kept) and search.is_ideal(folded, flows, kept.best) { continue }
+
+    // If what's kept would be ideal at this width, then this width can only tie with it, and only
+    // as a plain array. The array's own width came first, has that layout too, and wins such a tie.
+    if chosen is some(kept) and shortcuts.is_ideal(folded, flows, kept.best) { continue }
     best = search.best_fit(folded, flows, copy chosen?.best) else continue
     proof indexes.records_are_found(folded, flat.tile.columns, best.layout.places)
     found = Fold { folded, best }
@@ -116,8 +120,8 @@ fn widths(size: Extent) -> List<Extent> {
   found
 }
 
-// The order only matters for speed, since a good layout cuts the later widths' searches short. The
-// plain array comes first, and then the widths whose rows come nearest to one sweep of the banks.
+// A good layout cuts the later widths' searches short. The array's own width comes first, as
+// `best_fold` needs for its ties, and then those whose rows come nearest to one sweep of the banks.
 fn likeliest_first(flat: Problem) -> List<Extent> {
   claim every width: Extent {
     result.has(width) == tried.is_listed(flat.tile.columns, width)

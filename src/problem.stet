@@ -32,6 +32,10 @@ pub fn Field.alignment(self) -> Count { natural_alignment(@bytes) }
 
 pub data Tile { rows: Extent, columns: Extent, fields: List<Field> }
 
+// The size of the tile with no gaps or padding, which no layout of it can go below. Unlike
+// `Problem.data_bytes`, it counts the spare records of a folded array, since a layout has to.
+pub fn Tile.packed_bytes(self) -> Int { @rows * @columns * @fields.sum(field => field.bytes) }
+
 pub spec fn bytes_of(fields: [Field]) -> Int { fields.sum(field => field.bytes) }
 
 // The position of one record in the tile.

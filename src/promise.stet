@@ -1,16 +1,20 @@
 // What the search promises of a tile's layout. Only claims use this.
 import ./front { Candidate }
-import ./layout { Place }
+import ./layout { Layout, Place }
 import ./problem { Problem }
 import ./rules
 import ./tried { is_option, size_of, waits_of }
 
+// Every element has its own aligned bytes, and every load is in one piece.
+pub spec fn is_safe(given: Problem, chosen: Layout) -> Bool {
+  layout.sound(chosen, given.tile) and every statement in given.reads {
+    rules.stays_contiguous(statement, given.tile, chosen.places)
+  }
+}
+
 // A tried layout that's safe to use and within the budget, with its true waits and size.
 pub spec fn is_answer(given: Problem, best: Candidate) -> Bool {
-  layout.sound(best.layout, given.tile)
-    and (every statement in given.reads {
-      rules.stays_contiguous(statement, given.tile, best.layout.places)
-    })
+  is_safe(given, best.layout)
     and best.layout.bytes <= (given.budget else Int.max_value())
     and tried.is_layout(given, best.layout.places)
     and best.waits == waits_of(given, best.layout.places)

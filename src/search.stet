@@ -1,12 +1,12 @@
 // Finds the best layout of a whole tile, or says why there's none.
-import ./array_search { Array }
 import ./front { Candidate }
-import ./lemmas/bounds
+import ./layout { Layout }
 import ./problem { Problem }
 import ./promise { has_layout_of, has_none_below, is_answer, is_unbeaten }
 import ./refusal { NoLayout }
+import ./shortcuts
 import ./size_search { smallest_size }
-import ./traffic { Traffic, floor_from, flows_of, is_traffic_of }
+import ./traffic { Traffic, flows_of, is_traffic_of }
 import ./wait_search
 
 pub fn best_layout(given: Problem) -> Candidate {
@@ -31,59 +31,38 @@ pub fn best_layout(given: Problem) -> Candidate {
   }
 }
 
-// Returns none if no layout is within the budget, and may if they're all worse than `to_match`.
+// Returns none if no layout is within the budget, and may if they're all worse than `to_match`,
+// which is the best that's been found elsewhere.
 pub fn best_fit(given: Problem, flows: [Frozen<Traffic>], to_match: Candidate?) -> Candidate? {
   proved require is_traffic_of(flows, given)
   claim if result is some(best) { is_answer(given, best) }
   claim if result is none { is_unbeaten(given, to_match) } else { is_unbeaten(given, result) }
 
-  proof bounds.nothing_beats_the_bounds(given, flows)
-  var budget = given.budget else Int.max_value()
-  if to_match is some(mark) and mark.waits == floor_from(flows, 0) {
-    budget = min(budget, mark.layout.bytes)
-  }
-
+  budget = shortcuts.budget_to_match(given, flows, to_match)
   most_waits = to_match?.waits else Int.max_value()
-  best = ideal_plain(given, flows) else {
-    if smallest_size(given, flows, budget) is none { return none }
-    try wait_search.explore(given, flows, budget, most_waits).best_within(budget)
-  }
+  best = shortcuts.ideal_plain(given, flows) else try searched(given, flows, budget, most_waits)
 
+  // A layout that's over either bound can't match, and may not even be this tile's best.
   if best.waits > most_waits or best.layout.bytes > budget { return none }
-  if not best.layout.is_sound(given.tile) { panic("the search chose an unsound layout") }
-  if not flows.all(flow => flow.is_whole_in(best.layout, given.tile)) {
-    panic("the search chose a layout that breaks a wide read")
-  }
-
+  check_safety(given, flows, best.layout)
   best
 }
 
-// Whether it's at the floor, in one array with no padding or XOR. Then nothing beats it, even in a
-// tie.
-pub fn is_ideal(given: Problem, flows: [Frozen<Traffic>], best: Candidate) -> Bool {
+// The search for waits can take minutes to find that nothing fits, so that's asked first.
+fn searched(given: Problem, flows: [Frozen<Traffic>], budget: Int, most_waits: Int) -> Candidate? {
   proved require is_traffic_of(flows, given)
-  claim if result {
-    is_unbeaten(given, best) and best.layout.bytes <= bounds.data_bytes(given, given.tile.fields)
-  }
 
-  proof bounds.nothing_beats_the_bounds(given, flows)
-  tile = given.tile
-  best.waits == floor_from(flows, 0)
-    and best.layout.bytes <= tile.rows * tile.columns * tile.fields.sum(field => field.bytes)
-    and (best.xor_terms, best.arrays) == (0, 1)
+  if smallest_size(given, flows, budget) is none { return none }
+  wait_search.explore(given, flows, budget, most_waits).best_within(budget)
 }
 
-// Returns the plain array of records, if it's ideal. `explore` would only come to it last.
-fn ideal_plain(given: Problem, flows: [Frozen<Traffic>]) -> Candidate? {
+// Panics on a layout that would corrupt the user's data, whatever found it.
+fn check_safety(given: Problem, flows: [Frozen<Traffic>], chosen: Layout) {
   proved require is_traffic_of(flows, given)
-  claim if result is some(plain) {
-    wait_search.is_scored(given, plain, given.tile.fields.size)
-      and is_unbeaten(given, plain)
-      and plain.layout.bytes <= bounds.data_bytes(given, given.tile.fields)
-  }
+  claim promise.is_safe(given, chosen)
 
-  array = try Array.of(given, flows, 0, given.tile.fields.size)
-  plain = try array.plain_at_floor()
-  proof wait_search.first_array_is_scored(given, plain, array)
-  if is_ideal(given, flows, plain) { plain } else { none }
+  if not chosen.is_sound(given.tile) { panic("the search chose an unsound layout") }
+  if not flows.all(flow => flow.is_whole_in(chosen, given.tile)) {
+    panic("the search chose a layout that breaks a wide read")
+  }
 }

@@ -1,5 +1,5 @@
 // Lemmas that let the search stop early: no tried layout is below the floor, or smaller than its
-// data.
+// tile, packed.
 import ../layout { Place }
 import ../problem { Field, Problem, bytes_of }
 import ../rules { total_waits }
@@ -11,7 +11,7 @@ pub spec fn floor_from(flows: [Frozen<Traffic>], field: Int) -> Int {
   flows.sum(flow => if flow.load.first_field >= field { flow.floor } else { 0 })
 }
 
-pub spec fn data_bytes(given: Problem, fields: [Field]) -> Int {
+pub spec fn packed_bytes(given: Problem, fields: [Field]) -> Int {
   given.tile.rows * given.tile.columns * bytes_of(fields)
 }
 
@@ -21,7 +21,7 @@ pub proof fn nothing_beats_the_bounds(given: Problem, flows: [Frozen<Traffic>]) 
   claim every places: List<Place> {
     if places.size == given.tile.fields.size and is_layout(given, places) {
       tried.waits_of(given, places) >= floor_from(flows, 0)
-        and size_of(places, given.tile) >= data_bytes(given, given.tile.fields)
+        and size_of(places, given.tile) >= packed_bytes(given, given.tile.fields)
     }
   } by {
     later_fields_add_their_floor(given, flows, places, 0, flows.size)
@@ -107,11 +107,11 @@ proof fn layout_holds_its_data(given: Problem, places: [Place]) {
   decreases places.size
 
   spec fields = given.tile.fields[..places.size]
-  claim size_of(places, given.tile) >= data_bytes(given, fields)
+  claim size_of(places, given.tile) >= packed_bytes(given, fields)
 
   prove every cut in 0..places.size {
     if ends_with_array(given, places, cut) and is_layout(given, places[..cut]) {
-      size_of(places, given.tile) >= data_bytes(given, fields)
+      size_of(places, given.tile) >= packed_bytes(given, fields)
     }
   } by {
     layout_holds_its_data(given, places[..cut])
@@ -126,7 +126,7 @@ proof fn array_holds_its_data(given: Problem, places: [Place], cut: Int) {
 
   spec fields = given.tile.fields[cut..places.size]
   claim size_of(places, given.tile)
-    >= size_of(places[..cut], given.tile) + data_bytes(given, fields)
+    >= size_of(places[..cut], given.tile) + packed_bytes(given, fields)
 
   grid = places[cut].grid
   record_holds_its_data(fields, fields.size - 1)
