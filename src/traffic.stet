@@ -1,11 +1,11 @@
 // A read, reduced to what its cost depends on, so that it can be tried on many layouts.
+import ./hash
 import ./layout { Layout, Place }
 import ./lemmas/bounds
 import ./lemmas/floors
 import ./lemmas/queues
 import ./problem { Cell, Field, Load, Memory, Problem, Read, Step, Tile, bytes_of, max_extent }
 import ./rules { is_one_piece, step_waits }
-import ./word_set { hash_factor }
 
 // A set of cells at which loads start at the same moment, which happens `repeats` times. No layout
 // can serve it with fewer than `floor` waits.
@@ -109,9 +109,11 @@ pub fn floor_from(flows: [Frozen<Traffic>], field: Int) -> Int {
   flows.sum(flow => if flow.load.first_field >= field { flow.floor } else { 0 })
 }
 
-// Picks about one cell in 32. Shuffling all the patterns would cost too many cache misses.
+// About one cell in 2^5 is sampled. Shuffling all the patterns would cost too many cache misses.
+const sample_bits = 5
+
 fn is_in_sample(cell: Cell) -> Bool {
-  (u64(Int(cell.row) * max_extent + cell.column) *% hash_factor) >> 59 == 0
+  hash.bucket(Int(cell.row) * max_extent + cell.column, sample_bits) == 0
 }
 
 // Returns how often each set of cells is read.

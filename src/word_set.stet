@@ -1,9 +1,8 @@
 // A hash set of word numbers that can be emptied in constant time, once for every step counted.
+import ./hash
 
 // A small set is kept very sparse, so that its first probe nearly always settles the matter.
 const least_slot_bits = 10
-
-pub const hash_factor: u64 = 0x9e37_79b9_7f4a_7c15
 
 // A slot is empty unless it has the set's current generation.
 data Slot { word: Int = 0, generation: Int = 0 }
@@ -41,7 +40,7 @@ pub inline fn WordSet.add(edit self, word: Int) -> Bool {
   claim result == not (old self).has(word)
   claim every other: Int { @has(other) == (other == word or (old self).has(other)) }
 
-  var at = Int((u64(word) *% hash_factor) >> (64 - @slot_bits))
+  var at = hash.bucket(word, @slot_bits)
   while @slots[at].generation == @generation {
     invariant every passed in 0..@slots.size {
       not is_on_the_way(home(word, @slot_bits), at, passed)
@@ -62,7 +61,7 @@ spec fn home(word: Int, slot_bits: Int) -> Int {
   opaque
 
   if not (0 <= word <= Int.max_value() and 0 < slot_bits < 63) { return 0 }
-  Int((u64(word) *% hash_factor) >> (64 - slot_bits))
+  Int((u64(word) *% hash.factor) >> (64 - slot_bits))
 }
 
 // Whether a search from `start` passes this slot before it reaches `end`, wrapping around if need
