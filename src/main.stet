@@ -36,15 +36,26 @@ fn answer(text: Str, budget: Size?, unit: Unit) -> Text {
   }
 
   if budget is some(bytes) { given.budget = bytes }
-  {
-    if given.array_size is none {
-      return printed(given, search.best_layout(given).layout, unit)
-    }
-
-    chosen = fold.best_fold(given)
-    printed(chosen.folded, chosen.best.layout, unit)
-  } catch NoLayout(e) {
+  (laid_out, best) = choose_layout(given) catch e {
     fail Failure { exit: :no_layout, message: explanation(e) }
+  }
+
+  printed(laid_out, best, unit)
+}
+
+// Returns the best layout, and the problem that it's a layout of, which for an array is a fold.
+fn choose_layout(take given: Problem) -> (Problem, Layout) {
+  proved require given.is_valid(), given.array_size is none or given.tile.rows == 1
+  claim if succeeds {
+    result.0.is_valid() and layout.sound(result.1, result.0.tile)
+  }
+
+  if given.array_size is none {
+    best = search.best_layout(given)
+    (given, best.layout)
+  } else {
+    chosen = fold.best_fold(given)
+    (chosen.folded, chosen.best.layout)
   }
 }
 

@@ -24,7 +24,7 @@ pub fn text(given: Problem, best: Layout, unit: Unit) -> Text {
   [
     formulas(given, best, unit),
     memory_cost(given, plain, best),
-    waits_table(given, plain, best),
+    waits_table(given, plain, best) + group_warnings(given),
   ].join("\n")
 }
 
@@ -134,6 +134,11 @@ fn waits_table(given: Problem, plain: Layout, best: Layout) -> Text {
     out.add("  (-: a plain array would split or misalign a wide read)\n")
   }
 
+  out
+}
+
+fn group_warnings(given: Problem) -> Text {
+  var out = ""
   for statement in given.reads {
     if not may_need_group(statement, given.memory) { continue }
     out.add("  ({statement.name}: all lanes go at once. ")

@@ -96,7 +96,7 @@ fn expected_waits(given: Problem, laid_out: Problem, best: Layout) -> List<Text>
     lines.push("(-: a plain array would split or misalign a wide read)")
   }
 
-  // main.tests has the model of which reads these are.
+  // end_to_end/warnings.tests has the model of which reads these are.
   lines + given.reads
     .filter(one => may_need_group(one, given.memory))
     .map(
