@@ -1,5 +1,5 @@
-// Tries paddings and swizzles for one array, which holds a run of neighboring fields.
-part array_size, lemmas/arrays, lemmas/placing, lemmas/stages
+// Searches one array, which holds a run of neighboring fields, for the fewest waits.
+part array_size, array_stages, lemmas/arrays, lemmas/placing, lemmas/stages
 
 import parallel
 import ./front { Candidate }
@@ -134,109 +134,57 @@ pub fn Array.search(self, budget: Int, most_waits: Int) -> List<Candidate> {
     not @tries(grid) or @covers(result, grid, budget, most_waits)
   }
 
-  var found = @search_rows(@record.bytes, budget, most_waits)
-  if @record.bytes % @alignment != 0 {
-    found.append(@search_rows(@record.bytes.round_up(@alignment), budget, most_waits))
-  }
-
-  found
+  @first_stages().flat_map(first => @search_from(first, budget, most_waits))
 }
 
 // Returns this array with no padding or swizzle, if that serves all its reads at their floor.
 pub fn Array.plain_at_floor(self) -> Candidate? {
   claim if result is some(plain) { @is_scored(plain) }
 
-  grid = Grid { record_bytes: @record.bytes, row_bytes: @tile.columns * @record.bytes }
   floor = @flows.sum(flow => flow.floor)
-  @best_with_terms(grid, 0, floor, floor)
+  @best_in_stage(@unpadded_stage(@record.bytes), floor, floor)
 }
 
-// Goes from small to large, and from simple to complex, so that a layout only matters if it does
-// better than the last one found. Most are given up after a few steps.
-fn Array.search_rows(self, record_bytes: Int, budget: Int, most_waits: Int) -> List<Candidate> {
-  proved require @tries_record(record_bytes)
-  claim @has_finished(result, record_bytes, budget, most_waits)
+// The stages only get larger or more complex, so a layout only matters if it does better than the
+// last one found. Most are given up after a few steps.
+fn Array.search_from(self, first: Stage, budget: Int, most_waits: Int) -> List<Candidate> {
+  proved require @is_stage(first)
+  claim @has_reached(result, first, none, budget, most_waits)
 
   floor = @flows.sum(flow => flow.floor)
-  var found = List<Candidate>()
-  for padding in 0..@padding_period() by @record.alignment {
-    // No grid with less padding can beat what's been found.
-    invariant @has_reached(found, record_bytes, padding, 0, budget, most_waits)
+  var found = List<Candidate>(), next: Stage? = first
+  while next is some(stage) {
+    invariant @has_reached(found, first, next, budget, most_waits)
 
-    grid = Grid { record_bytes, row_bytes: @tile.columns * record_bytes + padding }
-    bytes = grid.row_bytes * @tile.rows
+    bytes = stage.padded.row_bytes * @tile.rows
     if bytes > budget or @most_useful_waits(found, bytes, 0, most_waits) < floor {
-      proof the_rest_cannot_matter(self, found, record_bytes, padding, budget, most_waits)
+      proof the_rest_cannot_matter(self, found, first, stage, budget, most_waits)
       return found
     }
 
-    for xor_terms in 0..@most_terms(record_bytes, padding) + 1 {
-      invariant @has_reached(found, record_bytes, padding, xor_terms, budget, most_waits)
-
-      most_stage_waits = @most_useful_waits(found, bytes, xor_terms, most_waits)
-      best = @best_with_terms(grid, xor_terms, floor, most_stage_waits)
-      if best is some(candidate) { found.push(candidate) }
-    }
-
-    proof on_to_the_next_padding(self, found, record_bytes, padding, budget, most_waits)
+    most_stage_waits = @most_useful_waits(found, bytes, stage.xor_terms, most_waits)
+    if @best_in_stage(stage, floor, most_stage_waits) is some(best) { found.push(best) }
+    next = @stage_after(stage)
   }
 
   found
 }
 
-// Returns the best layout with this padding and this many XOR terms, unless it has too many waits.
-fn Array.best_with_terms(
-  self,
-  padded: Grid,
-  xor_terms: Int,
-  floor: Int,
-  most_waits: Int,
-) -> Candidate? {
-  proved require @is_stage(padded, xor_terms), floor == @flows.sum(flow => flow.floor)
-  claim @is_best_of_stage(result, padded, xor_terms, most_waits)
+// Returns none if every grid of the stage is unusable, or has too many waits.
+fn Array.best_in_stage(self, stage: Stage, floor: Int, most_waits: Int) -> Candidate? {
+  proved require @is_stage(stage), floor == @flows.sum(flow => flow.floor)
+  claim @is_best_of_stage(result, stage, most_waits)
 
   proof floor_is_a_floor(self)
   if most_waits < floor { return none }
-  swizzles = @swizzles(padded.record_bytes, xor_terms)
-  trial = @best_swizzle(padded, swizzles, most_waits - floor)
-  prove every grid: Grid {
-    if is_in_stage(grid, padded, xor_terms) and @tries(grid) {
-      swizzles.has(grid.swizzle) and grid == with_swizzle(padded, grid.swizzle)
-    }
-  }
-
-  best = try trial
-  layout = Layout { places: @places(best.grid), bytes: padded.row_bytes * @tile.rows }
-  candidate = Candidate { layout, waits: floor + best.avoidable_waits, xor_terms, arrays: 1 }
+  swizzles = @swizzles(stage)
+  proof swizzles_make_the_stage(self, stage, swizzles)
+  best = try @best_swizzle(stage.padded, swizzles, most_waits - floor)
+  layout = Layout { places: @places(best.grid), bytes: stage.padded.row_bytes * @tile.rows }
+  waits = floor + best.avoidable_waits
+  candidate = Candidate { layout, waits, xor_terms: stage.xor_terms, arrays: 1 }
   prove @tries(best.grid) and candidate.layout.places[0].grid == best.grid
   candidate
-}
-
-// Only unpadded rows get pairs of terms, and spreads, which count a term for each column bit.
-fn Array.most_terms(self, record_bytes: Int, padding: Int) -> Int {
-  if padding == 0 { max(2, @column_bits(record_bytes)) } else { 1 }
-}
-
-fn Array.swizzles(self, record_bytes: layout.Stride, xor_terms: Size) -> List<Swizzle> {
-  claim swizzle.are_all(
-    result,
-    xor_terms,
-    (@tile.rows - 1).bit_width(),
-    tried.column_bits(@tile, @memory, record_bytes),
-  )
-
-  (row_bits, column_bits) = ((@tile.rows - 1).bit_width(), @column_bits(record_bytes))
-  match xor_terms {
-    0 => [Swizzle {}]
-    1 => swizzle.singles(row_bits, column_bits)
-    2 => {
-      singles = swizzle.singles(row_bits, column_bits)
-      pairs = swizzle.pairs(singles)
-      proof swizzle.pairs_of_all_singles(pairs, singles, row_bits, column_bits)
-      pairs
-    }
-    else => swizzle.spreads(xor_terms, row_bits, column_bits)
-  }
 }
 
 // To matter, a layout needs fewer waits than the last one found, or as few with a simpler formula
@@ -253,22 +201,6 @@ fn Array.most_useful_waits(
   last = found.last() else return most_waits
   may_win_tie = xor_terms < last.xor_terms and bytes < last.layout.bytes + @slack
   if may_win_tie { last.waits } else { last.waits - 1 }
-}
-
-// With this much padding, every row is back in the same banks, and is aligned as it was.
-fn Array.padding_period(self) -> Int {
-  claim result == tried.repeat_after(@memory, @alignment) * @alignment
-
-  sweep = @memory.sweep_bytes()
-  sweep / sweep.gcd(@alignment) * @alignment
-}
-
-// How many bits it takes to number the columns that pass before the banks repeat.
-fn Array.column_bits(self, record_bytes: Int) -> Int {
-  claim if record_bytes > 0 { result == tried.column_bits(@tile, @memory, record_bytes) }
-
-  sweep = @memory.sweep_bytes()
-  (min(@tile.columns, sweep / sweep.gcd(record_bytes)) - 1).bit_width()
 }
 
 fn Array.places(self, grid: Grid) -> List<Place> {

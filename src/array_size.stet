@@ -18,67 +18,53 @@ pub fn Array.smallest_size(self, budget: Int) -> Int? {
   claim if result is some(bytes) { @can_take(bytes) and bytes <= budget }
   claim every grid: Grid { @is_no_smaller(grid, result, budget) }
 
-  packed = @smallest_with_records(@record.bytes, budget)
-  if @record.bytes % @alignment == 0 { return packed }
-  @smallest_with_records(@record.bytes.round_up(@alignment), packed else budget) else packed
+  firsts = @first_stages()
+  var least: Int? = none
+  for at, first in firsts {
+    invariant if least is some(bytes) { @can_take(bytes) and bytes <= budget }
+    invariant every done in firsts[..at] { @bounds_walk(least, done, budget) }
+
+    least = @smallest_from(first, least else budget) else continue
+  }
+
+  least
 }
 
 // The load at `@flows[flow_at].starts[start_at]`, which an earlier grid broke. Most grids break the
 // same few, so these are checked first.
 data Suspect { flow_at: Size, start_at: Size }
 
-fn Array.smallest_with_records(self, record_bytes: Int, budget: Int) -> Int? {
-  proved require @tries_record(record_bytes)
+fn Array.smallest_from(self, first: Stage, budget: Int) -> Int? {
+  proved require @is_stage(first)
   claim if result is some(bytes) { @can_take(bytes) and bytes <= budget }
-  claim every grid: Grid {
-    grid.record_bytes != record_bytes or @is_no_smaller(grid, result, budget)
-  }
+  claim @bounds_walk(result, first, budget)
 
-  var suspects = List<Suspect>()
-  for padding in 0..@padding_period() by @record.alignment {
-    invariant @offers_none_before(record_bytes, padding, 0)
+  var suspects = List<Suspect>(), next: Stage? = first
+  while next is some(stage) {
+    invariant @offers_none_before(first, next)
 
-    padded = Grid { record_bytes, row_bytes: @tile.columns * record_bytes + padding }
-    bytes = padded.row_bytes * @tile.rows
+    bytes = stage.padded.row_bytes * @tile.rows
     if bytes > budget { return none }
-    for xor_terms in 0..@most_terms(record_bytes, padding) + 1 {
-      invariant @offers_none_before(record_bytes, padding, xor_terms)
-
-      if @has_usable_swizzle(padded, xor_terms, edit suspects) { return bytes }
-    }
-
-    proof no_stage_is_skipped(self, record_bytes, padding)
+    if @has_usable_grid(stage, edit suspects) { return bytes }
+    next = @stage_after(stage)
   }
 
   none
 }
 
-fn Array.has_usable_swizzle(
-  self,
-  padded: Grid,
-  xor_terms: Int,
-  edit suspects: List<Suspect>,
-) -> Bool {
-  proved require @is_stage(padded, xor_terms)
-  claim if result { @can_take(@bytes(padded)) }
-  claim every grid: Grid {
-    result or not (is_in_stage(grid, padded, xor_terms) and @offers(grid))
-  }
+fn Array.has_usable_grid(self, stage: Stage, edit suspects: List<Suspect>) -> Bool {
+  proved require @is_stage(stage)
+  claim if result { @can_take(@bytes(stage.padded)) }
+  claim every grid: Grid { result or not (is_in_stage(grid, stage) and @offers(grid)) }
 
-  proof stage_is_tried(self, padded, xor_terms)
-  swizzles = @swizzles(padded.record_bytes, xor_terms)
+  swizzles = @swizzles(stage)
+  proof swizzles_make_the_stage(self, stage, swizzles)
   for at, permutation in swizzles {
-    invariant every done in swizzles[..at] { not @can_use(with_swizzle(padded, done)) }
+    invariant every done in swizzles[..at] { not @can_use(with_swizzle(stage.padded, done)) }
 
-    grid = Grid { ..padded, swizzle: permutation }
+    grid = Grid { ..stage.padded, swizzle: permutation }
     prove @tries(grid)
     if @is_usable(grid, edit suspects) { return true }
-  }
-
-  prove every grid: Grid {
-    if is_in_stage(grid, padded, xor_terms) and @tries(grid) {
-      swizzles.has(grid.swizzle) and grid == with_swizzle(padded, grid.swizzle)
-    }
   }
 
   false

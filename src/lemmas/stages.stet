@@ -1,5 +1,4 @@
-// Lemmas about the order in which an array's grids are tried. A stage is one padding with one
-// number of XOR terms.
+// Lemmas about the order in which an array's grids are tried.
 part of array_search
 
 spec fn Array.tries_record(self, record_bytes: Int) -> Bool {
@@ -7,22 +6,35 @@ spec fn Array.tries_record(self, record_bytes: Int) -> Bool {
 }
 
 // This padding is tried with this many terms.
-spec fn Array.is_stage(self, padded: Grid, terms: Int) -> Bool {
-  padding = tried.padding_of(padded, @tile)
-  @tries_record(padded.record_bytes)
+spec fn Array.is_stage(self, stage: Stage) -> Bool {
+  padding = tried.padding_of(stage.padded, @tile)
+  @tries_record(stage.padded.record_bytes)
     and 0 <= padding < tried.repeat_after(@memory, @alignment) * @alignment
     and padding % @record.alignment == 0
-    and 0 <= terms <= @last_stage(padded.record_bytes, padding)
+    and stage.xor_terms <= @last_stage(stage.padded.record_bytes, padding)
 }
 
 spec fn Array.last_stage(self, record_bytes: Int, padding: Int) -> Int {
   if padding == 0 { max(2, tried.column_bits(@tile, @memory, record_bytes)) } else { 1 }
 }
 
-spec fn is_in_stage(grid: Grid, padded: Grid, terms: Int) -> Bool {
-  grid.record_bytes == padded.record_bytes
-    and grid.row_bytes == padded.row_bytes
-    and grid.swizzle.term_count() == terms
+spec fn is_in_stage(grid: Grid, stage: Stage) -> Bool {
+  grid.record_bytes == stage.padded.record_bytes
+    and grid.row_bytes == stage.padded.row_bytes
+    and grid.swizzle.term_count() == stage.xor_terms
+}
+
+// The grid is in this stage, or in a later one of the same walk.
+spec fn is_reached_from(grid: Grid, stage: Stage) -> Bool {
+  grid.record_bytes == stage.padded.record_bytes
+    and (grid.row_bytes > stage.padded.row_bytes
+      or (grid.row_bytes == stage.padded.row_bytes
+        and grid.swizzle.term_count() >= stage.xor_terms))
+}
+
+// A walk that went from `first` as far as `next`, or else to its end, has passed this grid.
+spec fn has_passed(grid: Grid, first: Stage, next: Stage?) -> Bool {
+  is_reached_from(grid, first) and not (next is some(stage) and is_reached_from(grid, stage))
 }
 
 spec fn with_swizzle(padded: Grid, one: Swizzle) -> Grid { Grid { ..padded, swizzle: one } }
@@ -57,20 +69,14 @@ spec fn Array.cannot_beat(self, grid: Grid, best: Trial?, most_over_floor: Int) 
     or (best is some(trial) and trial.avoidable_waits <= @avoidable(grid))
 }
 
-spec fn Array.is_best_of_stage(
-  self,
-  best: Candidate?,
-  padded: Grid,
-  terms: Int,
-  most_waits: Int,
-) -> Bool {
+spec fn Array.is_best_of_stage(self, best: Candidate?, stage: Stage, most_waits: Int) -> Bool {
   (if best is some(found) {
-    @is_scored(found) and found.layout.bytes == @bytes(padded)
+    @is_scored(found) and found.layout.bytes == @bytes(stage.padded)
   } else {
     true
   })
     and every grid: Grid {
-      if is_in_stage(grid, padded, terms)
+      if is_in_stage(grid, stage)
           and @tries(grid)
           and @can_use(grid)
           and @waits(grid) <= most_waits {
@@ -84,47 +90,24 @@ spec fn is_safe_limit(most_useful_waits: Int, found: [Candidate], most_waits: In
   most_useful_waits >= if found.last() is some(last) { last.waits - 1 } else { most_waits }
 }
 
-// The search has dealt with every grid that has less padding, or as much and fewer terms.
+// The search has dealt with every grid that it has passed.
 spec fn Array.has_reached(
   self,
   found: [Candidate],
-  record_bytes: Int,
-  padding: Int,
-  terms: Int,
+  first: Stage,
+  next: Stage?,
   budget: Int,
   most_waits: Int,
 ) -> Bool {
-  opaque
-
-  (every kept in found {
-    @is_scored(kept) and kept.layout.bytes <= (@tile.columns * record_bytes + padding) * @tile.rows
-  })
+  (every kept in found { @is_scored(kept) })
+    and (if next is some(stage) {
+      @is_stage(stage) and every kept in found { kept.layout.bytes <= @bytes(stage.padded) }
+    } else {
+      true
+    })
     and every grid: Grid {
-      if @tries(grid)
-          and grid.record_bytes == record_bytes
-          and comes_before(grid, @tile, padding, terms) {
-        @covers(found, grid, budget, most_waits)
-      }
+      if @tries(grid) and has_passed(grid, first, next) { @covers(found, grid, budget, most_waits) }
     }
-}
-
-spec fn comes_before(grid: Grid, tile: Tile, padding: Int, terms: Int) -> Bool {
-  tried.padding_of(grid, tile) < padding
-    or (tried.padding_of(grid, tile) == padding and grid.swizzle.term_count() < terms)
-}
-
-spec fn Array.has_finished(
-  self,
-  found: [Candidate],
-  record_bytes: Int,
-  budget: Int,
-  most_waits: Int,
-) -> Bool {
-  (every kept in found { @is_scored(kept) }) and every grid: Grid {
-    if @tries(grid) and grid.record_bytes == record_bytes {
-      @covers(found, grid, budget, most_waits)
-    }
-  }
 }
 
 proof fn record_is_spaced(array: Array, padded: Grid) {
@@ -138,16 +121,21 @@ proof fn record_is_spaced(array: Array, padded: Grid) {
 }
 
 // The grids of a stage that are tried are those with the right swizzles.
-proof fn stage_is_tried(array: Array, padded: Grid, terms: Int) {
-  require array.is_stage(padded, terms)
-
+proof fn swizzles_make_the_stage(array: Array, stage: Stage, swizzles: [Swizzle]) {
+  spec padded = stage.padded
   spec row_bits = (array.tile.rows - 1).bit_width()
   spec column_bits = tried.column_bits(array.tile, array.memory, padded.record_bytes)
+
+  require array.is_stage(stage), swizzle.are_all(swizzles, stage.xor_terms, row_bits, column_bits)
+
   claim array.is_spaced(padded)
+  claim every one in swizzles {
+    array.tries(with_swizzle(padded, one)) and is_in_stage(with_swizzle(padded, one), stage)
+  }
+
   claim every grid: Grid {
-    if grid == with_swizzle(padded, grid.swizzle) {
-      (array.tries(grid) and grid.swizzle.term_count() == terms)
-        == grid.swizzle.is_made_of(terms, row_bits, column_bits)
+    if is_in_stage(grid, stage) and array.tries(grid) {
+      swizzles.has(grid.swizzle) and grid == with_swizzle(padded, grid.swizzle)
     }
   }
 
@@ -173,70 +161,29 @@ proof fn floor_is_a_floor(array: Array) {
 proof fn the_rest_cannot_matter(
   array: Array,
   found: [Candidate],
-  record_bytes: Int,
-  padding: Int,
+  first: Stage,
+  stage: Stage,
   budget: Int,
   most_waits: Int,
 ) {
-  require array.has_reached(found, record_bytes, padding, 0, budget, most_waits)
-
-  spec bytes = (array.tile.columns * record_bytes + padding) * array.tile.rows
-
-  require bytes > budget
+  require array.has_reached(found, first, stage, budget, most_waits)
+  require array.bytes(stage.padded) > budget
     or is_safe_limit(array.flows.sum(flow => flow.floor) - 1, found, most_waits)
-
-  claim array.has_finished(found, record_bytes, budget, most_waits)
+  claim array.has_reached(found, first, none, budget, most_waits)
 
   floor_is_a_floor(array)
 }
 
-proof fn on_to_the_next_padding(
-  array: Array,
-  found: [Candidate],
-  record_bytes: Int,
-  padding: Int,
-  budget: Int,
-  most_waits: Int,
-) {
-  require padding >= 0, padding % array.record.alignment == 0
-
-  spec end_terms = array.last_stage(record_bytes, padding) + 1
-
-  require array.has_reached(found, record_bytes, padding, end_terms, budget, most_waits)
-
-  spec next = padding + array.record.alignment
-  claim array.has_reached(found, record_bytes, next, 0, budget, most_waits)
-  claim if next >= tried.repeat_after(array.memory, array.alignment) * array.alignment {
-    array.has_finished(found, record_bytes, budget, most_waits)
+// No grid that the walk has passed can be used.
+spec fn Array.offers_none_before(self, first: Stage, next: Stage?) -> Bool {
+  (if next is some(stage) { @is_stage(stage) } else { true }) and every grid: Grid {
+    if @offers(grid) { not has_passed(grid, first, next) }
   }
-
-  prove every grid: Grid {
-    if array.tries(grid)
-        and grid.record_bytes == record_bytes
-        and tried.padding_of(grid, array.tile) < next {
-      comes_before(grid, array.tile, padding, end_terms)
-    }
-  }
-
-  prove (array.tile.columns * record_bytes + padding) * array.tile.rows
-    <= (array.tile.columns * record_bytes + next) * array.tile.rows
 }
 
-// No grid can be used that has less padding, or as much and fewer terms.
-spec fn Array.offers_none_before(self, record_bytes: Int, padding: Int, terms: Int) -> Bool {
+// No grid of the walk from `first` is of use and smaller than `least`.
+spec fn Array.bounds_walk(self, least: Int?, first: Stage, budget: Int) -> Bool {
   every grid: Grid {
-    if @offers(grid) and grid.record_bytes == record_bytes {
-      not comes_before(grid, @tile, padding, terms)
-    }
+    if is_reached_from(grid, first) { @is_no_smaller(grid, least, budget) }
   }
-}
-
-proof fn no_stage_is_skipped(array: Array, record_bytes: Int, padding: Int) {
-  require padding >= 0, padding % array.record.alignment == 0
-  require array.offers_none_before(
-    record_bytes,
-    padding,
-    array.last_stage(record_bytes, padding) + 1,
-  )
-  claim array.offers_none_before(record_bytes, padding + array.record.alignment, 0)
 }
