@@ -1,5 +1,5 @@
 // Searches one array, which holds a run of neighboring fields, for the fewest waits.
-part array_size, array_stages, lemmas/arrays, lemmas/placing, lemmas/stages
+part array_checks, array_size, array_stages, lemmas/arrays, lemmas/placing, lemmas/stages
 
 import parallel
 import ./front { Candidate }
@@ -243,6 +243,7 @@ fn Array.best_in_share(self, padded: Grid, share: [Swizzle], most_over_floor: In
   var best: Trial? = none
   var most_over_floor_now = most_over_floor
   var first_flow_at = 0
+  var suspects = List<Suspect>()
   for at, permutation in share {
     invariant counter.memory == @memory and 0 <= most_over_floor_now <= most_over_floor
     invariant most_over_floor_now
@@ -250,6 +251,7 @@ fn Array.best_in_share(self, padded: Grid, share: [Swizzle], most_over_floor: In
     invariant @is_best(best, padded, share[..at], most_over_floor)
 
     grid = Grid { ..padded, swizzle: permutation }
+    if not @is_usable(grid, edit suspects) { continue }
     avoidable_waits =
       @avoidable_waits(edit counter, edit first_flow_at, grid, most_over_floor_now) else continue
     best = Trial { grid, avoidable_waits }
@@ -271,9 +273,8 @@ fn Array.best_in_share(self, padded: Grid, share: [Swizzle], most_over_floor: In
   best
 }
 
-// Returns none if the grid can't be used, or if its avoidable waits are over `most_over_floor`.
-// Similar grids fail in the same read, so counting goes around from `first_flow_at`, where the last
-// one did.
+// Returns none if the grid's avoidable waits are over `most_over_floor`. Similar grids fail in the
+// same read, so counting goes around from `first_flow_at`, where the last one did.
 fn Array.avoidable_waits(
   self,
   edit counter: Counter,
@@ -281,30 +282,19 @@ fn Array.avoidable_waits(
   grid: Grid,
   most_over_floor: Int,
 ) -> Int? {
-  proved require 0 <= first_flow_at <= @flows.size
-  spec is_ready = (old counter.memory) == @memory and @is_spaced(grid) and most_over_floor >= 0
-  spec avoidable = @waits_over_floor(grid, @flows.size)
-  claim if is_ready {
-    (result is not none) == (@can_use(grid) and avoidable <= most_over_floor)
-  }
-
-  claim if is_ready and result is some(count) { count == avoidable and count >= 0 }
+  proved require @is_spaced(grid), @can_use(grid), counter.memory == @memory
+  proved require 0 <= first_flow_at <= @flows.size, most_over_floor >= 0
+  spec avoidable = @avoidable(grid)
+  claim (result is not none) == (avoidable <= most_over_floor)
+  claim if result is some(count) { count == avoidable and count >= 0 }
   claim counter.memory == old counter.memory
   claim 0 <= first_flow_at <= @flows.size
 
-  if not grid.has_room_for(@tile) { return none }
-  places = @places(grid)
-  if not @flows.all(flow => @keeps_whole(flow, places)) { return none }
-  prove if is_ready { @can_use(grid) and avoidable >= 0 } by {
-    reads_only_add_waits(self, grid, 0, @flows.size)
-  }
-
+  proof reads_only_add_waits(self, grid, 0, @flows.size)
   var total = 0
   for turn in 0..@flows.size {
     invariant first_flow_at == old first_flow_at
-    invariant if is_ready {
-      total == @waits_around(grid, first_flow_at, turn) and total <= most_over_floor
-    }
+    invariant total == @waits_around(grid, first_flow_at, turn) and total <= most_over_floor
 
     at = if first_flow_at + turn < @flows.size {
       first_flow_at + turn
@@ -313,18 +303,10 @@ fn Array.avoidable_waits(
     }
 
     flow = @flows[at]
-    place = places[flow.load.first_field - @first_field]
+    place = Place { base: 0, grid, offset: @record.offsets[flow.load.first_field - @first_field] }
     prove place == @place_of(flow.load, grid) and @holds(flow)
-    prove if is_ready {
-      floors.suit(flow.starts, flow.load, place)
-        and @waits_around(grid, first_flow_at, turn + 1) <= avoidable
-        and @waits_around(grid, first_flow_at, turn + 1)
-          == total + rules.waits(flow.statement, place, @memory) - flow.floor
-    } by {
-      whole_loads_suit(self, flow, grid)
-      one_more_read(self, grid, first_flow_at, turn, at)
-    }
-
+    proof whole_loads_suit(self, flow, grid)
+    proof one_more_read(self, grid, first_flow_at, turn, at)
     total += counter.avoidable_waits(flow, place, most_over_floor - total) else {
       first_flow_at = at
       return none
@@ -332,20 +314,4 @@ fn Array.avoidable_waits(
   }
 
   total
-}
-
-fn Array.keeps_whole(self, flow: Traffic, places: [Place]) -> Bool {
-  proved require @holds(flow), places.size > 0
-  spec grid = places[0].grid
-  claim if @is_spaced(grid) and places == @places_in(grid) { result == @is_whole(flow, grid) }
-
-  first = flow.load.first_field - @first_field
-  end = flow.load.end_field - @first_field
-  field = @tile.fields[first]
-  is_one_element = flow.load.bytes == field.bytes and flow.load.alignment <= field.alignment()
-  prove if is_one_element and @is_spaced(grid) { @is_whole(flow, grid) } by {
-    one_element_is_whole(self, flow, grid)
-  }
-
-  is_one_element or flow.stays_whole(@tile.fields[first..end], places[first..end])
 }

@@ -30,10 +30,6 @@ pub fn Array.smallest_size(self, budget: Int) -> Int? {
   least
 }
 
-// The load at `@flows[flow_at].starts[start_at]`, which an earlier grid broke. Most grids break the
-// same few, so these are checked first.
-data Suspect { flow_at: Size, start_at: Size }
-
 fn Array.smallest_from(self, first: Stage, budget: Int) -> Int? {
   proved require @is_stage(first)
   claim if result is some(bytes) { @can_take(bytes) and bytes <= budget }
@@ -68,28 +64,4 @@ fn Array.has_usable_grid(self, stage: Stage, edit suspects: List<Suspect>) -> Bo
   }
 
   false
-}
-
-fn Array.is_usable(self, grid: Grid, edit suspects: List<Suspect>) -> Bool {
-  proved require @is_spaced(grid)
-  claim result == @can_use(grid)
-
-  if not grid.has_room_for(@tile) { return false }
-  places = @places(grid)
-  if suspects.any(suspect => @breaks(suspect, places)) { return false }
-  flow_at = @flows.find_where(flow => not @keeps_whole(flow, places)) else return true
-  var suspect = Suspect { flow_at, start_at: 0 }
-  while not @breaks(suspect, places) { suspect.start_at += 1 }
-  suspects.push(suspect)
-  false
-}
-
-fn Array.breaks(self, suspect: Suspect, places: [Place]) -> Bool {
-  proved require places.size > 0
-  claim if result and places == @places_in(places[0].grid) { not @can_use(places[0].grid) }
-
-  flow = @flows[suspect.flow_at]
-  (first, end) = (flow.load.first_field - @first_field, flow.load.end_field - @first_field)
-  start = flow.starts[suspect.start_at]
-  not traffic.is_whole_at(flow.load, @tile.fields[first..end], places[first..end], start)
 }
