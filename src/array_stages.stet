@@ -65,9 +65,9 @@ fn Array.swizzles(self, stage: Stage) -> List<Swizzle> {
     tried.column_bits(@tile, @memory, stage.padded.record_bytes),
   )
 
+  if stage.xor_terms == 0 { return [Swizzle {}] }
   (row_bits, column_bits) = ((@tile.rows - 1).bit_width(), @column_bits(stage.padded.record_bytes))
   match stage.xor_terms {
-    0 => [Swizzle {}]
     1 => swizzle.singles(row_bits, column_bits)
     2 => {
       singles = swizzle.singles(row_bits, column_bits)
