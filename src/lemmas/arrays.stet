@@ -124,20 +124,9 @@ proof fn whole_loads_suit(array: Array, flow: Traffic, grid: Grid) {
   (first, end) = (load.first_field - array.first_field, load.end_field - array.first_field)
   fields = array.tile.fields[first..end]
   places = array.places_in(grid)[first..end]
-  place = array.place_of(load, grid)
-  prove place == places[0]
+  prove array.place_of(load, grid) == places[0]
   layout.field_is_in_record(array.tile.fields, end - 1)
-  prove every start in flow.starts {
-    floors.is_packed(load, place, start) and bytes_of(fields) <= grid.record_bytes
-  } by {
-    floors.one_piece_is_packed(load, fields, places, start)
-  }
-
-  prove every a in flow.starts {
-    every b in flow.starts { floors.only_share_records(load, place, a, b) }
-  } by {
-    floors.packed_loads_only_share_records(load, place, array.tile, a, b)
-  }
+  floors.pieces_suit(flow.starts, load, fields, places, array.tile)
 }
 
 // No read goes below its floor, so counting can stop once the total is over a limit.

@@ -84,22 +84,14 @@ proof fn last_array_suits(given: Problem, places: [Place], cut: Int, flow: Traff
   prove rules.stays_contiguous(flow.statement, given.tile, places)
   traffic.starts_are_inside(flow, given.tile)
   traffic.starts_stand_for_steps(flow, given.tile, places)
-  (place, last, fields) = (places[first], places[end - 1], given.tile.fields[first..end])
   layout.field_is_in_record(given.tile.fields[cut..places.size], end - 1 - cut)
-  prove place.grid.has_room_for(given.tile) and last.grid == place.grid and last.base == place.base
-  prove last.offset + given.tile.fields[end - 1].bytes <= place.grid.record_bytes
-  prove floors.share_of(load) == bytes_of(fields)
-  prove every start in flow.starts {
-    floors.is_packed(load, place, start) and bytes_of(fields) <= place.grid.record_bytes
-  } by {
-    floors.one_piece_is_packed(load, fields, places[first..end], start)
-  }
-
-  prove every a in flow.starts {
-    every b in flow.starts { floors.only_share_records(load, place, a, b) }
-  } by {
-    floors.packed_loads_only_share_records(load, place, given.tile, a, b)
-  }
+  floors.pieces_suit(
+    flow.starts,
+    load,
+    given.tile.fields[first..end],
+    places[first..end],
+    given.tile,
+  )
 }
 
 proof fn layout_holds_its_data(given: Problem, places: [Place]) {

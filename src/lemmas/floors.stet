@@ -51,7 +51,37 @@ pub spec fn suit(cells: [Cell], load: Load, place: Place) -> Bool {
   }
 }
 
-pub proof fn one_piece_is_packed(load: Load, fields: [Field], places: [Place], start: Cell) {
+// Loads that are whole, in records that have room, are all that counting needs them to be.
+// `fields` and `places` are only those that are read.
+pub proof fn pieces_suit(starts: [Cell], load: Load, fields: [Field], places: [Place], tile: Tile) {
+  require places.size == fields.size, places.size > 0, load.bytes == load.width * bytes_of(fields)
+
+  spec place = places[0]
+  spec last = places[places.size - 1]
+
+  require place.grid.has_room_for(tile), last.grid == place.grid, last.base == place.base
+  require last.offset + fields[fields.size - 1].bytes <= place.grid.record_bytes
+  require every start in starts {
+    load.can_start_at(start, tile) and rules.is_one_piece(load, fields, places, start)
+  }
+
+  claim suit(starts, load, place)
+
+  prove share_of(load) == bytes_of(fields)
+  prove every start in starts {
+    is_packed(load, place, start) and bytes_of(fields) <= place.grid.record_bytes
+  } by {
+    one_piece_is_packed(load, fields, places, start)
+  }
+
+  prove every a in starts {
+    every b in starts { only_share_records(load, place, a, b) }
+  } by {
+    packed_loads_only_share_records(load, place, tile, a, b)
+  }
+}
+
+proof fn one_piece_is_packed(load: Load, fields: [Field], places: [Place], start: Cell) {
   require rules.is_one_piece(load, fields, places, start), share_of(load) == bytes_of(fields)
   claim places.size == fields.size and places.size > 0 and is_packed(load, places[0], start)
 
@@ -62,13 +92,7 @@ pub proof fn one_piece_is_packed(load: Load, fields: [Field], places: [Place], s
   prove rules.record_is_in_place(fields, places, start, 0)
 }
 
-pub proof fn packed_loads_only_share_records(
-  load: Load,
-  place: Place,
-  tile: Tile,
-  a: Cell,
-  b: Cell,
-) {
+proof fn packed_loads_only_share_records(load: Load, place: Place, tile: Tile, a: Cell, b: Cell) {
   require place.grid.has_room_for(tile), share_of(load) <= place.grid.record_bytes
   require is_packed(load, place, a), load.can_start_at(a, tile)
   require is_packed(load, place, b), load.can_start_at(b, tile)
