@@ -134,7 +134,16 @@ pub fn Array.search(self, budget: Int, most_waits: Int) -> List<Candidate> {
     not @tries(grid) or @covers(result, grid, budget, most_waits)
   }
 
-  @first_stages().flat_map(first => @search_from(first, budget, most_waits))
+  firsts = @first_stages()
+  var found = List<Candidate>()
+  for at, first in firsts {
+    invariant every candidate in found { @is_scored(candidate) }
+    invariant every done in firsts[..at] { @has_reached(found, done, none, budget, most_waits) }
+
+    found.append(@search_from(first, budget, most_waits))
+  }
+
+  found
 }
 
 // Returns this array with no padding or swizzle, if that serves all its reads at their floor.

@@ -48,6 +48,7 @@ fn Array.stage_after(self, stage: Stage) -> Stage? {
     return Stage { ..stage, xor_terms: stage.xor_terms + 1 }
   }
 
+  proof no_padding_is_skipped(self, stage)
   if padding + @record.alignment >= @padding_period() { return none }
   Stage { padded: Grid { record_bytes, row_bytes: row_bytes + @record.alignment }, xor_terms: 0 }
 }

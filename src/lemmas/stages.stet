@@ -142,6 +142,22 @@ proof fn swizzles_make_the_stage(array: Array, stage: Stage, swizzles: [Swizzle]
   record_is_spaced(array, padded)
 }
 
+// A grid that's tried and has more padding than this stage has a whole step more, within the
+// period.
+proof fn no_padding_is_skipped(array: Array, stage: Stage) {
+  require array.is_stage(stage)
+
+  spec next = tried.padding_of(stage.padded, array.tile) + array.record.alignment
+  spec period = tried.repeat_after(array.memory, array.alignment) * array.alignment
+  claim every grid: Grid {
+    if array.tries(grid)
+        and is_reached_from(grid, stage)
+        and grid.row_bytes > stage.padded.row_bytes {
+      next <= tried.padding_of(grid, array.tile) < period
+    }
+  }
+}
+
 // No grid that's tried goes below the floor, so the search can stop there.
 proof fn floor_is_a_floor(array: Array) {
   spec floor = array.flows.sum(flow => flow.floor)
