@@ -17,8 +17,6 @@ fn Array.is_usable(self, grid: Grid, edit suspects: List<Suspect>) -> Bool {
   }
 
   for flow_at, flow in @flows {
-    invariant every done in @flows[..flow_at] { @is_whole(done, grid) }
-
     if @find_broken(flow, flow.starts, places) is some(start_at) {
       suspects.push(Suspect { flow_at, start_at })
       return false

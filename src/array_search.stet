@@ -254,7 +254,6 @@ fn Array.best_in_share(self, padded: Grid, share: [Swizzle], most_over_floor: In
   var first_flow_at = 0
   var suspects = List<Suspect>()
   for at, permutation in share {
-    invariant counter.memory == @memory and 0 <= most_over_floor_now <= most_over_floor
     invariant most_over_floor_now
       == if best is some(trial) { trial.avoidable_waits - 1 } else { most_over_floor }
     invariant @is_best(best, padded, share[..at], most_over_floor)
@@ -302,7 +301,6 @@ fn Array.avoidable_waits(
   proof reads_only_add_waits(self, grid, 0, @flows.size)
   var total = 0
   for turn in 0..@flows.size {
-    invariant first_flow_at == old first_flow_at
     invariant total == @waits_around(grid, first_flow_at, turn) and total <= most_over_floor
 
     at = if first_flow_at + turn < @flows.size {
@@ -313,7 +311,6 @@ fn Array.avoidable_waits(
 
     flow = @flows[at]
     place = Place { base: 0, grid, offset: @record.offsets[flow.load.first_field - @first_field] }
-    prove place == @place_of(flow.load, grid) and @holds(flow)
     proof whole_loads_suit(self, flow, grid)
     proof one_more_read(self, grid, first_flow_at, turn, at)
     total += counter.avoidable_waits(flow, place, most_over_floor - total) else {

@@ -21,7 +21,6 @@ pub fn Array.smallest_size(self, budget: Int) -> Int? {
   firsts = @first_stages()
   var least: Int? = none
   for at, first in firsts {
-    invariant if least is some(bytes) { @can_take(bytes) and bytes <= budget }
     invariant every done in firsts[..at] { @bounds_walk(least, done, budget) }
 
     least = @smallest_from(first, least else budget) else continue
@@ -59,7 +58,6 @@ fn Array.has_usable_grid(self, stage: Stage, edit suspects: List<Suspect>) -> Bo
     invariant every done in swizzles[..at] { not @can_use(with_swizzle(stage.padded, done)) }
 
     grid = Grid { ..stage.padded, swizzle: permutation }
-    prove @tries(grid)
     if @is_usable(grid, edit suspects) { return true }
   }
 

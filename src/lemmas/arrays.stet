@@ -124,7 +124,6 @@ proof fn whole_loads_suit(array: Array, flow: Traffic, grid: Grid) {
   (first, end) = (load.first_field - array.first_field, load.end_field - array.first_field)
   fields = array.tile.fields[first..end]
   places = array.places_in(grid)[first..end]
-  prove array.place_of(load, grid) == places[0]
   layout.field_is_in_record(array.tile.fields, end - 1)
   floors.pieces_suit(flow.starts, load, fields, places, array.tile)
 }

@@ -67,7 +67,6 @@ pub proof fn pieces_suit(starts: [Cell], load: Load, fields: [Field], places: [P
 
   claim suit(starts, load, place)
 
-  prove share_of(load) == bytes_of(fields)
   prove every start in starts {
     is_packed(load, place, start) and bytes_of(fields) <= place.grid.record_bytes
   } by {
