@@ -8,9 +8,10 @@ are called *lanes*, all read at the same moment. A bank serves one word at a tim
 different words from one bank collide, and have to wait. Lanes that want the same word share it.
 
 You describe your records, as a two-dimensional *tile* or a flat array, and say which of them each lane
-reads. bankfit tries padding the rows, storing fields in separate arrays, and *swizzles*, which
-shuffle each row's columns by XORing bits of the row number into the column number. It prints the best
-address formula that it found, the memory that this takes, and the collisions that remain.
+reads. One field of one record is an *element*. bankfit tries padding the rows, storing fields in
+separate arrays, and *swizzles*, which shuffle each row's columns by XORing bits of the row number into
+the column number. It prints the best address formula that it found, the memory that this takes, and
+the collisions that remain.
 
 ## Running it
 Build it, and give it a description:
@@ -83,7 +84,7 @@ In a read:
 - ROW and COLUMN are integer formulas of `lane` and the loops' variables, with C's unary and binary
   operators. Numbers are decimal, or hexadecimal after `0x`. C's octal `017` is refused in a formula,
   and so is `--i`.
-- CLAUSES is any of these, or none:
+- CLAUSES is any of the following, or none. A load of several elements is called a *wide read*.
 
 | Clause | Meaning |
 |-|-|
@@ -204,18 +205,18 @@ Input near several of the limits at once can take much longer.
 
 ## What's proved, and what's only tested
 **These are proved, for every description that's accepted:**
-- **The answer is the best of those tried.** It's a tried layout within the budget, and no other has
-  fewer waits, or as few in less memory. For a flat array, that holds over all the widths that are
-  tried.
-- **A refusal is right.** If any tried layout fits, one is chosen, though `--elements` may then be
-  refused. If they're all too large, the budget that's suggested is the size of the smallest.
-- **Waits are counted rightly,** in the search and for each read's `plain` and `best`. No layout that
+- The answer is a tried layout within the budget, and no other such layout has fewer waits, or as few
+  in less memory. For a flat array, this and the next hold over all the widths that are tried.
+- If any tried layout fits the budget, one is chosen, though `--elements` may then be refused. If
+  they're all too large, the budget that's suggested is the size of the smallest.
+- Waits are counted rightly, in the search and for each read's `plain` and `best`. No layout that
   passes the two checks below beats a read's `floor`, whether or not it's tried.
-- **Loads and addresses are right.** Every load is of whole elements inside the tile or the array, and
-  the starting alignment suits the word, every field and every read. Each record of a flat array has a
-  place in its folded tile, at the address that's worked out from `idx` alone.
-- **An element's index times its size is its byte address.** `--elements` only refuses a field that has
-  an address that isn't a multiple of its size, which never happens if the size is a power of two.
+- Every load is of whole elements inside the tile or the array, and the starting alignment suits the
+  word, every field and every read.
+- Each record of a flat array has a place in its folded tile, and working out its address from `idx`
+  alone gives the same result as from its row and column.
+- With `--elements`, an element's index times its size is its byte address. A field is only refused if
+  one of its addresses isn't a multiple of its size, which never happens for a power of two.
 
 **Two rules are checked on every run,** before anything is printed, and the program panics if either
 fails. It's proved that neither check lets a bad layout through.
