@@ -1,5 +1,5 @@
 // The order in which an array's grids are tried, both for the fewest waits and for the smallest
-// size. A new kind of layout only has to be added here.
+// size. A new kind of layout that's added here reaches both.
 part of array_search
 
 // The grids that have this record size and padding, and a swizzle of this many terms. `padded` has

@@ -39,7 +39,7 @@ spec fn has_passed(grid: Grid, first: Stage, next: Stage?) -> Bool {
 
 spec fn with_swizzle(padded: Grid, one: Swizzle) -> Grid { Grid { ..padded, swizzle: one } }
 
-// `best` is one of these swizzles, and none that's within the limit has fewer waits.
+// `best` is one of these swizzles, and none within `most_over_floor` has fewer waits.
 spec fn Array.is_best(
   self,
   best: Trial?,
