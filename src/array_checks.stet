@@ -41,6 +41,5 @@ fn Array.find_broken(self, flow: Traffic, starts: [Cell], places: [Place]) -> In
     return none
   }
 
-  (fields, read_places) = (@tile.fields[first..end], places[first..end])
-  starts.find_where(start => not traffic.is_whole_at(flow.load, fields, read_places, start))
+  traffic.find_broken(flow.load, @tile.fields[first..end], places[first..end], starts)
 }

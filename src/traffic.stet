@@ -216,10 +216,22 @@ pub fn Traffic.stays_whole(self, fields: [Field], places: [Place]) -> Bool {
   require fields.size == places.size, fields.size > 0
   claim result == every start in @starts { is_one_piece(@load, fields, places, start) }
 
-  @starts.all(start => is_whole_at(@load, fields, places, start))
+  find_broken(@load, fields, places, @starts) is none
 }
 
-pub inline fn is_whole_at(load: Load, fields: [Field], places: [Place], start: Cell) -> Bool {
+// Returns the position of the first of these starts whose load isn't whole.
+pub fn find_broken(load: Load, fields: [Field], places: [Place], starts: [Cell]) -> Int? {
+  require fields.size == places.size, fields.size > 0
+  claim (result is none) == every start in starts { is_one_piece(load, fields, places, start) }
+
+  for at, start in starts {
+    if not is_whole_at(load, fields, places, start) { return at }
+  }
+
+  none
+}
+
+inline fn is_whole_at(load: Load, fields: [Field], places: [Place], start: Cell) -> Bool {
   proved require fields.size == places.size, fields.size > 0
   claim result == is_one_piece(load, fields, places, start)
 
