@@ -215,3 +215,41 @@ test "an array whose loads would span the rows of every fold stays in one row" w
     """
   expect_answer("", input, expected)
 }
+
+test "an array's record of seven fields is swizzled whole, for the one that's read" with scenarios {
+  input = """
+    array 16
+    banks 4
+    lanes 4
+    field a 4
+    field b 4
+    field c 4
+    field d 4
+    field e 4
+    field f 4
+    field g 4
+    read strided for i in 0..4: d[4*lane + i]
+    """
+  expected = """
+    Byte addresses
+      a[idx] = 28*(idx ^ ((idx >> 2) & 3))
+      b[idx] = 28*(idx ^ ((idx >> 2) & 3)) + 4
+      c[idx] = 28*(idx ^ ((idx >> 2) & 3)) + 8
+      d[idx] = 28*(idx ^ ((idx >> 2) & 3)) + 12
+      e[idx] = 28*(idx ^ ((idx >> 2) & 3)) + 16
+      f[idx] = 28*(idx ^ ((idx >> 2) & 3)) + 20
+      g[idx] = 28*(idx ^ ((idx >> 2) & 3)) + 24
+
+    Memory
+      448 bytes: 448 of data and 0 of padding, starting at a multiple of 4
+      A plain array of records takes 448 bytes
+
+    Waits        plain  best  floor
+      strided       12     0      0
+      all reads     12     0      0
+
+    No collisions remain.
+
+    """
+  expect_answer("", input, expected)
+}

@@ -25,6 +25,24 @@ test "the suggested budget can be one that only a padded fold reaches" with scen
   expect_refusal("", input, 1, "nothing fits: the smallest layout needs a budget of 72")
 }
 
+test "the suggested budget counts the gaps among seven fields of mixed sizes" with scenarios {
+  input = """
+    tile 3 by 3
+    banks 4
+    lanes 3
+    field a 1
+    field b 2
+    field c 1
+    field d 4
+    field e 1
+    field f 2
+    field g 1
+    budget 108
+    read down for i in 0..3: d[lane][i]
+    """
+  expect_refusal("", input, 1, "nothing fits: the smallest layout needs a budget of 121")
+}
+
 test "loads that can't all be aligned get the advice of `align 1`" with scenarios {
   input = """
     tile 4 by 4

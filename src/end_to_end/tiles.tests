@@ -178,3 +178,85 @@ test "a picture of many banks wraps, and shows shared words and a long queue" wi
     """
   expect_answer("", input, expected)
 }
+
+test "a record of nine fields stays plain if its one read has no waits" with scenarios {
+  input = """
+    tile 4 by 4
+    banks 4
+    lanes 4
+    field a 4
+    field b 4
+    field c 4
+    field d 4
+    field e 4
+    field f 4
+    field g 4
+    field h 4
+    field i 4
+    read across for i in 0..4: e[i][lane]
+    """
+  expected = """
+    Byte addresses
+      a[row][col] = 144*row + 36*col
+      b[row][col] = 144*row + 36*col + 4
+      c[row][col] = 144*row + 36*col + 8
+      d[row][col] = 144*row + 36*col + 12
+      e[row][col] = 144*row + 36*col + 16
+      f[row][col] = 144*row + 36*col + 20
+      g[row][col] = 144*row + 36*col + 24
+      h[row][col] = 144*row + 36*col + 28
+      i[row][col] = 144*row + 36*col + 32
+
+    Memory
+      576 bytes: 576 of data and 0 of padding, starting at a multiple of 4
+      A plain array of records takes 576 bytes
+
+    Waits        plain  best  floor
+      across         0     0      0
+      all reads      0     0      0
+
+    No collisions remain.
+
+    """
+  expect_answer("", input, expected)
+}
+
+test "a record of seven fields stays whole if one swizzle serves both its reads" with scenarios {
+  input = """
+    tile 4 by 4
+    banks 4
+    lanes 4
+    field a 4
+    field b 4
+    field c 4
+    field d 4
+    field e 4
+    field f 4
+    field g 4
+    read down for i in 0..4: g[lane][i]
+    read across for i in 0..4: c[i][lane]
+    """
+  expected = """
+    Byte addresses
+      a[row][col] = 112*row + 28*(col ^ (row & 3))
+      b[row][col] = 112*row + 28*(col ^ (row & 3)) + 4
+      c[row][col] = 112*row + 28*(col ^ (row & 3)) + 8
+      d[row][col] = 112*row + 28*(col ^ (row & 3)) + 12
+      e[row][col] = 112*row + 28*(col ^ (row & 3)) + 16
+      f[row][col] = 112*row + 28*(col ^ (row & 3)) + 20
+      g[row][col] = 112*row + 28*(col ^ (row & 3)) + 24
+
+    Memory
+      448 bytes: 448 of data and 0 of padding, starting at a multiple of 4
+      A plain array of records takes 448 bytes
+
+    Waits        plain  best  floor
+      down          12     0      0
+      across         0     0      0
+      all reads     12     0      0
+
+    No collisions remain.
+
+    """
+  expect_answer("", input, expected)
+}
