@@ -1,4 +1,11 @@
+import sim
 import ./description
+
+// Returns the array of all the description's fields.
+fn array_of(text: Str) -> Array {
+  given = description.parse(text)
+  Array.of(given, traffic.flows_of(given), 0, given.tile.fields.size) else panic("nothing is cut")
+}
 
 // Returns the bytes, waits and XOR terms of each layout that's found for all the fields together.
 fn costs(
@@ -6,10 +13,8 @@ fn costs(
   budget: Int = Int.max_value(),
   most_waits: Int = Int.max_value(),
 ) -> List<(Int, Int, Int)> {
-  given = description.parse(text)
-  flows = traffic.flows_of(given)
-  array = Array.of(given, flows, 0, given.tile.fields.size) else panic("nothing is cut")
-  array.search(budget, most_waits).map(found => (found.layout.bytes, found.waits, found.xor_terms))
+  candidates = array_of(text).search(budget, most_waits)
+  candidates.map(found => (found.layout.bytes, found.waits, found.xor_terms))
 }
 
 test "a swizzle mends a transpose at no cost" {
@@ -40,4 +45,19 @@ test "a record is padded if its loads need that" {
   text = "tile 1 by 8\nlanes 8\nfield x 4\nfield y 4\nfield z 4\nread r: x, y, z[0][lane]"
   expect costs(text) == [(96, 0, 0)]
   expect costs(text + " align 16") == [(128, 0, 0)]
+}
+
+fn array_of_200_fields() -> Array {
+  var text = "tile 32 by 32\n"
+  for at in 0..200 { text.add("field f{at} 4\n") }
+  text.add("read rows for i in 0..32: f0[i][lane]\n")
+  text.add("read cols for i in 0..32: f199[lane][i]\n")
+  array_of(text)
+}
+
+test "checking a grid builds nothing for each of 200 fields" {
+  array = array_of_200_fields()
+  grid = array.first_stages()[0].padded
+  var suspects = List<Suspect>()
+  expect sim.bytes_allocated(() => { _ = array.is_usable(grid, edit suspects) }) == 0
 }
