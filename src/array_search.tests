@@ -1,5 +1,7 @@
+import random
 import sim
 import ./description
+import ./samples
 
 // Returns the array of all the description's fields.
 fn array_of(text: Str) -> Array {
@@ -60,4 +62,24 @@ test "checking a grid builds nothing for each of 200 fields" {
   grid = array.first_stages()[0].padded
   var suspects = List<Suspect>()
   expect sim.bytes_allocated(() => { _ = array.is_usable(grid, edit suspects) }) == 0
+}
+
+// A search tries millions of grids, so its scratch space has to be kept from one to the next.
+test "trying the same grids again allocates nothing more, whatever is read" (seed: u32) {
+  var rng = random.new(seed)
+  array = array_of(samples.draw(edit rng).text)
+  for first in array.first_stages() {
+    var next: Stage? = first
+    while next is some(stage) {
+      once = array.swizzles(stage)
+      expect bytes_to_try(array, stage, once + once) == bytes_to_try(array, stage, once)
+      next = array.stage_after(stage)
+    }
+  }
+}
+
+fn bytes_to_try(array: Array, stage: Stage, swizzles: [Swizzle]) -> Int {
+  sim.bytes_allocated(() => {
+    _ = array.best_in_share(stage.padded, swizzles, Int.max_value())
+  })
 }
