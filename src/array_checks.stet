@@ -10,14 +10,13 @@ fn Array.is_usable(self, grid: Grid, edit suspects: List<Suspect>) -> Bool {
   claim result == @can_use(grid)
 
   if not grid.has_room_for(@tile) { return false }
-  places = @places(grid)
   for suspect in suspects {
     flow = @flows[suspect.flow_at]
-    if @find_broken(flow, [flow.starts[suspect.start_at]], places) is not none { return false }
+    if @find_broken(flow, [flow.starts[suspect.start_at]], grid) is not none { return false }
   }
 
   for flow_at, flow in @flows {
-    if @find_broken(flow, flow.starts, places) is some(start_at) {
+    if @find_broken(flow, flow.starts, grid) is some(start_at) {
       suspects.push(Suspect { flow_at, start_at })
       return false
     }
@@ -27,10 +26,9 @@ fn Array.is_usable(self, grid: Grid, edit suspects: List<Suspect>) -> Bool {
 }
 
 // Returns the position of the first of these starts whose load is split or misaligned.
-fn Array.find_broken(self, flow: Traffic, starts: [Cell], places: [Place]) -> Int? {
+fn Array.find_broken(self, flow: Traffic, starts: [Cell], grid: Grid) -> Int? {
   proved require @holds(flow), every start in starts { flow.starts.has(start) }
-  proved require places.size > 0, @is_spaced(places[0].grid), places == @places_in(places[0].grid)
-  spec grid = places[0].grid
+  proved require @is_spaced(grid)
   claim if result is not none { not @is_whole(flow, grid) }
   claim if result is none and starts == flow.starts { @is_whole(flow, grid) }
 
@@ -41,5 +39,7 @@ fn Array.find_broken(self, flow: Traffic, starts: [Cell], places: [Place]) -> In
     return none
   }
 
-  traffic.find_broken(flow.load, @tile.fields[first..end], places[first..end], starts)
+  places = Places.in_grid(grid, @record.offsets[first..end])
+  prove places.list() == @places_in(grid)[first..end]
+  traffic.find_broken(flow.load, @tile.fields[first..end], places, starts)
 }

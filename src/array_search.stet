@@ -3,7 +3,7 @@ part array_checks, array_size, array_stages, lemmas/arrays, lemmas/placing, lemm
 
 import parallel
 import ./front { Candidate }
-import ./layout { Grid, Layout, Place, Record }
+import ./layout { Grid, Layout, Place, Places, Record }
 import ./lemmas/floors
 import ./lemmas/queues
 import ./problem { Cell, Count, Field, Load, Memory, Problem, Read, Tile, bytes_of }

@@ -21,6 +21,27 @@ pub fn Place.address(self, cell: Cell) -> Int {
   @base + cell.row * @grid.row_bytes + slot * @grid.record_bytes + @offset
 }
 
+// The places of some fields. `in_grid` is for those of an array at address 0, and saves a search
+// from listing them for every grid that it tries.
+pub type Places = listed([Place]) | in_grid(grid: Grid, offsets: [Size])
+
+pub spec fn Places.list(self) -> [Place] {
+  match self {
+    :listed(places) => places
+    :in_grid(grid, offsets) => offsets.map(offset => Place { base: 0, grid, offset })
+  }
+}
+
+pub inline fn Places.place(self, at: Size) -> Place {
+  proved require at < @list().size
+  claim result == @list()[at]
+
+  match self {
+    :listed(places) => places[at]
+    :in_grid(grid, offsets) => Place { base: 0, grid, offset: offsets[at] }
+  }
+}
+
 // The numbers in a field's formula, which count either bytes or elements.
 pub data Mapping { start: Int, row_stride: Stride, record_stride: Stride, swizzle: Swizzle }
 

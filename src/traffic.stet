@@ -1,6 +1,6 @@
 // A read, reduced to what its cost depends on, so that it can be tried on many layouts.
 import ./hash
-import ./layout { Layout, Place }
+import ./layout { Layout, Place, Places }
 import ./lemmas/bounds
 import ./lemmas/floors
 import ./lemmas/queues
@@ -216,13 +216,15 @@ pub fn Traffic.stays_whole(self, fields: [Field], places: [Place]) -> Bool {
   require fields.size == places.size, fields.size > 0
   claim result == every start in @starts { is_one_piece(@load, fields, places, start) }
 
-  find_broken(@load, fields, places, @starts) is none
+  find_broken(@load, fields, :listed(places), @starts) is none
 }
 
-// Returns the position of the first of these starts whose load isn't whole.
-pub fn find_broken(load: Load, fields: [Field], places: [Place], starts: [Cell]) -> Int? {
-  require fields.size == places.size, fields.size > 0
-  claim (result is none) == every start in starts { is_one_piece(load, fields, places, start) }
+// Returns the position of the first of these starts whose load isn't whole. It's inline so that
+// the kind of `places` is known, and isn't tested for each element.
+pub inline fn find_broken(load: Load, fields: [Field], places: Places, starts: [Cell]) -> Int? {
+  spec listed = places.list()
+  proved require fields.size == listed.size, fields.size > 0
+  claim (result is none) == every start in starts { is_one_piece(load, fields, listed, start) }
 
   for at, start in starts {
     if not is_whole_at(load, fields, places, start) { return at }
@@ -231,27 +233,28 @@ pub fn find_broken(load: Load, fields: [Field], places: [Place], starts: [Cell])
   none
 }
 
-inline fn is_whole_at(load: Load, fields: [Field], places: [Place], start: Cell) -> Bool {
-  proved require fields.size == places.size, fields.size > 0
-  claim result == is_one_piece(load, fields, places, start)
+inline fn is_whole_at(load: Load, fields: [Field], places: Places, start: Cell) -> Bool {
+  spec listed = places.list()
+  proved require fields.size == listed.size, fields.size > 0
+  claim result == is_one_piece(load, fields, listed, start)
 
-  var next = places[0].address(start)
+  var next = places.place(0).address(start)
   spec first = next
   if (next & (load.alignment - 1)) != 0 { return false }
   for record in 0..load.width {
     invariant next == first + record * bytes_of(fields) and start.column + record <= max_extent
-    invariant every done in 0..record { rules.record_is_in_place(fields, places, start, done) }
+    invariant every done in 0..record { rules.record_is_in_place(fields, listed, start, done) }
 
-    for at, place in places {
+    for at, field in fields {
       invariant next == first + record * bytes_of(fields) + bytes_of(fields[..at])
       invariant at == 0 or start.column + record < max_extent
       invariant every done in 0..at {
-        places[done].address(start.right(record))
+        listed[done].address(start.right(record))
           == first + record * bytes_of(fields) + bytes_of(fields[..done])
       }
 
-      if place.address(start.right(record)) != next { return false }
-      next += fields[at].bytes
+      if places.place(at).address(start.right(record)) != next { return false }
+      next += field.bytes
     }
   }
 
