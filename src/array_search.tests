@@ -83,3 +83,8 @@ fn bytes_to_try(array: Array, stage: Stage, swizzles: [Swizzle]) -> Int {
     _ = array.best_in_share(stage.padded, swizzles, Int.max_value())
   })
 }
+
+test "nothing is built to find that 200 fields are over the budget" {
+  array = array_of_200_fields()
+  expect sim.bytes_allocated(() => { expect array.smallest_size(819_199) is none }) == 0
+}
