@@ -88,3 +88,11 @@ test "nothing is built to find that 200 fields are over the budget" {
   array = array_of_200_fields()
   expect sim.bytes_allocated(() => { expect array.smallest_size(819_199) is none }) == 0
 }
+
+// The search for the smallest size asks this of nearly every run of fields.
+test "an array is turned down with no allocation if its records alone don't fit" (seed: u32) {
+  var rng = random.new(seed)
+  array = array_of(samples.draw(edit rng).text)
+  budget = each(-1, rng.below(array.unpadded_bytes()), array.unpadded_bytes() - 1)
+  expect sim.bytes_allocated(() => { expect array.smallest_size(budget) is none }) == 0
+}
