@@ -86,7 +86,8 @@ fn bytes_to_try(array: Array, stage: Stage, swizzles: [Swizzle]) -> Int {
 
 test "nothing is built to find that 200 fields are over the budget" {
   array = array_of_200_fields()
-  expect sim.bytes_allocated(() => { expect array.smallest_size(819_199) is none }) == 0
+  expect array.smallest_size(819_199) is none
+  expect sim.bytes_allocated(() => { _ = array.smallest_size(819_199) }) == 0
 }
 
 // The search for the smallest size asks this of nearly every run of fields.
@@ -94,5 +95,6 @@ test "an array is turned down with no allocation if its records alone don't fit"
   var rng = random.new(seed)
   array = array_of(samples.draw(edit rng).text)
   budget = each(-1, rng.below(array.unpadded_bytes()), array.unpadded_bytes() - 1)
-  expect sim.bytes_allocated(() => { expect array.smallest_size(budget) is none }) == 0
+  expect array.smallest_size(budget) is none
+  expect sim.bytes_allocated(() => { _ = array.smallest_size(budget) }) == 0
 }

@@ -18,6 +18,8 @@ pub fn Array.smallest_size(self, budget: Int) -> Int? {
   claim if result is some(bytes) { @can_take(bytes) and bytes <= budget }
   claim every grid: Grid { @is_no_smaller(grid, result, budget) }
 
+  // Most runs of fields fail this, so it comes before any stage is set up.
+  if @unpadded_bytes() > budget { return none }
   firsts = @first_stages()
   var least: Int? = none
   for at, first in firsts {
