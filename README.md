@@ -245,6 +245,7 @@ fails. It's proved that neither check lets a bad layout through.
   compared, to see that only the heading and the units change, or that the right field is refused.
 - Whether a refusal rightly blames a gap or an alignment is tested by following its advice.
 - Refusals, plain arrays that can't be beaten and large arrays of bytes are timed at real sizes.
+- Allocations are counted, to see that a search needs none for each swizzle that it tries.
 
 To read the claims, start at `best_layout` in src/search.stet and `best_fold` in src/fold.stet. Their
 terms are defined in src/promise.stet, src/rules.stet and src/tried.stet. Those about `--elements` are
