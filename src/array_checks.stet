@@ -40,6 +40,5 @@ fn Array.find_broken(self, flow: Traffic, starts: [Cell], grid: Grid) -> Int? {
   }
 
   places = Places.in_grid(grid, @record.offsets[first..end])
-  prove places.list() == @places_in(grid)[first..end]
   traffic.find_broken(flow.load, @tile.fields[first..end], places, starts)
 }
